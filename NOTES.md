@@ -1,0 +1,21 @@
+# Notes
+
+## Open questions
+- The spec orders scam withdrawals, corrected deadlines and new jobs. Where do the other changes go?
+  Here all other withdrawals come straight after scams, and corrected wording comes just before new
+  jobs, since a wrong phone number on an ad that someone holds matters more than one more ad.
+- Which new jobs are the most useful? Here the earliest published go first, and a short ad never
+  jumps a long one. That's what keeps a marker to a few bytes, with nothing stored for each phone.
+- Is an ad still live after its deadline? Here it isn't: the service withdraws it.
+- May an employer withdraw their own published ad? The spec gives that to moderators, so here they
+  may not.
+
+## Rules that must always hold
+1. An update never costs me more bytes than I said I could afford.
+2. I'm never sent a new ad while I still hold one that has been withdrawn, and I hear of scams first.
+3. Once I'm caught up, I hold exactly the live ads that match my interests, as they now read, even if
+   replies were lost and I asked again.
+4. Nothing reaches my phone unless a moderator approved those very words.
+5. An ad that was withdrawn never comes back, and a scam stays marked as one.
+6. No other employer can read or change my drafts.
+7. What the service said it saved is still there after a crash.
