@@ -1,0 +1,91 @@
+// What an ad says.
+import json { Json }
+import time
+import unicode
+
+// Nigeria's 36 states, the Federal Capital Territory, and work that can be done from anywhere.
+// A phone's marker refers to places and fields by position, so add new ones at the end.
+pub type Place =
+  | abia
+  | adamawa
+  | akwa_ibom
+  | anambra
+  | bauchi
+  | bayelsa
+  | benue
+  | borno
+  | cross_river
+  | delta
+  | ebonyi
+  | edo
+  | ekiti
+  | enugu
+  | fct
+  | gombe
+  | imo
+  | jigawa
+  | kaduna
+  | kano
+  | katsina
+  | kebbi
+  | kogi
+  | kwara
+  | lagos
+  | nasarawa
+  | niger
+  | ogun
+  | ondo
+  | osun
+  | oyo
+  | plateau
+  | rivers
+  | sokoto
+  | taraba
+  | yobe
+  | zamfara
+  | remote
+
+pub type Field =
+  | admin
+  | agriculture
+  | construction
+  | domestic
+  | education
+  | energy
+  | finance
+  | health
+  | hospitality
+  | manufacturing
+  | media
+  | sales
+  | security
+  | tech
+  | trades
+  | transport
+  | other
+
+// Control characters and marks that turn text around could show a phone something other than what
+// the moderator read.
+fn is_plain(text: Str) -> Bool { not text.chars.any(char => char.is_unsafe_to_print()) }
+
+fn is_line(text: Str) -> Bool { is_plain(text) and not unicode.trim(text).is_empty() }
+
+// These limits are in bytes, since that's what a phone pays for.
+pub type Name = Text where it.size <= 80 and is_line(it), "must be one line of 1 to 80 bytes"
+pub type Contact = Text where it.size <= 160 and is_line(it), "must be one line of 1 to 160 bytes"
+
+pub type Details = Text
+  where it.size <= 500 and it.split('\n').all(line => is_plain(line)),
+    "must be plain text of up to 500 bytes"
+
+pub data Job {
+  title: Name,
+  company: Name,
+  place: Place,
+  field: Field,
+  deadline: time.Date,  // the last day to apply
+  apply: Contact,
+  details: Details = "",
+}
+
+pub Job is Json

@@ -1,0 +1,55 @@
+// These tests run the real server on a simulated network, disk and clock.
+import json
+import server/access_test { Customer }
+import server/request_search
+import server/scenarios { TestClient, anonymous, as_user, kill, start }
+import ./samples { sample_job }
+
+fn with_server(scenario: fn()) { scenarios.run(main, scenario) }
+
+fn sign_up(name: Str) -> TestClient {
+  as_user(name).with_login(anonymous().post("/join", "name={name}&password={name}+password", :form))
+}
+
+fn log_in(name: Str) -> TestClient {
+  as_user(name)
+    .with_login(anonymous().post("/login", "name={name}&password={name}+password", :form))
+}
+
+test "a draft is saved once for each idempotency key, even across a crash" with scenarios {
+  with_server(() => {
+    ann = sign_up("ann").with_header("idempotency-key", "k")
+    first = ann.post("/ads", json.encode(sample_job()))
+    expect first.status() == 201 and first.text_at("job.title") == "Driver"
+
+    kill()
+    start([])
+    expect ann.post("/ads", json.encode(sample_job())).text_at("id") == first.text_at("id")
+  })
+}
+
+test "a draft needs an account, a known place and a real date" with scenarios {
+  with_server(() => {
+    (ann, body) = (sign_up("ann"), json.encode(sample_job()))
+    expect anonymous().post("/ads", body).status() == 401
+    expect ann.post("/ads", body.replace("lagos", "accra")).status() == 400
+    expect ann.post("/ads", body.replace("03-20", "02-30")).status() == 400
+  })
+}
+
+fn set_up_customer(name: Str) -> Customer {
+  (owner, spare) = (sign_up(name), log_in(name))
+  _ = owner.post("/ads", json.encode(sample_job("{name}'s draft")))
+  Customer { people: [owner], leavers: [(spare, spare.new_request("POST", "/logout", ""))] }
+}
+
+test "each route keeps employers apart" with scenarios {
+  set_time_limit(5m)
+  access_test.run(with_server, set_up_customer)
+}
+
+// This sends thousands of generated requests, and fails if one breaks a rule in state.stet, causes
+// a panic or gets a 500.
+test "no sequence of requests breaks a rule" (seed: request_search.Seed) with scenarios {
+  request_search.run(with_server, seed, set_up_customer)
+}

@@ -1,0 +1,17 @@
+// Sample values that several files' tests share.
+import time
+import ./job { Job }
+
+// Tests begin on 1 March 2027.
+pub fn march(day: Int) -> time.Date { time.Date.of(2027, 3, day) else panic("that's not in March") }
+
+pub fn sample_job(title: Str = "Driver") -> Job {
+  Job {
+    title,
+    company: "Eko Foods",
+    place: :lagos,
+    field: :transport,
+    deadline: march(20),
+    apply: "Call 0803 000 0000",
+  }
+}
