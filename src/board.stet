@@ -1,0 +1,77 @@
+// Every ad that has been published. Withdrawn ones stay, since a phone may return at any time.
+import server/store
+import ./job { Job }
+import ./listing { Ending, Listing, Version, has_same_topic }
+
+pub type Board {
+  pub readonly version: Version = 0,  // of the latest change
+  pub readonly listings: store.Table<Version, Listing> = store.Table(),
+}
+
+pub Board is store.Tables
+
+fn Board.next_version(edit self) -> Version {
+  @version += 1
+  @version
+}
+
+pub fn Board.listing(self, number: Version) -> Listing {
+  @listings.get(number) else panic("a listing is never removed")
+}
+
+fn Board.live_listing(self, number: Version) -> Listing {
+  listing = @listing(number)
+  if listing.status is not :live { panic("only a live listing is corrected or withdrawn") }
+  listing
+}
+
+// Returns the new listing's number.
+pub fn Board.publish(edit self, job: Job, replaces: Version? = none) -> Version {
+  number = @next_version()
+  @listings.insert(number, Listing { job, replaces })
+  number
+}
+
+// Returns the listing's number, which is a new one if the job's place or field has changed. That
+// takes it from the phones that wanted the old ones, and brings it to those that want the new.
+pub fn Board.correct(edit self, number: Version, job: Job) -> Version {
+  var listing = @live_listing(number)
+  if listing.job == job { return number }
+  if not has_same_topic(listing.job, job) {
+    @withdraw(number, :relisted)
+    return @publish(job, replaces: number)
+  }
+
+  listing.correct(job, @next_version())
+  @listings.put(number, listing)
+  number
+}
+
+pub fn Board.withdraw(edit self, number: Version, ending: Ending) {
+  var listing = @live_listing(number)
+  listing.status = :withdrawn(@next_version(), ending)
+  @listings.put(number, listing)
+}
+
+// This covers the ad's earlier listings too, which a phone that has been away may still hold.
+pub fn Board.flag_as_scam(edit self, number: Version) {
+  var next: Version? = number
+  while next is some(current) {
+    var listing = @listing(current)
+    if listing.status is :scam(_, _) { return }
+    listing.flag_as_scam(@next_version())
+    @listings.put(current, listing)
+    next = listing.replaces
+  }
+}
+
+// Whether phones can be told of all that has changed since `before`.
+pub fn Board.follows(self, before: Board) -> Bool {
+  @version >= before.version and @listings.all_changes(before.listings, (number, was, now) => {
+    match (was, now) {
+      (_, none) => false
+      (none, some(_)) => before.version < number <= @version
+      (some(earlier), some(later)) => later.follows(earlier, before.version)
+    }
+  })
+}
