@@ -1,0 +1,155 @@
+// A marker says exactly which listings a phone holds and what it has heard about them, in a few
+// numbers. So the server stores nothing about phones, and a lost reply leaves nothing to undo.
+//
+// Changes wait in lanes. A lane is sent in order of version, and only once those before it are
+// empty, so the marker needs just one version for each: how far the phone has heard.
+import ./interests { Interests }
+import ./listing { Listing, Version }
+
+// These are in the order that they're sent.
+pub type Lane =
+  | scam
+  | withdrawn
+  | unwanted  // The ad is live, but the phone's interests have changed.
+  | deadline
+  | wording
+  | new
+
+// A change's place in the queue.
+pub data Turn { lane: Lane, version: Version }
+
+// What a phone was sent before its interests changed: the listings up to number `through`.
+pub data Former { interests: Interests, through: Version }
+
+pub data Marker {
+  interests: Interests,
+  former: Former? = none,
+  scam: Version,
+  withdrawn: Version,
+  unwanted: Version,
+  deadline: Version,
+  wording: Version,
+  new: Version,
+}
+  // Scams go first, so no other lane is ever ahead of theirs.
+  where withdrawn <= scam
+    and unwanted <= scam
+    and deadline <= scam
+    and wording <= scam
+    and new <= scam
+    and (former?.through else 0) <= scam
+
+// A phone that has every change up to `latest`.
+pub fn Marker.caught_up(interests: Interests, latest: Version) -> Marker {
+  Marker {
+    interests,
+    scam: latest,
+    withdrawn: latest,
+    unwanted: latest,
+    deadline: latest,
+    wording: latest,
+    new: latest,
+  }
+}
+
+// A phone that holds nothing, and so needn't hear of earlier withdrawals and corrections.
+pub fn Marker.empty(interests: Interests, latest: Version) -> Marker {
+  Marker { ..Marker.caught_up(interests, latest), new: 0 }
+}
+
+pub fn Marker.heard(self, lane: Lane) -> Version {
+  match lane {
+    :scam => @scam
+    :withdrawn => @withdrawn
+    :unwanted => @unwanted
+    :deadline => @deadline
+    :wording => @wording
+    :new => @new
+  }
+}
+
+// Where a listing stands in a lane, if it's in that one.
+pub fn version_in(lane: Lane, number: Version, listing: Listing) -> Version? {
+  match (lane, listing.status) {
+    (:scam, :scam(_, flagged_at)) => flagged_at
+    (:withdrawn, :withdrawn(at, _)) => at
+    (:deadline, :live) if listing.deadline_corrected > 0 => listing.deadline_corrected
+    (:wording, :live) if listing.wording_corrected > 0 => listing.wording_corrected
+    (:unwanted | :new, :live) => number
+    else => none
+  }
+}
+
+pub fn Marker.holds(self, number: Version, listing: Listing) -> Bool {
+  is_wanted = @interests.covers(listing.job)
+  is_kept = @former is some(former)
+    and former.interests.covers(listing.job)
+    and number <= former.through
+    and (is_wanted or number > @unwanted)
+
+  // A listing that ended before its turn came wasn't sent. Withdrawals go first, so by then the
+  // marker had passed its withdrawal too.
+  has_heard_of_end = match listing.status {
+    :live => false
+    :withdrawn(at, _) => at <= @withdrawn
+    :scam(at, flagged_at) => at <= @withdrawn or flagged_at <= @scam
+  }
+
+  ((is_wanted and number <= @new) or is_kept) and not has_heard_of_end
+}
+
+// Whether the phone has yet to be sent this listing's change in this lane.
+pub fn Marker.is_owed(self, lane: Lane, number: Version, listing: Listing) -> Bool {
+  version = version_in(lane, number, listing) else return false
+  (is_held, is_wanted) = (@holds(number, listing), @interests.covers(listing.job))
+  version > @heard(lane) and match lane {
+    :scam | :withdrawn => is_held
+    :unwanted => is_held and not is_wanted
+    :deadline | :wording => is_held and is_wanted
+    :new => is_wanted and not is_held
+  }
+}
+
+// The marker once the phone has every change that it's owed before `next`, or all of them if that's
+// none. `latest` is the board's version.
+pub fn Marker.advanced(self, next: Turn?, latest: Version) -> Marker {
+  require @scam <= latest, (next?.version else 0) <= latest
+
+  turn = next else return Marker.caught_up(@interests, latest)
+  new = @heard_before(turn, :new, latest)
+  Marker {
+    interests: @interests,
+    former: if @former is some(former) and new < former.through { former } else { none },
+    scam: @heard_before(turn, :scam, latest),
+    withdrawn: @heard_before(turn, :withdrawn, latest),
+    unwanted: @heard_before(turn, :unwanted, latest),
+    deadline: @heard_before(turn, :deadline, latest),
+    wording: @heard_before(turn, :wording, latest),
+    new,
+  }
+}
+
+fn Marker.heard_before(self, turn: Turn, lane: Lane, latest: Version) -> Version {
+  if Int(lane) < Int(turn.lane) {
+    latest
+  } else if lane == turn.lane and turn.version > @heard(lane) {
+    turn.version - 1
+  } else {
+    @heard(lane)
+  }
+}
+
+// The same phone with other interests. It keeps the ads that suit both, so it doesn't pay for them
+// again. A marker has room for one former set, so this is none if that's still in use.
+pub fn Marker.with_interests(self, interests: Interests) -> Marker? {
+  if interests == @interests { return self }
+  if @former is not none { return none }
+  if @new == 0 { return Marker { ..self, interests } }
+  Marker {
+    ..self,
+    interests,
+    former: Former { interests: @interests, through: @new },
+    unwanted: 0,
+    new: 0,
+  }
+}
