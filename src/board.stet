@@ -6,13 +6,23 @@ import ./listing { Ending, Listing, Version, has_same_topic }
 pub type Board {
   pub readonly version: Version = 0,  // of the latest change
   pub readonly listings: store.Table<Version, Listing> = store.Table(),
+  stamps: store.Table<Version, u32> = store.Table(),
 }
 
 pub Board is store.Tables
 
+pub fn Board.new() -> Board { Board {} }
+
 fn Board.next_version(edit self) -> Version {
   @version += 1
+  @stamps.insert(@version, u32(Random.below(1 << 32)))
   @version
+}
+
+// A random number for each version so far. After a restore from a backup, the same versions are
+// used again for other changes, and this is what tells them apart.
+pub fn Board.stamp(self, version: Version) -> u32? {
+  if version == 0 { 0 } else { @stamps.get(version) }
 }
 
 pub fn Board.listing(self, number: Version) -> Listing {

@@ -1,7 +1,7 @@
 import ./samples { march, sample_job }
 
 test "a correction records which parts changed" {
-  var board = Board {}
+  var board = Board()
   number = board.publish(sample_job())
   expect board.correct(number, sample_job()) == number and board.version == 1
 
@@ -14,7 +14,7 @@ test "a correction records which parts changed" {
 }
 
 test "an ad that moves is listed again, and a scam flag reaches both listings" {
-  var board = Board {}
+  var board = Board()
   first = board.publish(sample_job())
   second = board.correct(first, Job { ..sample_job(), place: :kano })
   expect board.listing(first).status == :withdrawn(2, :relisted)
@@ -29,7 +29,7 @@ test "an ad that moves is listed again, and a scam flag reaches both listings" {
 
 // Returns whether this edit is allowed, when listing 1 is live, 2 is withdrawn and 3 is a scam.
 fn can_follow(make_edit: fn(edit Board)) -> Bool {
-  var before = Board {}
+  var before = Board()
   for _ in 0..3 { _ = before.publish(sample_job()) }
   before.withdraw(2, :closed)
   before.flag_as_scam(3)

@@ -1,0 +1,57 @@
+import ./samples { sample_job }
+
+fn board_with(ads: Int) -> Board {
+  var board = Board()
+  for _ in 0..ads { _ = board.publish(sample_job()) }
+  board
+}
+
+type Recent = Int where 0 <= it <= 200
+
+test "a marker reads back as it was written" (
+  heard: [Recent; 6],
+  interests: Interests,
+  former_interests: Interests?,
+) {
+  board = board_with(200)
+  marker = Marker {
+    interests,
+    former: former_interests.map(earlier => Former { interests: earlier, through: heard[0] }),
+    scam: 200,
+    withdrawn: heard[1],
+    unwanted: heard[2],
+    deadline: heard[3],
+    wording: heard[4],
+    new: heard[5],
+  }
+
+  expect read(write(marker, board), board) == marker
+}
+
+test "a marker with any one character changed, or cut short, isn't read" {
+  board = board_with(5)
+  text = write(Marker.caught_up(Interests.of([:lagos], [:tech]), 5), board)
+  expect text.size <= 24
+  for at in 0..text.size {
+    expect read(text[..at], board) is none
+    expect read("{text[..at]}{if text[at] == 'A' { "B" } else { "A" }}{text[at + 1..]}", board)
+      is none
+  }
+}
+
+test "after a restore, only markers from before the backup are read" {
+  backup = board_with(2)
+  var lost = copy backup, restored = copy backup
+  _ = lost.publish(sample_job("Lost"))
+  earlier = write(Marker.caught_up(Interests {}, 2), lost)
+  later = write(Marker.caught_up(Interests {}, 3), lost)
+  expect read(later, restored) is none
+
+  _ = restored.publish(sample_job("Another"))
+  expect read(later, restored) is none and read(earlier, restored) is not none
+}
+
+test "any bytes can be parsed without a panic" (bytes: List<u8>) {
+  _ = parse(bytes)
+  expect read(codec.base64_url(bytes), board_with(1)) is none
+}
