@@ -2,10 +2,21 @@
 import server/store
 import ./job { Job }
 import ./listing { Ending, Listing, Version, has_same_topic }
+import ./marker { Lane, version_in }
+
+pub data ListingIndexes { turn: store.Index<(Int, Version)> }
+
+pub ListingIndexes is store.Indexes<Version, Listing> {
+  fn add_keys(edit self, number: Version, listing: Listing) {
+    for lane in Lane.all {
+      if version_in(lane, number, listing) is some(version) { @turn.add((Int(lane), version)) }
+    }
+  }
+}
 
 pub type Board {
   pub readonly version: Version = 0,  // of the latest change
-  pub readonly listings: store.Table<Version, Listing> = store.Table(),
+  pub readonly listings: store.Table<Version, Listing, store.InMemory, ListingIndexes> = store.Table(),
   stamps: store.Table<Version, u32> = store.Table(),
 }
 

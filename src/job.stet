@@ -88,4 +88,4 @@ pub data Job {
   details: Details = "",
 }
 
-pub Job is Json
+pub Job is Json { omits_defaults = true }

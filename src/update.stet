@@ -1,0 +1,126 @@
+// Fits what a phone has missed into the bytes that it can afford.
+import format
+import json { Json }
+import time
+import ./board { Board }
+import ./interests { Interests }
+import ./job { Job }
+import ./listing { Version }
+import ./marker { Lane, Marker, Turn, version_in }
+import ./marker_text
+
+// The most that an update takes apart from its changes, if it has only one kind of them.
+const envelope_size = 170
+
+// The least leaves room for a withdrawal or a deadline beside the envelope.
+pub type Allowance = Int where 200 <= it <= 65_536
+
+pub data Ad { id: Version, job: format.Flat<Job> }
+
+pub data Update {
+  reset: Bool = false,  // The phone has to drop all that it holds before it applies the rest.
+  scams: List<Version> = [],
+  withdrawn: List<Version> = [],
+  unwanted: List<Version> = [],
+  deadlines: List<(Version, time.Date)> = [],
+  corrected: List<Ad> = [],
+  new: List<Ad> = [],
+  more: Bool = false,
+  needs: Int? = none,  // an allowance that fits the next change, if this one may not
+  marker: Text,
+}
+
+pub Ad is Json
+pub Update is Json { omits_defaults = true }
+
+data Change { turn: Turn, number: Version, job: Job }
+
+// The first changes that a phone is owed, and the one after them if there are more.
+data Batch { changes: List<Change>, next: Change? = none }
+
+// Returns the body of the update for a phone that last received the marker `last`.
+pub fn body(board: Board, last: Str?, interests: Interests, allowance: Allowance) -> Text {
+  claim result.size <= allowance
+
+  known = resume(board, last, interests)
+  marker = known else Marker.empty(interests, board.version)
+  var batch = gather(board, marker, allowance)
+
+  // The marker's own size depends on where the batch ends, so measure the finished text.
+  loop {
+    text = json.encode(Update { ..batch.update(board, marker, allowance), reset: known is none })
+    if text.size <= allowance { return text }
+    batch.next = batch.changes.pop() else panic("an empty update fits the least allowance")
+  }
+}
+
+// Returns none if the phone has to start again.
+fn resume(board: Board, last: Str?, interests: Interests) -> Marker? {
+  (try marker_text.read(try last, board)).with_interests(interests)
+}
+
+// Takes owed changes in turn, until they alone would overflow the allowance. A listing is in a
+// lane only once, as it now stands, which is what collapses all the changes that were missed.
+fn gather(board: Board, marker: Marker, allowance: Allowance) -> Batch {
+  var changes = List<Change>(), size = 0
+  for lane in Lane.all {
+    unheard =
+      board.listings.all_by(it => it.turn).under(Int(lane)).after((Int(lane), marker.heard(lane)))
+    for row in unheard {
+      (number, listing) = (row.key(), row.value())
+      if not marker.is_owed(lane, number, listing) { continue }
+
+      version = version_in(lane, number, listing) else panic("an owed change is in its lane")
+      change = Change { turn: Turn { lane, version }, number, job: listing.job }
+      size += change.size()
+      if lane is :wording and marker.is_owed(:deadline, number, listing) {
+        size -= change.deadline_size()  // The corrected ad takes its place.
+      }
+
+      if size > allowance { return Batch { changes, next: change } }
+      changes.push(change)
+    }
+  }
+
+  Batch { changes }
+}
+
+fn Batch.update(self, board: Board, marker: Marker, allowance: Allowance) -> Update {
+  var update = Update {
+    more: @next is not none,
+    marker: marker_text.write(marker.advanced(@next?.turn, board.version), board),
+  }
+
+  if @next is some(next) and envelope_size + next.size() > allowance {
+    update.needs = envelope_size + next.size()
+  }
+
+  for change in @changes {
+    match change.turn.lane {
+      :scam => update.scams.push(change.number)
+      :withdrawn => update.withdrawn.push(change.number)
+      :unwanted => update.unwanted.push(change.number)
+      :deadline => update.deadlines.push((change.number, change.job.deadline))
+      :wording => update.corrected.push(change.ad())
+      :new => update.new.push(change.ad())
+    }
+  }
+
+  // A corrected ad already has its deadline.
+  corrected = Set.of(update.corrected.map(ad => ad.id))
+  update.deadlines.retain(((number, _)) => not corrected.has(number))
+  update
+}
+
+fn Change.ad(self) -> Ad { Ad { id: @number, job: format.Flat(@job) } }
+
+// The bytes that it adds to its list, with a comma.
+fn Change.size(self) -> Int {
+  match @turn.lane {
+    :scam | :withdrawn | :unwanted => json.encode(@number).size + 1
+    :deadline => @deadline_size()
+    :wording | :new => json.encode(@ad()).size + 1
+  }
+}
+
+fn Change.deadline_size(self) -> Int { json.encode((@number, @job.deadline)).size + 1 }

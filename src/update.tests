@@ -1,0 +1,127 @@
+import ./samples { march, sample_job }
+
+fn ask(board: Board, last: Str?, allowance: Allowance = 65_536) -> Update {
+  json.decode<Update>(body(board, last, Interests {}, allowance))
+}
+
+fn ids(ads: [Ad]) -> List<Version> { ads.map(ad => ad.id) }
+
+fn board_with(ads: Int, job: Job = sample_job()) -> Board {
+  var board = Board()
+  for _ in 0..ads { _ = board.publish(job) }
+  board
+}
+
+test "a phone that's caught up is sent only its marker" {
+  board = board_with(2)
+  first = ask(board, none)
+  expect first.reset and ids(first.new) == [1, 2] and not first.more
+  expect body(board, first.marker, Interests {}, 200) == "\{\"marker\":\"{first.marker}\"}"
+}
+
+test "a marker that can't be read starts the phone again" {
+  update = ask(board_with(1), "nonsense")
+  expect update.reset and ids(update.new) == [1]
+}
+
+test "all that was missed collapses to one change for each ad" {
+  var board = board_with(3)
+  marker = ask(board, none).marker
+  for day in 21..=25 {
+    _ = board.correct(1, Job { ..sample_job(), deadline: march(day) })
+    _ = board.correct(2, Job { ..sample_job("Rider {day}"), deadline: march(day) })
+    _ = board.correct(3, sample_job("Cook {day}"))
+  }
+
+  board.withdraw(3, :closed)
+  board.flag_as_scam(board.publish(sample_job("Never seen")))
+
+  update = ask(board, marker)
+  expect update == Update {
+    withdrawn: [3],
+    deadlines: [(1, march(25))],
+    corrected: [
+      Ad { id: 2, job: format.Flat(Job { ..sample_job("Rider 25"), deadline: march(25) }) },
+    ],
+    marker: update.marker,
+  }
+}
+
+test "scams lead, then withdrawals, deadlines and new jobs, whatever order they happened in" {
+  var board = board_with(120)
+  var marker = ask(board, none).marker
+  _ = board.publish(sample_job())
+  for number in 1..=10 {
+    _ = board.correct(number, Job { ..sample_job(), deadline: march(9) })
+  }
+
+  for number in 11..=60 { board.withdraw(number, :closed) }
+  for number in 61..=120 { board.flag_as_scam(number) }
+
+  var heard = List<Version>()
+  for _ in 0..10 {
+    update = ask(board, marker, 200)
+    heard += update.scams
+      + update.withdrawn
+      + update.deadlines.map(entry => entry.0)
+      + ids(update.new)
+    marker = update.marker
+  }
+
+  expect heard == numbers(61, 120) + numbers(11, 60) + numbers(1, 10) + [121]
+}
+
+fn numbers(first: Version, last: Version) -> List<Version> {
+  List.filled_by(last - first + 1, i => Version(first + i))
+}
+
+test "an allowance is used to its last byte" {
+  board = board_with(5)
+  whole = body(board, none, Interests {}, 65_536)
+  expect body(board, none, Interests {}, whole.size) == whole
+
+  short = ask(board, none, whole.size - 1)
+  expect ids(short.new) == [1, 2, 3, 4] and short.more
+  expect ids(ask(board, short.marker).new) == [5]
+}
+
+// Every byte of it needs an escape.
+fn largest_job() -> Job {
+  Job {
+    title: `"`.repeat(80),
+    company: `\`.repeat(80),
+    place: :cross_river,
+    field: :manufacturing,
+    deadline: march(31),
+    apply: `"`.repeat(160),
+    details: "\n".repeat(500),
+  }
+}
+
+test "a phone is told what allowance a large ad needs, and 2,000 is enough for any" {
+  board = board_with(2, largest_job())
+  stuck = ask(board, none, 200)
+  expect stuck.new.is_empty() and stuck.more
+  needs = stuck.needs else panic("it should say what it needs")
+  expect ids(ask(board, stuck.marker, needs).new) == [1]
+
+  last = Change { turn: Turn { lane: :new, version: 1 << 32 }, number: 1 << 32, job: largest_job() }
+  expect envelope_size + last.size() <= 2000
+}
+
+test "no character that a job may have is more than doubled by its escape" {
+  for code in 0..0x3000 {
+    text = "{Char.of(u32(code)) else continue}"
+    if job.Details.of(text) is not none { expect json.encode(text).size - 2 <= 2 * text.size }
+  }
+}
+
+test "the envelope has room for the longest marker, and the least allowance for a deadline" {
+  // A marker has seven versions of 5 bytes, two interests of 6 and 3, and 4 for its checksum.
+  expect job.Place.all.size <= 6 * 7 and job.Field.all.size <= 3 * 7
+  marker = "a".repeat(((7 * 5 + 2 * (6 + 3) + 4) * 4).ceil_div(3))
+  change = Change { turn: Turn { lane: :deadline, version: 1 }, number: 1 << 32, job: sample_job() }
+  deadlines: List<(Version, time.Date)> = [(change.number, change.job.deadline)]
+  update = Update { reset: true, deadlines, more: true, needs: 2000, marker }
+  expect json.encode(update).size <= envelope_size + change.size() <= 200
+}
