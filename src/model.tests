@@ -1,0 +1,150 @@
+// Plays long random histories against a plain model, which is just the ads that are live. It knows
+// nothing of lanes or of what's in a marker.
+import clock { FakeRandom }
+import random
+import ./board { Board }
+import ./interests { Interests }
+import ./job { Field, Job, Place }
+import ./listing { Version }
+import ./phone { Heard, Phone }
+import ./samples { march, sample_job }
+import ./update
+
+// Left to itself, a generated test makes `Random` repeat small numbers. Two histories would then
+// have the same stamps, which really happens once in four billion times.
+with Random = FakeRandom.new()
+
+data World {
+  board: Board = Board(),
+  ads: List<List<Version>> = [],  // the numbers that each ad has had
+  live: Map<Int, Job> = Map(),
+  scams: Set<Int> = Set(),
+}
+
+data Seeker { phone: Phone = Phone {}, places: List<Place> = [], fields: List<Field> = [] }
+
+// With so few, jobs and interests often overlap.
+const places: List<Place> = [:lagos, :kano, :remote]
+const fields: List<Field> = [:tech, :other]
+
+fn any_job(edit rng: random.Rng) -> Job {
+  Job {
+    ..sample_job("Job {rng.below(1000)}"),
+    place: places[rng.below(3)],
+    field: fields[rng.below(2)],
+    deadline: march(1 + rng.below(31)),
+    details: "é\n".repeat(rng.below(3) * rng.below(40)),
+  }
+}
+
+fn World.publish(edit self, job: Job) {
+  number = @board.publish(job)
+  @ads.push([number])
+  @live[number] = job
+}
+
+fn World.moderate(edit self, edit rng: random.Rng) {
+  other = any_job(edit rng)
+  if @ads.is_empty() or rng.below(3) == 0 { return @publish(other) }
+
+  ad = rng.below(@ads.size)
+  number = @ads[ad].last() else panic("an ad has a number")
+  if rng.below(5) == 0 {
+    @board.flag_as_scam(number)
+    for each_number in @ads[ad] { @scams.add(each_number) }
+    _ = @live.swap_remove(number)
+    return
+  }
+
+  job = @live.swap_remove(number) else return
+  corrected = match rng.below(5) {
+    0 => return @board.withdraw(number, :closed)
+    1 | 2 => Job { ..job, deadline: other.deadline }
+    3 => Job { ..job, details: other.details }
+    else => other
+  }
+
+  new_number = @board.correct(number, corrected)
+  @ads[ad].push_unique(new_number)
+  @live[new_number] = corrected
+}
+
+fn Seeker.wants(self, job: Job) -> Bool {
+  (@places.is_empty() or @places.has(job.place)) and (@fields.is_empty() or @fields.has(job.field))
+}
+
+// Asks for an update, applies it and checks the rules.
+fn Seeker.visit(edit self, world: World, allowance: Int) -> Heard {
+  body = update.body(world.board, @phone.marker, Interests.of(@places, @fields), allowance)
+  heard = @phone.apply(body)
+  expect body.size <= allowance
+  expect heard.scams.all(id => world.scams.has(id))
+  expect heard.withdrawn.all(id => not world.scams.has(id) and not world.live.has(id))
+
+  held = @phone.ads
+  if heard.changes > heard.scams.size { expect held.all((id, _) => not world.scams.has(id)) }
+  if heard.changes > heard.scams.size + heard.withdrawn.size {
+    expect held.all((id, _) => world.live.has(id))
+  }
+
+  if heard.new > 0 {
+    expect held.all((id, job) => world.live.get(id) == job and @wants(job))
+  }
+
+  is_exact = held.size == world.live.count((_, job) => @wants(job))
+    and held.all((id, job) => world.live.get(id) == job and @wants(job))
+  if not heard.more { expect is_exact }
+  if heard.more and heard.changes == 0 { expect heard.needs is some(needs) and needs > allowance }
+  heard
+}
+
+// Every visit that pays what's needed makes progress, so this ends.
+fn Seeker.catch_up(edit self, world: World) {
+  var allowance = 200
+  loop {
+    heard = @visit(world, allowance)
+    if allowance > 200 { expect heard.changes > 0 }
+    if not heard.more { return }
+    allowance = heard.needs else 200
+  }
+}
+
+test "phones keep to the rules through lost replies, new interests and restores" (seed: u32) {
+  var rng = random.new(seed), world = World {}, backup = World {}
+  var seekers = List.filled(3, Seeker {})
+  for _ in 0..150 {
+    edit seeker = seekers[rng.below(3)]
+    allowance = 200 + rng.below(3) * rng.below(400)
+    match rng.below(40) {
+      0..=11 => for _ in 0..=rng.below(3) * rng.below(6) { world.moderate(edit rng) }
+      12..=26 => _ = seeker.visit(world, allowance)
+      27..=30 => {
+        var unlucky = copy seeker  // The reply is lost, so the real phone stays as it was.
+        _ = unlucky.visit(world, allowance)
+      }
+      31..=33 => seeker.places = places.filter(_ => rng.below(2) == 0)
+      34 => seeker.fields = fields.filter(_ => rng.below(2) == 0)
+      35..=36 => seeker.catch_up(world)
+      37..=38 => backup = copy world
+      else => world = copy backup
+    }
+  }
+
+  for edit seeker in seekers { seeker.catch_up(world) }
+}
+
+// A withdrawal takes so few bytes that it takes a purge to stop an update partway through them.
+test "a phone catches up from anywhere in a long backlog, while more keeps happening" (seed: u32) {
+  var rng = random.new(seed), world = World {}, seeker = Seeker {}
+  for _ in 0..400 { world.publish(any_job(edit rng)) }
+  while seeker.visit(world, 65_536).more {}
+
+  for _ in 0..700 { world.moderate(edit rng) }
+  seeker.places = [:kano]
+  for _ in 0..15 {
+    expect not seeker.visit(world, 200 + rng.below(20)).reset
+    world.moderate(edit rng)
+  }
+
+  while seeker.visit(world, 4000).more {}
+}

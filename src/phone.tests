@@ -1,0 +1,61 @@
+// A phone for tests, which reads updates as README.md describes them. It also fails the test if
+// it's made to pay for a change that it has no use for.
+import json
+import time
+import ./job { Job }
+
+pub data Phone { marker: Text? = none, ads: Map<Int, Job> = Map() }
+
+// What an update told the phone.
+pub data Heard {
+  scams: List<Int> = [],
+  withdrawn: List<Int> = [],
+  changes: Int = 0,
+  new: Int = 0,
+  reset: Bool,
+  more: Bool,
+  needs: Int?,
+}
+
+fn items<T: json.Json + Owned>(update: json.Doc, name: Str) -> List<T> {
+  if update.at(name).has_value() { update.at(name).decode<List<T>>() } else { [] }
+}
+
+data Id is json.Json { id: Int }
+
+fn whole_ads(update: json.Doc, name: Str) -> List<(Int, Job)> {
+  items<json.RawJson>(update, name)
+    .map(ad => (json.decode<Id>(ad.text()).id, json.decode<Job>(ad.text())))
+}
+
+pub fn Phone.apply(edit self, body: Str) -> Heard {
+  update = json.parse(body)
+  reset = update.at("reset").opt_bool() else false
+  if reset { @ads.clear() }
+
+  (scams, withdrawn) = (items<Int>(update, "scams"), items<Int>(update, "withdrawn"))
+  dropped = scams + withdrawn + items<Int>(update, "unwanted")
+  for id in dropped { expect @ads.swap_remove(id) is not none }
+
+  deadlines = items<(Int, time.Date)>(update, "deadlines")
+  for (id, deadline) in deadlines {
+    edit job = @ads.get(id) else panic("a deadline came for an ad that the phone doesn't hold")
+    job.deadline = deadline
+  }
+
+  (corrected, new) = (whole_ads(update, "corrected"), whole_ads(update, "new"))
+  for (id, _) in corrected { expect @ads.has(id) and not deadlines.any(entry => entry.0 == id) }
+  for (id, _) in new { expect not @ads.has(id) }
+  for (id, job) in corrected + new { @ads[id] = job }
+
+  @marker = update.at("marker").text()
+  Heard {
+    scams,
+    withdrawn,
+    changes: dropped.size + deadlines.size + corrected.size + new.size,
+    new: new.size,
+    reset,
+    more: update.at("more").opt_bool() else false,
+    needs: update.at("needs").opt_int(),
+  }
+}
