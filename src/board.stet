@@ -16,7 +16,8 @@ pub ListingIndexes is store.Indexes<Version, Listing> {
 
 pub type Board {
   pub readonly version: Version = 0,  // of the latest change
-  pub readonly listings: store.Table<Version, Listing, store.InMemory, ListingIndexes> = store.Table(),
+  pub readonly listings: store.Table<Version, Listing, store.InMemory, ListingIndexes> =
+    store.Table(),
   stamps: store.Table<Version, u32> = store.Table(),
 }
 

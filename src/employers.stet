@@ -1,18 +1,60 @@
 // The routes with which employers draft ads.
-import json { Json }
-import server/http { Created, Reply, Request, Response, SignedIn }
+import error
+import server/http { Created, Patch, Reply, Request, Response, SignedIn }
 import server/verbs { Verbs }
 import ./job { Job }
-import ./state { Ad, database }
+import ./state { Ad, Draft, State, database }
+import ./views { AdPage, AdView, Paging, view }
 
-pub fn add_routes(edit router: http.Router<Text>) { router.write("POST /ads", draft) }
+pub fn add_routes(edit router: http.Router<Text>) {
+  router.write("POST /ads", draft)
+  router.read("GET /ads", list)
+  router.read("GET /ads/:id", show)
+  router.write("PATCH /ads/:id", revise)
+  router.write("DELETE /ads/:id", delete)
+}
 
-data AdView is Json { id: Text, job: Job }
+// Another employer's ad gets 404, as if it didn't exist.
+fn own_ad(state: State, employer: Str, id: Str) -> Ad {
+  ad = error.found(state.ads.get(id))
+  if ad.employer != employer { fail error.not_found() }
+  ad
+}
 
 fn draft(caller: SignedIn<Text>, request: Request, job: Job) -> Response {
   database.write(request, caller, (state, tx) => {
-    id = tx.new_id()
-    state.ads.insert(id, Ad { employer: tx.user_id, job })
-    Created(AdView { id, job }).respond()
+    (id, ad) = (tx.new_id(), Ad { employer: tx.user_id, draft: Draft { job } })
+    state.ads.insert(id, ad)
+    Created(view(id, ad)).respond()
+  })
+}
+
+// The newest come first.
+fn list(caller: SignedIn<Text>, request: Request, paging: Paging) -> AdPage {
+  database.read(request, state => {
+    own_ads = state.ads.all_with_key(it => it.employer, caller.id).reversed()
+    page = own_ads.page(paging.from, paging.limit, (id, ad) => view(id, ad))
+    AdPage { ads: page.items, next: page.next }
+  })
+}
+
+fn show(caller: SignedIn<Text>, request: Request, id: Str) -> AdView {
+  database.read(request, state => view(id, own_ad(state, caller.id, id)))
+}
+
+fn revise(caller: SignedIn<Text>, request: Request, id: Str, patch: Patch<Job>) -> Response {
+  database.write(request, caller, (state, tx) => {
+    var ad = own_ad(state, tx.user_id, id)
+    ad.draft = ad.draft.revised(patch.applied_to(ad.draft.job))
+    state.ads.put(id, ad)
+    http.json_of(200, view(id, ad))
+  })
+}
+
+fn delete(caller: SignedIn<Text>, request: Request, id: Str) -> Response {
+  database.write(request, caller, (state, tx) => {
+    _ = own_ad(state, tx.user_id, id)
+    state.ads.remove(id)
+    http.empty(204)
   })
 }

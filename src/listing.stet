@@ -48,7 +48,8 @@ pub fn Listing.flag_as_scam(edit self, version: Version) {
 pub fn Listing.follows(self, before: Listing, heard: Version) -> Bool {
   has_same_topic(@job, before.job)
     and (@deadline_corrected > heard
-      or (@deadline_corrected == before.deadline_corrected and @job.deadline == before.job.deadline))
+      or (@deadline_corrected == before.deadline_corrected
+        and @job.deadline == before.job.deadline))
     and (@wording_corrected > heard
       or (@wording_corrected == before.wording_corrected and has_same_wording(@job, before.job)))
     and @status.follows(before.status, heard)

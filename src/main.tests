@@ -3,6 +3,7 @@ import json
 import server/access_test { Customer }
 import server/request_search
 import server/scenarios { TestClient, anonymous, as_user, kill, start }
+import ./job { Job }
 import ./samples { sample_job }
 
 fn with_server(scenario: fn()) { scenarios.run(main, scenario) }
@@ -37,9 +38,35 @@ test "a draft needs an account, a known place and a real date" with scenarios {
   })
 }
 
+// Returns the ad's id.
+fn draft(employer: TestClient, job: Job = sample_job()) -> Text {
+  employer.post("/ads", json.encode(job)).text_at("id")
+}
+
+test "an employer lists, edits and deletes their own drafts, and nobody else's" with scenarios {
+  with_server(() => {
+    (ann, bo) = (sign_up("ann"), sign_up("bo"))
+    (first, second) = (draft(ann), draft(ann))
+    page = ann.get("/ads?limit=1")
+    expect page.text_at("ads.0.id") == second
+    expect ann.get("/ads?limit=1&from={page.text_at("next")}").text_at("ads.0.id") == first
+
+    expect bo.get("/ads").int_at("ads.size") == 0
+    expect bo.get("/ads/{first}").status() == 404
+    expect bo.patch("/ads/{first}", `{"title":"Cook"}`).status() == 404
+    expect bo.delete("/ads/{first}").status() == 404
+
+    expect ann.patch("/ads/{first}", `{"title":""}`).status() == 400
+    expect ann.patch("/ads/{first}", `{"title":"Cook"}`).int_at("revision") == 2
+    expect ann.get("/ads/{first}").json_at("job") == json.encode(sample_job("Cook"))
+    expect ann.delete("/ads/{first}").status() == 204
+    expect ann.get("/ads/{first}").status() == 404
+  })
+}
+
 fn set_up_customer(name: Str) -> Customer {
   (owner, spare) = (sign_up(name), log_in(name))
-  _ = owner.post("/ads", json.encode(sample_job("{name}'s draft")))
+  _ = draft(owner, sample_job("{name}'s draft"))
   Customer { people: [owner], leavers: [(spare, spare.new_request("POST", "/logout", ""))] }
 }
 

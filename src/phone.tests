@@ -44,7 +44,10 @@ pub fn Phone.apply(edit self, body: Str) -> Heard {
   }
 
   (corrected, new) = (whole_ads(update, "corrected"), whole_ads(update, "new"))
-  for (id, _) in corrected { expect @ads.has(id) and not deadlines.any(entry => entry.0 == id) }
+  for (id, _) in corrected {
+    expect @ads.has(id) and not deadlines.any(entry => entry.0 == id)
+  }
+
   for (id, _) in new { expect not @ads.has(id) }
   for (id, job) in corrected + new { @ads[id] = job }
 

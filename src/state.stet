@@ -3,12 +3,20 @@ import server/saved_state { Tx }
 import server/store
 import ./job { Job }
 
-pub data Ad { employer: Text, job: Job }
+// Each edit adds 1 to `revision`, so that a moderator can say which words they're approving.
+pub data Draft { job: Job, revision: Int = 1 }
 
-pub data AdIndexes { drafts_by_employer: store.Index<Text> }
+pub fn Draft.revised(self, job: Job) -> Draft { Draft { job, revision: @revision + 1 } }
+
+pub data Ad { employer: Text, draft: Draft }
+
+pub data AdIndexes { employer: store.Index<Text>, drafts_by_employer: store.Index<Text> }
 
 pub AdIndexes is store.Indexes<Text, Ad> {
-  fn add_keys(edit self, _id: Text, ad: Ad) { @drafts_by_employer.add(ad.employer) }
+  fn add_keys(edit self, _id: Text, ad: Ad) {
+    @employer.add(ad.employer)
+    @drafts_by_employer.add(ad.employer)
+  }
 }
 
 pub type State { pub ads: store.Table<Text, Ad, store.InMemory, AdIndexes> = store.Table() }

@@ -13,7 +13,7 @@ fn is_allowed(user_id: Str, make_edit: fn(edit State)) -> Bool {
 }
 
 fn add_draft(edit state: State, employer: Str, id: Str) {
-  state.ads.put(id, Ad { employer, job: sample_job() })
+  state.ads.put(id, Ad { employer, draft: Draft { job: sample_job() } })
 }
 
 test "an employer can change only their own ads" {
