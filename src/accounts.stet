@@ -1,11 +1,14 @@
 // Signing up and logging in. Anyone who signs up is an employer. Phones need no account.
-import server/http { Anyone, NoLimit, Request, Response, SignedIn }
+import error
+import server/http { Anyone, NoLimit, Request, Response, SignedIn, Staff }
 import server/members
 import server/verbs { Verbs }
-import ./state { database }
+import ./state { admin_role, database, moderator_role }
 
 pub fn add_routes(edit router: http.Router<Text>) {
   router.write("POST /logout", log_out)
+  router.write("PUT /moderators/:name", appoint)
+  router.write("DELETE /moderators/:name", dismiss)
 
   // These hash a password, so they get a longer time limit.
   router.with(members.slow, group => {
@@ -25,4 +28,21 @@ fn log_in(_: Anyone<NoLimit>, request: Request) -> Response {
 
 fn log_out(caller: SignedIn<Text>, request: Request) -> Response {
   members.log_out(request, caller, database)
+}
+
+fn appoint(caller: Staff<Text>, request: Request, name: Str) -> Response {
+  set_role(caller, request, name, moderator_role)
+}
+
+fn dismiss(caller: Staff<Text>, request: Request, name: Str) -> Response {
+  set_role(caller, request, name, 0)
+}
+
+fn set_role(caller: Staff<Text>, request: Request, name: Str, role: Int) -> Response {
+  if caller.role < admin_role { fail error.forbidden(code: "admins_only") }
+  database.write(request, caller, (_, tx) => {
+    member = error.found(tx.members.any_by_name(name))
+    members.set_role(edit tx, member.id, role, members.as_staff(caller), database)
+    http.empty(204)
+  })
 }

@@ -6,7 +6,9 @@ import server/scenarios { TestClient, anonymous, as_user, kill, start }
 import ./job { Job }
 import ./samples { sample_job }
 
-fn with_server(scenario: fn()) { scenarios.run(main, scenario) }
+fn with_server(scenario: fn()) {
+  scenarios.run(main, settings: ["ADMIN_NAME=boss", "ADMIN_PASSWORD=boss password"], scenario)
+}
 
 fn sign_up(name: Str) -> TestClient {
   as_user(name).with_login(anonymous().post("/join", "name={name}&password={name}+password", :form))
@@ -15,6 +17,24 @@ fn sign_up(name: Str) -> TestClient {
 fn log_in(name: Str) -> TestClient {
   as_user(name)
     .with_login(anonymous().post("/login", "name={name}&password={name}+password", :form))
+}
+
+fn new_moderator(name: Str) -> TestClient {
+  moderator = sign_up(name)
+  expect log_in("boss").put("/moderators/{name}", "").status() == 204
+  moderator
+}
+
+test "only an admin appoints and dismisses moderators" with scenarios {
+  with_server(() => {
+    (boss, mo, ann) = (log_in("boss"), new_moderator("mo"), sign_up("ann"))
+    expect ann.put("/moderators/ann", "").status() == 403
+    expect mo.put("/moderators/ann", "").status() == 403
+    expect mo.delete("/moderators/boss").status() == 403
+    expect boss.put("/moderators/nobody", "").status() == 404
+    expect boss.delete("/moderators/boss").status() == 403
+    expect boss.delete("/moderators/mo").status() == 204
+  })
 }
 
 test "a draft is saved once for each idempotency key, even across a crash" with scenarios {
@@ -67,7 +87,12 @@ test "an employer lists, edits and deletes their own drafts, and nobody else's" 
 fn set_up_customer(name: Str) -> Customer {
   (owner, spare) = (sign_up(name), log_in(name))
   _ = draft(owner, sample_job("{name}'s draft"))
-  Customer { people: [owner], leavers: [(spare, spare.new_request("POST", "/logout", ""))] }
+  Customer {
+    people: [owner],
+    staff: [log_in("boss")],
+    staff_only: ["/moderators/*"],
+    leavers: [(spare, spare.new_request("POST", "/logout", ""))],
+  }
 }
 
 test "each route keeps employers apart" with scenarios {

@@ -3,6 +3,10 @@ import server/saved_state { Tx }
 import server/store
 import ./job { Job }
 
+// An employer's role is 0. An admin is a moderator who can also appoint others.
+pub const moderator_role = 1
+pub const admin_role = 2
+
 // Each edit adds 1 to `revision`, so that a moderator can say which words they're approving.
 pub data Draft { job: Job, revision: Int = 1 }
 
