@@ -23,9 +23,9 @@ fn own_ad(state: State, employer: Str, id: Str) -> Ad {
 
 fn draft(caller: SignedIn<Text>, request: Request, job: Job) -> Response {
   database.write(request, caller, (state, tx) => {
-    (id, ad) = (tx.new_id(), Ad { employer: tx.user_id, draft: Draft { job } })
+    (id, ad) = (tx.new_id(), Ad { employer: tx.user_id, stage: :draft(Draft { job }) })
     state.ads.insert(id, ad)
-    Created(view(id, ad)).respond()
+    Created(view(state, id, ad)).respond()
   })
 }
 
@@ -33,27 +33,28 @@ fn draft(caller: SignedIn<Text>, request: Request, job: Job) -> Response {
 fn list(caller: SignedIn<Text>, request: Request, paging: Paging) -> AdPage {
   database.read(request, state => {
     own_ads = state.ads.all_with_key(it => it.employer, caller.id).reversed()
-    page = own_ads.page(paging.from, paging.limit, (id, ad) => view(id, ad))
+    page = own_ads.page(paging.from, paging.limit, (id, ad) => view(state, id, ad))
     AdPage { ads: page.items, next: page.next }
   })
 }
 
 fn show(caller: SignedIn<Text>, request: Request, id: Str) -> AdView {
-  database.read(request, state => view(id, own_ad(state, caller.id, id)))
+  database.read(request, state => view(state, id, own_ad(state, caller.id, id)))
 }
 
 fn revise(caller: SignedIn<Text>, request: Request, id: Str, patch: Patch<Job>) -> Response {
   database.write(request, caller, (state, tx) => {
     var ad = own_ad(state, tx.user_id, id)
-    ad.draft = ad.draft.revised(patch.applied_to(ad.draft.job))
+    current = ad.draft()
+    ad.stage = :draft(current.revised(patch.applied_to(current.job)))
     state.ads.put(id, ad)
-    http.json_of(200, view(id, ad))
+    http.json_of(200, view(state, id, ad))
   })
 }
 
 fn delete(caller: SignedIn<Text>, request: Request, id: Str) -> Response {
   database.write(request, caller, (state, tx) => {
-    _ = own_ad(state, tx.user_id, id)
+    _ = own_ad(state, tx.user_id, id).draft()
     state.ads.remove(id)
     http.empty(204)
   })

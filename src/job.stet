@@ -89,3 +89,6 @@ pub data Job {
 }
 
 pub Job is Json { omits_defaults = true }
+
+// The end of the deadline's day in Nigeria, which is an hour ahead of UTC all year.
+pub fn Job.closes_at(self) -> Moment { @deadline.start_of_day() + 23h }

@@ -1,7 +1,9 @@
 // Publishes job listings to phones with little data. NOTES.md lists what must always hold.
 //
-// - job.stet says what an ad may contain, and state.stet has the stored data and its rules.
-// - accounts.stet and employers.stet have the routes.
+// - job.stet says what an ad may contain. listing.stet and board.stet keep the published ones.
+// - marker.stet says what a phone is owed, and update.stet fits that into its allowance.
+// - state.stet has the stored data, and the rules that every change has to pass.
+// - accounts.stet, employers.stet and moderation.stet have the routes.
 
 import cores
 import settings
@@ -13,11 +15,13 @@ import server/members
 import server/saved_state
 import ./accounts
 import ./employers
+import ./moderation
 import ./state { admin_role, database, moderator_role }
 
 fn add_routes(edit router: http.Router<Text>) {
   accounts.add_routes(edit router)
   employers.add_routes(edit router)
+  moderation.add_routes(edit router)
   router.health("/healthz", () => true)
 }
 

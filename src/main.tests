@@ -1,5 +1,6 @@
 // These tests run the real server on a simulated network, disk and clock.
 import json
+import tasks
 import server/access_test { Customer }
 import server/request_search
 import server/scenarios { TestClient, anonymous, as_user, kill, start }
@@ -84,13 +85,79 @@ test "an employer lists, edits and deletes their own drafts, and nobody else's" 
   })
 }
 
+// Returns the ad's path for moderators.
+fn publish(moderator: TestClient, employer: TestClient, job: Job = sample_job()) -> Text {
+  path = "/moderation/ads/{draft(employer, job)}"
+  expect moderator.post("{path}/publish", `{"revision":1}`).status() == 200
+  path
+}
+
+test "a moderator publishes only the words that they read" with scenarios {
+  with_server(() => {
+    (ann, mo) = (sign_up("ann"), new_moderator("mo"))
+    id = draft(ann)
+    expect mo.get("/moderation/ads").int_at("ads.0.revision") == 1
+    expect ann.patch("/ads/{id}", `{"apply":"Send a fee first"}`).status() == 200
+
+    path = "/moderation/ads/{id}/publish"
+    expect mo.post(path, `{"revision":1}`).contains("revised")
+    expect ann.post(path, `{"revision":2}`).status() == 403
+    expect mo.post(path, `{"revision":2}`).text_at("status") == "live"
+    expect mo.post(path, `{"revision":2}`).status() == 409
+
+    expect ann.get("/ads/{id}").int_at("number") == 1
+    expect ann.patch("/ads/{id}", `{"title":"Cook"}`).status() == 409
+    expect ann.delete("/ads/{id}").status() == 409
+    expect mo.get("/moderation/ads").int_at("ads.size") == 0
+    expect mo.get("/moderation/ads?stage=published").text_at("ads.0.id") == id
+    expect mo.get("/moderation/listings/1").text_at("id") == id
+  })
+}
+
+test "when an edit races with publishing, only one of them happens" with scenarios {
+  with_server(() => {
+    (ann, boss) = (sign_up("ann"), log_in("boss"))
+    id = draft(ann)
+    statuses = simulate(
+      only: [],
+      () => tasks.all(
+        () => ann.patch("/ads/{id}", `{"title":"Cook"}`).status(),
+        () => boss.post("/moderation/ads/{id}/publish", `{"revision":1}`).status(),
+      ),
+    )
+    ad = ann.get("/ads/{id}")
+    outcome = (statuses, ad.text_at("status"), ad.text_at("job.title"))
+    expect outcome is ((200, 409), "draft", "Cook") | ((409, 200), "live", "Driver")
+  })
+}
+
+test "a draft whose deadline has passed isn't published, and can be rejected" with scenarios {
+  with_server(() => {
+    boss = log_in("boss")
+    body = json.encode(sample_job()).replace("03-20", "02-28")
+    path = "/moderation/ads/{sign_up("ann").post("/ads", body).text_at("id")}"
+    expect boss.post("{path}/publish", `{"revision":1}`).contains("deadline_passed")
+    expect boss.delete(path).status() == 204
+    expect boss.get(path).status() == 404
+  })
+}
+
+test "a dismissed moderator can't moderate" with scenarios {
+  with_server(() => {
+    mo = new_moderator("mo")
+    expect log_in("boss").delete("/moderators/mo").status() == 204
+    expect mo.post("/moderation/ads/{draft(mo)}/publish", `{"revision":1}`).status() == 403
+  })
+}
+
 fn set_up_customer(name: Str) -> Customer {
   (owner, spare) = (sign_up(name), log_in(name))
   _ = draft(owner, sample_job("{name}'s draft"))
+  _ = publish(log_in("boss"), owner, sample_job("Public ad"))
   Customer {
     people: [owner],
     staff: [log_in("boss")],
-    staff_only: ["/moderators/*"],
+    staff_only: ["/moderators/*", "/moderation/*"],
     leavers: [(spare, spare.new_request("POST", "/logout", ""))],
   }
 }

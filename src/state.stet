@@ -1,7 +1,10 @@
 // The stored data, and the rules that every change to it has to pass.
+import error
 import server/saved_state { Tx }
 import server/store
+import ./board { Board }
 import ./job { Job }
+import ./listing { Version }
 
 // An employer's role is 0. An admin is a moderator who can also appoint others.
 pub const moderator_role = 1
@@ -12,18 +15,45 @@ pub data Draft { job: Job, revision: Int = 1 }
 
 pub fn Draft.revised(self, job: Job) -> Draft { Draft { job, revision: @revision + 1 } }
 
-pub data Ad { employer: Text, draft: Draft }
+// Once an ad is published, its words are kept only on the board, under its listing's number.
+pub type Stage = draft(Draft) | published(Version)
 
-pub data AdIndexes { employer: store.Index<Text>, drafts_by_employer: store.Index<Text> }
+pub data Ad { employer: Text, stage: Stage }
+
+pub data AdIndexes {
+  employer: store.Index<Text>,
+  drafts_by_employer: store.Index<Text>,
+  stage: store.Index<Text>,
+  number: store.Index<Version>,
+}
 
 pub AdIndexes is store.Indexes<Text, Ad> {
   fn add_keys(edit self, _id: Text, ad: Ad) {
     @employer.add(ad.employer)
-    @drafts_by_employer.add(ad.employer)
+    match ad.stage {
+      :draft(_) => {
+        @stage.add("draft")
+        @drafts_by_employer.add(ad.employer)
+      }
+      :published(number) => {
+        @stage.add("published")
+        @number.add_unique(number)
+      }
+    }
   }
 }
 
-pub type State { pub ads: store.Table<Text, Ad, store.InMemory, AdIndexes> = store.Table() }
+// Fails with 409 if it has been published.
+pub fn Ad.draft(self) -> Draft {
+  :draft(draft) = @stage else fail error.conflict("It's no longer a draft.", code: "not_a_draft")
+  draft
+}
+
+pub type State {
+  pub ads: store.Table<Text, Ad, store.InMemory, AdIndexes> = store.Table(),
+  pub board: Board = Board(),
+}
+
 pub State is store.Tables
 
 pub const database = saved_state.Database<State>.new()
@@ -32,11 +62,21 @@ pub State is saved_state.Stored {
   keeps_members = true
 
   fn rules(before: State, after: State, edit tx: Tx) {
-    State { ads } = after  // A new table won't compile until it's listed here.
+    State { ads, board } = after  // A new table won't compile until it's listed here.
+    is_moderator = tx.role >= moderator_role
 
-    only_own_ads = ads.all_old_rows(before.ads, ad => ad.employer == tx.user_id)
-      and ads.all_new_values(before.ads, ad => ad.employer, employer => employer == tx.user_id)
-    tx.guard_rule("an employer can change only their own ads", only_own_ads)
+    only_own_drafts = ads.all_changes(before.ads, (_, was, now) => {
+      is_absent_or_draft_of(tx.user_id, was) and is_absent_or_draft_of(tx.user_id, now)
+    })
+
+    tx.guard_rule("an employer can change only their own drafts", is_moderator or only_own_drafts)
+
+    is_board_untouched = board.listings.all_changes(before.board.listings, (_, _, _) => false)
+    tx.guard_rule(
+      "only a moderator changes what phones are sent",
+      is_moderator or is_board_untouched,
+    )
+    tx.guard_rule("phones can be told of every change", board.follows(before.board))
 
     // Anyone may sign up, so one account mustn't be able to fill the server.
     within_quota = ads.all_new_values(
@@ -50,4 +90,9 @@ pub State is saved_state.Stored {
       message: "You have 200 drafts waiting. Delete one first.",
     )
   }
+}
+
+fn is_absent_or_draft_of(employer: Str, row: Ad?) -> Bool {
+  ad = row else return true
+  ad.employer == employer and ad.stage is :draft(_)
 }

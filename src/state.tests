@@ -2,25 +2,41 @@
 // would notice if a rule were weakened or removed.
 import ./samples { sample_job }
 
-// Returns whether the rules let `user_id` make this edit, when Ann has one draft.
-fn is_allowed(user_id: Str, make_edit: fn(edit State)) -> Bool {
+// Returns whether the rules let `user_id` make this edit, when Ann has a draft and a live ad.
+fn is_allowed(user_id: Str, role: Int = 0, make_edit: fn(edit State)) -> Bool {
   var before = State {}
   add_draft(edit before, "ann", "draft")
-  var after = copy before, tx = saved_state.fake_tx(user_id, Moment.epoch())
+  before.ads.put("live", Ad {
+    employer: "ann",
+    stage: :published(before.board.publish(sample_job())),
+  })
+
+  var after = copy before, tx = saved_state.fake_tx(user_id, Moment.epoch(), role)
   make_edit(edit after)
   saved_state.run_rules(before, after, edit tx)
   tx.broken_rule is none
 }
 
 fn add_draft(edit state: State, employer: Str, id: Str) {
-  state.ads.put(id, Ad { employer, draft: Draft { job: sample_job() } })
+  state.ads.put(id, Ad { employer, stage: :draft(Draft { job: sample_job() }) })
 }
 
-test "an employer can change only their own ads" {
+test "an employer can change only their own drafts" {
   expect is_allowed("ann", state => state.ads.remove("draft"))
   expect not is_allowed("bo", state => state.ads.remove("draft"))
   expect not is_allowed("bo", state => add_draft(edit state, "ann", "forged"))
   expect not is_allowed("bo", state => add_draft(edit state, "bo", "draft"))
+  expect not is_allowed("ann", state => state.ads.remove("live"))
+}
+
+test "only a moderator changes what phones are sent" {
+  role = each(0, moderator_role)
+  expect is_allowed("ann", role, state => { _ = state.board.publish(sample_job()) }) == (role > 0)
+  expect is_allowed("ann", role, state => state.board.withdraw(1, :closed)) == (role > 0)
+}
+
+test "phones can be told of every change" {
+  expect not is_allowed("mo", moderator_role, state => { state.board = Board() })
 }
 
 test "an employer has at most 200 drafts" {

@@ -2,12 +2,49 @@
 import json { Json }
 import server/http
 import ./job { Job }
-import ./state { Ad }
+import ./listing { Status, Version }
+import ./state { Ad, State }
 
-pub data AdView is Json { id: Text, employer: Text, revision: Int, job: Job }
+// A draft has a `revision`, and any other ad has the `number` that phones know it by.
+pub data AdView is Json {
+  id: Text,
+  employer: Text,
+  status: Text,
+  revision: Int? = none,
+  number: Version? = none,
+  job: Job,
+}
 
-pub fn view(id: Str, ad: Ad) -> AdView {
-  AdView { id, employer: ad.employer, revision: ad.draft.revision, job: ad.draft.job }
+pub fn view(state: State, id: Str, ad: Ad) -> AdView {
+  match ad.stage {
+    :draft(draft) => {
+      AdView {
+        id,
+        employer: ad.employer,
+        status: "draft",
+        revision: draft.revision,
+        job: draft.job,
+      }
+    }
+    :published(number) => {
+      listing = state.board.listing(number)
+      AdView {
+        id,
+        employer: ad.employer,
+        status: name_of(listing.status),
+        number,
+        job: listing.job,
+      }
+    }
+  }
+}
+
+fn name_of(status: Status) -> Text {
+  match status {
+    :live => "live"
+    :withdrawn(_, ending) => ending.name
+    :scam(_, _) => "scam"
+  }
 }
 
 pub type PageSize = Int where 1 <= it <= 200

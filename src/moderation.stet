@@ -1,0 +1,72 @@
+// The routes with which moderators decide what phones are sent.
+import error
+import json { Json }
+import server/http { Request, Response, Staff }
+import server/verbs { Verbs }
+import ./job { Job }
+import ./listing { Version }
+import ./state { database }
+import ./views { AdPage, AdView, Paging, view }
+
+pub fn add_routes(edit router: http.Router<Text>) {
+  router.read("GET /moderation/ads", list)
+  router.read("GET /moderation/ads/:id", show)
+  router.read("GET /moderation/listings/:number", show_listing)
+  router.write("POST /moderation/ads/:id/publish", publish)
+  router.write("DELETE /moderation/ads/:id", reject)
+}
+
+type WantedStage = draft | published
+data Wanted is http.Query { stage: WantedStage = :draft }
+
+// The oldest come first, since they've waited longest.
+fn list(_: Staff<Text>, request: Request, wanted: Wanted, paging: Paging) -> AdPage {
+  database.read(request, state => {
+    ads = state.ads.all_with_key(it => it.stage, wanted.stage.name)
+    page = ads.page(paging.from, paging.limit, (id, ad) => view(state, id, ad))
+    AdPage { ads: page.items, next: page.next }
+  })
+}
+
+fn show(_: Staff<Text>, request: Request, id: Str) -> AdView {
+  database.read(request, state => view(state, id, error.found(state.ads.get(id))))
+}
+
+// A job seeker who reports a scam knows it only by its number.
+fn show_listing(_: Staff<Text>, request: Request, number: Version) -> AdView {
+  database.read(request, state => {
+    (id, ad) = error.found(state.ads.find(it => it.number, number))
+    view(state, id, ad)
+  })
+}
+
+data Approval is Json { revision: Int }
+
+fn publish(caller: Staff<Text>, request: Request, id: Str, approval: Approval) -> Response {
+  database.write(request, caller, (state, tx) => {
+    var ad = error.found(state.ads.get(id))
+    draft = ad.draft()
+    if draft.revision != approval.revision {
+      fail error.conflict("The draft has changed. Read it again.", code: "revised")
+    }
+
+    check_open(draft.job, tx.now)
+    ad.stage = :published(state.board.publish(draft.job))
+    state.ads.put(id, ad)
+    http.json_of(200, view(state, id, ad))
+  })
+}
+
+fn check_open(job: Job, now: Moment) {
+  if now >= job.closes_at() {
+    fail error.conflict("Its deadline has passed.", code: "deadline_passed")
+  }
+}
+
+fn reject(caller: Staff<Text>, request: Request, id: Str) -> Response {
+  database.write(request, caller, (state, _) => {
+    _ = error.found(state.ads.get(id)).draft()
+    state.ads.remove(id)
+    http.empty(204)
+  })
+}
