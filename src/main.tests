@@ -142,6 +142,42 @@ test "a draft whose deadline has passed isn't published, and can be rejected" wi
   })
 }
 
+test "a moderator corrects a draft or a live ad, but not to a deadline that has passed"
+    with scenarios {
+  with_server(() => {
+    (ann, boss) = (sign_up("ann"), log_in("boss"))
+    expect boss.patch("/moderation/ads/{draft(ann)}", `{"title":"Cook"}`).int_at("revision") == 2
+
+    path = publish(boss, ann)
+    expect boss.patch(path, `{"title":"Cook"}`).int_at("number") == 1
+    expect boss.patch(path, `{"deadline":"2027-02-28"}`).contains("deadline_passed")
+    expect boss.patch(path, `{"place":"kano"}`).int_at("number") == 4
+    expect boss.get(path).json_at("job") == json.encode(Job { ..sample_job("Cook"), place: :kano })
+  })
+}
+
+test "a withdrawal is final, though it may turn out to be for a scam" with scenarios {
+  with_server(() => {
+    (ann, boss) = (sign_up("ann"), log_in("boss"))
+    expect boss.post("/moderation/ads/{draft(ann)}/withdraw", `{"reason":"scam"}`).status() == 409
+
+    path = publish(boss, ann)
+    for (reason, status) in [
+      ("closed", "closed"),
+      ("closed", "closed"),
+      ("scam", "scam"),
+      ("closed", "scam"),
+    ] {
+      expect boss.post("{path}/withdraw", json.object().put("reason", reason).finish())
+          .text_at("status")
+        == status
+      expect boss.patch(path, `{"title":"Cook"}`).status() == 409
+      expect boss.post("{path}/publish", `{"revision":1}`).status() == 409
+      expect boss.delete(path).status() == 409
+    }
+  })
+}
+
 test "a dismissed moderator can't moderate" with scenarios {
   with_server(() => {
     mo = new_moderator("mo")

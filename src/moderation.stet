@@ -1,7 +1,7 @@
 // The routes with which moderators decide what phones are sent.
 import error
 import json { Json }
-import server/http { Request, Response, Staff }
+import server/http { Patch, Request, Response, Staff }
 import server/verbs { Verbs }
 import ./job { Job }
 import ./listing { Version }
@@ -14,6 +14,8 @@ pub fn add_routes(edit router: http.Router<Text>) {
   router.read("GET /moderation/listings/:number", show_listing)
   router.write("POST /moderation/ads/:id/publish", publish)
   router.write("DELETE /moderation/ads/:id", reject)
+  router.write("PATCH /moderation/ads/:id", correct)
+  router.write("POST /moderation/ads/:id/withdraw", withdraw)
 }
 
 type WantedStage = draft | published
@@ -68,5 +70,48 @@ fn reject(caller: Staff<Text>, request: Request, id: Str) -> Response {
     _ = error.found(state.ads.get(id)).draft()
     state.ads.remove(id)
     http.empty(204)
+  })
+}
+
+fn correct(caller: Staff<Text>, request: Request, id: Str, patch: Patch<Job>) -> Response {
+  database.write(request, caller, (state, tx) => {
+    var ad = error.found(state.ads.get(id))
+    ad.stage = match ad.stage {
+      :draft(draft) => :draft(draft.revised(patch.applied_to(draft.job)))
+      :published(number) => {
+        listing = state.board.listing(number)
+        if listing.status is not :live {
+          fail error.conflict("It's been withdrawn.", code: "withdrawn")
+        }
+
+        job = patch.applied_to(listing.job)
+        check_open(job, tx.now)
+        :published(state.board.correct(number, job))
+      }
+    }
+
+    state.ads.put(id, ad)
+    http.json_of(200, view(state, id, ad))
+  })
+}
+
+type Reason = scam | closed
+data Withdrawal is Json { reason: Reason }
+
+// Withdrawing an ad again does nothing, unless it has now turned out to be a scam.
+fn withdraw(caller: Staff<Text>, request: Request, id: Str, withdrawal: Withdrawal) -> Response {
+  database.write(request, caller, (state, tx) => {
+    tx.allow_when_full()
+    ad = error.found(state.ads.get(id))
+    :published(number) =
+      ad.stage else fail error.conflict("It's still a draft.", code: "not_published")
+    match withdrawal.reason {
+      :scam => state.board.flag_as_scam(number)
+      :closed => if state.board.listing(number).status is :live {
+        state.board.withdraw(number, :closed)
+      }
+    }
+
+    http.json_of(200, view(state, id, ad))
   })
 }
