@@ -3,7 +3,7 @@
 // - job.stet says what an ad may contain. listing.stet and board.stet keep the published ones.
 // - marker.stet says what a phone is owed, and update.stet fits that into its allowance.
 // - state.stet has the stored data, and the rules that every change has to pass.
-// - accounts.stet, employers.stet and moderation.stet have the routes.
+// - accounts.stet, employers.stet, moderation.stet and phones.stet have the routes.
 
 import cores
 import settings
@@ -16,12 +16,14 @@ import server/saved_state
 import ./accounts
 import ./employers
 import ./moderation
+import ./phones
 import ./state { admin_role, database, moderator_role }
 
 fn add_routes(edit router: http.Router<Text>) {
   accounts.add_routes(edit router)
   employers.add_routes(edit router)
   moderation.add_routes(edit router)
+  phones.add_routes(edit router)
   router.health("/healthz", () => true)
 }
 

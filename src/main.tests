@@ -3,8 +3,9 @@ import json
 import tasks
 import server/access_test { Customer }
 import server/request_search
-import server/scenarios { TestClient, anonymous, as_user, kill, start }
+import server/scenarios { Reply, TestClient, anonymous, as_user, kill, power_loss, start }
 import ./job { Job }
+import ./phone { Heard, Phone }
 import ./samples { sample_job }
 
 fn with_server(scenario: fn()) {
@@ -183,6 +184,102 @@ test "a dismissed moderator can't moderate" with scenarios {
     mo = new_moderator("mo")
     expect log_in("boss").delete("/moderators/mo").status() == 204
     expect mo.post("/moderation/ads/{draft(mo)}/publish", `{"revision":1}`).status() == 403
+  })
+}
+
+fn Phone.ask(self, query: Str) -> Reply {
+  anonymous().get("/updates?{query}&marker={@marker else ""}")
+}
+
+fn Phone.visit(edit self, query: Str = "bytes=2000") -> Heard { @apply(@ask(query).body) }
+
+fn Phone.titles(self) -> List<Text> { @ads.map((_, job) => job.title).sorted() }
+
+test "a phone is sent only published ads that match its interests" with scenarios {
+  with_server(() => {
+    (ann, boss) = (sign_up("ann"), log_in("boss"))
+    _ = draft(ann, sample_job("Unreviewed"))
+    _ = publish(boss, ann)
+    _ = publish(boss, ann, Job { ..sample_job("Nurse"), field: :health })
+    _ = publish(boss, ann, Job { ..sample_job("Rider"), place: :kano })
+
+    var phone = Phone {}
+    expect not phone.visit("bytes=2000&place=lagos&place=ogun&field=transport").more
+    expect phone.titles() == ["Driver"]
+    expect phone.visit("bytes=2000&field=transport").changes == 1
+    expect phone.titles() == ["Driver", "Rider"]
+    expect phone.ask("bytes=200").header("cache-control") == "no-store"
+  })
+}
+
+test "an allowance under 200 is refused, as is an unknown interest" with scenarios {
+  with_server(() => {
+    for query in [
+      "place=oyo", "bytes=199", "bytes=-1", "bytes=500&place=accra", "bytes=500&field=x",
+    ] {
+      expect Phone {}.ask(query).status() == 400
+    }
+
+    for query in ["bytes=200", "bytes={Int.max_value()}"] {
+      expect Phone {}.ask(query).status() == 200
+    }
+  })
+}
+
+test "a withdrawal whose reply was lost is sent again, even after a power failure" with scenarios {
+  with_server(() => {
+    (ann, boss) = (sign_up("ann"), log_in("boss"))
+    scam = publish(boss, ann, sample_job("Easy money"))
+    var phone = Phone {}
+    _ = phone.visit()
+    _ = publish(boss, ann, Job {
+      ..sample_job(),
+      details: "This is too long to fit beside the scam.",
+    })
+
+    expect boss.post("{scam}/withdraw", `{"reason":"scam"}`).status() == 200
+
+    lost = phone.ask("bytes=200")
+    expect lost.bytes().size <= 200
+    power_loss()
+    start([])
+    expect phone.ask("bytes=200").body == lost.body
+    expect phone.visit("bytes=200") is Heard { scams: [1], new: 0, more: true, reset: false, .. }
+    expect not phone.visit().more and phone.titles() == ["Driver"]
+  })
+}
+
+// This runs many times, with a crash, a power loss or a bad disk at each write in turn.
+test "whatever fails while moderators work, a phone ends up with what they were told"
+    with scenarios {
+  with_server(() => {
+    (ann, boss) = (sign_up("ann"), log_in("boss"))
+    (scam, moved) =
+      (publish(boss, ann, sample_job("Scam")), publish(boss, ann, sample_job("Moved")))
+    added = "/moderation/ads/{draft(ann, sample_job("Added"))}"
+    var phone = Phone {}
+    _ = phone.visit()
+
+    (withdrawal, correction, publication, update) = simulate(
+      () => tasks.all(
+        () => boss.post("{scam}/withdraw", `{"reason":"scam"}`),
+        () => boss.patch(moved, `{"place":"kano"}`),
+        () => boss.post("{added}/publish", `{"revision":1}`),
+        () => phone.ask("bytes=300"),
+      )
+    )
+
+    if update.end is :status(200) { _ = phone.apply(update.body) }
+    expect phone.visit() is Heard { more: false, reset: false, .. }
+    if withdrawal.end is :status(200) { expect not phone.titles().has("Scam") }
+    if correction.end is :status(200) { expect phone.ads.any((_, job) => job.place is :kano) }
+    if publication.end is :status(200) { expect phone.titles().has("Added") }
+
+    live = [boss.get(scam), boss.get(moved), boss.get(added)].filter(
+      ad => ad.text_at("status") == "live"
+    )
+    expect phone.ads
+      == Map.of(live, ad => (ad.int_at("number"), json.decode<Job>(ad.json_at("job"))))
   })
 }
 

@@ -13,7 +13,9 @@ import ./marker_text
 const envelope_size = 170
 
 // The least leaves room for a withdrawal or a deadline beside the envelope.
-pub type Allowance = Int where 200 <= it <= 65_536
+pub const least_allowance = 200
+pub const most_allowance = 65_536
+pub type Allowance = Int where least_allowance <= it <= most_allowance
 
 pub data Ad { id: Version, job: format.Flat<Job> }
 

@@ -1,0 +1,29 @@
+// The one route that phones call. It only reads, so asking again after a lost reply is always safe.
+import server/http { Anyone, Request, Response }
+import server/verbs { Verbs }
+import ./interests { Interests }
+import ./job { Field, Place }
+import ./state { database }
+import ./update { least_allowance, most_allowance }
+
+pub fn add_routes(edit router: http.Router<Text>) { router.read("GET /updates", send_update) }
+
+type Affordable = Int where it >= least_allowance
+
+data Visit is http.Query {
+  marker: Text?,
+  place: List<Place> = [],
+  field: List<Field> = [],
+  bytes: Affordable,
+}
+
+fn send_update(_: Anyone, request: Request, visit: Visit) -> Response {
+  // A phone that can afford more than one update holds gets the rest by asking again.
+  allowance = min(visit.bytes, most_allowance)
+  interests = Interests.of(visit.place, visit.field)
+  body =
+    database.read(request, state => update.body(state.board, visit.marker, interests, allowance))
+
+  // A carrier's cache would answer the same marker with an old update, and hide a withdrawal.
+  http.json(200, body).header("cache-control", "no-store")
+}
