@@ -4,10 +4,11 @@ import ./job { Job }
 import ./listing { Ending, Listing, Version, has_same_topic }
 import ./marker { Lane, version_in }
 
-pub data ListingIndexes { turn: store.Index<(Int, Version)> }
+pub data ListingIndexes { turn: store.Index<(Int, Version)>, closes: store.Due }
 
 pub ListingIndexes is store.Indexes<Version, Listing> {
   fn add_keys(edit self, number: Version, listing: Listing) {
+    if listing.status is :live { @closes.add(listing.job.closes_at()) }
     for lane in Lane.all {
       if version_in(lane, number, listing) is some(version) { @turn.add((Int(lane), version)) }
     }
@@ -85,6 +86,11 @@ pub fn Board.flag_as_scam(edit self, number: Version) {
     @listings.put(current, listing)
     next = listing.replaces
   }
+}
+
+// Whether a listing's deadline has passed, and it has yet to be withdrawn for that.
+pub fn Board.has_overdue(self, now: Moment) -> Bool {
+  @listings.all_by(it => it.closes.index).through(now).count() > 0
 }
 
 // Whether phones can be told of all that has changed since `before`.

@@ -4,6 +4,7 @@
 // - marker.stet says what a phone is owed, and update.stet fits that into its allowance.
 // - state.stet has the stored data, and the rules that every change has to pass.
 // - accounts.stet, employers.stet, moderation.stet and phones.stet have the routes.
+// - expiry.stet withdraws ads at their deadlines.
 
 import cores
 import settings
@@ -15,6 +16,7 @@ import server/members
 import server/saved_state
 import ./accounts
 import ./employers
+import ./expiry
 import ./moderation
 import ./phones
 import ./state { admin_role, database, moderator_role }
@@ -24,6 +26,7 @@ fn add_routes(edit router: http.Router<Text>) {
   employers.add_routes(edit router)
   moderation.add_routes(edit router)
   phones.add_routes(edit router)
+  expiry.add_job(edit router)
   router.health("/healthz", () => true)
 }
 

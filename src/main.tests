@@ -3,10 +3,12 @@ import json
 import tasks
 import server/access_test { Customer }
 import server/request_search
-import server/scenarios { Reply, TestClient, anonymous, as_user, kill, power_loss, start }
+import server/scenarios {
+  Reply, TestClient, anonymous, as_user, becomes_true, kill, move_clock, power_loss, start,
+}
 import ./job { Job }
 import ./phone { Heard, Phone }
-import ./samples { sample_job }
+import ./samples { march, sample_job }
 
 fn with_server(scenario: fn()) {
   scenarios.run(main, settings: ["ADMIN_NAME=boss", "ADMIN_PASSWORD=boss password"], scenario)
@@ -246,6 +248,28 @@ test "a withdrawal whose reply was lost is sent again, even after a power failur
     expect phone.ask("bytes=200").body == lost.body
     expect phone.visit("bytes=200") is Heard { scams: [1], new: 0, more: true, reset: false, .. }
     expect not phone.visit().more and phone.titles() == ["Driver"]
+  })
+}
+
+test "an ad is withdrawn when its deadline ends in Nigeria, unless that was extended"
+    with scenarios {
+  with_server(() => {
+    (ann, boss) = (sign_up("ann"), log_in("boss"))
+    ending = publish(boss, ann, Job { ..sample_job("Ending"), deadline: march(1) })
+    extended = publish(boss, ann, Job { ..sample_job("Extended"), deadline: march(1) })
+    expect boss.patch(extended, `{"deadline":"9999-12-31"}`).status() == 200
+
+    var phone = Phone {}
+    move_clock(13h + 59m)  // It was just after 10:00 in Lagos.
+    expect phone.visit().new == 2
+
+    // The deadline passes while the server is down.
+    kill()
+    move_clock(1m)
+    start([])
+    expect becomes_true(5s, () => boss.get(ending).text_at("status") == "expired")
+    expect phone.visit() is Heard { withdrawn: [1], more: false, .. }
+    expect phone.titles() == ["Extended"]
   })
 }
 

@@ -75,7 +75,13 @@ fn Seeker.wants(self, job: Job) -> Bool {
 
 // Asks for an update, applies it and checks the rules.
 fn Seeker.visit(edit self, world: World, allowance: Int) -> Heard {
-  body = update.body(world.board, @phone.marker, Interests.of(@places, @fields), allowance)
+  body = update.body(
+    world.board,
+    @phone.marker,
+    Interests.of(@places, @fields),
+    allowance,
+    Moment.epoch(),
+  )
   heard = @phone.apply(body)
   expect body.size <= allowance
   expect heard.scams.all(id => world.scams.has(id))

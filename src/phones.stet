@@ -21,8 +21,11 @@ fn send_update(_: Anyone, request: Request, visit: Visit) -> Response {
   // A phone that can afford more than one update holds gets the rest by asking again.
   allowance = min(visit.bytes, most_allowance)
   interests = Interests.of(visit.place, visit.field)
-  body =
-    database.read(request, state => update.body(state.board, visit.marker, interests, allowance))
+  now = Clock.now()
+  body = database.read(
+    request,
+    state => update.body(state.board, visit.marker, interests, allowance, now),
+  )
 
   // A carrier's cache would answer the same marker with an old update, and hide a withdrawal.
   http.json(200, body).header("cache-control", "no-store")

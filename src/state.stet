@@ -4,7 +4,7 @@ import server/saved_state { Tx }
 import server/store
 import ./board { Board }
 import ./job { Job }
-import ./listing { Version }
+import ./listing { Listing, Version }
 
 // An employer's role is 0. An admin is a moderator who can also appoint others.
 pub const moderator_role = 1
@@ -71,10 +71,13 @@ pub State is saved_state.Stored {
 
     tx.guard_rule("an employer can change only their own drafts", is_moderator or only_own_drafts)
 
-    is_board_untouched = board.listings.all_changes(before.board.listings, (_, _, _) => false)
+    only_expiries = board.listings.all_changes(before.board.listings, (_, was, now) => {
+      was is some(earlier) and now is some(later) and is_expiry(earlier, later, tx.now)
+    })
+
     tx.guard_rule(
-      "only a moderator changes what phones are sent",
-      is_moderator or is_board_untouched,
+      "only a moderator or a deadline changes what phones are sent",
+      is_moderator or only_expiries,
     )
     tx.guard_rule("phones can be told of every change", board.follows(before.board))
 
@@ -95,4 +98,8 @@ pub State is saved_state.Stored {
 fn is_absent_or_draft_of(employer: Str, row: Ad?) -> Bool {
   ad = row else return true
   ad.employer == employer and ad.stage is :draft(_)
+}
+
+fn is_expiry(was: Listing, now: Listing, time: Moment) -> Bool {
+  now.status is :withdrawn(_, :expired) and now.job == was.job and time >= was.job.closes_at()
 }

@@ -3,7 +3,12 @@
 import ./samples { sample_job }
 
 // Returns whether the rules let `user_id` make this edit, when Ann has a draft and a live ad.
-fn is_allowed(user_id: Str, role: Int = 0, make_edit: fn(edit State)) -> Bool {
+fn is_allowed(
+  user_id: Str,
+  role: Int = 0,
+  now: Moment = Moment.epoch(),
+  make_edit: fn(edit State),
+) -> Bool {
   var before = State {}
   add_draft(edit before, "ann", "draft")
   before.ads.put("live", Ad {
@@ -11,7 +16,7 @@ fn is_allowed(user_id: Str, role: Int = 0, make_edit: fn(edit State)) -> Bool {
     stage: :published(before.board.publish(sample_job())),
   })
 
-  var after = copy before, tx = saved_state.fake_tx(user_id, Moment.epoch(), role)
+  var after = copy before, tx = saved_state.fake_tx(user_id, now, role)
   make_edit(edit after)
   saved_state.run_rules(before, after, edit tx)
   tx.broken_rule is none
@@ -29,10 +34,17 @@ test "an employer can change only their own drafts" {
   expect not is_allowed("ann", state => state.ads.remove("live"))
 }
 
-test "only a moderator changes what phones are sent" {
+test "only a moderator or a deadline changes what phones are sent" {
   role = each(0, moderator_role)
   expect is_allowed("ann", role, state => { _ = state.board.publish(sample_job()) }) == (role > 0)
   expect is_allowed("ann", role, state => state.board.withdraw(1, :closed)) == (role > 0)
+
+  closes_at = sample_job().closes_at()
+  expect is_allowed("", now: closes_at, state => state.board.withdraw(1, :expired))
+  expect not is_allowed("", now: closes_at - 1ms, state => state.board.withdraw(1, :expired))
+  expect not is_allowed("", now: closes_at, state => {
+    _ = state.board.correct(1, sample_job("Cook"))
+  })
 }
 
 test "phones can be told of every change" {

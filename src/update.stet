@@ -37,22 +37,35 @@ pub Update is Json { omits_defaults = true }
 
 data Change { turn: Turn, number: Version, job: Job }
 
-// The first changes that a phone is owed, and the one after them if there are more.
-data Batch { changes: List<Change>, next: Change? = none }
+// Where an update stops, and the size of the change that's waiting there.
+data Stop { turn: Turn, size: Int }
+
+// The first changes that a phone is owed. There's no stop if they're all of them.
+data Batch { changes: List<Change>, stop: Stop? = none }
 
 // Returns the body of the update for a phone that last received the marker `last`.
-pub fn body(board: Board, last: Str?, interests: Interests, allowance: Allowance) -> Text {
+pub fn body(
+  board: Board,
+  last: Str?,
+  interests: Interests,
+  allowance: Allowance,
+  now: Moment,
+) -> Text {
   claim result.size <= allowance
 
   known = resume(board, last, interests)
   marker = known else Marker.empty(interests, board.version)
-  var batch = gather(board, marker, allowance)
+
+  // An ad's withdrawal is saved a moment after its deadline, or later if the server was down. It's
+  // owed already, so new ads wait for it, and no phone is told that it's caught up.
+  var batch = gather(board, marker, allowance, holds_new_ads: board.has_overdue(now))
 
   // The marker's own size depends on where the batch ends, so measure the finished text.
   loop {
     text = json.encode(Update { ..batch.update(board, marker, allowance), reset: known is none })
     if text.size <= allowance { return text }
-    batch.next = batch.changes.pop() else panic("an empty update fits the least allowance")
+    left_out = batch.changes.pop() else panic("an empty update fits the least allowance")
+    batch.stop = left_out.as_stop()
   }
 }
 
@@ -63,9 +76,13 @@ fn resume(board: Board, last: Str?, interests: Interests) -> Marker? {
 
 // Takes owed changes in turn, until they alone would overflow the allowance. A listing is in a
 // lane only once, as it now stands, which is what collapses all the changes that were missed.
-fn gather(board: Board, marker: Marker, allowance: Allowance) -> Batch {
+fn gather(board: Board, marker: Marker, allowance: Allowance, holds_new_ads: Bool) -> Batch {
   var changes = List<Change>(), size = 0
   for lane in Lane.all {
+    if lane is :new and holds_new_ads {
+      return Batch { changes, stop: Stop { turn: Turn { lane, version: 0 }, size: 0 } }
+    }
+
     unheard =
       board.listings.all_by(it => it.turn).under(Int(lane)).after((Int(lane), marker.heard(lane)))
     for row in unheard {
@@ -79,7 +96,7 @@ fn gather(board: Board, marker: Marker, allowance: Allowance) -> Batch {
         size -= change.deadline_size()  // The corrected ad takes its place.
       }
 
-      if size > allowance { return Batch { changes, next: change } }
+      if size > allowance { return Batch { changes, stop: change.as_stop() } }
       changes.push(change)
     }
   }
@@ -89,12 +106,12 @@ fn gather(board: Board, marker: Marker, allowance: Allowance) -> Batch {
 
 fn Batch.update(self, board: Board, marker: Marker, allowance: Allowance) -> Update {
   var update = Update {
-    more: @next is not none,
-    marker: marker_text.write(marker.advanced(@next?.turn, board.version), board),
+    more: @stop is not none,
+    marker: marker_text.write(marker.advanced(@stop?.turn, board.version), board),
   }
 
-  if @next is some(next) and envelope_size + next.size() > allowance {
-    update.needs = envelope_size + next.size()
+  if @stop is some(stop) and envelope_size + stop.size > allowance {
+    update.needs = envelope_size + stop.size
   }
 
   for change in @changes {
@@ -113,6 +130,8 @@ fn Batch.update(self, board: Board, marker: Marker, allowance: Allowance) -> Upd
   update.deadlines.retain(((number, _)) => not corrected.has(number))
   update
 }
+
+fn Change.as_stop(self) -> Stop { Stop { turn: @turn, size: @size() } }
 
 fn Change.ad(self) -> Ad { Ad { id: @number, job: format.Flat(@job) } }
 

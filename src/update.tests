@@ -1,7 +1,7 @@
 import ./samples { march, sample_job }
 
 fn ask(board: Board, last: Str?, allowance: Allowance = 65_536) -> Update {
-  json.decode<Update>(body(board, last, Interests {}, allowance))
+  json.decode<Update>(body(board, last, Interests {}, allowance, Moment.epoch()))
 }
 
 fn ids(ads: [Ad]) -> List<Version> { ads.map(ad => ad.id) }
@@ -16,7 +16,8 @@ test "a phone that's caught up is sent only its marker" {
   board = board_with(2)
   first = ask(board, none)
   expect first.reset and ids(first.new) == [1, 2] and not first.more
-  expect body(board, first.marker, Interests {}, 200) == "\{\"marker\":\"{first.marker}\"}"
+  expect body(board, first.marker, Interests {}, 200, Moment.epoch())
+    == "\{\"marker\":\"{first.marker}\"}"
 }
 
 test "a marker that can't be read starts the phone again" {
@@ -77,12 +78,27 @@ fn numbers(first: Version, last: Version) -> List<Version> {
 
 test "an allowance is used to its last byte" {
   board = board_with(5)
-  whole = body(board, none, Interests {}, 65_536)
-  expect body(board, none, Interests {}, whole.size) == whole
+  whole = body(board, none, Interests {}, 65_536, Moment.epoch())
+  expect body(board, none, Interests {}, whole.size, Moment.epoch()) == whole
 
   short = ask(board, none, whole.size - 1)
   expect ids(short.new) == [1, 2, 3, 4] and short.more
   expect ids(ask(board, short.marker).new) == [5]
+}
+
+test "new ads wait while an ad that's past its deadline has yet to be withdrawn" {
+  var board = board_with(1)
+  marker = ask(board, none).marker
+  _ = board.publish(Job { ..sample_job(), deadline: march(21) })
+  midnight = time.parse("2027-03-21T00:00:00+01:00") else panic("that's a time")
+  expect ids(json.decode<Update>(body(board, marker, Interests {}, 999, midnight - 1ms)).new) == [2]
+
+  waiting = json.decode<Update>(body(board, marker, Interests {}, 999, midnight))
+  expect waiting == Update { more: true, marker: waiting.marker }
+
+  board.withdraw(1, :expired)
+  update = json.decode<Update>(body(board, waiting.marker, Interests {}, 999, midnight))
+  expect update.withdrawn == [1] and ids(update.new) == [2] and not update.more
 }
 
 // Every byte of it needs an escape.

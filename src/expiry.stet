@@ -1,0 +1,17 @@
+// Withdraws each ad when its deadline passes.
+import server/http
+import server/jobs
+import server/saved_state { Tx }
+import ./listing { Version }
+import ./state { State, database }
+
+pub fn add_job(edit router: http.Router<Text>) {
+  router.background(() => {
+    jobs.when_due(database, state => state.board.listings.times(it => it.closes), expire)
+  })
+}
+
+fn expire(edit state: State, edit tx: Tx, number: Version) {
+  tx.allow_when_full()
+  state.board.withdraw(number, :expired)
+}
