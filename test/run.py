@@ -1,0 +1,129 @@
+#!/usr/bin/env python3
+"""Runs the built server on real sockets and files, with the largest ads and updates.
+
+PROGRAM is the server and PORT is a free port. Set ADS to try a larger board by hand.
+"""
+import http.client
+import json
+import os
+import subprocess
+import threading
+import time
+from concurrent.futures import ThreadPoolExecutor
+
+ADS = int(os.environ.get("ADS", "2000"))
+ADMIN = {"name": "boss", "password": "a long password"}
+LARGEST_JOB = {
+    "title": '"' * 80,
+    "company": "\\" * 80,
+    "place": "cross_river",
+    "field": "manufacturing",
+    "deadline": "9999-12-30",
+    "apply": '"' * 160,
+    "details": "\n" * 500,
+}
+
+local = threading.local()
+
+
+def start():
+    settings = {"ADMIN_NAME": ADMIN["name"], "ADMIN_PASSWORD": ADMIN["password"]}
+    with open("server.log", "a") as log:
+        server = subprocess.Popen(
+            [os.environ["PROGRAM"]], env=os.environ | settings, stdout=subprocess.PIPE, stderr=log
+        )
+    assert server.stdout.readline(), "the server didn't start"
+    return server
+
+
+def call(method, path, body=None, token=None):
+    if not hasattr(local, "connection"):
+        local.connection = http.client.HTTPConnection("127.0.0.1", os.environ["PORT"], timeout=60)
+    headers = {"content-type": "application/json", "authorization": f"Bearer {token}"}
+    if token is None:
+        del headers["authorization"]
+    local.connection.request(method, path, body and json.dumps(body), headers)
+    response = local.connection.getresponse()
+    data = response.read()
+    assert response.status < 300, (method, path, response.status, data)
+    return data
+
+
+class Phone:
+    def __init__(self, interests=""):
+        self.interests, self.marker, self.ads, self.scams = interests, "", {}, set()
+
+    def visit(self, allowance):
+        body = call("GET", f"/updates?bytes={allowance}&marker={self.marker}{self.interests}")
+        assert len(body) <= min(allowance, 65536)
+        update = json.loads(body)
+        assert update.get("reset", False) == (self.marker == "")
+        self.scams.update(update.get("scams", []))
+        for number in update.get("scams", []) + update.get("withdrawn", []):
+            del self.ads[number]
+        for number, deadline in update.get("deadlines", []):
+            self.ads[number]["deadline"] = deadline
+        for ad in update.get("corrected", []) + update.get("new", []):
+            self.ads[ad.pop("id")] = ad
+        self.marker = update["marker"]
+        return update
+
+    def catch_up(self, allowance):
+        while self.visit(allowance).get("more"):
+            pass
+
+
+def timed(name, work):
+    began = time.monotonic()
+    result = work()
+    print(f"{name}: {time.monotonic() - began:.3f} s", flush=True)
+    return result
+
+
+def in_parallel(work, items):
+    with ThreadPoolExecutor(16) as pool:
+        return list(pool.map(work, items))
+
+
+server = start()
+try:
+    boss = json.loads(call("POST", "/login", ADMIN))["token"]
+    ann = json.loads(call("POST", "/join", ADMIN | {"name": "ann"}))["token"]
+
+    def publish(_):
+        path = "/moderation/ads/" + json.loads(call("POST", "/ads", LARGEST_JOB, ann))["id"]
+        return json.loads(call("POST", path + "/publish", {"revision": 1}, boss))["number"], path
+
+    paths = dict(timed(f"publishing {ADS} ads", lambda: in_parallel(publish, range(ADS))))
+    assert len(json.loads(call("GET", "/ads?limit=200", token=ann))["ads"]) == 200
+
+    phone = Phone()
+    assert len(phone.visit(2000)["new"]) == 1
+    timed("downloading them all", lambda: phone.catch_up(1_000_000))
+    assert phone.ads == {number: LARGEST_JOB for number in paths}
+    timed("a visit with no news", lambda: phone.visit(200))
+    assert not timed("a search that finds none", lambda: Phone("&place=oyo").visit(200)).get("more")
+
+    def moderate(number):
+        if number % 2:
+            call("POST", paths[number] + "/withdraw", {"reason": "scam"}, boss)
+        else:
+            call("PATCH", paths[number], {"deadline": "9999-12-31"}, boss)
+
+    in_parallel(moderate, paths)
+    server.kill()
+    server.wait()
+    del local.connection
+    server = timed("restarting after a kill", start)
+
+    assert set(phone.visit(200)) == {"scams", "more", "marker"}
+    timed("the fullest update", lambda: phone.visit(65536))
+    phone.catch_up(65536)
+    extended = LARGEST_JOB | {"deadline": "9999-12-31"}
+    assert phone.scams == {number for number in paths if number % 2}
+    assert phone.ads == {number: extended for number in paths if number % 2 == 0}
+
+    server.terminate()
+    assert server.wait(20) == 0
+finally:
+    server.kill()
