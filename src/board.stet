@@ -98,8 +98,9 @@ pub fn Board.follows(self, before: Board) -> Bool {
   @version >= before.version and @listings.all_changes(before.listings, (number, was, now) => {
     match (was, now) {
       (_, none) => false
-      (none, some(_)) => before.version < number <= @version
-      (some(earlier), some(later)) => later.follows(earlier, before.version)
+      (none, some(new)) => before.version < number <= @version and new.is_as_of(@version)
+      (some(earlier), some(later)) =>
+        later.follows(earlier, before.version) and later.is_as_of(@version)
     }
   })
 }

@@ -48,6 +48,7 @@ fn can_become(number: Version, make_edit: fn(edit Listing)) -> Bool {
 test "a change without a new version is refused" {
   expect can_become(1, listing => listing.correct(sample_job("Rider"), 6))
   expect not can_become(1, listing => listing.correct(sample_job("Rider"), 5))
+  expect not can_become(1, listing => listing.correct(sample_job("Rider"), 7))
   expect not can_become(1, listing => { listing.job.deadline = march(2) })
   expect not can_become(1, listing => { listing.status = :withdrawn(5, :closed) })
   expect not can_become(each(1, 2), listing => listing.flag_as_scam(5))

@@ -55,6 +55,15 @@ pub fn Listing.follows(self, before: Listing, heard: Version) -> Bool {
     and @status.follows(before.status, heard)
 }
 
+// Whether all of its changes were made by version `latest`.
+pub fn Listing.is_as_of(self, latest: Version) -> Bool {
+  @deadline_corrected <= latest and @wording_corrected <= latest and match @status {
+    :live => true
+    :withdrawn(at, _) => at <= latest
+    :scam(at, flagged_at) => at <= flagged_at <= latest
+  }
+}
+
 fn Status.follows(self, before: Status, heard: Version) -> Bool {
   match (before, self) {
     (:live, :withdrawn(at, _)) => at > heard

@@ -37,7 +37,8 @@ pub data Marker {
     and deadline <= scam
     and wording <= scam
     and new <= scam
-    and (former?.through else 0) <= scam
+    // Former interests are forgotten once the present ones have been sent as far.
+    and if former is some(earlier) { new < earlier.through <= scam } else { true }
 
 // A phone that has every change up to `latest`.
 pub fn Marker.caught_up(interests: Interests, latest: Version) -> Marker {

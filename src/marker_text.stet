@@ -52,7 +52,9 @@ fn parse(bytes: [u8]) -> Marker? {
   var former: Former? = none
   if at < bytes.size {
     former_interests = try read_interests(bytes, edit at)
-    former = Former { interests: former_interests, through: try read_behind(scam, bytes, edit at) }
+    through = try read_behind(scam, bytes, edit at)
+    if through <= new { return none }
+    former = Former { interests: former_interests, through }
   }
 
   if at != bytes.size { return none }

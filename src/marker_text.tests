@@ -16,7 +16,11 @@ test "a marker reads back as it was written" (
   board = board_with(200)
   marker = Marker {
     interests,
-    former: former_interests.map(earlier => Former { interests: earlier, through: heard[0] }),
+    former: if heard[5] < heard[0] {
+      former_interests.map(earlier => Former { interests: earlier, through: heard[0] })
+    } else {
+      none
+    },
     scam: 200,
     withdrawn: heard[1],
     unwanted: heard[2],

@@ -86,7 +86,8 @@ fn gather(board: Board, marker: Marker, allowance: Allowance, holds_new_ads: Boo
     unheard =
       board.listings.all_by(it => it.turn).under(Int(lane)).after((Int(lane), marker.heard(lane)))
     for row in unheard {
-      (number, listing) = (row.key(), row.value())
+      number = row.key()
+      listing = row.value()
       if not marker.is_owed(lane, number, listing) { continue }
 
       version = version_in(lane, number, listing) else panic("an owed change is in its lane")

@@ -1,0 +1,126 @@
+// Why a phone ends up with exactly the live ads that it wants. The argument follows one listing,
+// and `held`, which is the phone's copy of it. They agree with the phone's marker at the start, and
+// still do after anything that can happen. A lost reply changes neither the phone nor the server.
+import ./interests { Interests }
+import ./job { Job }
+import ./listing { Listing, Version, has_same_wording }
+import ./marker { Lane, Marker, Turn, version_in }
+
+// The marker is right about whether the phone has a copy, and about which parts are up to date.
+spec fn agrees(marker: Marker, number: Version, listing: Listing, held: Job?) -> Bool {
+  job = held else return not marker.holds(number, listing)
+  marker.holds(number, listing)
+    and (listing.deadline_corrected > marker.deadline or job.deadline == listing.job.deadline)
+    and (listing.wording_corrected > marker.wording or has_same_wording(job, listing.job))
+}
+
+pub proof fn an_empty_phone_agrees(
+  interests: Interests,
+  latest: Version,
+  number: Version,
+  listing: Listing,
+) {
+  require number > 0
+  claim agrees(Marker.empty(interests, latest), number, listing, none)
+}
+
+pub proof fn publishing_keeps_agreement(marker: Marker, number: Version, listing: Listing) {
+  require number > marker.scam
+  claim agrees(marker, number, listing, none)
+}
+
+// `State.rules` refuses any change to a listing that doesn't follow.
+pub proof fn moderating_keeps_agreement(
+  marker: Marker,
+  number: Version,
+  before: Listing,
+  after: Listing,
+  held: Job?,
+  latest: Version,
+) {
+  require agrees(marker, number, before, held), marker.scam <= latest, after.follows(before, latest)
+  claim agrees(marker, number, after, held)
+}
+
+pub proof fn new_interests_keep_agreement(
+  marker: Marker,
+  number: Version,
+  listing: Listing,
+  held: Job?,
+  interests: Interests,
+) {
+  require number > 0, agrees(marker, number, listing, held)
+  claim if marker.with_interests(interests) is some(changed) {
+    changed.interests == interests and agrees(changed, number, listing, held)
+  }
+}
+
+// An update has the changes that are owed before its stop.
+spec fn is_sent(
+  marker: Marker,
+  lane: Lane,
+  number: Version,
+  listing: Listing,
+  stop: Turn?,
+) -> Bool {
+  version = version_in(lane, number, listing) else return false
+  turn = stop else return marker.is_owed(lane, number, listing)
+  marker.is_owed(lane, number, listing)
+    and (Int(lane) < Int(turn.lane) or (lane == turn.lane and version < turn.version))
+}
+
+// The phone's copy once it has applied such an update.
+spec fn updated(
+  marker: Marker,
+  number: Version,
+  listing: Listing,
+  held: Job?,
+  stop: Turn?,
+) -> Job? {
+  if is_sent(marker, :scam, number, listing, stop)
+      or is_sent(marker, :withdrawn, number, listing, stop)
+      or is_sent(marker, :unwanted, number, listing, stop) {
+    none
+  } else if is_sent(marker, :wording, number, listing, stop)
+      or is_sent(marker, :new, number, listing, stop) {
+    listing.job
+  } else if is_sent(marker, :deadline, number, listing, stop) and held is some(job) {
+    Job { ..job, deadline: listing.job.deadline }
+  } else {
+    held
+  }
+}
+
+// This holds wherever the allowance makes the update stop.
+pub proof fn updating_keeps_agreement(
+  marker: Marker,
+  number: Version,
+  listing: Listing,
+  held: Job?,
+  stop: Turn?,
+  latest: Version,
+) {
+  require agrees(marker, number, listing, held)
+  require 0 < number <= latest, listing.is_as_of(latest)
+  require marker.scam <= latest, (stop?.version else 0) <= latest
+
+  spec after = updated(marker, number, listing, held, stop)
+
+  claim agrees(marker.advanced(stop, latest), number, listing, after)
+
+  // An update that gets past the scams leaves none on the phone, and one that gets past the
+  // withdrawals leaves only live ads.
+  claim if stop?.lane is not some(:scam) and listing.status is :scam(_, _) { after is none }
+  claim if stop?.lane is not some(:scam | :withdrawn) and listing.status is not :live {
+    after is none
+  }
+
+  // One that doesn't stop leaves exactly the live ads that the phone wants, as they now read.
+  claim if stop is none {
+    if listing.status is :live and marker.interests.covers(listing.job) {
+      after == listing.job
+    } else {
+      after is none
+    }
+  }
+}
