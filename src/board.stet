@@ -4,13 +4,25 @@ import ./job { Job }
 import ./listing { Ending, Listing, Version, has_same_topic }
 import ./marker { Lane, version_in }
 
-pub data ListingIndexes { turn: store.Index<(Int, Version)>, closes: store.Due }
+// The listings in each lane by version, and the live ones by when they close.
+pub data ListingIndexes {
+  scam: store.Index<Version>,
+  withdrawn: store.Index<Version>,
+  deadline: store.Index<Version>,
+  wording: store.Index<Version>,
+  live: store.Index<Version>,
+  closes: store.Due,
+}
 
 pub ListingIndexes is store.Indexes<Version, Listing> {
   fn add_keys(edit self, number: Version, listing: Listing) {
-    if listing.status is :live { @closes.add(listing.job.closes_at()) }
-    for lane in Lane.all {
-      if version_in(lane, number, listing) is some(version) { @turn.add((Int(lane), version)) }
+    if version_in(:scam, number, listing) is some(version) { @scam.add(version) }
+    if version_in(:withdrawn, number, listing) is some(version) { @withdrawn.add(version) }
+    if version_in(:deadline, number, listing) is some(version) { @deadline.add(version) }
+    if version_in(:wording, number, listing) is some(version) { @wording.add(version) }
+    if listing.status is :live {
+      @live.add(number)
+      @closes.add(listing.job.closes_at())
     }
   }
 }
@@ -40,6 +52,27 @@ pub fn Board.stamp(self, version: Version) -> u32? {
 
 pub fn Board.listing(self, number: Version) -> Listing {
   @listings.get(number) else panic("a listing is never removed")
+}
+
+pub type Walk = store.Iter<Version, Listing, store.InMemory, store.ByIndex<Version>>
+
+// The listings whose version in this lane is later than `heard`, earliest first.
+pub fn Board.after(self, lane: Lane, heard: Version) -> Walk {
+  claim every number: Version {
+    if @listings.row(number) is some(listing)
+        and version_in(lane, number, listing) is some(version)
+        and version > heard {
+      result.rows_left().has(number)
+    }
+  }
+
+  match lane {
+    :scam => @listings.all_by(it => it.scam).after(heard)
+    :withdrawn => @listings.all_by(it => it.withdrawn).after(heard)
+    :deadline => @listings.all_by(it => it.deadline).after(heard)
+    :wording => @listings.all_by(it => it.wording).after(heard)
+    :unwanted | :new => @listings.all_by(it => it.live).after(heard)
+  }
 }
 
 fn Board.live_listing(self, number: Version) -> Listing {

@@ -16,6 +16,9 @@ pub fn add_routes(edit router: http.Router<Text>) {
 
 // Another employer's ad gets 404, as if it didn't exist.
 fn own_ad(state: State, employer: Str, id: Str) -> Ad {
+  claim succeeds == (state.ads.row(id)?.employer == employer)
+  claim if succeeds { state.ads.row(id) == result }
+
   ad = error.found(state.ads.get(id))
   if ad.employer != employer { fail error.not_found() }
   ad

@@ -1,4 +1,6 @@
 // Fits what a phone has missed into the bytes that it can afford.
+part update_terms
+
 import format
 import json { Json }
 import time
@@ -41,7 +43,7 @@ data Change { turn: Turn, number: Version, job: Job }
 data Stop { turn: Turn, size: Int }
 
 // The first changes that a phone is owed. There's no stop if they're all of them.
-data Batch { changes: List<Change>, stop: Stop? = none }
+data Batch { changes: List<Change> = [], stop: Stop? = none }
 
 // Returns the body of the update for a phone that last received the marker `last`.
 pub fn body(
@@ -55,18 +57,7 @@ pub fn body(
 
   known = resume(board, last, interests)
   marker = known else Marker.empty(interests, board.version)
-
-  // An ad's withdrawal is saved a moment after its deadline, or later if the server was down. It's
-  // owed already, so new ads wait for it, and no phone is told that it's caught up.
-  var batch = gather(board, marker, allowance, holds_new_ads: board.has_overdue(now))
-
-  // The marker's own size depends on where the batch ends, so measure the finished text.
-  loop {
-    text = json.encode(Update { ..batch.update(board, marker, allowance), reset: known is none })
-    if text.size <= allowance { return text }
-    left_out = batch.changes.pop() else panic("an empty update fits the least allowance")
-    batch.stop = left_out.as_stop()
-  }
+  json.encode(fit(board, marker, allowance, now, reset: known is none))
 }
 
 // Returns none if the phone has to start again.
@@ -74,38 +65,105 @@ fn resume(board: Board, last: Str?, interests: Interests) -> Marker? {
   (try marker_text.read(try last, board)).with_interests(interests)
 }
 
+fn fit(board: Board, marker: Marker, allowance: Allowance, now: Moment, reset: Bool) -> Update {
+  claim json.encode(result).size <= allowance
+
+  // An update has every scam that's owed before it has anything else, and every withdrawal before
+  // any correction or new ad.
+  claim if result.goes_past(:scam) { lists_all_owed(result.scams, board, marker, :scam) }
+  claim if result.goes_past(:withdrawn) {
+    lists_all_owed(result.withdrawn, board, marker, :withdrawn)
+  }
+
+  claim if result.goes_past(:unwanted) { lists_all_owed(result.unwanted, board, marker, :unwanted) }
+
+  // An ad's withdrawal is saved a moment after its deadline, or later if the server was down. It's
+  // owed already, so new ads wait for it, and no phone is told that it's caught up.
+  var batch = gather(board, marker, allowance, holds_new_ads: board.has_overdue(now))
+
+  // The marker's own size depends on where the batch ends, so measure the finished text.
+  loop {
+    invariant batch.skips_no_lane(board, marker)
+
+    update = Update { ..batch.update(board, marker, allowance), reset }
+    if json.encode(update).size <= allowance { return update }
+    left_out = batch.changes.pop() else panic("an empty update fits the least allowance")
+    batch.stop = left_out.as_stop()
+  }
+}
+
 // Takes owed changes in turn, until they alone would overflow the allowance. A listing is in a
 // lane only once, as it now stands, which is what collapses all the changes that were missed.
 fn gather(board: Board, marker: Marker, allowance: Allowance, holds_new_ads: Bool) -> Batch {
-  var changes = List<Change>(), size = 0
-  for lane in Lane.all {
+  claim result.skips_no_lane(board, marker)
+
+  var batch = Batch {}, room = Int(allowance)
+  for at, lane in Lane.all {
+    invariant batch.stop is none
+      and batch.is_sorted_up_to(at)
+      and batch.has_lanes_before(at, board, marker)
+
     if lane is :new and holds_new_ads {
-      return Batch { changes, stop: Stop { turn: Turn { lane, version: 0 }, size: 0 } }
+      batch.stop = Stop { turn: Turn { lane, version: 0 }, size: 0 }
+    } else {
+      batch.add_lane(board, marker, lane, edit room)
     }
 
-    unheard =
-      board.listings.all_by(it => it.turn).under(Int(lane)).after((Int(lane), marker.heard(lane)))
-    for row in unheard {
-      number = row.key()
-      listing = row.value()
-      if not marker.is_owed(lane, number, listing) { continue }
-
-      version = version_in(lane, number, listing) else panic("an owed change is in its lane")
-      change = Change { turn: Turn { lane, version }, number, job: listing.job }
-      size += change.size()
-      if lane is :wording and marker.is_owed(:deadline, number, listing) {
-        size -= change.deadline_size()  // The corrected ad takes its place.
-      }
-
-      if size > allowance { return Batch { changes, stop: change.as_stop() } }
-      changes.push(change)
-    }
+    if batch.stop is not none { return batch }
   }
 
-  Batch { changes }
+  batch
+}
+
+// Adds the changes that are owed in this lane, and stops at the first that there's no room for.
+fn Batch.add_lane(edit self, board: Board, marker: Marker, lane: Lane, edit room: Int) {
+  proved require @stop is none,
+    @is_sorted_up_to(Int(lane)),
+    @has_lanes_before(Int(lane), board, marker)
+  claim @is_sorted_up_to(Int(lane))
+  claim if @stop is some(stop) {
+    stop.turn.lane == lane and @has_lanes_before(Int(lane), board, marker)
+  } else {
+    @has_lanes_before(Int(lane) + 1, board, marker)
+  }
+
+  for row in board.after(lane, marker.heard(lane)) {
+    invariant @stop is none
+      and @is_sorted_up_to(Int(lane))
+      and @has_lanes_before(Int(lane), board, marker)
+    invariant every number: Version {
+      if is_owed(board, marker, lane, number) {
+        @has(lane, number) or _rest.rows_left().has(number)
+      }
+    }
+
+    number = row.key()
+    listing = row.value()
+    if not marker.is_owed(lane, number, listing) { continue }
+
+    version = version_in(lane, number, listing) else panic("an owed change is in its lane")
+    change = Change { turn: Turn { lane, version }, number, job: listing.job }
+    room -= change.size()
+    if lane is :wording and marker.is_owed(:deadline, number, listing) {
+      room += change.deadline_size()  // The corrected ad takes its place.
+    }
+
+    if room < 0 {
+      @stop = change.as_stop()
+      return
+    }
+
+    @changes.push(change)
+  }
 }
 
 fn Batch.update(self, board: Board, marker: Marker, allowance: Allowance) -> Update {
+  claim result.more == (@stop is not none)
+  claim every change in @changes { result.lists(change) }
+  claim every lane: Lane {
+    result.count(lane) == 0 or any change in @changes { change.turn.lane == lane }
+  }
+
   var update = Update {
     more: @stop is not none,
     marker: marker_text.write(marker.advanced(@stop?.turn, board.version), board),
@@ -115,7 +173,12 @@ fn Batch.update(self, board: Board, marker: Marker, allowance: Allowance) -> Upd
     update.needs = envelope_size + stop.size
   }
 
-  for change in @changes {
+  for at, change in @changes {
+    invariant every i in 0..at { update.lists(@changes[i]) }
+    invariant every lane: Lane {
+      update.count(lane) == 0 or any i in 0..at { @changes[i].turn.lane == lane }
+    }
+
     match change.turn.lane {
       :scam => update.scams.push(change.number)
       :withdrawn => update.withdrawn.push(change.number)
