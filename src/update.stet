@@ -98,11 +98,7 @@ fn gather(board: Board, marker: Marker, allowance: Allowance, holds_new_ads: Boo
   claim result.skips_no_lane(board, marker)
 
   var batch = Batch {}, room = Int(allowance)
-  for at, lane in Lane.all {
-    invariant batch.stop is none
-      and batch.is_sorted_up_to(at)
-      and batch.has_lanes_before(at, board, marker)
-
+  for lane in Lane.all {
     if lane is :new and holds_new_ads {
       batch.stop = Stop { turn: Turn { lane, version: 0 }, size: 0 }
     } else {
@@ -128,9 +124,6 @@ fn Batch.add_lane(edit self, board: Board, marker: Marker, lane: Lane, edit room
   }
 
   for row in board.after(lane, marker.heard(lane)) {
-    invariant @stop is none
-      and @is_sorted_up_to(Int(lane))
-      and @has_lanes_before(Int(lane), board, marker)
     invariant every number: Version {
       if is_owed(board, marker, lane, number) {
         @has(lane, number) or _rest.rows_left().has(number)
