@@ -66,17 +66,20 @@ pub type Field =
 
 // Control characters and marks that turn text around could show a phone something other than what
 // the moderator read.
-fn is_plain(text: Str) -> Bool { not text.chars.any(char => char.is_unsafe_to_print()) }
+fn is_plain(text: Str) -> Bool {
+  text.chars.all(char => char == '\n' or not char.is_unsafe_to_print())
+}
 
-fn is_line(text: Str) -> Bool { is_plain(text) and not unicode.trim(text).is_empty() }
+fn is_line(text: Str) -> Bool {
+  is_plain(text) and not text.has('\n') and not unicode.trim(text).is_empty()
+}
 
 // These limits are in bytes, since that's what a phone pays for.
 pub type Name = Text where it.size <= 80 and is_line(it), "must be one line of 1 to 80 bytes"
 pub type Contact = Text where it.size <= 160 and is_line(it), "must be one line of 1 to 160 bytes"
 
 pub type Details = Text
-  where it.size <= 500 and it.split('\n').all(line => is_plain(line)),
-    "must be plain text of up to 500 bytes"
+  where it.size <= 500 and is_plain(it), "must be plain text of up to 500 bytes"
 
 pub data Job {
   title: Name,
