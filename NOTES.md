@@ -19,3 +19,18 @@
 5. An ad that was withdrawn never comes back, and a scam stays marked as one.
 6. No other employer can read or change my drafts.
 7. What the service said it saved is still there after a crash.
+
+## Other rules
+- A deadline lasts to the end of that day in Nigeria. A job can't be published with, or corrected to,
+  one that has passed.
+- For the moment between a deadline and the saving of that withdrawal, no phone gets new ads, and
+  every update says `more`. A phone that gets `more` with no changes and no `needs` should wait.
+- Correcting an ad's place or field withdraws it, and sends it as new under another number.
+- A withdrawn ad can still be marked as a scam. Only phones that still hold it are told.
+- A phone that changes its interests keeps the ads that still match. If it changes them again before
+  it has caught up on older ads, it gets `reset`.
+- A marker that's damaged, or is from after the backup that the server was restored from, gets `reset`.
+  A reset doesn't say which of the dropped ads were scams.
+- An ad's text has no control characters or direction marks, apart from line breaks in its details.
+- Anyone may sign up as an employer, and may have 200 drafts waiting. Accounts can't be deleted.
+- Published ads are kept for good, so a marker never gets too old.
