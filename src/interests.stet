@@ -4,17 +4,53 @@ import ./job { Field, Job, Place }
 // Each has a bit for every place or field that's wanted. With no bits set, any will do.
 pub data Interests { places: u64 = 0, fields: u64 = 0 }
 
+// What a phone means by the places and fields that it names.
+pub spec fn is_wanted(job: Job, places: [Place], fields: [Field]) -> Bool {
+  (places.is_empty() or places.has(job.place)) and (fields.is_empty() or fields.has(job.field))
+}
+
 pub fn Interests.of(places: [Place], fields: [Field]) -> Interests {
-  var interests = Interests {}
-  for place in places { interests.places |= bit(Int(place)) }
-  for field in fields { interests.fields |= bit(Int(field)) }
-  interests
+  claim every job: Job { result.covers(job) == is_wanted(job, places, fields) }
+
+  Interests {
+    places: bits_at(places.map(place => Position(Int(place)))),
+    fields: bits_at(fields.map(field => Position(Int(field)))),
+  }
 }
 
 pub fn Interests.covers(self, job: Job) -> Bool {
+  claim never panics
+
   allows(@places, Int(job.place)) and allows(@fields, Int(job.field))
 }
 
-fn allows(wanted: u64, position: Int) -> Bool { wanted == 0 or (wanted & bit(position)) != 0 }
+type Position = Int where 0 <= it < 64
 
-fn bit(position: Int) -> u64 { u64(1) << position }
+fn bits_at(positions: [Position]) -> u64 {
+  claim every position: Position {
+    allows(result, position) == (positions.is_empty() or positions.has(position))
+  }
+
+  var bits: u64 = 0
+  for at, position in positions {
+    invariant (bits == 0) == (at == 0)
+    invariant every other: Position { has_bit(bits, other) == positions[..at].has(other) }
+
+    bits = with_bit(bits, position)
+  }
+
+  bits
+}
+
+fn allows(wanted: u64, position: Position) -> Bool { wanted == 0 or has_bit(wanted, position) }
+
+fn has_bit(bits: u64, position: Position) -> Bool { (bits & (u64(1) << position)) != 0 }
+
+fn with_bit(bits: u64, position: Position) -> u64 {
+  claim result != 0
+  claim every other: Position {
+    has_bit(result, other) == (other == position or has_bit(bits, other))
+  }
+
+  bits | (u64(1) << position)
+}
