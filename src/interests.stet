@@ -1,8 +1,11 @@
 // Which jobs a phone wants.
 import ./job { Field, Job, Place }
 
+pub type PlaceBits = u64 where it < 1 << Place.all.size
+pub type FieldBits = u64 where it < 1 << Field.all.size
+
 // Each has a bit for every place or field that's wanted. With no bits set, any will do.
-pub data Interests { places: u64 = 0, fields: u64 = 0 }
+pub data Interests { places: PlaceBits = 0, fields: FieldBits = 0 }
 
 // What a phone means by the places and fields that it names.
 pub spec fn is_wanted(job: Job, places: [Place], fields: [Field]) -> Bool {
@@ -18,6 +21,10 @@ pub fn Interests.of(places: [Place], fields: [Field]) -> Interests {
   }
 }
 
+pub fn Interests.from_bits(places: u64, fields: u64) -> Interests? {
+  Interests { places: try PlaceBits.of(places), fields: try FieldBits.of(fields) }
+}
+
 pub fn Interests.covers(self, job: Job) -> Bool {
   claim never panics
 
@@ -31,10 +38,17 @@ fn bits_at(positions: [Position]) -> u64 {
     allows(result, position) == (positions.is_empty() or positions.has(position))
   }
 
+  claim every limit: Position {
+    if every position in positions { position < limit } { result < 1 << limit }
+  }
+
   var bits: u64 = 0
   for at, position in positions {
     invariant (bits == 0) == (at == 0)
     invariant every other: Position { has_bit(bits, other) == positions[..at].has(other) }
+    invariant every limit: Position {
+      if every other in positions { other < limit } { bits < 1 << limit }
+    }
 
     bits = with_bit(bits, position)
   }
@@ -50,6 +64,10 @@ fn with_bit(bits: u64, position: Position) -> u64 {
   claim result != 0
   claim every other: Position {
     has_bit(result, other) == (other == position or has_bit(bits, other))
+  }
+
+  claim every limit: Position {
+    if position < limit and bits < 1 << limit { result < 1 << limit }
   }
 
   bits | (u64(1) << position)

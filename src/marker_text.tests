@@ -56,6 +56,29 @@ test "after a restore, only markers from before the backup are read" {
 }
 
 test "any bytes can be parsed without a panic" (bytes: List<u8>) {
-  _ = parse(bytes)
+  _ = from_numbers(varints.read(bytes) else [])
   expect read(codec.base64_url(bytes), board_with(1)) is none
+}
+
+test "any numbers can be parsed without a panic" (numbers: [u64; 11]) {
+  used = numbers[..each(8, 11)]
+  if from_numbers(used) is some(marker) { expect to_numbers(marker) == used }
+}
+
+// Phones keep their markers across releases, and a new layout would reset every one of them.
+test "a marker's layout is fixed" {
+  marker = Marker {
+    interests: Interests.of([:abia, :anambra], [:agriculture]),
+    former: Former { interests: Interests.of([:remote], [:other]), through: 294 },
+    scam: 300,
+    withdrawn: 299,
+    unwanted: 298,
+    deadline: 297,
+    wording: 296,
+    new: 200,
+  }
+
+  expect to_numbers(marker) == [300, 1, 2, 3, 4, 100, 9, 2, 1 << 37, 1 << 16, 6]
+  expect write(Marker.empty(Interests.of([:lagos], [:tech]), 0), Board())
+    == "AAAAAAAAgICACIBACIPjpA"
 }

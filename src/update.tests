@@ -133,9 +133,7 @@ test "no character that a job may have is more than doubled by its escape" {
 }
 
 test "the envelope has room for the longest marker, and the least allowance for a deadline" {
-  // A marker has seven versions of 5 bytes, two interests of 6 and 3, and 4 for its checksum.
-  expect job.Place.all.size <= 6 * 7 and job.Field.all.size <= 3 * 7
-  marker = "a".repeat(((7 * 5 + 2 * (6 + 3) + 4) * 4).ceil_div(3))
+  marker = "a".repeat(marker_text.max_size)
   change = Change { turn: Turn { lane: :deadline, version: 1 }, number: 1 << 32, job: sample_job() }
   deadlines: List<(Version, time.Date)> = [(change.number, change.job.deadline)]
   update = Update { reset: true, deadlines, more: true, needs: 2000, marker }
