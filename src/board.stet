@@ -1,4 +1,6 @@
 // Every ad that has been published. Withdrawn ones stay, since a phone may return at any time.
+part board_terms
+
 import server/store
 import ./job { Job }
 import ./listing { Ending, Listing, Version, has_same_topic }
@@ -83,6 +85,8 @@ fn Board.live_listing(self, number: Version) -> Listing {
 
 // Returns the new listing's number.
 pub fn Board.publish(edit self, job: Job, replaces: Version? = none) -> Version {
+  claim @continues(old self)
+
   number = @next_version()
   @listings.insert(number, Listing { job, replaces })
   number
@@ -91,6 +95,8 @@ pub fn Board.publish(edit self, job: Job, replaces: Version? = none) -> Version 
 // Returns the listing's number, which is a new one if the job's place or field has changed. That
 // takes it from the phones that wanted the old ones, and brings it to those that want the new.
 pub fn Board.correct(edit self, number: Version, job: Job) -> Version {
+  claim @continues(old self)
+
   var listing = @live_listing(number)
   if listing.job == job { return number }
   if not has_same_topic(listing.job, job) {
@@ -104,6 +110,8 @@ pub fn Board.correct(edit self, number: Version, job: Job) -> Version {
 }
 
 pub fn Board.withdraw(edit self, number: Version, ending: Ending) {
+  claim @continues(old self)
+
   var listing = @live_listing(number)
   listing.status = :withdrawn(@next_version(), ending)
   @listings.put(number, listing)
@@ -111,8 +119,12 @@ pub fn Board.withdraw(edit self, number: Version, ending: Ending) {
 
 // This covers the ad's earlier listings too, which a phone that has been away may still hold.
 pub fn Board.flag_as_scam(edit self, number: Version) {
+  claim @continues(old self)
+
   var next: Version? = number
   while next is some(current) {
+    invariant @continues(old self)
+
     var listing = @listing(current)
     if listing.status is :scam(_, _) { return }
     listing.flag_as_scam(@next_version())

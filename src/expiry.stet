@@ -12,6 +12,8 @@ pub fn add_job(edit router: http.Router<Text>) {
 }
 
 fn expire(edit state: State, edit tx: Tx, number: Version) {
+  require tx.now >= state.board.listing(number).job.closes_at()
+
   tx.allow_when_full()
   state.board.withdraw(number, :expired)
 }

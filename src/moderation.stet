@@ -2,10 +2,11 @@
 import error
 import json { Json }
 import server/http { Patch, Request, Response, Staff }
+import server/saved_state { Tx }
 import server/verbs { Verbs }
 import ./job { Job }
 import ./listing { Version }
-import ./state { database }
+import ./state { Ad, State, database, moderator_role }
 import ./views { AdPage, AdView, Paging, view }
 
 pub fn add_routes(edit router: http.Router<Text>) {
@@ -42,11 +43,17 @@ fn show_listing(_: Staff<Text>, request: Request, number: Version) -> AdView {
   })
 }
 
+// `Staff` is whatever role main has set. Testing it here means that the rules don't rest on that.
+fn ad_to_moderate(state: State, tx: Tx, id: Str) -> Ad {
+  if tx.role < moderator_role { fail error.forbidden() }
+  error.found(state.ads.get(id))
+}
+
 data Approval is Json { revision: Int }
 
 fn publish(caller: Staff<Text>, request: Request, id: Str, approval: Approval) -> Response {
   database.write(request, caller, (state, tx) => {
-    var ad = error.found(state.ads.get(id))
+    var ad = ad_to_moderate(state, tx, id)
     draft = ad.draft()
     if draft.revision != approval.revision {
       fail error.conflict("The draft has changed. Read it again.", code: "revised")
@@ -66,8 +73,8 @@ fn check_open(job: Job, now: Moment) {
 }
 
 fn reject(caller: Staff<Text>, request: Request, id: Str) -> Response {
-  database.write(request, caller, (state, _) => {
-    _ = error.found(state.ads.get(id)).draft()
+  database.write(request, caller, (state, tx) => {
+    _ = ad_to_moderate(state, tx, id).draft()
     state.ads.remove(id)
     http.empty(204)
   })
@@ -75,7 +82,7 @@ fn reject(caller: Staff<Text>, request: Request, id: Str) -> Response {
 
 fn correct(caller: Staff<Text>, request: Request, id: Str, patch: Patch<Job>) -> Response {
   database.write(request, caller, (state, tx) => {
-    var ad = error.found(state.ads.get(id))
+    var ad = ad_to_moderate(state, tx, id)
     ad.stage = match ad.stage {
       :draft(draft) => :draft(draft.revised(patch.applied_to(draft.job)))
       :published(number) => {
@@ -102,7 +109,7 @@ data Withdrawal is Json { reason: Reason }
 fn withdraw(caller: Staff<Text>, request: Request, id: Str, withdrawal: Withdrawal) -> Response {
   database.write(request, caller, (state, tx) => {
     tx.allow_when_full()
-    ad = error.found(state.ads.get(id))
+    ad = ad_to_moderate(state, tx, id)
     :published(number) =
       ad.stage else fail error.conflict("It's still a draft.", code: "not_published")
     match withdrawal.reason {

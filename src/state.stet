@@ -69,17 +69,22 @@ pub State is saved_state.Stored {
       is_absent_or_draft_of(tx.user_id, was) and is_absent_or_draft_of(tx.user_id, now)
     })
 
-    tx.guard_rule("an employer can change only their own drafts", is_moderator or only_own_drafts)
+    kept_own_drafts =
+      tx.keeps_rule("an employer can change only their own drafts", is_moderator or only_own_drafts)
+    proved require kept_own_drafts
 
     only_expiries = board.listings.all_changes(before.board.listings, (_, was, now) => {
       was is some(earlier) and now is some(later) and is_expiry(earlier, later, tx.now)
     })
 
-    tx.guard_rule(
+    kept_moderated = tx.keeps_rule(
       "only a moderator or a deadline changes what phones are sent",
       is_moderator or only_expiries,
     )
-    tx.guard_rule("phones can be told of every change", board.follows(before.board))
+    proved require kept_moderated
+
+    can_be_told = board.follows(before.board)
+    tx.guard_rule("phones can be told of every change", can_be_told)
 
     // Anyone may sign up, so one account mustn't be able to fill the server.
     within_quota = ads.all_new_values(
@@ -92,6 +97,12 @@ pub State is saved_state.Stored {
       within_quota,
       message: "You have 200 drafts waiting. Delete one first.",
     )
+
+    // These rest on rows that a change doesn't read, so they start from a valid board.
+    if not tx.skips_proof {
+      proved require if before.board.is_valid() { can_be_told }
+      proved require board.continues(before.board)
+    }
   }
 }
 

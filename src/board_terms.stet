@@ -1,0 +1,65 @@
+// What the proofs about phones rely on. `State.rules` proves it of every route and job.
+part of board
+
+pub spec fn Board.is_valid(self) -> Bool { @is_up_to_date() and @has_no_ties() }
+
+pub proof fn a_new_board_is_valid() { claim Board {}.is_valid() }
+
+pub spec fn Board.is_up_to_date(self) -> Bool {
+  every number: Version {
+    if @listings.row(number) is some(listing) {
+      0 < number <= @version and listing.is_as_of(@version)
+    }
+  }
+}
+
+// A marker couldn't say that a phone has heard just one of two changes with the same version.
+pub spec fn Board.has_no_ties(self) -> Bool {
+  every lane: Lane {
+    every a: Version {
+      every b: Version {
+        if a != b and @position(lane, a) > 0 { @position(lane, a) != @position(lane, b) }
+      }
+    }
+  }
+}
+
+// A listing's version in a lane, or 0 if it isn't in that one.
+pub spec fn Board.position(self, lane: Lane, number: Version) -> Version {
+  listing = @listings.row(number) else return 0
+  version_in(lane, number, listing) else 0
+}
+
+// If `before` was valid, so is this, and each thing that differs has a later version.
+pub spec fn Board.continues(self, before: Board) -> Bool {
+  if before.is_valid() {
+    @is_valid() and @keeps_stamps(before) and @dates_changes(before)
+  }
+}
+
+pub spec fn Board.keeps_stamps(self, before: Board) -> Bool {
+  @version >= before.version and every version: Version {
+    if version <= before.version { @stamp(version) == before.stamp(version) }
+  }
+}
+
+pub spec fn Board.dates_changes(self, before: Board) -> Bool {
+  every number: Version {
+    if before.listings.row(number) is some(was) {
+      @listings.row(number) is some(now) and now.follows(was, before.version)
+    } else {
+      @listings.row(number) is none or number > before.version
+    }
+  }
+}
+
+// An ad that was withdrawn never comes back, and a scam stays marked as one.
+pub proof fn nothing_is_revived(before: Board, after: Board, number: Version) {
+  require before.is_valid(), after.continues(before)
+
+  spec was = before.listings.row(number)?.status
+  spec now = after.listings.row(number)?.status
+
+  claim if was is some(:withdrawn(_, _)) { now is some(:withdrawn(_, _) | :scam(_, _)) }
+  claim if was is some(:scam(_, _)) { now is some(:scam(_, _)) }
+}
