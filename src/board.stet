@@ -56,24 +56,24 @@ pub fn Board.listing(self, number: Version) -> Listing {
   @listings.get(number) else panic("a listing is never removed")
 }
 
-pub type Walk = store.Iter<Version, Listing, store.InMemory, store.ByIndex<Version>>
+const page_size = 128
 
-// The listings whose version in this lane is later than `heard`, earliest first.
-pub fn Board.after(self, lane: Lane, heard: Version) -> Walk {
-  claim every number: Version {
-    if @listings.row(number) is some(listing)
-        and version_in(lane, number, listing) is some(version)
-        and version > heard {
-      result.rows_left().has(number)
-    }
+// The numbers of the first few listings whose version in this lane is later than `heard`, earliest
+// first. They come as a list because a proof doesn't know the order of a loop over an index.
+pub fn Board.after(self, lane: Lane, heard: Version) -> List<Version> {
+  claim every number in result { @position(lane, number) > heard }
+  claim every j in 0..result.size {
+    every i in 0..j { @position(lane, result[i]) <= @position(lane, result[j]) }
   }
 
+  claim @skips_none(result, lane, heard)
+
   match lane {
-    :scam => @listings.all_by(it => it.scam).after(heard)
-    :withdrawn => @listings.all_by(it => it.withdrawn).after(heard)
-    :deadline => @listings.all_by(it => it.deadline).after(heard)
-    :wording => @listings.all_by(it => it.wording).after(heard)
-    :unwanted | :new => @listings.all_by(it => it.live).after(heard)
+    :scam => @listings.all_by(it => it.scam).after(heard).limit(page_size).keys()
+    :withdrawn => @listings.all_by(it => it.withdrawn).after(heard).limit(page_size).keys()
+    :deadline => @listings.all_by(it => it.deadline).after(heard).limit(page_size).keys()
+    :wording => @listings.all_by(it => it.wording).after(heard).limit(page_size).keys()
+    :unwanted | :new => @listings.all_by(it => it.live).after(heard).limit(page_size).keys()
   }
 }
 

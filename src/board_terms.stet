@@ -30,6 +30,16 @@ pub spec fn Board.position(self, lane: Lane, number: Version) -> Version {
   version_in(lane, number, listing) else 0
 }
 
+// A listing after `heard` is left out only if the page is full of earlier ones.
+pub spec fn Board.skips_none(self, page: [Version], lane: Lane, heard: Version) -> Bool {
+  every number: Version {
+    if @position(lane, number) > heard and not page.has(number) {
+      page.size == page_size
+        and every listed in page { @position(lane, listed) <= @position(lane, number) }
+    }
+  }
+}
+
 // If `before` was valid, so is this, and each thing that differs has a later version.
 pub spec fn Board.continues(self, before: Board) -> Bool {
   if before.is_valid() {

@@ -123,30 +123,43 @@ fn Batch.add_lane(edit self, board: Board, marker: Marker, lane: Lane, edit room
     @has_lanes_before(Int(lane) + 1, board, marker)
   }
 
-  for row in board.after(lane, marker.heard(lane)) {
-    invariant every number: Version {
-      if is_owed(board, marker, lane, number) {
-        @has(lane, number) or _rest.rows_left().has(number)
+  var heard = marker.heard(lane)
+  loop {
+    invariant @has_lane_through(heard, board, marker, lane)
+
+    numbers = board.after(lane, heard)
+    if numbers.is_empty() { return }
+
+    spec from = heard
+    for at, number in numbers {
+      invariant heard == if at == 0 { from } else { board.position(lane, numbers[at - 1]) }
+      invariant @has_lane_through(heard, board, marker, lane)
+
+      listing = board.listing(number)
+      version = version_in(lane, number, listing) else panic("an index has only its own lane")
+      if version <= heard { panic("no two changes in a lane share a version") }
+      prove if board.is_valid() {
+        every other: Version {
+          other == number or not heard < board.position(lane, other) <= version
+        }
       }
+
+      heard = version
+      if not marker.is_owed(lane, number, listing) { continue }
+
+      change = Change { turn: Turn { lane, version }, number, job: listing.job }
+      room -= change.size()
+      if lane is :wording and marker.is_owed(:deadline, number, listing) {
+        room += change.deadline_size()  // The corrected ad takes its place.
+      }
+
+      if room < 0 {
+        @stop = change.as_stop()
+        return
+      }
+
+      @changes.push(change)
     }
-
-    number = row.key()
-    listing = row.value()
-    if not marker.is_owed(lane, number, listing) { continue }
-
-    version = version_in(lane, number, listing) else panic("an owed change is in its lane")
-    change = Change { turn: Turn { lane, version }, number, job: listing.job }
-    room -= change.size()
-    if lane is :wording and marker.is_owed(:deadline, number, listing) {
-      room += change.deadline_size()  // The corrected ad takes its place.
-    }
-
-    if room < 0 {
-      @stop = change.as_stop()
-      return
-    }
-
-    @changes.push(change)
   }
 }
 

@@ -34,7 +34,9 @@ spec fn lists_all_owed(numbers: [Version], board: Board, marker: Marker, lane: L
 }
 
 spec fn is_owed(board: Board, marker: Marker, lane: Lane, number: Version) -> Bool {
-  board.listings.row(number) is some(listing) and marker.is_owed(lane, number, listing)
+  board.is_valid()
+    and board.listings.row(number) is some(listing)
+    and marker.is_owed(lane, number, listing)
 }
 
 spec fn Batch.has(self, lane: Lane, number: Version) -> Bool {
@@ -62,4 +64,18 @@ spec fn Batch.has_lanes_before(self, reach: Int, board: Board, marker: Marker) -
 
 spec fn Batch.skips_no_lane(self, board: Board, marker: Marker) -> Bool {
   @is_sorted_up_to(@reach()) and @has_lanes_before(@reach(), board, marker)
+}
+
+spec fn Batch.has_lane_through(
+  self,
+  heard: Version,
+  board: Board,
+  marker: Marker,
+  lane: Lane,
+) -> Bool {
+  every number: Version {
+    if is_owed(board, marker, lane, number) and board.position(lane, number) <= heard {
+      @has(lane, number)
+    }
+  }
 }
