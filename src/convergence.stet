@@ -4,7 +4,7 @@
 import ./interests { Interests }
 import ./job { Job }
 import ./listing { Listing, Version, has_same_wording }
-import ./marker { Lane, Marker, Turn, version_in }
+import ./marker { Marker, Turn }
 
 // The marker is right about whether the phone has a copy, and about which parts are up to date.
 spec fn agrees(marker: Marker, number: Version, listing: Listing, held: Job?) -> Bool {
@@ -55,21 +55,7 @@ pub proof fn new_interests_keep_agreement(
   }
 }
 
-// An update has the changes that are owed before its stop.
-spec fn is_sent(
-  marker: Marker,
-  lane: Lane,
-  number: Version,
-  listing: Listing,
-  stop: Turn?,
-) -> Bool {
-  version = version_in(lane, number, listing) else return false
-  turn = stop else return marker.is_owed(lane, number, listing)
-  marker.is_owed(lane, number, listing)
-    and (Int(lane) < Int(turn.lane) or (lane == turn.lane and version < turn.version))
-}
-
-// The phone's copy once it has applied such an update.
+// The phone's copy once it has applied the changes that are owed before `stop`.
 spec fn updated(
   marker: Marker,
   number: Version,
@@ -77,14 +63,14 @@ spec fn updated(
   held: Job?,
   stop: Turn?,
 ) -> Job? {
-  if is_sent(marker, :scam, number, listing, stop)
-      or is_sent(marker, :withdrawn, number, listing, stop)
-      or is_sent(marker, :unwanted, number, listing, stop) {
+  if marker.is_sent(:scam, number, listing, stop)
+      or marker.is_sent(:withdrawn, number, listing, stop)
+      or marker.is_sent(:unwanted, number, listing, stop) {
     none
-  } else if is_sent(marker, :wording, number, listing, stop)
-      or is_sent(marker, :new, number, listing, stop) {
+  } else if marker.is_sent(:wording, number, listing, stop)
+      or marker.is_sent(:new, number, listing, stop) {
     listing.job
-  } else if is_sent(marker, :deadline, number, listing, stop) and held is some(job) {
+  } else if marker.is_sent(:deadline, number, listing, stop) and held is some(job) {
     Job { ..job, deadline: listing.job.deadline }
   } else {
     held

@@ -18,6 +18,12 @@ pub type Lane =
 // A change's place in the queue.
 pub data Turn { lane: Lane, version: Version }
 
+// None is the end of the queue.
+pub spec fn Turn.is_before(self, stop: Turn?) -> Bool {
+  turn = stop else return true
+  Int(@lane) < Int(turn.lane) or (@lane == turn.lane and @version < turn.version)
+}
+
 // What a phone was sent before its interests changed: the listings up to number `through`.
 pub data Former { interests: Interests, through: Version }
 
@@ -109,6 +115,18 @@ pub fn Marker.is_owed(self, lane: Lane, number: Version, listing: Listing) -> Bo
     :deadline | :wording => is_held and is_wanted
     :new => is_wanted and not is_held
   }
+}
+
+// Whether an update that ends at `stop` should have this listing's change in this lane.
+pub spec fn Marker.is_sent(
+  self,
+  lane: Lane,
+  number: Version,
+  listing: Listing,
+  stop: Turn?,
+) -> Bool {
+  version = version_in(lane, number, listing) else return false
+  @is_owed(lane, number, listing) and Turn { lane, version }.is_before(stop)
 }
 
 // The marker once the phone has every change that it's owed before `next`, or all of them if that's

@@ -67,6 +67,10 @@ fn resume(board: Board, last: Str?, interests: Interests) -> Marker? {
 
 fn fit(board: Board, marker: Marker, allowance: Allowance, now: Moment, reset: Bool) -> Update {
   claim json.encode(result).size <= allowance
+  claim result.reset == reset
+  claim if board.is_valid() {
+    any stop: Turn? { result.ends_at(stop, board, marker) }
+  }
 
   // An update has every scam that's owed before it has anything else, and every withdrawal before
   // any correction or new ad.
@@ -83,9 +87,10 @@ fn fit(board: Board, marker: Marker, allowance: Allowance, now: Moment, reset: B
 
   // The marker's own size depends on where the batch ends, so measure the finished text.
   loop {
-    invariant batch.skips_no_lane(board, marker)
+    invariant batch.is_exact(board, marker)
 
     update = Update { ..batch.update(board, marker, allowance), reset }
+    proof update.keeps_order(batch.stop?.turn, board, marker)
     if json.encode(update).size <= allowance { return update }
     left_out = batch.changes.pop() else panic("an empty update fits the least allowance")
     batch.stop = left_out.as_stop()
@@ -95,10 +100,12 @@ fn fit(board: Board, marker: Marker, allowance: Allowance, now: Moment, reset: B
 // Takes owed changes in turn, until they alone would overflow the allowance. A listing is in a
 // lane only once, as it now stands, which is what collapses all the changes that were missed.
 fn gather(board: Board, marker: Marker, allowance: Allowance, holds_new_ads: Bool) -> Batch {
-  claim result.skips_no_lane(board, marker)
+  claim result.is_exact(board, marker)
 
   var batch = Batch {}, room = Int(allowance)
-  for lane in Lane.all {
+  for at, lane in Lane.all {
+    invariant batch.stop is none and batch.ends_at(start_of_lane(at), board, marker)
+
     if lane is :new and holds_new_ads {
       batch.stop = Stop { turn: Turn { lane, version: 0 }, size: 0 }
     } else {
@@ -113,19 +120,14 @@ fn gather(board: Board, marker: Marker, allowance: Allowance, holds_new_ads: Boo
 
 // Adds the changes that are owed in this lane, and stops at the first that there's no room for.
 fn Batch.add_lane(edit self, board: Board, marker: Marker, lane: Lane, edit room: Int) {
-  proved require @stop is none,
-    @is_sorted_up_to(Int(lane)),
-    @has_lanes_before(Int(lane), board, marker)
-  claim @is_sorted_up_to(Int(lane))
-  claim if @stop is some(stop) {
-    stop.turn.lane == lane and @has_lanes_before(Int(lane), board, marker)
-  } else {
-    @has_lanes_before(Int(lane) + 1, board, marker)
-  }
+  proved require @stop is none, @ends_at(start_of_lane(Int(lane)), board, marker)
+  claim @ends_at(@stop?.turn else start_of_lane(Int(lane) + 1), board, marker)
 
   var heard = marker.heard(lane)
   loop {
-    invariant @has_lane_through(heard, board, marker, lane)
+    invariant @stop is none
+      and @is_sound(board, marker)
+      and @runs_through(Turn { lane, version: heard }, board, marker)
 
     numbers = board.after(lane, heard)
     if numbers.is_empty() { return }
@@ -133,7 +135,9 @@ fn Batch.add_lane(edit self, board: Board, marker: Marker, lane: Lane, edit room
     spec from = heard
     for at, number in numbers {
       invariant heard == if at == 0 { from } else { board.position(lane, numbers[at - 1]) }
-      invariant @has_lane_through(heard, board, marker, lane)
+      invariant @stop is none
+        and @is_sound(board, marker)
+        and @runs_through(Turn { lane, version: heard }, board, marker)
 
       listing = board.listing(number)
       version = version_in(lane, number, listing) else panic("an index has only its own lane")
@@ -164,11 +168,8 @@ fn Batch.add_lane(edit self, board: Board, marker: Marker, lane: Lane, edit room
 }
 
 fn Batch.update(self, board: Board, marker: Marker, allowance: Allowance) -> Update {
-  claim result.more == (@stop is not none)
-  claim every change in @changes { result.lists(change) }
-  claim every lane: Lane {
-    result.count(lane) == 0 or any change in @changes { change.turn.lane == lane }
-  }
+  proved require @is_exact(board, marker)
+  claim if board.is_valid() { result.ends_at(@stop?.turn, board, marker) }
 
   var update = Update {
     more: @stop is not none,
@@ -180,25 +181,53 @@ fn Batch.update(self, board: Board, marker: Marker, allowance: Allowance) -> Upd
   }
 
   for at, change in @changes {
-    invariant every i in 0..at { update.lists(@changes[i]) }
+    invariant update.quotes(board)
     invariant every lane: Lane {
-      update.count(lane) == 0 or any i in 0..at { @changes[i].turn.lane == lane }
+      every number: Version {
+        update.has(lane, number) == includes(@changes[..at], lane, number)
+      }
     }
 
-    match change.turn.lane {
-      :scam => update.scams.push(change.number)
-      :withdrawn => update.withdrawn.push(change.number)
-      :unwanted => update.unwanted.push(change.number)
-      :deadline => update.deadlines.push((change.number, change.job.deadline))
-      :wording => update.corrected.push(change.ad())
-      :new => update.new.push(change.ad())
+    update.add(change)
+  }
+
+  update.drop_repeated_deadlines()
+  update
+}
+
+fn Update.add(edit self, change: Change) {
+  claim every lane: Lane {
+    every number: Version {
+      @has(lane, number)
+        == ((old self).has(lane, number) or (lane == change.turn.lane and number == change.number))
     }
   }
 
-  // A corrected ad already has its deadline.
-  corrected = Set.of(update.corrected.map(ad => ad.id))
-  update.deadlines.retain(((number, _)) => not corrected.has(number))
-  update
+  claim every board: Board {
+    if (old self).quotes(board) and board.listings.row(change.number)?.job == change.job {
+      @quotes(board)
+    }
+  }
+
+  match change.turn.lane {
+    :scam => @scams.push(change.number)
+    :withdrawn => @withdrawn.push(change.number)
+    :unwanted => @unwanted.push(change.number)
+    :deadline => @deadlines.push((change.number, change.job.deadline))
+    :wording => @corrected.push(change.ad())
+    :new => @new.push(change.ad())
+  }
+}
+
+// A corrected ad already has its deadline.
+fn Update.drop_repeated_deadlines(edit self) {
+  claim every entry in @deadlines { (old @deadlines).has(entry) }
+  claim every number: Version {
+    @has(:deadline, number) == ((old self).has(:deadline, number) and not @has(:wording, number))
+  }
+
+  corrected = Set.of(@corrected.map(ad => ad.id))
+  @deadlines.retain(((number, _)) => not corrected.has(number))
 }
 
 fn Change.as_stop(self) -> Stop { Stop { turn: @turn, size: @size() } }

@@ -17,65 +17,125 @@ spec fn Update.goes_past(self, lane: Lane) -> Bool {
   not @more or any later: Lane { Int(later) > Int(lane) and @count(later) > 0 }
 }
 
-// This only looks for changes that take an ad off the phone.
-spec fn Update.lists(self, change: Change) -> Bool {
-  match change.turn.lane {
-    :scam => @scams.has(change.number)
-    :withdrawn => @withdrawn.has(change.number)
-    :unwanted => @unwanted.has(change.number)
-    :deadline | :wording | :new => true
-  }
-}
-
 spec fn lists_all_owed(numbers: [Version], board: Board, marker: Marker, lane: Lane) -> Bool {
   every number: Version {
-    if is_owed(board, marker, lane, number) { numbers.has(number) }
+    if board.is_valid() and is_sent(board, marker, lane, number, none) { numbers.has(number) }
   }
 }
 
-spec fn is_owed(board: Board, marker: Marker, lane: Lane, number: Version) -> Bool {
-  board.is_valid()
-    and board.listings.row(number) is some(listing)
-    and marker.is_owed(lane, number, listing)
-}
-
-spec fn Batch.has(self, lane: Lane, number: Version) -> Bool {
-  any change in @changes { change.turn.lane == lane and change.number == number }
-}
-
-// How many lanes it finishes.
-spec fn Batch.reach(self) -> Int {
-  if @stop is some(stop) { Int(stop.turn.lane) } else { Lane.all.size }
-}
-
-spec fn Batch.is_sorted_up_to(self, reach: Int) -> Bool {
-  (every change in @changes { Int(change.turn.lane) <= reach }) and every j in 0..@changes.size {
-    every i in 0..j { Int(@changes[i].turn.lane) <= Int(@changes[j].turn.lane) }
-  }
-}
-
-spec fn Batch.has_lanes_before(self, reach: Int, board: Board, marker: Marker) -> Bool {
-  every lane: Lane {
-    every number: Version {
-      if Int(lane) < reach and is_owed(board, marker, lane, number) { @has(lane, number) }
-    }
-  }
-}
-
-spec fn Batch.skips_no_lane(self, board: Board, marker: Marker) -> Bool {
-  @is_sorted_up_to(@reach()) and @has_lanes_before(@reach(), board, marker)
-}
-
-spec fn Batch.has_lane_through(
-  self,
-  heard: Version,
+pub spec fn is_sent(
   board: Board,
   marker: Marker,
   lane: Lane,
+  number: Version,
+  stop: Turn?,
 ) -> Bool {
-  every number: Version {
-    if is_owed(board, marker, lane, number) and board.position(lane, number) <= heard {
-      @has(lane, number)
+  board.listings.row(number) is some(listing) and marker.is_sent(lane, number, listing, stop)
+}
+
+pub spec fn Update.has(self, lane: Lane, number: Version) -> Bool {
+  match lane {
+    :scam => @scams.has(number)
+    :withdrawn => @withdrawn.has(number)
+    :unwanted => @unwanted.has(number)
+    :deadline => any entry in @deadlines { entry.0 == number }
+    :wording => any ad in @corrected { ad.id == number }
+    :new => any ad in @new { ad.id == number }
+  }
+}
+
+// Its ads and deadlines are as they stand on the board.
+pub spec fn Update.quotes(self, board: Board) -> Bool {
+  (every (number, deadline) in @deadlines { board.listings.row(number)?.job.deadline == deadline })
+    and (every ad in @corrected { board.listings.row(ad.id)?.job == ad.job.value })
+    and (every ad in @new { board.listings.row(ad.id)?.job == ad.job.value })
+}
+
+// It has the changes that are owed before `stop` and no others, and its marker says so.
+pub spec fn Update.ends_at(self, stop: Turn?, board: Board, marker: Marker) -> Bool {
+  @has_just_changes_before(stop, board, marker)
+    and @quotes(board)
+    and @more == (stop is not none)
+    and marker.scam <= board.version
+    and (stop?.version else 0) <= board.version
+    and marker_text.spells(@marker, marker.advanced(stop, board.version), board)
+}
+
+pub spec fn Update.has_just_changes_before(
+  self,
+  stop: Turn?,
+  board: Board,
+  marker: Marker,
+) -> Bool {
+  every lane: Lane {
+    every number: Version {
+      is_in_corrected_ad = lane is :deadline and is_sent(board, marker, :wording, number, stop)
+      @has(lane, number) == (is_sent(board, marker, lane, number, stop) and not is_in_corrected_ad)
     }
   }
+}
+
+// An update has nothing from the lanes after the one where it stops.
+proof fn Update.keeps_order(self, stop: Turn?, board: Board, marker: Marker) {
+  claim if @ends_at(stop, board, marker) and stop is some(turn) {
+    every lane: Lane { @count(lane) == 0 or Int(lane) <= Int(turn.lane) }
+  }
+
+  prove if @scams.first() is some(number) { @has(:scam, number) }
+  prove if @withdrawn.first() is some(number) { @has(:withdrawn, number) }
+  prove if @unwanted.first() is some(number) { @has(:unwanted, number) }
+  prove if @deadlines.first() is some(entry) { @has(:deadline, entry.0) }
+  prove if @corrected.first() is some(ad) { @has(:wording, ad.id) }
+  prove if @new.first() is some(ad) { @has(:new, ad.id) }
+}
+
+spec fn includes(changes: [Change], lane: Lane, number: Version) -> Bool {
+  any change in changes { change.turn.lane == lane and change.number == number }
+}
+
+spec fn start_of_lane(position: Int) -> Turn? {
+  Turn { lane: try Lane.all.get(position), version: 0 }
+}
+
+spec fn Change.is_owed(self, board: Board, marker: Marker) -> Bool {
+  board.listings.row(@number) is some(listing)
+    and marker.is_owed(@turn.lane, @number, listing)
+    and version_in(@turn.lane, @number, listing) == @turn.version
+    and listing.job == @job
+}
+
+// Its changes are all owed, and are in turn.
+spec fn Batch.is_sound(self, board: Board, marker: Marker) -> Bool {
+  (every change in @changes { change.is_owed(board, marker) }) and every j in 0..@changes.size {
+    every i in 0..j { @changes[i].turn.is_before(@changes[j].turn) }
+  }
+}
+
+spec fn Batch.ends_at(self, stop: Turn?, board: Board, marker: Marker) -> Bool {
+  @is_sound(board, marker)
+    and (every change in @changes { change.turn.is_before(stop) })
+    and every lane: Lane {
+      every number: Version {
+        if board.is_valid() and is_sent(board, marker, lane, number, stop) {
+          includes(@changes, lane, number)
+        }
+      }
+    }
+}
+
+// Like `ends_at`, but `last` is included.
+spec fn Batch.runs_through(self, last: Turn, board: Board, marker: Marker) -> Bool {
+  (every change in @changes { not last.is_before(change.turn) }) and every lane: Lane {
+    every number: Version {
+      if board.is_valid()
+          and is_sent(board, marker, lane, number, none)
+          and not last.is_before(Turn { lane, version: board.position(lane, number) }) {
+        includes(@changes, lane, number)
+      }
+    }
+  }
+}
+
+spec fn Batch.is_exact(self, board: Board, marker: Marker) -> Bool {
+  @ends_at(@stop?.turn, board, marker)
 }
