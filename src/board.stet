@@ -133,9 +133,23 @@ pub fn Board.flag_as_scam(edit self, number: Version) {
   }
 }
 
-// Whether a listing's deadline has passed, and it has yet to be withdrawn for that.
 pub fn Board.has_overdue(self, now: Moment) -> Bool {
-  @listings.all_by(it => it.closes.index).through(now).count() > 0
+  claim result == any number: Version {
+    @listings.row(number) is some(listing) and listing.is_overdue(now)
+  }
+
+  for row in @listings.all_by(it => it.closes.index).through(now) {
+    invariant every number: Version {
+      if @listings.row(number) is some(listing) and listing.is_overdue(now) {
+        _rest.rows_left().has(number)
+      }
+    }
+
+    // The first row always is, but a proof can't tell that from the index.
+    if row.value().is_overdue(now) { return true }
+  }
+
+  false
 }
 
 // Whether phones can be told of all that has changed since `before`.

@@ -43,6 +43,11 @@ pub fn Listing.flag_as_scam(edit self, version: Version) {
   }
 }
 
+// Whether its deadline has passed, and it has yet to be withdrawn for that.
+pub fn Listing.is_overdue(self, now: Moment) -> Bool {
+  @status is :live and @job.closes_at() <= now
+}
+
 // Whether a listing may change from `before` to this, when phones may have heard of every version
 // up to `heard`. Each difference needs a later version than that, or some would never be told.
 pub fn Listing.follows(self, before: Listing, heard: Version) -> Bool {

@@ -2,6 +2,7 @@
 // nothing of lanes or of what's in a marker.
 import clock { FakeRandom }
 import random
+import time
 import ./board { Board }
 import ./interests { Interests }
 import ./job { Field, Job, Place }
@@ -19,6 +20,8 @@ data World {
   ads: List<List<Version>> = [],  // the numbers that each ad has had
   live: Map<Int, Job> = Map(),
   scams: Set<Int> = Set(),
+  today: time.Date = march(1),  // in Nigeria
+  is_late: Bool = false,        // whether it's the day's last millisecond, and not its first
 }
 
 data Seeker { phone: Phone = Phone {}, places: List<Place> = [], fields: List<Field> = [] }
@@ -27,12 +30,38 @@ data Seeker { phone: Phone = Phone {}, places: List<Place> = [], fields: List<Fi
 const places: List<Place> = [:lagos, :kano, :remote]
 const fields: List<Field> = [:tech, :other]
 
-fn any_job(edit rng: random.Rng) -> Job {
+fn World.day_after(self, days: Int) -> time.Date {
+  @today.plus_days(days) else panic("that's a date")
+}
+
+fn World.now(self) -> Moment {
+  time_of_day = if @is_late { "23:59:59.999" } else { "00:00:00" }
+  time.parse("{@today}T{time_of_day}+01:00") else panic("that's a time")
+}
+
+fn World.move_clock(edit self) {
+  if @is_late { @today = @day_after(1) }
+  @is_late = not @is_late
+}
+
+fn World.overdue(self) -> List<Int> {
+  @live.filter_map((number, job) => if job.deadline < @today { number } else { none })
+}
+
+// Does the work of expiry.stet, which may be only partway through when a phone calls.
+fn World.expire(edit self, at_most: Size) {
+  for number in @overdue().first_items(at_most) {
+    @board.withdraw(number, :expired)
+    _ = @live.swap_remove(number)
+  }
+}
+
+fn World.any_job(self, edit rng: random.Rng) -> Job {
   Job {
     ..sample_job("Job {rng.below(1000)}"),
     place: places[rng.below(3)],
     field: fields[rng.below(2)],
-    deadline: march(1 + rng.below(31)),
+    deadline: @day_after(rng.below(2) * rng.below(31)),
     details: "é\n".repeat(rng.below(3) * rng.below(40)),
   }
 }
@@ -44,7 +73,7 @@ fn World.publish(edit self, job: Job) {
 }
 
 fn World.moderate(edit self, edit rng: random.Rng) {
-  other = any_job(edit rng)
+  other = @any_job(edit rng)
   if @ads.is_empty() or rng.below(3) == 0 { return @publish(other) }
 
   ad = rng.below(@ads.size)
@@ -75,13 +104,8 @@ fn Seeker.wants(self, job: Job) -> Bool {
 
 // Asks for an update, applies it and checks the rules.
 fn Seeker.visit(edit self, world: World, allowance: Int) -> Heard {
-  body = update.body(
-    world.board,
-    @phone.marker,
-    Interests.of(@places, @fields),
-    allowance,
-    Moment.epoch(),
-  )
+  body =
+    update.body(world.board, @phone.marker, Interests.of(@places, @fields), allowance, world.now())
   heard = @phone.apply(body)
   expect body.size <= allowance
   expect heard.scams.all(id => world.scams.has(id))
@@ -100,12 +124,20 @@ fn Seeker.visit(edit self, world: World, allowance: Int) -> Heard {
   is_exact = held.size == world.live.count((_, job) => @wants(job))
     and held.all((id, job) => world.live.get(id) == job and @wants(job))
   if not heard.more { expect is_exact }
-  if heard.more and heard.changes == 0 { expect heard.needs is some(needs) and needs > allowance }
+  if not world.overdue().is_empty() {
+    expect heard.more and heard.new == 0
+  } else if heard.more and heard.changes == 0 {
+    expect heard.needs is some(needs) and needs > allowance
+  }
+
+  // Only new ads wait for an expiry.
+  if heard.changes == 0 { expect held.all((id, _) => world.live.has(id)) }
   heard
 }
 
 // Every visit that pays what's needed makes progress, so this ends.
-fn Seeker.catch_up(edit self, world: World) {
+fn Seeker.catch_up(edit self, edit world: World) {
+  world.expire(world.live.size)
   var allowance = 200
   loop {
     heard = @visit(world, allowance)
@@ -115,13 +147,15 @@ fn Seeker.catch_up(edit self, world: World) {
   }
 }
 
-test "phones keep to the rules through lost replies, new interests and restores" (seed: u32) {
+test "phones keep to the rules through lost replies, new interests, midnights and restores" (
+  seed: u32,
+) {
   var rng = random.new(seed), world = World {}, backup = World {}
   var seekers = List.filled(3, Seeker {})
-  for _ in 0..150 {
+  for _ in 0..175 {
     edit seeker = seekers[rng.below(3)]
     allowance = 200 + rng.below(3) * rng.below(400)
-    match rng.below(40) {
+    match rng.below(46) {
       0..=11 => for _ in 0..=rng.below(3) * rng.below(6) { world.moderate(edit rng) }
       12..=26 => _ = seeker.visit(world, allowance)
       27..=30 => {
@@ -130,19 +164,21 @@ test "phones keep to the rules through lost replies, new interests and restores"
       }
       31..=33 => seeker.places = places.filter(_ => rng.below(2) == 0)
       34 => seeker.fields = fields.filter(_ => rng.below(2) == 0)
-      35..=36 => seeker.catch_up(world)
+      35..=36 => seeker.catch_up(edit world)
       37..=38 => backup = copy world
+      39..=42 => world.move_clock()
+      43..=44 => world.expire(1 + rng.below(20))
       else => world = copy backup
     }
   }
 
-  for edit seeker in seekers { seeker.catch_up(world) }
+  for edit seeker in seekers { seeker.catch_up(edit world) }
 }
 
 // A withdrawal takes so few bytes that it takes a purge to stop an update partway through them.
 test "a phone catches up from anywhere in a long backlog, while more keeps happening" (seed: u32) {
   var rng = random.new(seed), world = World {}, seeker = Seeker {}
-  for _ in 0..400 { world.publish(any_job(edit rng)) }
+  for _ in 0..400 { world.publish(world.any_job(edit rng)) }
   while seeker.visit(world, 65_536).more {}
 
   for _ in 0..700 { world.moderate(edit rng) }

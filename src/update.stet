@@ -83,11 +83,14 @@ fn fit(board: Board, marker: Marker, allowance: Allowance, now: Moment, reset: B
 
   // An ad's withdrawal is saved a moment after its deadline, or later if the server was down. It's
   // owed already, so new ads wait for it, and no phone is told that it's caught up.
+  claim if board.is_valid() and board.has_overdue(now) { result.more and result.new.is_empty() }
+
   var batch = gather(board, marker, allowance, holds_new_ads: board.has_overdue(now))
 
   // The marker's own size depends on where the batch ends, so measure the finished text.
   loop {
     invariant batch.is_exact(board, marker)
+    invariant if board.has_overdue(now) { batch.stops_before_new_ads() }
 
     update = Update { ..batch.update(board, marker, allowance), reset }
     proof update.keeps_order(batch.stop?.turn, board, marker)
@@ -101,6 +104,7 @@ fn fit(board: Board, marker: Marker, allowance: Allowance, now: Moment, reset: B
 // lane only once, as it now stands, which is what collapses all the changes that were missed.
 fn gather(board: Board, marker: Marker, allowance: Allowance, holds_new_ads: Bool) -> Batch {
   claim result.is_exact(board, marker)
+  claim if holds_new_ads { result.stops_before_new_ads() }
 
   var batch = Batch {}, room = Int(allowance)
   for at, lane in Lane.all {
@@ -122,6 +126,7 @@ fn gather(board: Board, marker: Marker, allowance: Allowance, holds_new_ads: Boo
 fn Batch.add_lane(edit self, board: Board, marker: Marker, lane: Lane, edit room: Int) {
   proved require @stop is none, @ends_at(start_of_lane(Int(lane)), board, marker)
   claim @ends_at(@stop?.turn else start_of_lane(Int(lane) + 1), board, marker)
+  claim if @stop is some(stop) { stop.turn.lane == lane }
 
   var heard = marker.heard(lane)
   loop {

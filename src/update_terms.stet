@@ -139,3 +139,7 @@ spec fn Batch.runs_through(self, last: Turn, board: Board, marker: Marker) -> Bo
 spec fn Batch.is_exact(self, board: Board, marker: Marker) -> Bool {
   @ends_at(@stop?.turn, board, marker)
 }
+
+spec fn Batch.stops_before_new_ads(self) -> Bool {
+  not Turn { lane: :new, version: 0 }.is_before(@stop?.turn)
+}
