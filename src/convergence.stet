@@ -1,13 +1,15 @@
 // Why a phone ends up with exactly the live ads that it wants. The argument follows one listing,
 // and `held`, which is the phone's copy of it. They agree with the phone's marker at the start, and
 // still do after anything that can happen. A lost reply changes neither the phone nor the server.
+//
+// visits.stet applies it to the real board and the real updates.
 import ./interests { Interests }
 import ./job { Job }
 import ./listing { Listing, Version, has_same_wording }
 import ./marker { Marker, Turn }
 
 // The marker is right about whether the phone has a copy, and about which parts are up to date.
-spec fn agrees(marker: Marker, number: Version, listing: Listing, held: Job?) -> Bool {
+pub spec fn agrees(marker: Marker, number: Version, listing: Listing, held: Job?) -> Bool {
   job = held else return not marker.holds(number, listing)
   marker.holds(number, listing)
     and (listing.deadline_corrected > marker.deadline or job.deadline == listing.job.deadline)
@@ -56,7 +58,7 @@ pub proof fn new_interests_keep_agreement(
 }
 
 // The phone's copy once it has applied the changes that are owed before `stop`.
-spec fn updated(
+pub spec fn updated(
   marker: Marker,
   number: Version,
   listing: Listing,

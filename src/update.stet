@@ -54,37 +54,52 @@ pub fn body(
   now: Moment,
 ) -> Text {
   claim result.size <= allowance
+  claim result == json.encode(for_phone(board, last, interests, allowance, now))
 
-  known = resume(board, last, interests)
-  marker = known else Marker.empty(interests, board.version)
-  json.encode(fit(board, marker, allowance, now, reset: known is none))
+  json.encode(for_phone(board, last, interests, allowance, now))
 }
 
-// Returns none if the phone has to start again.
-fn resume(board: Board, last: Str?, interests: Interests) -> Marker? {
-  (try marker_text.read(try last, board)).with_interests(interests)
-}
+// visits.stet proves what this does to a phone.
+pub fn for_phone(
+  board: Board,
+  last: Str?,
+  interests: Interests,
+  allowance: Allowance,
+  now: Moment,
+) -> Update {
+  spec resumed = resume(board, last, interests)
+  spec start = resumed else Marker.empty(interests, board.version)
 
-fn fit(board: Board, marker: Marker, allowance: Allowance, now: Moment, reset: Bool) -> Update {
   claim json.encode(result).size <= allowance
-  claim result.reset == reset
+  claim result.reset == (resumed is none)
   claim if board.is_valid() {
-    any stop: Turn? { result.ends_at(stop, board, marker) }
+    any stop: Turn? { result.ends_at(stop, board, start) }
+  }
+
+  // A phone that keeps its marker and its interests never has to start again.
+  claim every saved: Marker {
+    if last is some(text)
+        and marker_text.spells(text, saved, board)
+        and saved.interests == interests {
+      not result.reset
+    }
   }
 
   // An update has every scam that's owed before it has anything else, and every withdrawal before
   // any correction or new ad.
-  claim if result.goes_past(:scam) { lists_all_owed(result.scams, board, marker, :scam) }
+  claim if result.goes_past(:scam) { lists_all_owed(result.scams, board, start, :scam) }
   claim if result.goes_past(:withdrawn) {
-    lists_all_owed(result.withdrawn, board, marker, :withdrawn)
+    lists_all_owed(result.withdrawn, board, start, :withdrawn)
   }
 
-  claim if result.goes_past(:unwanted) { lists_all_owed(result.unwanted, board, marker, :unwanted) }
+  claim if result.goes_past(:unwanted) { lists_all_owed(result.unwanted, board, start, :unwanted) }
 
   // An ad's withdrawal is saved a moment after its deadline, or later if the server was down. It's
   // owed already, so new ads wait for it, and no phone is told that it's caught up.
   claim if board.is_valid() and board.has_overdue(now) { result.more and result.new.is_empty() }
 
+  known = resume(board, last, interests)
+  marker = known else Marker.empty(interests, board.version)
   var batch = gather(board, marker, allowance, holds_new_ads: board.has_overdue(now))
 
   // The marker's own size depends on where the batch ends, so measure the finished text.
@@ -92,12 +107,17 @@ fn fit(board: Board, marker: Marker, allowance: Allowance, now: Moment, reset: B
     invariant batch.is_exact(board, marker)
     invariant if board.has_overdue(now) { batch.stops_before_new_ads() }
 
-    update = Update { ..batch.update(board, marker, allowance), reset }
+    update = Update { ..batch.update(board, marker, allowance), reset: known is none }
     proof update.keeps_order(batch.stop?.turn, board, marker)
     if json.encode(update).size <= allowance { return update }
     left_out = batch.changes.pop() else panic("an empty update fits the least allowance")
     batch.stop = left_out.as_stop()
   }
+}
+
+// Returns none if the phone has to start again.
+pub fn resume(board: Board, last: Str?, interests: Interests) -> Marker? {
+  (try marker_text.read(try last, board)).with_interests(interests)
 }
 
 // Takes owed changes in turn, until they alone would overflow the allowance. A listing is in a

@@ -1,7 +1,7 @@
 // The terms that update.stet's claims use.
 part of update
 
-spec fn Update.count(self, lane: Lane) -> Int {
+pub spec fn Update.count(self, lane: Lane) -> Int {
   match lane {
     :scam => @scams.size
     :withdrawn => @withdrawn.size
@@ -13,7 +13,7 @@ spec fn Update.count(self, lane: Lane) -> Int {
 }
 
 // Whether it has a change from a later lane, or says that the phone is caught up.
-spec fn Update.goes_past(self, lane: Lane) -> Bool {
+pub spec fn Update.goes_past(self, lane: Lane) -> Bool {
   not @more or any later: Lane { Int(later) > Int(lane) and @count(later) > 0 }
 }
 
@@ -75,10 +75,12 @@ pub spec fn Update.has_just_changes_before(
   }
 }
 
-// An update has nothing from the lanes after the one where it stops.
-proof fn Update.keeps_order(self, stop: Turn?, board: Board, marker: Marker) {
+// An update has nothing from a lane that it stops short of.
+pub proof fn Update.keeps_order(self, stop: Turn?, board: Board, marker: Marker) {
   claim if @ends_at(stop, board, marker) and stop is some(turn) {
-    every lane: Lane { @count(lane) == 0 or Int(lane) <= Int(turn.lane) }
+    every lane: Lane {
+      @count(lane) == 0 or Turn { lane, version: 0 }.is_before(turn)
+    }
   }
 
   prove if @scams.first() is some(number) { @has(:scam, number) }

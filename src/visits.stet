@@ -1,0 +1,188 @@
+// Rules 2 and 3 of NOTES.md, proved of the updates that phones are really sent. Each lemma is about
+// any one listing's number, and `held`, which is the phone's copy of that ad.
+//
+// A phone is in step after its first visit, and stays so through each change and each later visit.
+// A lost reply changes neither the phone nor the board.
+import ./board { Board }
+import ./convergence { agrees, updated }
+import ./interests { Interests }
+import ./job { Job }
+import ./listing { Listing, Version }
+import ./marker { Marker, Turn }
+import ./marker_text { spells }
+import ./update { Allowance, Update, for_phone, resume }
+
+// What README.md tells a phone to do with an update.
+spec fn applied(sent: Update, number: Version, held: Job?) -> Job? {
+  if sent.new.first_where(ad => ad.id == number) is some(ad) { return ad.job.value }
+  if sent.reset
+      or sent.scams.has(number)
+      or sent.withdrawn.has(number)
+      or sent.unwanted.has(number) {
+    return none
+  }
+
+  job = try held
+  if sent.corrected.first_where(ad => ad.id == number) is some(ad) { return ad.job.value }
+  entry = sent.deadlines.first_where(each => each.0 == number) else return job
+  Job { ..job, deadline: entry.1 }
+}
+
+// The marker that the phone has saved is true of its copy.
+spec fn is_in_step(text: Str, board: Board, number: Version, held: Job?) -> Bool {
+  any marker: Marker {
+    spells(text, marker, board) and describes(marker, board, number, held)
+  }
+}
+
+// A phone whose marker is missing or can't be read may hold anything at all.
+spec fn is_new_or_in_step(last: Str?, board: Board, number: Version, held: Job?) -> Bool {
+  if last is some(text) and marker_text.read(text, board) is not none {
+    is_in_step(text, board, number, held)
+  }
+}
+
+spec fn describes(marker: Marker, board: Board, number: Version, held: Job?) -> Bool {
+  listing = board.listings.row(number) else return held is none
+  agrees(marker, number, listing, held)
+}
+
+// What a job seeker is promised about `held`, once their phone has applied `sent`.
+spec fn keeps_promises(
+  sent: Update,
+  board: Board,
+  interests: Interests,
+  number: Version,
+  held: Job?,
+) -> Bool {
+  listing = board.listings.row(number) else return held is none
+  is_live = listing.status is :live
+
+  // Scams are dropped before anything else is sent, and withdrawn ads before anything but those.
+  (if sent.goes_past(:scam) and listing.status is :scam(_, _) { held is none })
+    and (if sent.goes_past(:withdrawn) and not is_live { held is none })
+    // Once it's caught up, it has exactly the live ads that it wants, as they now read.
+    and if not sent.more {
+      if is_live and interests.covers(listing.job) { held == listing.job } else { held is none }
+    }
+}
+
+// `State.rules` proves that every change continues the board.
+pub proof fn a_change_keeps_a_phone_in_step(
+  text: Str,
+  before: Board,
+  after: Board,
+  number: Version,
+  held: Job?,
+) {
+  require before.is_valid(), after.continues(before), is_in_step(text, before, number, held)
+  claim is_in_step(text, after, number, held)
+
+  prove every marker: Marker {
+    if spells(text, marker, before) and describes(marker, before, number, held) {
+      spells(text, marker, after) and describes(marker, after, number, held)
+    }
+  }
+}
+
+pub proof fn a_visit_keeps_its_promises(
+  board: Board,
+  last: Str?,
+  interests: Interests,
+  allowance: Allowance,
+  now: Moment,
+  number: Version,
+  held: Job?,
+) {
+  require board.is_valid(), is_new_or_in_step(last, board, number, held)
+  claim if for_phone(board, last, interests, allowance, now) returns sent {
+    after = applied(sent, number, held)
+    is_in_step(sent.marker, board, number, after)
+      and keeps_promises(sent, board, interests, number, after)
+  }
+
+  resumed = resume(board, last, interests)
+  start = resumed else Marker.empty(interests, board.version)
+  resuming_keeps_agreement(board, last, interests, number, held)
+  prove start.interests == interests
+  prove describes(start, board, number, if resumed is none { none } else { held })
+  prove every sent: Update {
+    every stop: Turn? {
+      if sent.reset == (resumed is none) and sent.ends_at(stop, board, start) {
+        is_in_step(sent.marker, board, number, applied(sent, number, held))
+          and keeps_promises(sent, board, interests, number, applied(sent, number, held))
+      }
+    }
+  } by {
+    any_stop_will_do(sent, stop, board, start, number, held)
+  }
+}
+
+proof fn resuming_keeps_agreement(
+  board: Board,
+  last: Str?,
+  interests: Interests,
+  number: Version,
+  held: Job?,
+) {
+  require board.is_valid(), is_new_or_in_step(last, board, number, held)
+  claim if resume(board, last, interests) is some(start) {
+    start.interests == interests and describes(start, board, number, held)
+  }
+
+  if last is some(text) and marker_text.read(text, board) is some(marker) {
+    prove describes(marker, board, number, held)
+    if board.listings.row(number) is some(listing) {
+      convergence.new_interests_keep_agreement(marker, number, listing, held, interests)
+    }
+  }
+}
+
+proof fn any_stop_will_do(
+  sent: Update,
+  stop: Turn?,
+  board: Board,
+  start: Marker,
+  number: Version,
+  held: Job?,
+) {
+  require board.is_valid(), sent.ends_at(stop, board, start)
+  require describes(start, board, number, if sent.reset { none } else { held })
+  claim is_in_step(sent.marker, board, number, applied(sent, number, held))
+  claim keeps_promises(sent, board, start.interests, number, applied(sent, number, held))
+
+  kept = if sent.reset { none } else { held }
+  sent.keeps_order(stop, board, start)
+  if board.listings.row(number) is some(listing) {
+    applying_is_updating(sent, stop, board, start, number, listing, held)
+    convergence.updating_keeps_agreement(start, number, listing, kept, stop, board.version)
+  } else {
+    prove not sent.has(:new, number)
+  }
+
+  prove describes(start.advanced(stop, board.version), board, number, applied(sent, number, held))
+}
+
+proof fn applying_is_updating(
+  sent: Update,
+  stop: Turn?,
+  board: Board,
+  start: Marker,
+  number: Version,
+  listing: Listing,
+  held: Job?,
+) {
+  require board.listings.row(number) == listing
+  require sent.has_just_changes_before(stop, board, start), sent.quotes(board)
+  require agrees(start, number, listing, if sent.reset { none } else { held })
+  claim applied(sent, number, held)
+    == updated(start, number, listing, if sent.reset { none } else { held }, stop)
+
+  prove sent.has(:scam, number) == start.is_sent(:scam, number, listing, stop)
+  prove sent.has(:withdrawn, number) == start.is_sent(:withdrawn, number, listing, stop)
+  prove sent.has(:unwanted, number) == start.is_sent(:unwanted, number, listing, stop)
+  prove sent.has(:wording, number) == start.is_sent(:wording, number, listing, stop)
+  prove sent.has(:new, number) == start.is_sent(:new, number, listing, stop)
+  prove sent.has(:wording, number)
+    or sent.has(:deadline, number) == start.is_sent(:deadline, number, listing, stop)
+}
