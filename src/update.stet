@@ -37,10 +37,11 @@ pub data Update {
 pub Ad is Json
 pub Update is Json { omits_defaults = true }
 
-data Change { turn: Turn, number: Version, job: Job }
+pub data Change { turn: Turn, number: Version, job: Job }
 
-// Where an update stops, and the size of the change that's waiting there.
-data Stop { turn: Turn, size: Int }
+// Where an update stops, and the change that's waiting there. There's none if new ads are held
+// back.
+data Stop { turn: Turn, waiting: Change? = none }
 
 // The first changes that a phone is owed. There's no stop if they're all of them.
 data Batch { changes: List<Change> = [], stop: Stop? = none }
@@ -73,7 +74,7 @@ pub fn for_phone(
   claim json.encode(result).size <= allowance
   claim result.reset == (resumed is none)
   claim if board.is_valid() {
-    any stop: Turn? { result.ends_at(stop, board, start) }
+    result.answers(start, board, allowance, board.has_overdue(now))
   }
 
   // A phone that keeps its marker and its interests never has to start again.
@@ -98,6 +99,11 @@ pub fn for_phone(
   // owed already, so new ads wait for it, and no phone is told that it's caught up.
   claim if board.is_valid() and board.has_overdue(now) { result.more and result.new.is_empty() }
 
+  // Otherwise, a phone that isn't caught up gets a change, or is told to offer more bytes.
+  claim if result.more and not result.has_changes() and not board.has_overdue(now) {
+    result.needs is some(needs) and needs > allowance
+  }
+
   known = resume(board, last, interests)
   marker = known else Marker.empty(interests, board.version)
   var batch = gather(board, marker, allowance, holds_new_ads: board.has_overdue(now))
@@ -105,12 +111,17 @@ pub fn for_phone(
   // The marker's own size depends on where the batch ends, so measure the finished text.
   loop {
     invariant batch.is_exact(board, marker)
+    invariant batch.has_reason_to_stop(board, marker, allowance, board.has_overdue(now))
     invariant if board.has_overdue(now) { batch.stops_before_new_ads() }
 
     update = Update { ..batch.update(board, marker, allowance), reset: known is none }
     proof update.keeps_order(batch.stop?.turn, board, marker)
     if json.encode(update).size <= allowance { return update }
     left_out = batch.changes.pop() else panic("an empty update fits the least allowance")
+    if batch.changes.is_empty() and left_out.needs(allowance) is none {
+      panic("one change fits beside the envelope")
+    }
+
     batch.stop = left_out.as_stop()
   }
 }
@@ -124,14 +135,16 @@ pub fn resume(board: Board, last: Str?, interests: Interests) -> Marker? {
 // lane only once, as it now stands, which is what collapses all the changes that were missed.
 fn gather(board: Board, marker: Marker, allowance: Allowance, holds_new_ads: Bool) -> Batch {
   claim result.is_exact(board, marker)
+  claim result.has_reason_to_stop(board, marker, allowance, holds_new_ads)
   claim if holds_new_ads { result.stops_before_new_ads() }
 
   var batch = Batch {}, room = Int(allowance)
   for at, lane in Lane.all {
     invariant batch.stop is none and batch.ends_at(start_of_lane(at), board, marker)
+    invariant if batch.changes.is_empty() { room == allowance }
 
     if lane is :new and holds_new_ads {
-      batch.stop = Stop { turn: Turn { lane, version: 0 }, size: 0 }
+      batch.stop = Stop { turn: Turn { lane, version: 0 } }
     } else {
       batch.add_lane(board, marker, lane, edit room)
     }
@@ -147,9 +160,19 @@ fn Batch.add_lane(edit self, board: Board, marker: Marker, lane: Lane, edit room
   proved require @stop is none, @ends_at(start_of_lane(Int(lane)), board, marker)
   claim @ends_at(@stop?.turn else start_of_lane(Int(lane) + 1), board, marker)
   claim if @stop is some(stop) { stop.turn.lane == lane }
+  claim if @changes.is_empty() {
+    (old @changes).is_empty() and (@stop is not none or room == old room)
+  }
+
+  claim every allowance: Allowance {
+    if not (old @changes).is_empty() or old room == allowance {
+      @has_reason_to_stop(board, marker, allowance, false)
+    }
+  }
 
   var heard = marker.heard(lane)
   loop {
+    invariant if @changes.is_empty() { (old @changes).is_empty() and room == old room }
     invariant @stop is none
       and @is_sound(board, marker)
       and @runs_through(Turn { lane, version: heard }, board, marker)
@@ -159,6 +182,7 @@ fn Batch.add_lane(edit self, board: Board, marker: Marker, lane: Lane, edit room
 
     spec from = heard
     for at, number in numbers {
+      invariant if @changes.is_empty() { (old @changes).is_empty() and room == old room }
       invariant heard == if at == 0 { from } else { board.position(lane, numbers[at - 1]) }
       invariant @stop is none
         and @is_sound(board, marker)
@@ -195,14 +219,13 @@ fn Batch.add_lane(edit self, board: Board, marker: Marker, lane: Lane, edit room
 fn Batch.update(self, board: Board, marker: Marker, allowance: Allowance) -> Update {
   proved require @is_exact(board, marker)
   claim if board.is_valid() { result.ends_at(@stop?.turn, board, marker) }
+  claim result.needs == @stop?.waiting?.needs(allowance)
+  claim @changes.is_empty() or result.has_changes()
 
   var update = Update {
     more: @stop is not none,
+    needs: @stop?.waiting?.needs(allowance),
     marker: marker_text.write(marker.advanced(@stop?.turn, board.version), board),
-  }
-
-  if @stop is some(stop) and envelope_size + stop.size > allowance {
-    update.needs = envelope_size + stop.size
   }
 
   for at, change in @changes {
@@ -217,6 +240,10 @@ fn Batch.update(self, board: Board, marker: Marker, allowance: Allowance) -> Upd
   }
 
   update.drop_repeated_deadlines()
+  prove if @changes.first() is some(first) {
+    update.has(first.turn.lane, first.number) or update.has(:wording, first.number)
+  }
+
   update
 }
 
@@ -255,9 +282,17 @@ fn Update.drop_repeated_deadlines(edit self) {
   @deadlines.retain(((number, _)) => not corrected.has(number))
 }
 
-fn Change.as_stop(self) -> Stop { Stop { turn: @turn, size: @size() } }
+fn Change.as_stop(self) -> Stop { Stop { turn: @turn, waiting: self } }
 
 fn Change.ad(self) -> Ad { Ad { id: @number, job: format.Flat(@job) } }
+
+// An allowance that's enough for this change alone, unless `allowance` already is.
+pub fn Change.needs(self, allowance: Allowance) -> Int? {
+  claim if result is some(needed) { needed > allowance }
+
+  enough = envelope_size + @size()
+  if enough > allowance { enough } else { none }
+}
 
 // The bytes that it adds to its list, with a comma.
 fn Change.size(self) -> Int {

@@ -120,22 +120,42 @@ test "a phone is told what allowance a large ad needs, and 2,000 is enough for a
   expect stuck.new.is_empty() and stuck.more
   needs = stuck.needs else panic("it should say what it needs")
   expect ids(ask(board, stuck.marker, needs).new) == [1]
+  expect ids(ask(board, stuck.marker, 2000).new) == [1]
+}
 
-  last = Change { turn: Turn { lane: :new, version: 1 << 32 }, number: 1 << 32, job: largest_job() }
-  expect envelope_size + last.size() <= 2000
+test "2,000 bytes is enough in any place and field" {
+  largest = Job { ..largest_job(), place: each(job.Place.all), field: each(job.Field.all) }
+  expect last_change(:new, largest).needs(2000) is none
+}
+
+// No number is longer than this one's.
+fn last_change(lane: Lane, job: Job = largest_job()) -> Change {
+  Change { turn: Turn { lane, version: 1 << 32 }, number: 1 << 32, job }
+}
+
+test "no job has more text than the largest" {
+  Job { title, company, apply, details, place: _, field: _, deadline: _ } = largest_job()
+  expect job.Name.of("{title}a") is none and job.Name.of("{company}a") is none
+  expect job.Contact.of("{apply}a") is none and job.Details.of("{details}a") is none
 }
 
 test "no character that a job may have is more than doubled by its escape" {
-  for code in 0..0x3000 {
+  for code in 0..=0x10ffff {
     text = "{Char.of(u32(code)) else continue}"
     if job.Details.of(text) is not none { expect json.encode(text).size - 2 <= 2 * text.size }
   }
 }
 
-test "the envelope has room for the longest marker, and the least allowance for a deadline" {
+test "the envelope has room for the longest marker beside any kind of change" {
   marker = "a".repeat(marker_text.max_size)
-  change = Change { turn: Turn { lane: :deadline, version: 1 }, number: 1 << 32, job: sample_job() }
-  deadlines: List<(Version, time.Date)> = [(change.number, change.job.deadline)]
-  update = Update { reset: true, deadlines, more: true, needs: 2000, marker }
-  expect json.encode(update).size <= envelope_size + change.size() <= 200
+  var update = Update { reset: true, more: true, needs: 2000, marker }
+  expect json.encode(update).size <= envelope_size
+
+  change = last_change(each(Lane.all))
+  update.add(change)
+  expect json.encode(update).size <= envelope_size + change.size()
+}
+
+test "the least allowance has room for any withdrawal or deadline" {
+  expect last_change(each(:scam, :withdrawn, :unwanted, :deadline)).needs(200) is none
 }

@@ -12,6 +12,10 @@ pub spec fn Update.count(self, lane: Lane) -> Int {
   }
 }
 
+pub spec fn Update.has_changes(self) -> Bool {
+  @scams.size + @withdrawn.size + @unwanted.size + @deadlines.size + @corrected.size + @new.size > 0
+}
+
 // Whether it has a change from a later lane, or says that the phone is caught up.
 pub spec fn Update.goes_past(self, lane: Lane) -> Bool {
   not @more or any later: Lane { Int(later) > Int(lane) and @count(later) > 0 }
@@ -51,6 +55,18 @@ pub spec fn Update.quotes(self, board: Board) -> Bool {
     and (every ad in @new { board.listings.row(ad.id)?.job == ad.job.value })
 }
 
+pub spec fn Update.answers(
+  self,
+  marker: Marker,
+  board: Board,
+  allowance: Allowance,
+  holds_new_ads: Bool,
+) -> Bool {
+  any stop: Turn? {
+    @ends_at(stop, board, marker) and @explains(stop, board, marker, allowance, holds_new_ads)
+  }
+}
+
 // It has the changes that are owed before `stop` and no others, and its marker says so.
 pub spec fn Update.ends_at(self, stop: Turn?, board: Board, marker: Marker) -> Bool {
   @has_just_changes_before(stop, board, marker)
@@ -73,6 +89,26 @@ pub spec fn Update.has_just_changes_before(
       @has(lane, number) == (is_sent(board, marker, lane, number, stop) and not is_in_corrected_ad)
     }
   }
+}
+
+// It stops only where new ads are held back, or at a change that's owed. Then it says what that
+// change needs, and is only empty if that's more than the allowance.
+pub spec fn Update.explains(
+  self,
+  stop: Turn?,
+  board: Board,
+  marker: Marker,
+  allowance: Allowance,
+  holds_new_ads: Bool,
+) -> Bool {
+  turn = stop else return @needs is none
+  (holds_new_ads and turn == Turn { lane: :new, version: 0 } and @needs is none)
+    or any waiting: Change {
+      waiting.turn == turn
+        and waiting.is_owed(board, marker)
+        and @needs == waiting.needs(allowance)
+        and (@has_changes() or @needs is not none)
+    }
 }
 
 // An update has nothing from a lane that it stops short of.
@@ -99,7 +135,7 @@ spec fn start_of_lane(position: Int) -> Turn? {
   Turn { lane: try Lane.all.get(position), version: 0 }
 }
 
-spec fn Change.is_owed(self, board: Board, marker: Marker) -> Bool {
+pub spec fn Change.is_owed(self, board: Board, marker: Marker) -> Bool {
   board.listings.row(@number) is some(listing)
     and marker.is_owed(@turn.lane, @number, listing)
     and version_in(@turn.lane, @number, listing) == @turn.version
@@ -144,4 +180,19 @@ spec fn Batch.is_exact(self, board: Board, marker: Marker) -> Bool {
 
 spec fn Batch.stops_before_new_ads(self) -> Bool {
   not Turn { lane: :new, version: 0 }.is_before(@stop?.turn)
+}
+
+// What `Update.explains` will need.
+spec fn Batch.has_reason_to_stop(
+  self,
+  board: Board,
+  marker: Marker,
+  allowance: Allowance,
+  holds_new_ads: Bool,
+) -> Bool {
+  stop = @stop else return true
+  waiting = stop.waiting else return holds_new_ads and stop.turn == Turn { lane: :new, version: 0 }
+  waiting.turn == stop.turn
+    and waiting.is_owed(board, marker)
+    and (not @changes.is_empty() or waiting.needs(allowance) is not none)
 }

@@ -1,0 +1,113 @@
+// Why a phone that offers enough gets further. It rests on one change fitting beside the envelope,
+// which `for_phone` checks as it runs, since a proof can't tell the size of what `json.encode`
+// writes.
+import ./board { Board }
+import ./interests { Interests }
+import ./marker { Marker, Turn }
+import ./marker_text { spells }
+import ./update { Allowance, Change, Update, for_phone, resume }
+
+// This is for a board that hasn't changed meanwhile, since a longer correction could go first.
+pub proof fn offering_what_is_needed_gets_a_change(
+  board: Board,
+  last: Str?,
+  interests: Interests,
+  allowance: Allowance,
+  offer: Allowance,
+  now: Moment,
+) {
+  require board.is_valid()
+  claim if for_phone(board, last, interests, allowance, now) returns first {
+    if for_phone(board, first.marker, interests, offer, now) returns second {
+      if first.needs is some(needs) and offer >= needs and not board.has_overdue(now) {
+        second.has_changes()
+      }
+    }
+  }
+
+  start = resume(board, last, interests) else Marker.empty(interests, board.version)
+  prove start.interests == interests
+  prove every first: Update {
+    if first.answers(start, board, allowance, holds_new_ads: false)
+        and first.needs is some(needs)
+        and offer >= needs {
+      leads_to_a_change(first.marker, board, interests, offer)
+    }
+  } by {
+    needs_is_enough(board, start, first, allowance, offer)
+  }
+}
+
+// Any answer to this marker and offer has a change.
+spec fn leads_to_a_change(text: Str, board: Board, interests: Interests, offer: Allowance) -> Bool {
+  any marker: Marker {
+    spells(text, marker, board)
+      and marker.interests == interests
+      and cannot_stall(marker, board, offer)
+  }
+}
+
+spec fn cannot_stall(marker: Marker, board: Board, offer: Allowance) -> Bool {
+  every sent: Update {
+    if sent.answers(marker, board, offer, holds_new_ads: false) { sent.has_changes() }
+  }
+}
+
+proof fn needs_is_enough(
+  board: Board,
+  start: Marker,
+  first: Update,
+  allowance: Allowance,
+  offer: Allowance,
+) {
+  require board.is_valid(), first.answers(start, board, allowance, holds_new_ads: false)
+  require first.needs is some(needs) and offer >= needs
+  claim leads_to_a_change(first.marker, board, start.interests, offer)
+
+  prove every waiting: Change {
+    if first.ends_at(waiting.turn, board, start)
+        and waiting.is_owed(board, start)
+        and first.needs == waiting.needs(allowance) {
+      leads_to_a_change(first.marker, board, start.interests, offer)
+    }
+  } by {
+    prove waiting.needs(offer) is none
+    the_waiting_change_goes_next(board, start, waiting, offer)
+  }
+}
+
+proof fn the_waiting_change_goes_next(
+  board: Board,
+  start: Marker,
+  waiting: Change,
+  offer: Allowance,
+) {
+  require board.is_valid(), waiting.is_owed(board, start), waiting.needs(offer) is none
+  require start.scam <= board.version, waiting.turn.version <= board.version
+
+  spec next = start.advanced(waiting.turn, board.version)
+
+  claim cannot_stall(next, board, offer)
+
+  prove waiting.is_owed(board, next)
+  prove every other: Change {
+    if other.is_owed(board, next) {
+      waiting.turn.is_before(other.turn) or identical(other, waiting)
+    }
+  } by {
+    prove not other.turn.is_before(waiting.turn)
+    prove board.position(other.turn.lane, other.number) == other.turn.version
+    prove board.position(waiting.turn.lane, waiting.number) == waiting.turn.version
+  }
+
+  prove waiting.turn.version > 0
+  prove every sent: Update {
+    every stop: Turn? {
+      if sent.has_just_changes_before(stop, board, next) and waiting.turn.is_before(stop) {
+        sent.has_changes()
+      }
+    }
+  } by {
+    prove sent.has(waiting.turn.lane, waiting.number) or sent.has(:wording, waiting.number)
+  }
+}
