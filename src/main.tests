@@ -228,6 +228,19 @@ test "an allowance under 200 is refused, as is an unknown interest" with scenari
   })
 }
 
+test "a reply fills the phone's bytes to the last, and never passes them" with scenarios {
+  with_server(() => {
+    (ann, boss) = (sign_up("ann"), log_in("boss"))
+    for _ in 0..2 { _ = publish(boss, ann, sample_job("Olùkọ́, ₦80,000")) }
+
+    whole = Phone {}.ask("bytes=2000").bytes().size
+    var exact = Phone {}, short = Phone {}
+    expect exact.visit("bytes={whole}") is Heard { new: 2, more: false, .. }
+    expect short.ask("bytes={whole - 1}").bytes().size < whole
+    expect short.visit("bytes={whole - 1}") is Heard { new: 1, more: true, .. }
+  })
+}
+
 test "a withdrawal whose reply was lost is sent again, even after a power failure" with scenarios {
   with_server(() => {
     (ann, boss) = (sign_up("ann"), log_in("boss"))
