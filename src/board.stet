@@ -86,6 +86,8 @@ fn Board.live_listing(self, number: Version) -> Listing {
 // Returns the new listing's number.
 pub fn Board.publish(edit self, job: Job, replaces: Version? = none) -> Version {
   claim @continues(old self)
+  claim @keeps_words(old self, but: result) and @shows(result, job)
+  claim (old @listings).row(result) is none
 
   number = @next_version()
   @listings.insert(number, Listing { job, replaces })
@@ -96,6 +98,7 @@ pub fn Board.publish(edit self, job: Job, replaces: Version? = none) -> Version 
 // takes it from the phones that wanted the old ones, and brings it to those that want the new.
 pub fn Board.correct(edit self, number: Version, job: Job) -> Version {
   claim @continues(old self)
+  claim @keeps_words(old self, but: result) and @shows(result, job)
 
   var listing = @live_listing(number)
   if listing.job == job { return number }
@@ -111,6 +114,8 @@ pub fn Board.correct(edit self, number: Version, job: Job) -> Version {
 
 pub fn Board.withdraw(edit self, number: Version, ending: Ending) {
   claim @continues(old self)
+  claim @keeps_words(old self, but: none)
+  claim @listings.row(number)?.status == :withdrawn(@version, ending)
 
   var listing = @live_listing(number)
   listing.status = :withdrawn(@next_version(), ending)
@@ -120,10 +125,13 @@ pub fn Board.withdraw(edit self, number: Version, ending: Ending) {
 // This covers the ad's earlier listings too, which a phone that has been away may still hold.
 pub fn Board.flag_as_scam(edit self, number: Version) {
   claim @continues(old self)
+  claim @keeps_words(old self, but: none)
+  claim @listings.row(number)?.status is some(:scam(_, _))
 
   var next: Version? = number
   while next is some(current) {
-    invariant @continues(old self)
+    invariant @continues(old self) and @keeps_words(old self, but: none)
+    invariant next == number or @listings.row(number)?.status is some(:scam(_, _))
 
     var listing = @listing(current)
     if listing.status is :scam(_, _) { return }

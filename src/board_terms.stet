@@ -63,6 +63,17 @@ pub spec fn Board.dates_changes(self, before: Board) -> Bool {
   }
 }
 
+// No listing is added or reworded, except the one numbered `but`.
+pub spec fn Board.keeps_words(self, before: Board, but: Version?) -> Bool {
+  every number: Version {
+    but == number or @listings.row(number)?.job == before.listings.row(number)?.job
+  }
+}
+
+pub spec fn Board.shows(self, number: Version, job: Job) -> Bool {
+  @listings.row(number) is some(listing) and listing.status is :live and listing.job == job
+}
+
 // An ad that was withdrawn never comes back, and a scam stays marked as one.
 pub proof fn nothing_is_revived(before: Board, after: Board, number: Version) {
   require before.is_valid(), after.continues(before)

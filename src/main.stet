@@ -15,11 +15,18 @@ import server/http
 import server/members
 import server/saved_state
 import ./accounts
+import ./board { Board }
 import ./employers
 import ./expiry
+import ./listing { Listing }
 import ./moderation
 import ./phones
 import ./state { admin_role, database, moderator_role }
+
+// Words reach phones only through these two routes, whose claims say that a moderator chose them.
+claim never uses Board.publish except [moderation.publish, Board.correct]
+claim never uses Board.correct except [moderation.correct]
+claim never uses Listing.correct except [Board.correct]
 
 fn add_routes(edit router: http.Router<Text>) {
   accounts.add_routes(edit router)

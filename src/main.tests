@@ -117,6 +117,23 @@ test "a moderator publishes only the words that they read" with scenarios {
   })
 }
 
+test "correcting a draft shows the moderator all of the revision that it gives them"
+    with scenarios {
+  with_server(() => {
+    (ann, boss) = (sign_up("ann"), log_in("boss"))
+    id = draft(ann)
+    expect ann.patch("/ads/{id}", `{"apply":"Send a fee first"}`).status() == 200
+
+    corrected = boss.patch("/moderation/ads/{id}", `{"title":"Cook"}`)
+    expect corrected.int_at("revision") == 3
+      and corrected.text_at("job.apply") == "Send a fee first"
+    for revision in [1, 2, 4] {
+      approval = json.object().put("revision", revision).finish()
+      expect boss.post("/moderation/ads/{id}/publish", approval).contains("revised")
+    }
+  })
+}
+
 test "when an edit races with publishing, only one of them happens" with scenarios {
   with_server(() => {
     (ann, boss) = (sign_up("ann"), log_in("boss"))

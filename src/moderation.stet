@@ -4,9 +4,10 @@ import json { Json }
 import server/http { Patch, Request, Response, Staff }
 import server/saved_state { Tx }
 import server/verbs { Verbs }
+import ./board { Board }
 import ./job { Job }
 import ./listing { Version }
-import ./state { Ad, State, database, moderator_role }
+import ./state { Ad, Draft, State, database, moderator_role }
 import ./views { AdPage, AdView, Paging, view }
 
 pub fn add_routes(edit router: http.Router<Text>) {
@@ -52,6 +53,13 @@ fn ad_to_moderate(state: State, tx: Tx, id: Str) -> Ad {
 data Approval is Json { revision: Int }
 
 fn publish(caller: Staff<Text>, request: Request, id: Str, approval: Approval) -> Response {
+  // What's published is this draft, at the revision that the moderator read.
+  claim before Board.publish(_, job, _) {
+    any ad_to_moderate(state, _, _) returned _ {
+      state.ads.row(id)?.stage == :draft(Draft { job, revision: approval.revision })
+    }
+  }
+
   database.write(request, caller, (state, tx) => {
     var ad = ad_to_moderate(state, tx, id)
     draft = ad.draft()
@@ -81,6 +89,13 @@ fn reject(caller: Staff<Text>, request: Request, id: Str) -> Response {
 }
 
 fn correct(caller: Staff<Text>, request: Request, id: Str, patch: Patch<Job>) -> Response {
+  // A live ad's new words are its approved ones, with the moderator's own changes.
+  claim before Board.correct(board, number, job) {
+    any Patch<Job>.applied_to(changes, approved) returned made {
+      identical(changes, patch) and board.listings.row(number)?.job == approved and made == job
+    }
+  }
+
   database.write(request, caller, (state, tx) => {
     var ad = ad_to_moderate(state, tx, id)
     ad.stage = match ad.stage {

@@ -73,6 +73,10 @@ pub State is saved_state.Stored {
       tx.keeps_rule("an employer can change only their own drafts", is_moderator or only_own_drafts)
     proved require kept_own_drafts
 
+    in_order = ads.all_changes(before.ads, (_, was, now) => is_next_stage(was, now, board))
+    kept_in_order = tx.keeps_rule("a revision stands for the words that are published", in_order)
+    proved require kept_in_order
+
     only_expiries = board.listings.all_changes(before.board.listings, (_, was, now) => {
       was is some(earlier) and now is some(later) and is_expiry(earlier, later, tx.now)
     })
@@ -109,6 +113,20 @@ pub State is saved_state.Stored {
 fn is_absent_or_draft_of(employer: Str, row: Ad?) -> Bool {
   ad = row else return true
   ad.employer == employer and ad.stage is :draft(_)
+}
+
+// A draft's every edit takes a later revision, and it's published as it stands. An ad keeps its
+// employer, and never goes back to being a draft, which could be published a second time.
+fn is_next_stage(was: Ad?, now: Ad?, board: Board) -> Bool {
+  if was is some(earlier) and now is some(later) and earlier.employer != later.employer {
+    return false
+  }
+
+  match (was?.stage, now?.stage) {
+    (some(:draft(first)), some(:draft(second))) => second.revision > first.revision
+    (some(:draft(draft)), some(:published(number))) => board.listings.get(number)?.job == draft.job
+    (from, to) => (from is some(:published(_))) == (to is some(:published(_)))
+  }
 }
 
 fn is_expiry(was: Listing, now: Listing, time: Moment) -> Bool {

@@ -34,6 +34,29 @@ test "an employer can change only their own drafts" {
   expect not is_allowed("ann", state => state.ads.remove("live"))
 }
 
+fn may_set_stage(id: Str, stage: Stage, employer: Str = "ann") -> Bool {
+  is_allowed("mo", moderator_role, state => state.ads.put(id, Ad { employer, stage }))
+}
+
+test "even a moderator can't reword a draft without a new revision, or give it to someone else" {
+  draft = Draft { job: sample_job() }
+  expect may_set_stage("draft", :draft(draft.revised(sample_job("Cook"))))
+  expect not may_set_stage("draft", :draft(Draft { job: sample_job("Cook"), revision: each(0, 1) }))
+  expect not may_set_stage("draft", :draft(draft.revised(draft.job)), employer: "bo")
+}
+
+test "an ad is published once, from a draft, and with that draft's words" {
+  (id, title) = (each("draft", "undrafted"), each("Driver", "Cook"))
+  is_published = is_allowed("mo", moderator_role, state => {
+    stage = Stage.published(state.board.publish(sample_job(title)))
+    state.ads.put(id, Ad { employer: "ann", stage })
+  })
+
+  expect is_published == (id == "draft" and title == "Driver")
+  expect not may_set_stage("live", :draft(Draft { job: sample_job() }))
+  expect not is_allowed("mo", moderator_role, state => state.ads.remove("live"))
+}
+
 test "only a moderator or a deadline changes what phones are sent" {
   role = each(0, moderator_role)
   expect is_allowed("ann", role, state => { _ = state.board.publish(sample_job()) }) == (role > 0)
