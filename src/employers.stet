@@ -33,15 +33,28 @@ fn draft(caller: SignedIn<Text>, request: Request, job: Job) -> Response {
 }
 
 // The newest come first.
+fn own_ads(state: State, employer: Str, paging: Paging) -> AdPage {
+  // This holds for any cursor, even one from another employer's list.
+  claim every shown in result.ads {
+    state.ads.row(shown.id) is some(ad) and ad.employer == employer and shown.is_of(ad, state)
+  }
+
+  ads = state.ads.all_with_key(it => it.employer, employer).reversed()
+  page = ads.page(paging.from, paging.limit, (id, ad) => (id, ad))
+  AdPage { ads: page.items.map(((id, ad)) => view(state, id, ad)), next: page.next }
+}
+
 fn list(caller: SignedIn<Text>, request: Request, paging: Paging) -> AdPage {
-  database.read(request, state => {
-    own_ads = state.ads.all_with_key(it => it.employer, caller.id).reversed()
-    page = own_ads.page(paging.from, paging.limit, (id, ad) => view(state, id, ad))
-    AdPage { ads: page.items, next: page.next }
-  })
+  claim if succeeds {
+    every shown in result.ads { shown.employer == caller.id }
+  }
+
+  database.read(request, state => own_ads(state, caller.id, paging))
 }
 
 fn show(caller: SignedIn<Text>, request: Request, id: Str) -> AdView {
+  claim if succeeds { result.id == id and result.employer == caller.id }
+
   database.read(request, state => view(state, id, own_ad(state, caller.id, id)))
 }
 

@@ -6,9 +6,11 @@ import server/request_search
 import server/scenarios {
   Reply, TestClient, anonymous, as_user, becomes_true, kill, move_clock, power_loss, start,
 }
+import server/two_worlds
 import ./job { Job }
 import ./phone { Heard, Phone }
 import ./samples { march, sample_job }
+import ./views { AdPage }
 
 fn with_server(scenario: fn()) {
   scenarios.run(main, settings: ["ADMIN_NAME=boss", "ADMIN_PASSWORD=boss password"], scenario)
@@ -93,6 +95,61 @@ fn publish(moderator: TestClient, employer: TestClient, job: Job = sample_job())
   path = "/moderation/ads/{draft(employer, job)}"
   expect moderator.post("{path}/publish", `{"revision":1}`).status() == 200
   path
+}
+
+// Follows the pages of an employer's list to its end.
+fn listed_ids(employer: TestClient, limit: Int, from: Str = "") -> List<Text> {
+  page = json.decode<AdPage>(employer.get("/ads?limit={limit}&from={from}").body)
+  ids = page.ads.map(ad => ad.id)
+  next = page.next else return ids
+  expect ids.size == limit
+  ids + listed_ids(employer, limit, next)
+}
+
+test "pages have each of an employer's ads once, and another's cursor reaches no others"
+    with scenarios {
+  with_server(() => {
+    (ann, bo) = (sign_up("ann"), sign_up("bo"))
+    pairs = List.filled_by(4, _ => (draft(ann), draft(bo))).reversed()
+    expect log_in("boss").post("/moderation/ads/{pairs[1].0}/publish", `{"revision":1}`).status()
+      == 200
+
+    for limit in 1..=5 { expect listed_ids(ann, limit) == pairs.map(pair => pair.0) }
+    for limit in 1..=3 {
+      stolen = ann.get("/ads?limit={limit}").text_at("next")
+      expect listed_ids(bo, limit, stolen) == pairs.map(pair => pair.1)
+    }
+  })
+}
+
+test "nobody else can tell that an employer has a draft" with scenarios {
+  two_worlds.run(with_server, worlds => {
+    (ann, bo) = (sign_up("ann"), sign_up("bo"))
+    _ = (draft(bo), draft(bo), publish(log_in("boss"), ann))
+    _ = worlds.secretly(
+      owner: ann,
+      outsiders: [bo, anonymous()],
+      () => ann.post("/ads", json.encode(sample_job("Cook"))),
+    )
+    worlds.also_get(["/ads?limit=1", "/ads?limit=2", "/updates?bytes=2000"])
+  })
+}
+
+test "nobody else can tell what a draft says" with scenarios {
+  two_worlds.run(with_server, worlds => {
+    (ann, bo) = (sign_up("ann"), sign_up("bo"))
+    _ = (draft(bo), publish(log_in("boss"), ann))
+    _ = worlds.secretly_either(
+      owner: ann,
+      outsiders: [bo, anonymous()],
+      () => ann.post("/ads", json.encode(sample_job())),
+      () => ann.post("/ads", json.encode(Job { ..sample_job("Head cook"), place: :kano })),
+    )
+
+    _ = draft(bo)
+    expect listed_ids(bo, 1).size == 2
+    worlds.also_get(["/ads?limit=1", "/updates?bytes=2000"])
+  })
 }
 
 test "a moderator publishes only the words that they read" with scenarios {

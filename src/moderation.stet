@@ -11,6 +11,9 @@ import ./state { Ad, Draft, State, database, moderator_role }
 import ./views { AdPage, AdView, Paging, view }
 
 pub fn add_routes(edit router: http.Router<Text>) {
+  // These show every employer's drafts.
+  claim before http.Router.adds(_, route, _) { route.entry is :staff }
+
   router.read("GET /moderation/ads", list)
   router.read("GET /moderation/ads/:id", show)
   router.read("GET /moderation/listings/:number", show_listing)

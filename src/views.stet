@@ -15,7 +15,16 @@ pub data AdView is Json {
   job: Job,
 }
 
+pub spec fn AdView.is_of(self, ad: Ad, state: State) -> Bool {
+  @employer == ad.employer and match ad.stage {
+    :draft(draft) => @job == draft.job and @revision == draft.revision
+    :published(number) => state.board.listings.row(number)?.job == @job and @number == number
+  }
+}
+
 pub fn view(state: State, id: Str, ad: Ad) -> AdView {
+  claim result.id == id and result.is_of(ad, state)
+
   match ad.stage {
     :draft(draft) => {
       AdView {
