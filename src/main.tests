@@ -360,6 +360,40 @@ test "an ad is withdrawn when its deadline ends in Nigeria, unless that was exte
   })
 }
 
+test "when thousands of ads end at one midnight, new ads wait for seconds, and a scam doesn't"
+    with scenarios {
+  set_time_limit(5m)
+  with_server(() => {
+    (ann, boss) = (sign_up("ann"), log_in("boss"))
+    for _ in 0..3000 {
+      _ = publish(boss, ann, Job { ..sample_job("Ending"), deadline: march(1) })
+    }
+
+    scam = publish(boss, ann, sample_job("Scam"))
+    var phone = Phone {}
+    while phone.visit("bytes=65536").more {}
+    _ = publish(boss, ann, sample_job("Fresh"))
+
+    move_clock(14h)
+    expect becomes_true(5s, () => not phone.visit("bytes=65536").withdrawn.is_empty())
+
+    // Partway through the expiries, a scam is found, and then the power fails.
+    expect boss.post("{scam}/withdraw", `{"reason":"scam"}`).status() == 200
+    expect phone.visit("bytes=65536")
+      is Heard { scams: [3001], new: 0, more: true, needs: none, .. }
+    expect 0 < phone.ads.size < 3000
+    power_loss()
+    start([])
+    expect becomes_true(5s, () => {
+      heard = phone.visit("bytes=65536")
+      expect not heard.reset and (heard.new == 0 or phone.titles() == ["Fresh"])
+      not heard.more
+    })
+
+    expect phone.titles() == ["Fresh"]
+  })
+}
+
 // This runs many times, with a crash, a power loss or a bad disk at each write in turn.
 test "whatever fails while moderators work, a phone ends up with what they were told"
     with scenarios {
