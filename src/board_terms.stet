@@ -3,8 +3,6 @@ part of board
 
 pub spec fn Board.is_valid(self) -> Bool { @is_up_to_date() and @has_no_ties() }
 
-pub proof fn a_new_board_is_valid() { claim Board {}.is_valid() }
-
 pub spec fn Board.is_up_to_date(self) -> Bool {
   every number: Version {
     if @listings.row(number) is some(listing) {

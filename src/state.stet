@@ -56,6 +56,8 @@ pub type State {
 
 pub State is store.Tables
 
+pub proof fn a_new_board_is_valid() { claim State {}.board.is_valid() }
+
 pub const database = saved_state.Database<State>.new()
 
 pub State is saved_state.Stored {
@@ -76,6 +78,17 @@ pub State is saved_state.Stored {
     in_order = ads.all_changes(before.ads, (_, was, now) => is_next_stage(was, now, board))
     kept_in_order = tx.keeps_rule("a revision stands for the words that are published", in_order)
     proved require kept_in_order
+
+    // A withdrawn listing can't become live, but nor may its ad move on to a fresh one.
+    only_live_move = ads.all_changes(before.ads, (_, was, now) => match (was?.stage, now?.stage) {
+      (some(:published(first)), some(:published(second))) if first != second =>
+        is_live(before.board, first) and not is_live(board, first)
+      else => true
+    })
+
+    kept_live_move =
+      tx.keeps_rule("only a live ad is listed again, in place of itself", only_live_move)
+    proved require kept_live_move
 
     only_expiries = board.listings.all_changes(before.board.listings, (_, was, now) => {
       was is some(earlier) and now is some(later) and is_expiry(earlier, later, tx.now)
@@ -127,6 +140,10 @@ fn is_next_stage(was: Ad?, now: Ad?, board: Board) -> Bool {
     (some(:draft(draft)), some(:published(number))) => board.listings.get(number)?.job == draft.job
     (from, to) => (from is some(:published(_))) == (to is some(:published(_)))
   }
+}
+
+fn is_live(board: Board, number: Version) -> Bool {
+  board.listings.get(number)?.status is some(:live)
 }
 
 fn is_expiry(was: Listing, now: Listing, time: Moment) -> Bool {

@@ -2,7 +2,8 @@
 // would notice if a rule were weakened or removed.
 import ./samples { sample_job }
 
-// Returns whether the rules let `user_id` make this edit, when Ann has a draft and a live ad.
+// Returns whether the rules let `user_id` make this edit, when Ann has a draft, a live ad and a
+// closed one.
 fn is_allowed(
   user_id: Str,
   role: Int = 0,
@@ -11,15 +12,18 @@ fn is_allowed(
 ) -> Bool {
   var before = State {}
   add_draft(edit before, "ann", "draft")
-  before.ads.put("live", Ad {
-    employer: "ann",
-    stage: :published(before.board.publish(sample_job())),
-  })
+  add_published(edit before, "live")
+  add_published(edit before, "closed")
+  before.board.withdraw(2, :closed)
 
   var after = copy before, tx = saved_state.fake_tx(user_id, now, role)
   make_edit(edit after)
   saved_state.run_rules(before, after, edit tx)
   tx.broken_rule is none
+}
+
+fn add_published(edit state: State, id: Str) {
+  state.ads.put(id, Ad { employer: "ann", stage: :published(state.board.publish(sample_job())) })
 }
 
 fn add_draft(edit state: State, employer: Str, id: Str) {
@@ -55,6 +59,19 @@ test "an ad is published once, from a draft, and with that draft's words" {
   expect is_published == (id == "draft" and title == "Driver")
   expect not may_set_stage("live", :draft(Draft { job: sample_job() }))
   expect not is_allowed("mo", moderator_role, state => state.ads.remove("live"))
+}
+
+test "only a live ad is listed again, in place of itself" {
+  expect not may_list_again("closed", _ => {})
+  expect not may_list_again("live", _ => {})
+  expect may_list_again("live", board => board.withdraw(1, :relisted))
+}
+
+fn may_list_again(id: Str, prepare: fn(edit Board)) -> Bool {
+  is_allowed("mo", moderator_role, state => {
+    prepare(edit state.board)
+    add_published(edit state, id)
+  })
 }
 
 test "only a moderator or a deadline changes what phones are sent" {
