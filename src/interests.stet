@@ -45,10 +45,6 @@ fn bits_at(positions: [Position]) -> u64 {
   var bits: u64 = 0
   for at, position in positions {
     invariant (bits == 0) == (at == 0)
-    invariant every other: Position { has_bit(bits, other) == positions[..at].has(other) }
-    invariant every limit: Position {
-      if every other in positions { other < limit } { bits < 1 << limit }
-    }
 
     bits = with_bit(bits, position)
   }

@@ -1,6 +1,5 @@
 // A marker as a phone stores it: a few varints and a checksum, in URL-safe base64.
 import codec
-import leb128
 import sha256
 import ./board { Board }
 import ./interests { Interests }
@@ -57,11 +56,7 @@ pub fn read(text: Str, board: Board) -> Marker? {
 // A marker's other versions are written as how far they're behind its scams, which is mostly 0.
 fn to_numbers(marker: Marker) -> List<u64> {
   claim varints.encoding(result).size <= 53 by {
-    prove every number in result { varints.is_short(number) } by {
-      varints.size_follows_bits(number)
-    }
-
-    prove varints.encoding(result).size == result.sum(number => leb128.encoding(Int(number)).size)
+    prove every number in result { varints.is_short(number) }
   }
 
   Marker { interests, former, scam, withdrawn, unwanted, deadline, wording, new } = marker

@@ -89,25 +89,11 @@ proof fn the_waiting_change_goes_next(
 
   claim cannot_stall(next, board, offer)
 
+  // It's still owed, and nothing is owed before it.
   prove waiting.is_owed(board, next)
   prove every other: Change {
     if other.is_owed(board, next) {
       waiting.turn.is_before(other.turn) or identical(other, waiting)
     }
-  } by {
-    prove not other.turn.is_before(waiting.turn)
-    prove board.position(other.turn.lane, other.number) == other.turn.version
-    prove board.position(waiting.turn.lane, waiting.number) == waiting.turn.version
-  }
-
-  prove waiting.turn.version > 0
-  prove every sent: Update {
-    every stop: Turn? {
-      if sent.has_just_changes_before(stop, board, next) and waiting.turn.is_before(stop) {
-        sent.has_changes()
-      }
-    }
-  } by {
-    prove sent.has(waiting.turn.lane, waiting.number) or sent.has(:wording, waiting.number)
   }
 }

@@ -110,6 +110,7 @@ pub fn for_phone(
 
   // The marker's own size depends on where the batch ends, so measure the finished text.
   loop {
+    // Leaving out the last change moves the stop back to it.
     invariant batch.is_exact(board, marker)
     invariant batch.has_reason_to_stop(board, marker, allowance, board.has_overdue(now))
     invariant if board.has_overdue(now) { batch.stops_before_new_ads() }
@@ -182,7 +183,6 @@ fn Batch.add_lane(edit self, board: Board, marker: Marker, lane: Lane, edit room
 
     spec from = heard
     for at, number in numbers {
-      invariant if @changes.is_empty() { (old @changes).is_empty() and room == old room }
       invariant heard == if at == 0 { from } else { board.position(lane, numbers[at - 1]) }
       invariant @stop is none
         and @is_sound(board, marker)

@@ -77,12 +77,6 @@ pub proof fn a_change_keeps_a_phone_in_step(
 ) {
   require before.is_valid(), after.continues(before), is_in_step(text, before, number, held)
   claim is_in_step(text, after, number, held)
-
-  prove every marker: Marker {
-    if spells(text, marker, before) and describes(marker, before, number, held) {
-      spells(text, marker, after) and describes(marker, after, number, held)
-    }
-  }
 }
 
 pub proof fn a_visit_keeps_its_promises(
@@ -103,8 +97,8 @@ pub proof fn a_visit_keeps_its_promises(
 
   resumed = resume(board, last, interests)
   start = resumed else Marker.empty(interests, board.version)
-  resuming_keeps_agreement(board, last, interests, number, held)
-  prove start.interests == interests
+
+  // The update starts from a marker that's true of the phone, once any reset has emptied it.
   prove describes(start, board, number, if resumed is none { none } else { held })
   prove every sent: Update {
     every stop: Turn? {
@@ -115,26 +109,6 @@ pub proof fn a_visit_keeps_its_promises(
     }
   } by {
     any_stop_will_do(sent, stop, board, start, number, held)
-  }
-}
-
-proof fn resuming_keeps_agreement(
-  board: Board,
-  last: Str?,
-  interests: Interests,
-  number: Version,
-  held: Job?,
-) {
-  require board.is_valid(), is_new_or_in_step(last, board, number, held)
-  claim if resume(board, last, interests) is some(start) {
-    start.interests == interests and describes(start, board, number, held)
-  }
-
-  if last is some(text) and marker_text.read(text, board) is some(marker) {
-    prove describes(marker, board, number, held)
-    if board.listings.row(number) is some(listing) {
-      convergence.new_interests_keep_agreement(marker, number, listing, held, interests)
-    }
   }
 }
 
@@ -156,11 +130,7 @@ proof fn any_stop_will_do(
   if board.listings.row(number) is some(listing) {
     applying_is_updating(sent, stop, board, start, number, listing, held)
     convergence.updating_keeps_agreement(start, number, listing, kept, stop, board.version)
-  } else {
-    prove not sent.has(:new, number)
   }
-
-  prove describes(start.advanced(stop, board.version), board, number, applied(sent, number, held))
 }
 
 proof fn applying_is_updating(
@@ -179,10 +149,5 @@ proof fn applying_is_updating(
     == updated(start, number, listing, if sent.reset { none } else { held }, stop)
 
   prove sent.has(:scam, number) == start.is_sent(:scam, number, listing, stop)
-  prove sent.has(:withdrawn, number) == start.is_sent(:withdrawn, number, listing, stop)
-  prove sent.has(:unwanted, number) == start.is_sent(:unwanted, number, listing, stop)
   prove sent.has(:wording, number) == start.is_sent(:wording, number, listing, stop)
-  prove sent.has(:new, number) == start.is_sent(:new, number, listing, stop)
-  prove sent.has(:wording, number)
-    or sent.has(:deadline, number) == start.is_sent(:deadline, number, listing, stop)
 }
