@@ -69,33 +69,59 @@ and `from` for the `next` of the page before.
 | Moderator | `GET /moderation/ads` | The drafts, or with `?stage=published` the rest. |
 | | `GET /moderation/ads/:id`, `GET /moderation/listings/:number` | One ad, by its id or by the number that phones have as its id. |
 | | `POST /moderation/ads/:id/publish` | Takes the `revision` that they read, and gets 409 if there's a later one. |
-| | `PATCH /moderation/ads/:id` | Corrects a draft or a live ad. |
+| | `PATCH /moderation/ads/:id` | Corrects a draft or a live ad. A draft's new revision also has the employer's latest edits, so read the reply before publishing it. |
 | | `POST /moderation/ads/:id/withdraw` | Takes a `reason` of `scam` or `closed`. |
 | | `DELETE /moderation/ads/:id` | Rejects a draft. |
 | Admin | `PUT /moderators/:name`, `DELETE /moderators/:name` | Appoints or dismisses a moderator. |
 
 ## How sure it is
 
-**Proved,** taking the store library's word for its tables and indexes:
-- The body that's made for an update never exceeds the allowance (src/update.stet). It's measured on
-  every call, and trimmed until it fits. That an empty one always fits, and that the route passes
-  on the phone's `bytes`, are only tested.
-- An update that has a new ad or a correction, or says that the phone is caught up, also has every
-  withdrawal that its marker says is owed. One that has anything but scams has every scam.
-- If each update has just the changes that are owed before the point where it stops, the marker stays
-  true of the phone through any moderation, change of interests or lost reply. A phone then holds no
-  withdrawn ad when it gets a new one, and once caught up it holds exactly the live matching ads, as
-  they now read (src/convergence.stet). That the real updates have just those changes is only
-  tested, as are matching interests and writing a marker as text.
-- The lookup that an employer's routes use for one ad finds it only if it's theirs.
+**Proved about updates,** for each one that's sent:
+- The reply's body never exceeds the phone's `bytes`. It's measured on every call, and trimmed until
+  it fits. It's the update for the marker and interests that the phone sent (src/phones.stet).
+- An update has every change that's owed before the point where it stops and no others, as they now
+  read, and the marker for that point. Scams come first, and no correction or new ad goes out without
+  every owed withdrawal (src/update.stet).
+- A phone that applies updates as above stays in step with its marker through any moderation, change
+  of interests or lost reply. It holds no withdrawn ad once it gets a new one, and when it's caught up
+  it holds exactly the live matching ads, as they now read (src/visits.stet).
+- An ad matches just when it has a wanted place and a wanted field. A marker reads back as it was
+  written, so a phone that keeps its marker and its interests isn't reset.
+- While a live ad is past its closing time, no phone gets a new ad or is told that it's caught up.
+  At other times an update with `more` has a change or `needs`, and offering `needs` gets a change if
+  the board is still the same (src/progress.stet). Those two rest on the size check below.
 
-**Checked on every write** (src/state.stet): only a moderator or a passed deadline changes what
-phones are sent; each such change gets a new version, which the proof above relies on; a withdrawn ad
-never comes back; and an employer changes only their own drafts.
+**Proved of every route and job** (src/state.stet, src/main.stet):
+- Only a moderator or a passed deadline changes what phones are sent, and phones can be told of each
+  such change. The board stays valid, which the proofs above suppose.
+- Each edit of a draft takes a later revision, and what's published is the revision that the moderator
+  named. After that, its words change only by a moderator's own patch. That a person really read that
+  revision is beyond the server.
+- A withdrawn ad never comes back, even under a new number, and a scam stays marked as one.
+- An employer changes only their own drafts. `GET /ads` and `GET /ads/:id` give them only their own
+  ads, whatever cursor they send (src/employers.stet).
 
-**Tested:** all of the above against a plain model, with lost replies, changing interests and
-restored backups; that phones make progress; expiry; who may call each route; an edit that races
-with publishing; and crashes, power failures and full disks.
+**Where the proofs stop.** They take the libraries' word for tables, indexes, sign-in and JSON, and
+don't rule out a request that fails with a 500. They're about an update before it's written as JSON,
+and about data that only this code has changed, with no restore from a backup.
+
+**Checked as it runs:** that an update with no change, or with one that it should have room for, fits
+the allowance. If not, the phone gets a 500. Each write is also checked against the named rules in
+src/state.stet, of which only the limit of 200 drafts isn't proved.
+
+**Only tested:**
+- That those size checks always pass, that any ad fits in 2,000 bytes, and that catching up ends.
+- The JSON's form, reading the query, and that an update doesn't repeat a change.
+- That an ad's closing time is midnight in Nigeria, and that it's then withdrawn.
+- That a scam flag reaches an ad's earlier listings, and that damaged markers and restores are safe.
+- That an employer's pages have each of their ads once, and that no reply or cursor that a phone or
+  another employer gets depends on a draft.
+- That valid writes are accepted, an edit that races with publishing, and crashes, power failures
+  and full disks.
+
+src/model.tests also plays updates against a plain model, with lost replies, changing interests,
+midnights and restored backups.
 
 test/run.py tries the built server. With 100,000 live ads of the largest size it used 390 MB and
 restarted in 4 s. A visit with no news took 1 ms, and a first visit that searched them all 0.2 s.
+In a trial by hand, 20,000 ads that were overdue at once paused new ads for 1 s, and 100,000 for 4 s.
