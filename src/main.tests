@@ -191,6 +191,20 @@ test "correcting a draft shows the moderator all of the revision that it gives t
   })
 }
 
+test "correcting a draft doesn't approve an edit that the moderator hasn't read" with scenarios {
+  with_server(() => {
+    (ann, boss) = (sign_up("ann"), log_in("boss"))
+    id = draft(ann)
+    path = "/moderation/ads/{id}"
+    expect boss.get(path).int_at("revision") == 1
+    expect ann.patch("/ads/{id}", `{"apply":"Send a fee first"}`).status() == 200
+
+    expect boss.patch("{path}?revision=1", `{"title":"Cook"}`).contains("revised")
+    expect boss.patch(path, `{"title":"Cook"}`).contains("revision_needed")
+    expect boss.get(path).text_at("job.title") == "Driver"
+  })
+}
+
 test "when an edit races with publishing, only one of them happens" with scenarios {
   with_server(() => {
     (ann, boss) = (sign_up("ann"), log_in("boss"))
