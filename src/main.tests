@@ -205,6 +205,53 @@ test "correcting a draft doesn't approve an edit that the moderator hasn't read"
   })
 }
 
+type ReviewStep = employer_edits | moderator_reads | moderator_corrects | moderator_publishes
+
+// This moderator reads a draft only when they fetch it. From any other reply, they take just the
+// revision.
+test "phones get only words that a moderator read or wrote, whenever the employer edits" (
+  steps: [ReviewStep; 8],
+) with scenarios {
+  with_server(() => {
+    (ann, boss) = (sign_up("ann"), log_in("boss"))
+    id = draft(ann)
+    path = "/moderation/ads/{id}"
+    var approved = sample_job(), revision = 1, is_stale = false
+    for at, step in steps {
+      match step {
+        :employer_edits => {
+          _ = ann.patch("/ads/{id}", json.object().put("apply", "Send fee {at}").finish())
+          is_stale = true
+        }
+        :moderator_reads => {
+          ad = boss.get(path)
+          approved = json.decode<Job>(ad.json_at("job"))
+          revision = ad.int_at("revision")
+          is_stale = false
+        }
+        :moderator_corrects => {
+          title = "Cook {at}"
+          reply =
+            boss.patch("{path}?revision={revision}", json.object().put("title", title).finish())
+          expect is_stale or reply.status() == 200
+          if reply.status() == 200 {
+            approved.title = title
+            revision = reply.int_at("revision")
+          }
+        }
+        :moderator_publishes => {
+          reply = boss.post("{path}/publish", json.object().put("revision", revision).finish())
+          var phone = Phone {}
+          _ = phone.visit()
+          expect phone.ads.all((_, job) => job == approved)
+          expect phone.ads.is_empty() == is_stale
+          if reply.status() == 200 { return }
+        }
+      }
+    }
+  })
+}
+
 test "when an edit races with publishing, only one of them happens" with scenarios {
   with_server(() => {
     (ann, boss) = (sign_up("ann"), log_in("boss"))
