@@ -9,8 +9,6 @@
 - Is an ad still live after its deadline? Here it isn't: the service withdraws it.
 - May an employer withdraw their own published ad? The spec gives that to moderators, so here they
   may not.
-- Should a moderator who corrects a draft have to say which revision they read? Here they don't. The
-  reply shows the whole new revision, but one who publishes it unread could miss an employer's edit.
 
 ## Rules that must always hold
 1. An update never costs me more bytes than I said I could afford.

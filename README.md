@@ -69,7 +69,7 @@ and `from` for the `next` of the page before.
 | Moderator | `GET /moderation/ads` | The drafts, or with `?stage=published` the rest. |
 | | `GET /moderation/ads/:id`, `GET /moderation/listings/:number` | One ad, by its id or by the number that phones have as its id. |
 | | `POST /moderation/ads/:id/publish` | Takes the `revision` that they read, and gets 409 if there's a later one. |
-| | `PATCH /moderation/ads/:id` | Corrects a draft or a live ad. A draft's new revision also has the employer's latest edits, so read the reply before publishing it. |
+| | `PATCH /moderation/ads/:id` | Corrects a live ad. To correct a draft, add `?revision=` with the one that they read, which gets 409 if there's a later one. |
 | | `POST /moderation/ads/:id/withdraw` | Takes a `reason` of `scam` or `closed`. |
 | | `DELETE /moderation/ads/:id` | Rejects a draft. |
 | Admin | `PUT /moderators/:name`, `DELETE /moderators/:name` | Appoints or dismisses a moderator. |
@@ -94,9 +94,9 @@ and `from` for the `next` of the page before.
 **Proved of every route and job** (src/state.stet, src/main.stet):
 - Only a moderator or a passed deadline changes what phones are sent, and phones can be told of each
   such change. The board stays valid, which the proofs above suppose.
-- Each edit of a draft takes a later revision, and what's published is the revision that the moderator
-  named. After that, its words change only by a moderator's own patch. That a person really read that
-  revision is beyond the server.
+- Each edit of a draft takes a later revision, and a moderator corrects or publishes only the revision
+  that they named. After that, its words change only by a moderator's own patch. That a person really
+  read that revision is beyond the server.
 - A withdrawn ad never comes back, even under a new number, and a scam stays marked as one.
 - An employer changes only their own drafts. `GET /ads` and `GET /ads/:id` give them only their own
   ads, whatever cursor they send (src/employers.stet).

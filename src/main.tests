@@ -174,14 +174,14 @@ test "a moderator publishes only the words that they read" with scenarios {
   })
 }
 
-test "correcting a draft shows the moderator all of the revision that it gives them"
+test "correcting a draft gives it a new revision, and shows the moderator all of that"
     with scenarios {
   with_server(() => {
     (ann, boss) = (sign_up("ann"), log_in("boss"))
     id = draft(ann)
     expect ann.patch("/ads/{id}", `{"apply":"Send a fee first"}`).status() == 200
 
-    corrected = boss.patch("/moderation/ads/{id}", `{"title":"Cook"}`)
+    corrected = boss.patch("/moderation/ads/{id}?revision=2", `{"title":"Cook"}`)
     expect corrected.int_at("revision") == 3
       and corrected.text_at("job.apply") == "Send a fee first"
     for revision in [1, 2, 4] {
@@ -284,9 +284,12 @@ test "a moderator corrects a draft or a live ad, but not to a deadline that has 
     with scenarios {
   with_server(() => {
     (ann, boss) = (sign_up("ann"), log_in("boss"))
-    expect boss.patch("/moderation/ads/{draft(ann)}", `{"title":"Cook"}`).int_at("revision") == 2
+    expect boss.patch("/moderation/ads/{draft(ann)}?revision=1", `{"title":"Cook"}`)
+        .int_at("revision")
+      == 2
 
     path = publish(boss, ann)
+    expect boss.patch("{path}?revision=1", `{"title":"Cook"}`).contains("not_a_draft")
     expect boss.patch(path, `{"title":"Cook"}`).int_at("number") == 1
     expect boss.patch(path, `{"deadline":"2027-02-28"}`).contains("deadline_passed")
     expect boss.patch(path, `{"place":"kano"}`).int_at("number") == 4
@@ -491,11 +494,18 @@ test "whatever fails while moderators work, a phone ends up with what they were 
 
 fn set_up_customer(name: Str) -> Customer {
   (owner, spare) = (sign_up(name), log_in(name))
-  _ = draft(owner, sample_job("{name}'s draft"))
-  _ = publish(log_in("boss"), owner, sample_job("Public ad"))
+  boss = log_in("boss")
+  _ = boss.patch(
+    "/moderation/ads/{draft(owner, sample_job("{name}'s draft"))}?revision=1",
+    `{"field":"other"}`,
+  )
+  _ = boss.patch(
+    publish(boss, owner),
+    json.encode(Job { ..sample_job("Public ad"), details: "No fees" }),
+  )
   Customer {
     people: [owner],
-    staff: [log_in("boss")],
+    staff: [boss],
     staff_only: ["/moderators/*", "/moderation/*"],
     leavers: [(spare, spare.new_request("POST", "/logout", ""))],
   }

@@ -53,6 +53,17 @@ fn ad_to_moderate(state: State, tx: Tx, id: Str) -> Ad {
   error.found(state.ads.get(id))
 }
 
+// A moderator acts on a draft only as they last read it, since its employer may edit it at any
+// time.
+fn draft_as_read(ad: Ad, revision: Int) -> Draft {
+  draft = ad.draft()
+  if draft.revision != revision {
+    fail error.conflict("The draft has changed. Read it again.", code: "revised")
+  }
+
+  draft
+}
+
 data Approval is Json { revision: Int }
 
 fn publish(caller: Staff<Text>, request: Request, id: Str, approval: Approval) -> Response {
@@ -65,11 +76,7 @@ fn publish(caller: Staff<Text>, request: Request, id: Str, approval: Approval) -
 
   database.write(request, caller, (state, tx) => {
     var ad = ad_to_moderate(state, tx, id)
-    draft = ad.draft()
-    if draft.revision != approval.revision {
-      fail error.conflict("The draft has changed. Read it again.", code: "revised")
-    }
-
+    draft = draft_as_read(ad, approval.revision)
     check_open(draft.job, tx.now)
     ad.stage = :published(state.board.publish(draft.job))
     state.ads.put(id, ad)
@@ -91,7 +98,27 @@ fn reject(caller: Staff<Text>, request: Request, id: Str) -> Response {
   })
 }
 
-fn correct(caller: Staff<Text>, request: Request, id: Str, patch: Patch<Job>) -> Response {
+// A draft's correction names the revision that it's for. A live ad has none.
+data Basis is http.Query { revision: Int? }
+
+fn correct(
+  caller: Staff<Text>,
+  request: Request,
+  id: Str,
+  basis: Basis,
+  patch: Patch<Job>,
+) -> Response {
+  // A draft's new words are the ones that the moderator read, with their own changes.
+  claim before Draft.revised(earlier, job) {
+    basis.revision == earlier.revision
+      and (any ad_to_moderate(state, _, _) returned _ {
+        state.ads.row(id)?.stage == :draft(earlier)
+      })
+      and any Patch<Job>.applied_to(changes, seen) returned made {
+        identical(changes, patch) and seen == earlier.job and made == job
+      }
+  }
+
   // A live ad's new words are its approved ones, with the moderator's own changes.
   claim before Board.correct(board, number, job) {
     any Patch<Job>.applied_to(changes, approved) returned made {
@@ -101,9 +128,14 @@ fn correct(caller: Staff<Text>, request: Request, id: Str, patch: Patch<Job>) ->
 
   database.write(request, caller, (state, tx) => {
     var ad = ad_to_moderate(state, tx, id)
-    ad.stage = match ad.stage {
-      :draft(draft) => :draft(draft.revised(patch.applied_to(draft.job)))
-      :published(number) => {
+    ad.stage = match (ad.stage, basis.revision) {
+      (_, some(revision)) => {
+        draft = draft_as_read(ad, revision)
+        :draft(draft.revised(patch.applied_to(draft.job)))
+      }
+      (:draft(_), none) =>
+        fail error.bad_request("Say which revision you read.", code: "revision_needed")
+      (:published(number), none) => {
         listing = state.board.listing(number)
         if listing.status is not :live {
           fail error.conflict("It's been withdrawn.", code: "withdrawn")
