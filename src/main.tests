@@ -297,6 +297,15 @@ test "a moderator corrects a draft or a live ad, but not to a deadline that has 
   })
 }
 
+test "an ad that has moved is still found by the number that an offline phone has" with scenarios {
+  with_server(() => {
+    boss = log_in("boss")
+    moved = boss.patch(publish(boss, sign_up("ann")), `{"place":"kano"}`)
+    found = boss.get("/moderation/listings/1")
+    expect found.status() == 200 and found.body == moved.body
+  })
+}
+
 test "a withdrawal is final, though it may turn out to be for a scam" with scenarios {
   with_server(() => {
     (ann, boss) = (sign_up("ann"), log_in("boss"))
