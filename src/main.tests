@@ -7,7 +7,7 @@ import server/scenarios {
   Reply, TestClient, anonymous, as_user, becomes_true, kill, move_clock, power_loss, start,
 }
 import server/two_worlds
-import ./job { Job }
+import ./job { Field, Job, Place }
 import ./phone { Heard, Phone }
 import ./samples { march, sample_job }
 import ./views { AdPage }
@@ -303,6 +303,44 @@ test "an ad that has moved is still found by the number that an offline phone ha
     moved = boss.patch(publish(boss, sign_up("ann")), `{"place":"kano"}`)
     found = boss.get("/moderation/listings/1")
     expect found.status() == 200 and found.body == moved.body
+  })
+}
+
+type AdStep = reword | move | change_field | close | flag_as_scam
+
+fn moderate(moderator: TestClient, path: Str, step: AdStep, turn: Size) -> Reply {
+  match step {
+    :reword => moderator.patch(path, json.object().put("title", "Cook {turn}").finish())
+    :move => moderator.patch(path, json.object().put("place", Place.all[turn].name).finish())
+    :change_field =>
+      moderator.patch(path, json.object().put("field", Field.all[turn].name).finish())
+    :close => moderator.post("{path}/withdraw", `{"reason":"closed"}`)
+    :flag_as_scam => moderator.post("{path}/withdraw", `{"reason":"scam"}`)
+  }
+}
+
+test "each number that a phone was ever sent leads to its ad, and no other number leads anywhere" (
+  steps: [(Bool, AdStep); 8],
+) with scenarios {
+  with_server(() => {
+    (ann, boss) = (sign_up("ann"), log_in("boss"))
+    paths = List.filled_by(2, _ => publish(boss, ann))
+    var phone = Phone {}, sent = Map.of_pairs([(1, 0), (2, 1)])
+    _ = phone.visit()
+    for turn, (is_first, step) in steps {
+      ad = if is_first { 0 } else { 1 }
+      _ = moderate(boss, paths[ad], step, turn)
+      _ = phone.visit()
+      for number, _ in phone.ads { _ = sent.get_or_insert(number, ad) }
+    }
+
+    for number in 0..25 {
+      found = boss.get("/moderation/listings/{number}")
+      match sent.get(number) {
+        some(ad) => expect found.body == boss.get(paths[ad]).body
+        none => expect found.status() == 404
+      }
+    }
   })
 }
 
