@@ -67,7 +67,7 @@ and `from` for the `next` of the page before.
 | | `GET /ads`, `GET /ads/:id` | Their ads, each with a `status` of draft, live, closed, expired or scam. |
 | | `PATCH /ads/:id`, `DELETE /ads/:id` | Edits or deletes their draft. |
 | Moderator | `GET /moderation/ads` | The drafts, or with `?stage=published` the rest. |
-| | `GET /moderation/ads/:id`, `GET /moderation/listings/:number` | One ad, by its id or by the number that phones have as its id. |
+| | `GET /moderation/ads/:id`, `GET /moderation/listings/:number` | One ad, by its id or by any number that phones have had as its id. It's shown as it is now. |
 | | `POST /moderation/ads/:id/publish` | Takes the `revision` that they read, and gets 409 if there's a later one. |
 | | `PATCH /moderation/ads/:id` | Corrects a live ad. To correct a draft, add `?revision=` with the one that they read, which gets 409 if there's a later one. |
 | | `POST /moderation/ads/:id/withdraw` | Takes a `reason` of `scam` or `closed`. |
@@ -113,7 +113,8 @@ src/state.stet, of which only the limit of 200 drafts isn't proved.
 - That those size checks always pass, that any ad fits in 2,000 bytes, and that catching up ends.
 - The JSON's form, reading the query, and that an update doesn't repeat a change.
 - That an ad's closing time is midnight in Nigeria, and that it's then withdrawn.
-- That a scam flag reaches an ad's earlier listings, and that damaged markers and restores are safe.
+- That a scam flag reaches an ad's earlier listings, and that a moderator finds it by their numbers.
+- That damaged markers and restores are safe.
 - That an employer's pages have each of their ads once, and that no reply or cursor that a phone or
   another employer gets depends on a draft.
 - That valid writes are accepted, an edit that races with publishing, and crashes, power failures

@@ -6,7 +6,8 @@ import ./job { Job }
 import ./listing { Ending, Listing, Version, has_same_topic }
 import ./marker { Lane, version_in }
 
-// The listings in each lane by version, and the live ones by when they close.
+// The listings in each lane by version, the live ones by when they close, and those of ads that
+// have moved by their previous number.
 pub data ListingIndexes {
   scam: store.Index<Version>,
   withdrawn: store.Index<Version>,
@@ -14,6 +15,7 @@ pub data ListingIndexes {
   wording: store.Index<Version>,
   live: store.Index<Version>,
   closes: store.Due,
+  replaces: store.Index<Version>,
 }
 
 pub ListingIndexes is store.Indexes<Version, Listing> {
@@ -26,6 +28,8 @@ pub ListingIndexes is store.Indexes<Version, Listing> {
       @live.add(number)
       @closes.add(listing.job.closes_at())
     }
+
+    if listing.replaces is some(previous) { @replaces.add_unique(previous) }
   }
 }
 
@@ -54,6 +58,13 @@ pub fn Board.stamp(self, version: Version) -> u32? {
 
 pub fn Board.listing(self, number: Version) -> Listing {
   @listings.get(number) else panic("a listing is never removed")
+}
+
+// The number that an ad has now, given any that it has had.
+pub fn Board.latest_number(self, number: Version) -> Version {
+  var latest = number
+  while @listings.find(it => it.replaces, latest) is some((next, _)) { latest = next }
+  latest
 }
 
 const page_size = 128

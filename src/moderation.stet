@@ -39,10 +39,10 @@ fn show(_: Staff<Text>, request: Request, id: Str) -> AdView {
   database.read(request, state => view(state, id, error.found(state.ads.get(id))))
 }
 
-// A job seeker who reports a scam knows it only by its number.
+// A job seeker who reports a scam knows it only by its number, which may be from before it moved.
 fn show_listing(_: Staff<Text>, request: Request, number: Version) -> AdView {
   database.read(request, state => {
-    (id, ad) = error.found(state.ads.find(it => it.number, number))
+    (id, ad) = error.found(state.ads.find(it => it.number, state.board.latest_number(number)))
     view(state, id, ad)
   })
 }
