@@ -413,6 +413,16 @@ test "an allowance under 200 is refused, as is an unknown interest" with scenari
   })
 }
 
+test "a marker that's too damaged to be text starts the phone again" with scenarios {
+  with_server(() => {
+    _ = publish(log_in("boss"), sign_up("ann"))
+    var phone = Phone { marker: "%C1QAAAAAAAAAW03pd" }
+    expect phone.ask("bytes=2000").status() == 200
+    expect phone.visit() is Heard { reset: true, new: 1, more: false, .. }
+    expect phone.ask("bytes=2000&marker=another").status() == 400
+  })
+}
+
 test "a reply fills the phone's bytes to the last, and never passes them" with scenarios {
   with_server(() => {
     (ann, boss) = (sign_up("ann"), log_in("boss"))
