@@ -423,6 +423,24 @@ test "a marker that's too damaged to be text starts the phone again" with scenar
   })
 }
 
+test "whatever a byte of its marker turns into, a phone starts again" with scenarios {
+  with_server(() => {
+    _ = publish(log_in("boss"), sign_up("ann"))
+    first = Phone {}.ask("bytes=2000")
+    marker = first.text_at("marker")
+    position = each(0..marker.size)
+    for byte in 0..=255 {
+      if byte == marker[position] { continue }
+      damaged = "{marker[..position]}%{byte.hex(2)}{marker[position + 1..]}"
+      expect Phone { marker: damaged }.ask("bytes=2000").body == first.body
+    }
+
+    // A phone needn't escape its marker, so this one goes as it is.
+    stray = "{marker[..position]}%{marker[position + 1..]}"
+    expect Phone { marker: stray }.ask("bytes=2000").body == first.body
+  })
+}
+
 test "a reply fills the phone's bytes to the last, and never passes them" with scenarios {
   with_server(() => {
     (ann, boss) = (sign_up("ann"), log_in("boss"))
