@@ -1,5 +1,6 @@
 // The one route that phones call. It only reads, so asking again after a lost reply is always safe.
-import server/http { Anyone, Request, Response }
+import error
+import server/http { Anyone, Later, Request, Response }
 import server/verbs { Verbs }
 import ./interests { Interests, is_wanted }
 import ./job { Field, Job, Place }
@@ -10,19 +11,29 @@ pub fn add_routes(edit router: http.Router<Text>) { router.read("GET /updates", 
 
 type Affordable = Int where it >= least_allowance
 
-data Visit is http.Query {
-  marker: Text?,
-  place: List<Place> = [],
-  field: List<Field> = [],
-  bytes: Affordable,
+data Visit is http.Query { place: List<Place> = [], field: List<Field> = [], bytes: Affordable }
+
+// This is read apart from the rest, since a damaged marker may not even be text. Refusing it would
+// shut that phone out for good.
+data Saved is http.Query { marker: List<Text> = [] }
+
+fn last_marker(saved: Later<Saved>) -> Text? {
+  claim if succeeds {
+    (any Later<Saved>.read(_) returned sent { result == sent.marker.first() })
+      or (Later<Saved>.read failed _ and result is none)
+  }
+
+  sent = saved.read() catch _ { return none }
+  if sent.marker.size > 1 { fail error.bad_request("Send one marker.") }
+  sent.marker.first()
 }
 
-fn send_update(_: Anyone, request: Request, visit: Visit) -> Response {
+fn send_update(_: Anyone, request: Request, visit: Visit, saved: Later<Saved>) -> Response {
   claim if succeeds { result.bytes() is some(sent) and sent.size <= visit.bytes }
 
   // The update is for the marker and the interests that the phone sent, at the present time.
   claim before update.body(_, last, wanted, offer, time) {
-    last == visit.marker
+    (any last_marker(_) returned sent { last == sent })
       and offer == min(visit.bytes, 65_536)
       and Clock.now returned time
       and every job: Job {
@@ -37,11 +48,10 @@ fn send_update(_: Anyone, request: Request, visit: Visit) -> Response {
   // A phone that can afford more than one update holds gets the rest by asking again.
   allowance = min(visit.bytes, most_allowance)
   interests = Interests.of(visit.place, visit.field)
+  marker = last_marker(saved)
   now = Clock.now()
-  body = database.read(
-    request,
-    state => update.body(state.board, visit.marker, interests, allowance, now),
-  )
+  body =
+    database.read(request, state => update.body(state.board, marker, interests, allowance, now))
 
   // A carrier's cache would answer the same marker with an old update, and hide a withdrawal.
   http.json(200, body).header("cache-control", "no-store")
