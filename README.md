@@ -83,8 +83,10 @@ and `from` for the `next` of the page before.
   read, and the marker for that point. Scams come first, and no correction or new ad goes out without
   every owed withdrawal (src/update.stet).
 - A phone that applies updates as above stays in step with its marker through any moderation, change
-  of interests or lost reply. It holds no withdrawn ad once it gets a new one, and when it's caught up
-  it holds exactly the live matching ads, as they now read (src/visits.stet).
+  of interests or lost reply. It holds no withdrawn or out-of-date ad once it gets a new one, and when
+  it's caught up it holds exactly the live matching ads, as they now read (src/visits.stet).
+- Only a scam is listed under `scams`, and a scam is never listed as merely withdrawn or unwanted. A
+  `reset` drops it with no warning.
 - An ad matches just when it has a wanted place and a wanted field. A marker reads back as it was
   written, so a phone that keeps its marker and its interests isn't reset.
 - While a live ad is past its closing time, no phone gets a new ad or is told that it's caught up.

@@ -61,6 +61,12 @@ spec fn keeps_promises(
   // Scams are dropped before anything else is sent, and withdrawn ads before anything but those.
   (if sent.goes_past(:scam) and listing.status is :scam(_, _) { held is none })
     and (if sent.goes_past(:withdrawn) and not is_live { held is none })
+    // An ad is dropped for its true reason, so a warning is never false or played down.
+    and (if sent.scams.has(number) { listing.status is :scam(_, _) })
+    and (if sent.withdrawn.has(number) { listing.status is :withdrawn(_, _) })
+    and (if sent.unwanted.has(number) { is_live and not interests.covers(listing.job) })
+    // No bytes go on a new ad while one that it holds is withdrawn or out of date.
+    and (if not sent.new.is_empty() and held is some(job) { is_live and job == listing.job })
     // Once it's caught up, it has exactly the live ads that it wants, as they now read.
     and if not sent.more {
       if is_live and interests.covers(listing.job) { held == listing.job } else { held is none }
