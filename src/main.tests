@@ -533,6 +533,25 @@ test "when thousands of ads end at one midnight, new ads wait for seconds, and a
   })
 }
 
+test "while a full disk holds up an expiry, new ads wait, and then they come" with scenarios {
+  with_server(() => {
+    (ann, boss) = (sign_up("ann"), log_in("boss"))
+    _ = publish(boss, ann, Job { ..sample_job("Ending"), deadline: march(1) })
+    var phone = Phone {}
+    _ = phone.visit()
+    _ = publish(boss, ann, sample_job("Fresh"))
+
+    scenarios.set_disk_fault(:full)
+    move_clock(14h)
+    scenarios.wait(1h)
+    expect phone.visit() is Heard { changes: 0, more: true, needs: none, .. }
+
+    scenarios.set_disk_fault(:ok)
+    scenarios.wait(2m)
+    expect phone.visit() is Heard { withdrawn: [1], new: 1, more: false, .. }
+  })
+}
+
 // This runs many times, with a crash, a power loss or a bad disk at each write in turn.
 test "whatever fails while moderators work, a phone ends up with what they were told"
     with scenarios {
