@@ -6,9 +6,19 @@
   jobs, since a wrong phone number on an ad that someone holds matters more than one more ad.
 - Which new jobs are the most useful? Here the earliest published go first, and a short ad never
   jumps a long one. That's what keeps a marker to a few bytes, with nothing stored for each phone.
+  But a phone that can never afford one long ad gets no later ads until that one ends.
 - Is an ad still live after its deadline? Here it isn't: the service withdraws it.
 - May an employer withdraw their own published ad? The spec gives that to moderators, so here they
   may not.
+- Who has to be warned of a scam? Here only a phone that still holds the ad, and isn't reset. So
+  someone who applied for a job that closed before it was flagged isn't warned. Nor is one whose
+  phone is reset for changing its interests twice.
+- Should a scam stay withdrawn after a restore from an older backup? Here it's live again, and phones
+  are reset and sent it as new. Whoever restores has to repeat the later withdrawals.
+- Should moderators be able to ban an employer, or should sign-up be vetted? Here neither. One address
+  can open 600 accounts an hour, and put 120,000 drafts in the queue, which are rejected one by one.
+- Should one address's visits be limited? Here they aren't, since a carrier's phones share addresses.
+  With 100,000 live ads, some 60 first visits a second that match nothing use up four cores.
 
 ## Rules that must always hold
 1. An update never costs me more bytes than I said I could afford.
@@ -23,8 +33,8 @@
 ## Other rules
 - A deadline lasts to the end of that day in Nigeria. A job can't be published with, or corrected to,
   one that has passed.
-- For the moment between a deadline and the saving of that withdrawal, no phone gets new ads, and
-  every update says `more`. A phone that gets `more` with no changes and no `needs` should wait.
+- Between a deadline and the saving of that withdrawal, no phone gets new ads, and every update says
+  `more`. That's usually a moment, but lasts as long as the disk can't be written.
 - Correcting an ad's place or field withdraws it, and sends it as new under another number.
 - A withdrawn ad can still be marked as a scam. Only phones that still hold it are told.
 - A phone that changes its interests keeps the ads that still match. If it changes them again before

@@ -46,7 +46,7 @@ The reply has `marker`, and whichever of the others apply. Changes are chosen in
 | `deadlines: [[id, date]]` | Change these ads' deadlines. |
 | `corrected: [ad]` | Replace these ads. |
 | `new: [ad]` | Add these ads. |
-| `more: true` | Ask again when it can. Without this, it's caught up. |
+| `more: true` | Ask again when it can, but wait a while if there was no change and no `needs`. Without this, it's caught up. |
 | `needs: n` | Offer `n` bytes next time, since the next ad may not fit in less. |
 | `marker` | Save this along with the changes, all or nothing. |
 
@@ -113,14 +113,14 @@ src/state.stet, of which only the limit of 200 drafts isn't proved.
 
 **Only tested:**
 - That those size checks always pass, that any ad fits in 2,000 bytes, and that catching up ends.
-- The JSON's form, reading the query, and that an update doesn't repeat a change.
+- The JSON's form, reading the query, and that an update fills its allowance and repeats no change.
 - That an ad's closing time is midnight in Nigeria, and that it's then withdrawn.
 - That a scam flag reaches an ad's earlier listings, and that a moderator finds it by their numbers.
 - That damaged markers and restores are safe.
 - That an employer's pages have each of their ads once, and that no reply or cursor that a phone or
   another employer gets depends on a draft.
-- That valid writes are accepted, an edit that races with publishing, and crashes, power failures
-  and full disks.
+- That valid writes are accepted, that a withdrawal is saved for the ad and the reason that were
+  given, an edit that races with publishing, and crashes, power failures and full disks.
 
 src/model.tests also plays updates against a plain model, with lost replies, changing interests,
 midnights and restored backups.
