@@ -477,6 +477,89 @@ test "a withdrawal whose reply was lost is sent again, even after a power failur
   })
 }
 
+fn flag(moderator: TestClient, path: Str) {
+  expect moderator.post("{path}/withdraw", `{"reason":"scam"}`).status() == 200
+}
+
+const in_lagos = "bytes=2000&place=lagos"
+const only_a_marker = Heard { reset: false, more: false, needs: none }
+
+test "a phone is warned of a scam that it had dropped as closed or expired" with scenarios {
+  with_server(() => {
+    boss = log_in("boss")
+    path = publish(boss, sign_up("ann"), Job { ..sample_job(), deadline: march(1) })
+    var phone = Phone {}, elsewhere = Phone {}, latecomer = Phone {}
+    expect phone.visit(in_lagos).new == 1
+    expect elsewhere.visit("bytes=2000&place=kano").new == 0
+
+    ending = each("closed", "expired")
+    if ending == "closed" { _ = moderate(boss, path, :close, 0) } else { move_clock(14h) }
+    expect becomes_true(5s, () => boss.get(path).text_at("status") == ending)
+    expect phone.visit(in_lagos).withdrawn == [1]
+    flag(boss, path)
+
+    lost = phone.ask("bytes=200&place=lagos")
+    expect phone.ask("bytes=200&place=lagos").body == lost.body
+    expect phone.apply(lost.body) == Heard { ..only_a_marker, scams: [1], changes: 1 }
+    expect phone.visit(in_lagos) == only_a_marker
+
+    expect elsewhere.visit("bytes=2000&place=kano") == only_a_marker
+    expect latecomer.visit(in_lagos) == Heard { ..only_a_marker, reset: true }
+    expect latecomer.visit(in_lagos) == only_a_marker
+  })
+}
+
+test "a scam that came and went between two visits isn't named" with scenarios {
+  with_server(() => {
+    boss = log_in("boss")
+    var phone = Phone {}
+    _ = phone.visit(in_lagos)
+    flag(boss, publish(boss, sign_up("ann")))
+    expect phone.visit(in_lagos) == only_a_marker
+  })
+}
+
+test "a scam that had moved is named by the number that the phone was sent" with scenarios {
+  with_server(() => {
+    boss = log_in("boss")
+    path = publish(boss, sign_up("ann"))
+    var phone = Phone {}
+    _ = phone.visit(in_lagos)
+    expect boss.patch(path, `{"place":"kano"}`).status() == 200
+    expect phone.visit(in_lagos).withdrawn == [1]
+
+    flag(boss, path)
+    expect phone.visit(in_lagos).scams == [1]
+  })
+}
+
+// Publishes a long Kano ad and then some Lagos ones. Returns the paths of those, and a phone that
+// holds them. It has added Kano to its interests, but hasn't been able to afford that ad.
+fn phone_adding_kano(boss: TestClient, lagos_ads: Size) -> (List<Text>, Phone) {
+  ann = sign_up("ann")
+  _ = publish(boss, ann, Job { ..sample_job(), place: :kano, details: "a".repeat(500) })
+  paths = List.filled_by(lagos_ads, _ => publish(boss, ann))
+  var phone = Phone {}
+  while phone.visit(in_lagos).more {}
+  expect phone.visit("bytes=200&place=lagos&place=kano") is Heard { more: true, needs: some(_), .. }
+  expect phone.ads.size == lagos_ads
+  (paths, phone)
+}
+
+const three_places = "place=lagos&place=kano&place=oyo"
+
+test "a phone is warned of a scam that it had dropped in a reset" with scenarios {
+  with_server(() => {
+    boss = log_in("boss")
+    var (paths, phone) = phone_adding_kano(boss, 1)
+    expect phone.visit("bytes=200&{three_places}").reset and phone.ads.is_empty()
+
+    flag(boss, paths[0])
+    expect phone.visit("bytes=2000&{three_places}") is Heard { scams: [2], new: 1, .. }
+    expect phone.ads.keys() == [1]
+  })
+}
+
 test "an ad is withdrawn when its deadline ends in Nigeria, unless that was extended"
     with scenarios {
   with_server(() => {
