@@ -7,6 +7,7 @@ import ./board { Board }
 import ./interests { Interests }
 import ./job { Field, Job, Place }
 import ./listing { Version }
+import ./marker_text
 import ./phone { Heard, Phone }
 import ./samples { march, sample_job }
 import ./update
@@ -24,7 +25,19 @@ data World {
   is_late: Bool = false,        // whether it's the day's last millisecond, and not its first
 }
 
-data Seeker { phone: Phone = Phone {}, places: List<Place> = [], fields: List<Field> = [] }
+data Seeker {
+  phone: Phone = Phone {},
+  places: List<Place> = [],
+  fields: List<Field> = [],
+  past: Past = Past {},
+}
+
+// What decides the warnings that a phone has to get, and those that it may.
+data Past {
+  followed: Map<Int, Job> = Map(),  // the ads that it was sent, and has wanted ever since
+  old_news: Set<Int> = Set(),       // scams that it was told of, or from before its first visit
+  last_visit: Version = 0,
+}
 
 // With so few, jobs and interests often overlap.
 const places: List<Place> = [:lagos, :kano, :remote]
@@ -102,11 +115,45 @@ fn Seeker.wants(self, job: Job) -> Bool {
   (@places.is_empty() or @places.has(job.place)) and (@fields.is_empty() or @fields.has(job.field))
 }
 
+// `before` is the phone as it was when it asked.
+fn Seeker.check_warnings(edit self, world: World, before: Phone, heard: Heard) {
+  // A marker that's from after a restored backup is as good as none.
+  if marker_text.read(before.marker else "", world.board) is none {
+    expect heard.scams.is_empty()
+    @past = Past { old_news: world.scams }
+  }
+
+  for id in heard.scams {
+    expect not @past.old_news.has(id)
+    expect before.ads.has(id)
+      or @past.followed.has(id)
+      or (id <= @past.last_visit and @wants(world.board.listing(id).job))
+    @past.old_news.add(id)
+    _ = @past.followed.swap_remove(id)
+  }
+
+  wanted = Interests.of(@places, @fields)
+  @past.followed.retain(
+    (id, job) => wanted.covers(job) and not (heard.reset and world.scams.has(id))
+  )
+  if heard.goes_past_scams() {
+    expect @past.followed.all((id, _) => not world.scams.has(id))
+  }
+
+  for id, job in @phone.ads {
+    if not before.ads.has(id) or heard.reset { @past.followed[id] = job }
+  }
+
+  @past.last_visit = world.board.version
+}
+
 // Asks for an update, applies it and checks the rules.
 fn Seeker.visit(edit self, world: World, allowance: Int) -> Heard {
   body =
     update.body(world.board, @phone.marker, Interests.of(@places, @fields), allowance, world.now())
+  before = copy @phone
   heard = @phone.apply(body)
+  @check_warnings(world, before, heard)
   expect body.size <= allowance
   expect heard.scams.all(id => world.scams.has(id))
   expect heard.withdrawn.all(id => not world.scams.has(id) and not world.live.has(id))

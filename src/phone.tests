@@ -17,6 +17,11 @@ pub data Heard {
   needs: Int?,
 }
 
+// Whether it had anything but `scams`, `more` and a marker, or said that the phone is caught up.
+pub fn Heard.goes_past_scams(self) -> Bool {
+  @changes > @scams.size or @reset or @needs is not none or not @more
+}
+
 fn items<T: json.Json + Owned>(update: json.Doc, name: Str) -> List<T> {
   if update.at(name).has_value() { update.at(name).decode<List<T>>() } else { [] }
 }
