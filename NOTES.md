@@ -10,9 +10,6 @@
 - Is an ad still live after its deadline? Here it isn't: the service withdraws it.
 - May an employer withdraw their own published ad? The spec gives that to moderators, so here they
   may not.
-- Who has to be warned of a scam? Here only a phone that still holds the ad, and isn't reset. So
-  someone who applied for a job that closed before it was flagged isn't warned. Nor is one whose
-  phone is reset for changing its interests twice.
 - Should a scam stay withdrawn after a restore from an older backup? Here it's live again, and phones
   are reset and sent it as new. Whoever restores has to repeat the later withdrawals.
 - Should moderators be able to ban an employer, or should sign-up be vetted? Here neither. One address
@@ -29,6 +26,9 @@
 5. An ad that was withdrawn never comes back, and a scam stays marked as one.
 6. No other employer can read or change my drafts.
 7. What the service said it saved is still there after a crash.
+8. If I was sent an ad, and have wanted its place and field ever since, I'm warned that it's a scam
+   before I'm sent anything else, even if I've dropped it.
+9. Only real scams are named as scams.
 
 ## Other rules
 - A deadline lasts to the end of that day in Nigeria. A job can't be published with, or corrected to,
@@ -36,7 +36,7 @@
 - Between a deadline and the saving of that withdrawal, no phone gets new ads, and every update says
   `more`. That's usually a moment, but lasts as long as the disk can't be written.
 - Correcting an ad's place or field withdraws it, and sends it as new under another number.
-- A withdrawn ad can still be marked as a scam. Only phones that still hold it are told.
+- A withdrawn ad can still be marked as a scam.
 - A phone that changes its interests keeps the ads that still match. If it changes them again before
   it has caught up on older ads, it gets `reset`.
 - A marker that's damaged, or is from after the backup that the server was restored from, gets `reset`.

@@ -40,7 +40,7 @@ The reply has `marker`, and whichever of the others apply. Changes are chosen in
 | Member | The phone should |
 |-|-|
 | `reset: true` | First drop every ad that it holds. |
-| `scams: [id]` | Drop these, and warn its owner. |
+| `scams: [id]` | Warn its owner, even of an ad that it has dropped, and drop any that it holds. Ignore a number that it never had. |
 | `withdrawn: [id]` | Drop these. |
 | `unwanted: [id]` | Drop these, which no longer match its interests. |
 | `deadlines: [[id, date]]` | Change these ads' deadlines. |
@@ -52,6 +52,19 @@ The reply has `marker`, and whichever of the others apply. Changes are chosen in
 
 If a reply is lost, ask again with the same marker. Apply a reply only if the phone still has the
 marker that it asked with.
+
+### Warnings
+
+A phone should remember the ads that it has dropped, even in a reset, since its owner may have
+applied. When an ad is flagged, the phone is told if it still holds it, or if it was ever sent it and
+has wanted its place and field since. It's told the number that it was sent, once.
+
+The server doesn't know what a phone has dropped, so it may name a scam that the phone never had.
+That ad always matches its interests, was published before its last visit, and was flagged after its
+first. A first visit has no `scams`.
+
+A warning can be missed after a damaged marker or a restore from a backup, or for an ad that the
+phone dropped and whose place or field it then didn't want.
 
 ## Employers and moderators
 

@@ -105,12 +105,17 @@ pub fn Marker.holds(self, number: Version, listing: Listing) -> Bool {
   ((is_wanted and number <= @new) or is_kept) and not has_heard_of_end
 }
 
+// A marker doesn't say which ads the phone has dropped, and `new` starts again with its interests.
+// But an ad is only sent once the wording lane is up to date, and that never goes back.
+pub fn Marker.may_have_had(self, number: Version) -> Bool { number <= @wording }
+
 // Whether the phone has yet to be sent this listing's change in this lane.
 pub fn Marker.is_owed(self, lane: Lane, number: Version, listing: Listing) -> Bool {
   version = version_in(lane, number, listing) else return false
   (is_held, is_wanted) = (@holds(number, listing), @interests.covers(listing.job))
   version > @heard(lane) and match lane {
-    :scam | :withdrawn => is_held
+    :scam => is_held or (is_wanted and @may_have_had(number))
+    :withdrawn => is_held
     :unwanted => is_held and not is_wanted
     :deadline | :wording => is_held and is_wanted
     :new => is_wanted and not is_held

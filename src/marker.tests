@@ -21,10 +21,13 @@ test "a phone hears of changes only to the listings that it holds" {
   expect owed(marker, 6, withdrawn) == []
 }
 
-test "a late scam flag reaches a phone only if it missed the withdrawal" {
+test "a late scam flag reaches a phone that may have had the ad, and still wants it" {
   scam = Listing { ..listing_in(:lagos), status: :scam(4, 8) }
   expect owed(Marker.caught_up(Interests {}, 3), 1, scam) == [:scam]
-  expect owed(Marker.caught_up(Interests {}, 4), 1, scam) == []
+  expect owed(Marker.caught_up(Interests {}, 4), 1, scam) == [:scam]
+  expect owed(Marker.empty(Interests {}, 4), 1, scam) == [:scam]
+  expect owed(Marker.caught_up(wanting([:kano]), 4), 1, scam) == []
+  expect owed(Marker.caught_up(Interests {}, each(0, 8)), 1, scam) == []
 }
 
 test "advancing finishes the earlier lanes, and leaves the later ones" {

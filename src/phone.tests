@@ -1,5 +1,5 @@
 // A phone for tests, which reads updates as README.md describes them. It also fails the test if
-// it's made to pay for a change that it has no use for.
+// it's made to pay for a change that it has no use for. model.tests judges the warnings.
 import json
 import time
 import ./job { Job }
@@ -39,7 +39,9 @@ pub fn Phone.apply(edit self, body: Str) -> Heard {
   if reset { @ads.clear() }
 
   (scams, withdrawn) = (items<Int>(update, "scams"), items<Int>(update, "withdrawn"))
-  dropped = scams + withdrawn + items<Int>(update, "unwanted")
+  for id in scams { _ = @ads.swap_remove(id) }
+
+  dropped = withdrawn + items<Int>(update, "unwanted")
   for id in dropped { expect @ads.swap_remove(id) is not none }
 
   deadlines = items<(Int, time.Date)>(update, "deadlines")
@@ -60,7 +62,7 @@ pub fn Phone.apply(edit self, body: Str) -> Heard {
   Heard {
     scams,
     withdrawn,
-    changes: dropped.size + deadlines.size + corrected.size + new.size,
+    changes: scams.size + dropped.size + deadlines.size + corrected.size + new.size,
     new: new.size,
     reset,
     more: update.at("more").opt_bool() else false,

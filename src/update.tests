@@ -72,6 +72,27 @@ test "scams lead, then withdrawals, deadlines and new jobs, whatever order they 
   expect heard == numbers(61, 120) + numbers(11, 60) + numbers(1, 10) + [121]
 }
 
+test "warnings of dropped ads lead too, and wait their turn without drawing in later ads" {
+  var board = board_with(120)
+  held = ask(board, none).marker
+  for number in 1..=100 { board.withdraw(number, :closed) }
+  var marker = ask(board, held).marker
+
+  board.withdraw(120, :closed)
+  unseen = board.publish(sample_job())
+  for number in numbers(1, 110) + [unseen] { board.flag_as_scam(number) }
+
+  var heard = List<Version>()
+  for _ in 0..5 {
+    update = ask(board, marker, 200)
+    heard += update.scams + update.withdrawn
+    expect update.more == (heard.size < 111)
+    marker = update.marker
+  }
+
+  expect heard == numbers(1, 110) + [120]
+}
+
 fn numbers(first: Version, last: Version) -> List<Version> {
   List.filled_by(last - first + 1, i => Version(first + i))
 }
