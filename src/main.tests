@@ -560,6 +560,56 @@ test "a phone is warned of a scam that it had dropped in a reset" with scenarios
   })
 }
 
+test "a reset for changed interests comes with the warning that was owed" with scenarios {
+  with_server(() => {
+    boss = log_in("boss")
+    var (paths, phone) = phone_adding_kano(boss, 1)
+    flag(boss, paths[0])
+
+    expect phone.visit("bytes=2000&{three_places}") is Heard { scams: [2], reset: true, .. }
+    expect phone.visit("bytes=2000&{three_places}") == only_a_marker
+    expect phone.ads.keys() == [1]
+  })
+}
+
+test "a reset waits for the warnings that don't fit, even if replies are lost" with scenarios {
+  with_server(() => {
+    boss = log_in("boss")
+    var (paths, phone) = phone_adding_kano(boss, 100)
+    for path in paths { flag(boss, path) }
+
+    var warned = List<Int>()
+    while warned.size < 100 {
+      lost = phone.ask("bytes=200&{three_places}")
+      expect lost.bytes().size <= 200 and phone.ask("bytes=200&{three_places}").body == lost.body
+
+      heard = phone.apply(lost.body)
+      warned += heard.scams
+      expect not heard.scams.is_empty()
+      expect if warned.size < 100 { not heard.goes_past_scams() } else { heard.reset }
+    }
+
+    expect warned == List.filled_by(100, i => i + 2)
+    expect phone.visit("bytes=2000&{three_places}") == Heard { ..only_a_marker, changes: 1, new: 1 }
+    expect phone.ads.keys() == [1]
+  })
+}
+
+test "a phone that leaves a place still gets the warnings that it was owed there" with scenarios {
+  with_server(() => {
+    (ann, boss) = (sign_up("ann"), log_in("boss"))
+    paths = List.filled_by(100, _ => publish(boss, ann))
+    var phone = Phone {}
+    while phone.visit(in_lagos).more {}
+    for path in paths { _ = moderate(boss, path, :close, 0) }
+    expect phone.visit(in_lagos).withdrawn.size == 100
+    for path in paths { flag(boss, path) }
+
+    warned = ["kano", "oyo", "edo"].flat_map(place => phone.visit("bytes=200&place={place}").scams)
+    expect warned == List.filled_by(100, i => i + 1)
+  })
+}
+
 test "an ad is withdrawn when its deadline ends in Nigeria, unless that was extended"
     with scenarios {
   with_server(() => {
