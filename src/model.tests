@@ -36,6 +36,7 @@ data Seeker {
 data Past {
   followed: Map<Int, Job> = Map(),  // the ads that it was sent, and has wanted ever since
   old_news: Set<Int> = Set(),       // scams that it was told of, or from before its first visit
+  interests: List<Interests> = [],  // the present ones, and any that it's changing from
   last_visit: Version = 0,
 }
 
@@ -85,18 +86,21 @@ fn World.publish(edit self, job: Job) {
   @live[number] = job
 }
 
+fn World.number_of(self, ad: Size) -> Version { @ads[ad].last() else panic("an ad has a number") }
+
+fn World.flag_as_scam(edit self, ad: Size) {
+  @board.flag_as_scam(@number_of(ad))
+  for number in @ads[ad] { @scams.add(number) }
+  _ = @live.swap_remove(@number_of(ad))
+}
+
 fn World.moderate(edit self, edit rng: random.Rng) {
   other = @any_job(edit rng)
   if @ads.is_empty() or rng.below(3) == 0 { return @publish(other) }
 
   ad = rng.below(@ads.size)
-  number = @ads[ad].last() else panic("an ad has a number")
-  if rng.below(5) == 0 {
-    @board.flag_as_scam(number)
-    for each_number in @ads[ad] { @scams.add(each_number) }
-    _ = @live.swap_remove(number)
-    return
-  }
+  number = @number_of(ad)
+  if rng.below(5) == 0 { return @flag_as_scam(ad) }
 
   job = @live.swap_remove(number) else return
   corrected = match rng.below(5) {
@@ -123,21 +127,24 @@ fn Seeker.check_warnings(edit self, world: World, before: Phone, heard: Heard) {
     @past = Past { old_news: world.scams }
   }
 
+  wanted = Interests.of(@places, @fields)
+  @past.interests.push(wanted)
   for id in heard.scams {
+    is_relevant = @past.interests.any(interests => interests.covers(world.board.listing(id).job))
+    expect before.ads.has(id) or @past.followed.has(id) or (id <= @past.last_visit and is_relevant)
     expect not @past.old_news.has(id)
-    expect before.ads.has(id)
-      or @past.followed.has(id)
-      or (id <= @past.last_visit and @wants(world.board.listing(id).job))
     @past.old_news.add(id)
     _ = @past.followed.swap_remove(id)
   }
 
-  wanted = Interests.of(@places, @fields)
-  @past.followed.retain(
-    (id, job) => wanted.covers(job) and not (heard.reset and world.scams.has(id))
-  )
-  if heard.goes_past_scams() {
-    expect @past.followed.all((id, _) => not world.scams.has(id))
+  // Once a warning is owed, only sending it will do, whatever the phone now wants.
+  @past.followed.retain((id, job) => wanted.covers(job) or world.scams.has(id))
+  if heard.goes_past_scams() or heard.scams.is_empty() {
+    for id in before.ads.keys() + @past.followed.keys() {
+      expect not world.scams.has(id) or @past.old_news.has(id)
+    }
+
+    @past.interests = [wanted]
   }
 
   for id, job in @phone.ads {
@@ -236,4 +243,28 @@ test "a phone catches up from anywhere in a long backlog, while more keeps happe
   }
 
   while seeker.visit(world, 4000).more {}
+}
+
+test "no warning is lost when interests keep changing partway through a purge" (seed: u32) {
+  var rng = random.new(seed), world = World {}, seeker = Seeker {}
+  for _ in 0..200 { world.publish(world.any_job(edit rng)) }
+  while seeker.visit(world, 65_536).more {}
+
+  // It drops some ads, and may be left partway through a change of interests.
+  for _ in 0..150 { world.moderate(edit rng) }
+  seeker.places = places.filter(_ => rng.below(3) > 0)
+  _ = seeker.visit(world, 200 + rng.below(2) * rng.below(10_000))
+
+  for ad in 0..200 {
+    if rng.below(4) > 0 { world.flag_as_scam(ad) }
+  }
+
+  for _ in 0..10 {
+    seeker.places = places.filter(_ => rng.below(2) == 0)
+    seeker.fields = fields.filter(_ => rng.below(2) == 0)
+    _ = seeker.visit(world, 200 + rng.below(40))
+    world.moderate(edit rng)
+  }
+
+  while seeker.visit(world, 65_536).more {}
 }
