@@ -29,6 +29,7 @@
 8. If I was sent an ad, and have wanted its place and field ever since, I'm warned that it's a scam
    before I'm sent anything else, even if I've dropped it.
 9. Only real scams are named as scams.
+10. Changing my interests never costs me a warning that I'm already owed.
 
 ## Other rules
 - A deadline lasts to the end of that day in Nigeria. A job can't be published with, or corrected to,
@@ -38,9 +39,9 @@
 - Correcting an ad's place or field withdraws it, and sends it as new under another number.
 - A withdrawn ad can still be marked as a scam.
 - A phone that changes its interests keeps the ads that still match. If it changes them again before
-  it has caught up on older ads, it gets `reset`.
+  it has caught up on older ads, it gets `reset`. A change only counts once the phone has all the
+  warnings that it's owed.
 - A marker that's damaged, or is from after the backup that the server was restored from, gets `reset`.
-  A reset doesn't say which of the dropped ads were scams.
 - An ad's text has no control characters or direction marks, apart from line breaks in its details.
 - Anyone may sign up as an employer, and may have 200 drafts waiting. Accounts can't be deleted.
 - Published ads are kept for good, so a marker never gets too old.

@@ -59,9 +59,13 @@ A phone should remember the ads that it has dropped, even in a reset, since its 
 applied. When an ad is flagged, the phone is told if it still holds it, or if it was ever sent it and
 has wanted its place and field since. It's told the number that it was sent, once.
 
+Changing its interests never costs a phone a warning that it's already owed. Those come before any
+`reset` for the change, or in the same update. If they don't all fit, the change and its reset wait,
+and the updates until then have only `scams`, `more` and a marker.
+
 The server doesn't know what a phone has dropped, so it may name a scam that the phone never had.
-That ad always matches its interests, was published before its last visit, and was flagged after its
-first. A first visit has no `scams`.
+That ad always matches its interests or those that it's changing from, was published before its last
+visit, and was flagged after its first. A first visit has no `scams`.
 
 A warning can be missed after a damaged marker or a restore from a backup, or for an ad that the
 phone dropped and whose place or field it then didn't want.
@@ -98,8 +102,7 @@ and `from` for the `next` of the page before.
 - A phone that applies updates as above stays in step with its marker through any moderation, change
   of interests or lost reply. It holds no withdrawn or out-of-date ad once it gets a new one, and when
   it's caught up it holds exactly the live matching ads, as they now read (src/visits.stet).
-- Only a scam is listed under `scams`, and a scam is never listed as merely withdrawn or unwanted. A
-  `reset` drops it with no warning.
+- Only a scam is listed under `scams`, and a scam is never listed as merely withdrawn or unwanted.
 - An ad matches just when it has a wanted place and a wanted field. A marker reads back as it was
   written, so a phone that keeps its marker and its interests isn't reset.
 - While a live ad is past its closing time, no phone gets a new ad or is told that it's caught up.

@@ -1,7 +1,7 @@
 // Publishes job listings to phones with little data. NOTES.md lists what must always hold.
 //
 // - job.stet says what an ad may contain. listing.stet and board.stet keep the published ones.
-// - marker.stet says what a phone is owed, and update.stet fits that into its allowance.
+// - marker.stet and start.stet say what a phone is owed, and update.stet fits that into its bytes.
 // - convergence.stet, visits.stet and progress.stet prove what updates do to a phone.
 // - state.stet has the stored data, and the rules that every change has to pass.
 // - accounts.stet, employers.stet, moderation.stet and phones.stet have the routes.

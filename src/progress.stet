@@ -5,6 +5,7 @@ import ./board { Board }
 import ./interests { Interests }
 import ./marker { Marker, Turn }
 import ./marker_text { spells }
+import ./start { Start }
 import ./update { Allowance, Change, Update, for_phone, resume }
 
 // This is for a board that hasn't changed meanwhile, since a longer correction could go first.
@@ -25,8 +26,8 @@ pub proof fn offering_what_is_needed_gets_a_change(
     }
   }
 
-  start = resume(board, last, interests) else Marker.empty(interests, board.version)
-  prove start.interests == interests
+  start = resume(board, last, interests)
+  prove start.changed.interests == interests
   prove every first: Update {
     if first.answers(start, board, allowance, holds_new_ads: false)
         and first.needs is some(needs)
@@ -42,33 +43,32 @@ pub proof fn offering_what_is_needed_gets_a_change(
 spec fn leads_to_a_change(text: Str, board: Board, interests: Interests, offer: Allowance) -> Bool {
   any marker: Marker {
     spells(text, marker, board)
-      and marker.interests == interests
-      and cannot_stall(marker, board, offer)
+      and cannot_stall(Start(marker, interests, board.version), board, offer)
   }
 }
 
-spec fn cannot_stall(marker: Marker, board: Board, offer: Allowance) -> Bool {
+spec fn cannot_stall(start: Start, board: Board, offer: Allowance) -> Bool {
   every sent: Update {
-    if sent.answers(marker, board, offer, holds_new_ads: false) { sent.has_changes() }
+    if sent.answers(start, board, offer, holds_new_ads: false) { sent.has_changes() }
   }
 }
 
 proof fn needs_is_enough(
   board: Board,
-  start: Marker,
+  start: Start,
   first: Update,
   allowance: Allowance,
   offer: Allowance,
 ) {
   require board.is_valid(), first.answers(start, board, allowance, holds_new_ads: false)
   require first.needs is some(needs) and offer >= needs
-  claim leads_to_a_change(first.marker, board, start.interests, offer)
+  claim leads_to_a_change(first.marker, board, start.changed.interests, offer)
 
   prove every waiting: Change {
     if first.ends_at(waiting.turn, board, start)
         and waiting.is_owed(board, start)
         and first.needs == waiting.needs(allowance) {
-      leads_to_a_change(first.marker, board, start.interests, offer)
+      leads_to_a_change(first.marker, board, start.changed.interests, offer)
     }
   } by {
     prove waiting.needs(offer) is none
@@ -78,14 +78,16 @@ proof fn needs_is_enough(
 
 proof fn the_waiting_change_goes_next(
   board: Board,
-  start: Marker,
+  start: Start,
   waiting: Change,
   offer: Allowance,
 ) {
   require board.is_valid(), waiting.is_owed(board, start), waiting.needs(offer) is none
-  require start.scam <= board.version, waiting.turn.version <= board.version
+  require start.marker_in(waiting.turn.lane).scam <= board.version,
+    waiting.turn.version <= board.version
 
-  spec next = start.advanced(waiting.turn, board.version)
+  spec next =
+    Start(start.advanced(waiting.turn, board.version), start.changed.interests, board.version)
 
   claim cannot_stall(next, board, offer)
 

@@ -10,6 +10,7 @@ import ./job { Job }
 import ./listing { Version }
 import ./marker { Lane, Marker, Turn, version_in }
 import ./marker_text
+import ./start { Start }
 
 // The most that an update takes apart from its changes, if it has only one kind of them.
 const envelope_size = 170
@@ -69,12 +70,16 @@ pub fn for_phone(
   now: Moment,
 ) -> Update {
   spec resumed = resume(board, last, interests)
-  spec start = resumed else Marker.empty(interests, board.version)
 
   claim json.encode(result).size <= allowance
-  claim result.reset == (resumed is none)
   claim if board.is_valid() {
-    result.answers(start, board, allowance, board.has_overdue(now))
+    result.answers(resumed, board, allowance, board.has_overdue(now))
+  }
+
+  // A reset that's needed waits only for warnings.
+  claim if result.reset { resumed.needs_reset }
+  claim if board.is_valid() and resumed.needs_reset and not result.reset {
+    not result.goes_past(:scam) and not lists_all_owed(result.scams, board, resumed, :scam)
   }
 
   // A phone that keeps its marker and its interests never has to start again.
@@ -88,12 +93,14 @@ pub fn for_phone(
 
   // An update has every scam that's owed before it has anything else, and every withdrawal before
   // any correction or new ad.
-  claim if result.goes_past(:scam) { lists_all_owed(result.scams, board, start, :scam) }
+  claim if result.goes_past(:scam) { lists_all_owed(result.scams, board, resumed, :scam) }
   claim if result.goes_past(:withdrawn) {
-    lists_all_owed(result.withdrawn, board, start, :withdrawn)
+    lists_all_owed(result.withdrawn, board, resumed, :withdrawn)
   }
 
-  claim if result.goes_past(:unwanted) { lists_all_owed(result.unwanted, board, start, :unwanted) }
+  claim if result.goes_past(:unwanted) {
+    lists_all_owed(result.unwanted, board, resumed, :unwanted)
+  }
 
   // An ad's withdrawal is saved a moment after its deadline, or later if the server was down. It's
   // owed already, so new ads wait for it, and no phone is told that it's caught up.
@@ -104,19 +111,18 @@ pub fn for_phone(
     result.needs is some(needs) and needs > allowance
   }
 
-  known = resume(board, last, interests)
-  marker = known else Marker.empty(interests, board.version)
-  var batch = gather(board, marker, allowance, holds_new_ads: board.has_overdue(now))
+  start = resume(board, last, interests)
+  var batch = gather(board, start, allowance, holds_new_ads: board.has_overdue(now))
 
   // The marker's own size depends on where the batch ends, so measure the finished text.
   loop {
     // Leaving out the last change moves the stop back to it.
-    invariant batch.is_exact(board, marker)
-    invariant batch.has_reason_to_stop(board, marker, allowance, board.has_overdue(now))
+    invariant batch.is_exact(board, start)
+    invariant batch.has_reason_to_stop(board, start, allowance, board.has_overdue(now))
     invariant if board.has_overdue(now) { batch.stops_before_new_ads() }
 
-    update = Update { ..batch.update(board, marker, allowance), reset: known is none }
-    proof update.keeps_order(batch.stop?.turn, board, marker)
+    update = batch.update(board, start, allowance)
+    proof update.keeps_order(batch.stop?.turn, board, start)
     if json.encode(update).size <= allowance { return update }
     left_out = batch.changes.pop() else panic("an empty update fits the least allowance")
     if batch.changes.is_empty() and left_out.needs(allowance) is none {
@@ -127,27 +133,27 @@ pub fn for_phone(
   }
 }
 
-// Returns none if the phone has to start again.
-pub fn resume(board: Board, last: Str?, interests: Interests) -> Marker? {
-  (try marker_text.read(try last, board)).with_interests(interests)
+pub fn resume(board: Board, last: Str?, interests: Interests) -> Start {
+  saved = if last is some(text) { marker_text.read(text, board) } else { none }
+  Start(saved, interests, board.version)
 }
 
 // Takes owed changes in turn, until they alone would overflow the allowance. A listing is in a
 // lane only once, as it now stands, which is what collapses all the changes that were missed.
-fn gather(board: Board, marker: Marker, allowance: Allowance, holds_new_ads: Bool) -> Batch {
-  claim result.is_exact(board, marker)
-  claim result.has_reason_to_stop(board, marker, allowance, holds_new_ads)
+fn gather(board: Board, start: Start, allowance: Allowance, holds_new_ads: Bool) -> Batch {
+  claim result.is_exact(board, start)
+  claim result.has_reason_to_stop(board, start, allowance, holds_new_ads)
   claim if holds_new_ads { result.stops_before_new_ads() }
 
   var batch = Batch {}, room = Int(allowance)
   for at, lane in Lane.all {
-    invariant batch.stop is none and batch.ends_at(start_of_lane(at), board, marker)
+    invariant batch.stop is none and batch.ends_at(start_of_lane(at), board, start)
     invariant if batch.changes.is_empty() { room == allowance }
 
     if lane is :new and holds_new_ads {
       batch.stop = Stop { turn: Turn { lane, version: 0 } }
     } else {
-      batch.add_lane(board, marker, lane, edit room)
+      batch.add_lane(board, start, lane, edit room)
     }
 
     if batch.stop is not none { return batch }
@@ -157,9 +163,9 @@ fn gather(board: Board, marker: Marker, allowance: Allowance, holds_new_ads: Boo
 }
 
 // Adds the changes that are owed in this lane, and stops at the first that there's no room for.
-fn Batch.add_lane(edit self, board: Board, marker: Marker, lane: Lane, edit room: Int) {
-  proved require @stop is none, @ends_at(start_of_lane(Int(lane)), board, marker)
-  claim @ends_at(@stop?.turn else start_of_lane(Int(lane) + 1), board, marker)
+fn Batch.add_lane(edit self, board: Board, start: Start, lane: Lane, edit room: Int) {
+  proved require @stop is none, @ends_at(start_of_lane(Int(lane)), board, start)
+  claim @ends_at(@stop?.turn else start_of_lane(Int(lane) + 1), board, start)
   claim if @stop is some(stop) { stop.turn.lane == lane }
   claim if @changes.is_empty() {
     (old @changes).is_empty() and (@stop is not none or room == old room)
@@ -167,16 +173,17 @@ fn Batch.add_lane(edit self, board: Board, marker: Marker, lane: Lane, edit room
 
   claim every allowance: Allowance {
     if not (old @changes).is_empty() or old room == allowance {
-      @has_reason_to_stop(board, marker, allowance, false)
+      @has_reason_to_stop(board, start, allowance, false)
     }
   }
 
+  marker = start.marker_in(lane)
   var heard = marker.heard(lane)
   loop {
     invariant if @changes.is_empty() { (old @changes).is_empty() and room == old room }
     invariant @stop is none
-      and @is_sound(board, marker)
-      and @runs_through(Turn { lane, version: heard }, board, marker)
+      and @is_sound(board, start)
+      and @runs_through(Turn { lane, version: heard }, board, start)
 
     numbers = board.after(lane, heard)
     if numbers.is_empty() { return }
@@ -185,8 +192,8 @@ fn Batch.add_lane(edit self, board: Board, marker: Marker, lane: Lane, edit room
     for at, number in numbers {
       invariant heard == if at == 0 { from } else { board.position(lane, numbers[at - 1]) }
       invariant @stop is none
-        and @is_sound(board, marker)
-        and @runs_through(Turn { lane, version: heard }, board, marker)
+        and @is_sound(board, start)
+        and @runs_through(Turn { lane, version: heard }, board, start)
 
       listing = board.listing(number)
       version = version_in(lane, number, listing) else panic("an index has only its own lane")
@@ -216,16 +223,18 @@ fn Batch.add_lane(edit self, board: Board, marker: Marker, lane: Lane, edit room
   }
 }
 
-fn Batch.update(self, board: Board, marker: Marker, allowance: Allowance) -> Update {
-  proved require @is_exact(board, marker)
-  claim if board.is_valid() { result.ends_at(@stop?.turn, board, marker) }
+fn Batch.update(self, board: Board, start: Start, allowance: Allowance) -> Update {
+  proved require @is_exact(board, start)
+  claim if board.is_valid() { result.ends_at(@stop?.turn, board, start) }
+  claim result.reset == start.resets(@stop?.turn)
   claim result.needs == @stop?.waiting?.needs(allowance)
   claim @changes.is_empty() or result.has_changes()
 
   var update = Update {
+    reset: start.resets(@stop?.turn),
     more: @stop is not none,
     needs: @stop?.waiting?.needs(allowance),
-    marker: marker_text.write(marker.advanced(@stop?.turn, board.version), board),
+    marker: marker_text.write(start.advanced(@stop?.turn, board.version), board),
   }
 
   for at, change in @changes {

@@ -21,20 +21,15 @@ pub spec fn Update.goes_past(self, lane: Lane) -> Bool {
   not @more or any later: Lane { Int(later) > Int(lane) and @count(later) > 0 }
 }
 
-spec fn lists_all_owed(numbers: [Version], board: Board, marker: Marker, lane: Lane) -> Bool {
+spec fn lists_all_owed(numbers: [Version], board: Board, start: Start, lane: Lane) -> Bool {
   every number: Version {
-    if board.is_valid() and is_sent(board, marker, lane, number, none) { numbers.has(number) }
+    if board.is_valid() and is_sent(board, start, lane, number, none) { numbers.has(number) }
   }
 }
 
-pub spec fn is_sent(
-  board: Board,
-  marker: Marker,
-  lane: Lane,
-  number: Version,
-  stop: Turn?,
-) -> Bool {
-  board.listings.row(number) is some(listing) and marker.is_sent(lane, number, listing, stop)
+pub spec fn is_sent(board: Board, start: Start, lane: Lane, number: Version, stop: Turn?) -> Bool {
+  board.listings.row(number) is some(listing)
+    and start.marker_in(lane).is_sent(lane, number, listing, stop)
 }
 
 pub spec fn Update.has(self, lane: Lane, number: Version) -> Bool {
@@ -57,36 +52,32 @@ pub spec fn Update.quotes(self, board: Board) -> Bool {
 
 pub spec fn Update.answers(
   self,
-  marker: Marker,
+  start: Start,
   board: Board,
   allowance: Allowance,
   holds_new_ads: Bool,
 ) -> Bool {
   any stop: Turn? {
-    @ends_at(stop, board, marker) and @explains(stop, board, marker, allowance, holds_new_ads)
+    @ends_at(stop, board, start) and @explains(stop, board, start, allowance, holds_new_ads)
   }
 }
 
 // It has the changes that are owed before `stop` and no others, and its marker says so.
-pub spec fn Update.ends_at(self, stop: Turn?, board: Board, marker: Marker) -> Bool {
-  @has_just_changes_before(stop, board, marker)
+pub spec fn Update.ends_at(self, stop: Turn?, board: Board, start: Start) -> Bool {
+  @has_just_changes_before(stop, board, start)
     and @quotes(board)
     and @more == (stop is not none)
-    and marker.scam <= board.version
+    and @reset == start.resets(stop)
+    and start.marker_in(stop?.lane).scam <= board.version
     and (stop?.version else 0) <= board.version
-    and marker_text.spells(@marker, marker.advanced(stop, board.version), board)
+    and marker_text.spells(@marker, start.advanced(stop, board.version), board)
 }
 
-pub spec fn Update.has_just_changes_before(
-  self,
-  stop: Turn?,
-  board: Board,
-  marker: Marker,
-) -> Bool {
+pub spec fn Update.has_just_changes_before(self, stop: Turn?, board: Board, start: Start) -> Bool {
   every lane: Lane {
     every number: Version {
-      is_in_corrected_ad = lane is :deadline and is_sent(board, marker, :wording, number, stop)
-      @has(lane, number) == (is_sent(board, marker, lane, number, stop) and not is_in_corrected_ad)
+      is_in_corrected_ad = lane is :deadline and is_sent(board, start, :wording, number, stop)
+      @has(lane, number) == (is_sent(board, start, lane, number, stop) and not is_in_corrected_ad)
     }
   }
 }
@@ -97,7 +88,7 @@ pub spec fn Update.explains(
   self,
   stop: Turn?,
   board: Board,
-  marker: Marker,
+  start: Start,
   allowance: Allowance,
   holds_new_ads: Bool,
 ) -> Bool {
@@ -105,15 +96,15 @@ pub spec fn Update.explains(
   (holds_new_ads and turn == Turn { lane: :new, version: 0 } and @needs is none)
     or any waiting: Change {
       waiting.turn == turn
-        and waiting.is_owed(board, marker)
+        and waiting.is_owed(board, start)
         and @needs == waiting.needs(allowance)
         and (@has_changes() or @needs is not none)
     }
 }
 
 // An update has nothing from a lane that it stops short of.
-pub proof fn Update.keeps_order(self, stop: Turn?, board: Board, marker: Marker) {
-  claim if @ends_at(stop, board, marker) and stop is some(turn) {
+pub proof fn Update.keeps_order(self, stop: Turn?, board: Board, start: Start) {
+  claim if @ends_at(stop, board, start) and stop is some(turn) {
     every lane: Lane {
       @count(lane) == 0 or Turn { lane, version: 0 }.is_before(turn)
     }
@@ -135,26 +126,26 @@ spec fn start_of_lane(position: Int) -> Turn? {
   Turn { lane: try Lane.all.get(position), version: 0 }
 }
 
-pub spec fn Change.is_owed(self, board: Board, marker: Marker) -> Bool {
+pub spec fn Change.is_owed(self, board: Board, start: Start) -> Bool {
   board.listings.row(@number) is some(listing)
-    and marker.is_owed(@turn.lane, @number, listing)
+    and start.marker_in(@turn.lane).is_owed(@turn.lane, @number, listing)
     and version_in(@turn.lane, @number, listing) == @turn.version
     and listing.job == @job
 }
 
 // Its changes are all owed, and are in turn.
-spec fn Batch.is_sound(self, board: Board, marker: Marker) -> Bool {
-  (every change in @changes { change.is_owed(board, marker) }) and every j in 0..@changes.size {
+spec fn Batch.is_sound(self, board: Board, start: Start) -> Bool {
+  (every change in @changes { change.is_owed(board, start) }) and every j in 0..@changes.size {
     every i in 0..j { @changes[i].turn.is_before(@changes[j].turn) }
   }
 }
 
-spec fn Batch.ends_at(self, stop: Turn?, board: Board, marker: Marker) -> Bool {
-  @is_sound(board, marker)
+spec fn Batch.ends_at(self, stop: Turn?, board: Board, start: Start) -> Bool {
+  @is_sound(board, start)
     and (every change in @changes { change.turn.is_before(stop) })
     and every lane: Lane {
       every number: Version {
-        if board.is_valid() and is_sent(board, marker, lane, number, stop) {
+        if board.is_valid() and is_sent(board, start, lane, number, stop) {
           includes(@changes, lane, number)
         }
       }
@@ -162,11 +153,11 @@ spec fn Batch.ends_at(self, stop: Turn?, board: Board, marker: Marker) -> Bool {
 }
 
 // Like `ends_at`, but `last` is included.
-spec fn Batch.runs_through(self, last: Turn, board: Board, marker: Marker) -> Bool {
+spec fn Batch.runs_through(self, last: Turn, board: Board, start: Start) -> Bool {
   (every change in @changes { not last.is_before(change.turn) }) and every lane: Lane {
     every number: Version {
       if board.is_valid()
-          and is_sent(board, marker, lane, number, none)
+          and is_sent(board, start, lane, number, none)
           and not last.is_before(Turn { lane, version: board.position(lane, number) }) {
         includes(@changes, lane, number)
       }
@@ -174,8 +165,8 @@ spec fn Batch.runs_through(self, last: Turn, board: Board, marker: Marker) -> Bo
   }
 }
 
-spec fn Batch.is_exact(self, board: Board, marker: Marker) -> Bool {
-  @ends_at(@stop?.turn, board, marker)
+spec fn Batch.is_exact(self, board: Board, start: Start) -> Bool {
+  @ends_at(@stop?.turn, board, start)
 }
 
 spec fn Batch.stops_before_new_ads(self) -> Bool {
@@ -186,13 +177,13 @@ spec fn Batch.stops_before_new_ads(self) -> Bool {
 spec fn Batch.has_reason_to_stop(
   self,
   board: Board,
-  marker: Marker,
+  start: Start,
   allowance: Allowance,
   holds_new_ads: Bool,
 ) -> Bool {
   stop = @stop else return true
   waiting = stop.waiting else return holds_new_ads and stop.turn == Turn { lane: :new, version: 0 }
   waiting.turn == stop.turn
-    and waiting.is_owed(board, marker)
+    and waiting.is_owed(board, start)
     and (not @changes.is_empty() or waiting.needs(allowance) is not none)
 }

@@ -10,6 +10,7 @@ import ./job { Job }
 import ./listing { Listing, Version }
 import ./marker { Marker, Turn }
 import ./marker_text { spells }
+import ./start { Start }
 import ./update { Allowance, Update, for_phone, resume }
 
 // What README.md tells a phone to do with an update.
@@ -101,14 +102,14 @@ pub proof fn a_visit_keeps_its_promises(
       and keeps_promises(sent, board, interests, number, after)
   }
 
-  resumed = resume(board, last, interests)
-  start = resumed else Marker.empty(interests, board.version)
+  start = resume(board, last, interests)
 
-  // The update starts from a marker that's true of the phone, once any reset has emptied it.
-  prove describes(start, board, number, if resumed is none { none } else { held })
+  // The update starts from markers that are true of the phone, once any reset has emptied it.
+  prove describes(start.changed, board, number, if start.needs_reset { none } else { held })
   prove every sent: Update {
     every stop: Turn? {
-      if sent.reset == (resumed is none) and sent.ends_at(stop, board, start) {
+      if sent.ends_at(stop, board, start)
+          and sent.explains(stop, board, start, allowance, board.has_overdue(now)) {
         is_in_step(sent.marker, board, number, applied(sent, number, held))
           and keeps_promises(sent, board, interests, number, applied(sent, number, held))
       }
@@ -122,20 +123,33 @@ proof fn any_stop_will_do(
   sent: Update,
   stop: Turn?,
   board: Board,
-  start: Marker,
+  start: Start,
   number: Version,
   held: Job?,
 ) {
   require board.is_valid(), sent.ends_at(stop, board, start)
-  require describes(start, board, number, if sent.reset { none } else { held })
+  require describes(
+    start.marker_in(stop?.lane),
+    board,
+    number,
+    if sent.reset { none } else { held },
+  )
+  require sent.reset or describes(start.saved, board, number, held)
   claim is_in_step(sent.marker, board, number, applied(sent, number, held))
-  claim keeps_promises(sent, board, start.interests, number, applied(sent, number, held))
+  claim keeps_promises(sent, board, start.changed.interests, number, applied(sent, number, held))
 
   kept = if sent.reset { none } else { held }
   sent.keeps_order(stop, board, start)
   if board.listings.row(number) is some(listing) {
     applying_is_updating(sent, stop, board, start, number, listing, held)
-    convergence.updating_keeps_agreement(start, number, listing, kept, stop, board.version)
+    convergence.updating_keeps_agreement(
+      start.marker_in(stop?.lane),
+      number,
+      listing,
+      kept,
+      stop,
+      board.version,
+    )
   }
 }
 
@@ -143,17 +157,22 @@ proof fn applying_is_updating(
   sent: Update,
   stop: Turn?,
   board: Board,
-  start: Marker,
+  start: Start,
   number: Version,
   listing: Listing,
   held: Job?,
 ) {
   require board.listings.row(number) == listing
   require sent.has_just_changes_before(stop, board, start), sent.quotes(board)
-  require agrees(start, number, listing, if sent.reset { none } else { held })
-  claim applied(sent, number, held)
-    == updated(start, number, listing, if sent.reset { none } else { held }, stop)
 
-  prove sent.has(:scam, number) == start.is_sent(:scam, number, listing, stop)
-  prove sent.has(:wording, number) == start.is_sent(:wording, number, listing, stop)
+  spec marker = start.marker_in(stop?.lane)
+
+  require agrees(marker, number, listing, if sent.reset { none } else { held })
+  require sent.reset or agrees(start.saved, number, listing, held)
+
+  claim applied(sent, number, held)
+    == updated(marker, number, listing, if sent.reset { none } else { held }, stop)
+
+  prove sent.has(:scam, number) == start.saved.is_sent(:scam, number, listing, stop)
+  prove sent.has(:wording, number) == marker.is_sent(:wording, number, listing, stop)
 }

@@ -1,0 +1,31 @@
+// Where an update starts from. Changing a marker's interests forgets which warnings the old ones
+// were owed, so the change, and any reset that it takes, waits until those have all been sent.
+import ./interests { Interests }
+import ./listing { Version }
+import ./marker { Lane, Marker, Turn }
+
+pub data Start {
+  saved: Marker,    // as the phone sent it
+  changed: Marker,  // with the interests that it asks for now
+  needs_reset: Bool,
+}
+
+// `last` is none on a first visit, or if the marker can't be read. `latest` is the board's version.
+pub fn Start.new(last: Marker?, interests: Interests, latest: Version) -> Start {
+  empty = Marker.empty(interests, latest)
+  changed = last?.with_interests(interests)
+  Start { saved: last else empty, changed: changed else empty, needs_reset: changed is none }
+}
+
+// The marker that says what's owed in this lane. None is the end of the queue.
+pub fn Start.marker_in(self, lane: Lane?) -> Marker {
+  if lane is some(:scam) { @saved } else { @changed }
+}
+
+// The marker for an update that ends at `stop`.
+pub fn Start.advanced(self, stop: Turn?, latest: Version) -> Marker {
+  @marker_in(stop?.lane).advanced(stop, latest)
+}
+
+// Whether an update that ends at `stop` resets the phone.
+pub fn Start.resets(self, stop: Turn?) -> Bool { @needs_reset and stop?.lane is not some(:scam) }
