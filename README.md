@@ -109,6 +109,13 @@ and `from` for the `next` of the page before.
   At other times an update with `more` has a change or `needs`, and offering `needs` gets a change if
   the board is still the same (src/progress.stet). Those two rest on the size check below.
 
+**Proved about warnings,** for each number that's flagged (src/warnings.stet):
+- A phone that holds it, or was sent it and wanted it until it was flagged, gets no other kind of
+  change, no `reset` and no word that it's caught up before it's warned, whatever it now asks for.
+- Once it has applied that warning, it's never sent it again. A first visit has no warnings.
+- An ad that it doesn't hold is only named if it matches the interests in its marker, and was
+  published before the visit that gave it that marker.
+
 **Proved of every route and job** (src/state.stet, src/main.stet):
 - Only a moderator or a passed deadline changes what phones are sent, and phones can be told of each
   such change. The board stays valid, which the proofs above suppose.
@@ -132,6 +139,7 @@ src/state.stet, of which only the limit of 200 drafts isn't proved.
 - The JSON's form, reading the query, and that an update fills its allowance and repeats no change.
 - That an ad's closing time is midnight in Nigeria, and that it's then withdrawn.
 - That a scam flag reaches an ad's earlier listings, and that a moderator finds it by their numbers.
+- That no later visit names a scam that was flagged before the phone's first.
 - That damaged markers and restores are safe.
 - That an employer's pages have each of their ads once, and that no reply or cursor that a phone or
   another employer gets depends on a draft.

@@ -2,7 +2,8 @@
 //
 // - job.stet says what an ad may contain. listing.stet and board.stet keep the published ones.
 // - marker.stet and start.stet say what a phone is owed, and update.stet fits that into its bytes.
-// - convergence.stet, visits.stet and progress.stet prove what updates do to a phone.
+// - convergence.stet, visits.stet, warnings.stet and progress.stet prove what updates do to a
+//   phone.
 // - state.stet has the stored data, and the rules that every change has to pass.
 // - accounts.stet, employers.stet, moderation.stet and phones.stet have the routes.
 // - expiry.stet withdraws ads at their deadlines.

@@ -30,7 +30,7 @@ spec fn applied(sent: Update, number: Version, held: Job?) -> Job? {
 }
 
 // The marker that the phone has saved is true of its copy.
-spec fn is_in_step(text: Str, board: Board, number: Version, held: Job?) -> Bool {
+pub spec fn is_in_step(text: Str, board: Board, number: Version, held: Job?) -> Bool {
   any marker: Marker {
     spells(text, marker, board) and describes(marker, board, number, held)
   }
@@ -43,7 +43,7 @@ spec fn is_new_or_in_step(last: Str?, board: Board, number: Version, held: Job?)
   }
 }
 
-spec fn describes(marker: Marker, board: Board, number: Version, held: Job?) -> Bool {
+pub spec fn describes(marker: Marker, board: Board, number: Version, held: Job?) -> Bool {
   listing = board.listings.row(number) else return held is none
   agrees(marker, number, listing, held)
 }
@@ -127,14 +127,12 @@ proof fn any_stop_will_do(
   number: Version,
   held: Job?,
 ) {
+  spec marker = start.marker_in(stop?.lane)
+
   require board.is_valid(), sent.ends_at(stop, board, start)
-  require describes(
-    start.marker_in(stop?.lane),
-    board,
-    number,
-    if sent.reset { none } else { held },
-  )
+  require describes(marker, board, number, if sent.reset { none } else { held })
   require sent.reset or describes(start.saved, board, number, held)
+
   claim is_in_step(sent.marker, board, number, applied(sent, number, held))
   claim keeps_promises(sent, board, start.changed.interests, number, applied(sent, number, held))
 
@@ -142,14 +140,7 @@ proof fn any_stop_will_do(
   sent.keeps_order(stop, board, start)
   if board.listings.row(number) is some(listing) {
     applying_is_updating(sent, stop, board, start, number, listing, held)
-    convergence.updating_keeps_agreement(
-      start.marker_in(stop?.lane),
-      number,
-      listing,
-      kept,
-      stop,
-      board.version,
-    )
+    convergence.updating_keeps_agreement(marker, number, listing, kept, stop, board.version)
   }
 }
 
