@@ -97,6 +97,41 @@ fn publish(moderator: TestClient, employer: TestClient, job: Job = sample_job())
   path
 }
 
+test "a title, company or apply with no letter or digit is refused by name, whoever writes it"
+    with scenarios {
+  with_server(() => {
+    (ann, boss) = (sign_up("ann"), log_in("boss"))
+    (id, live) = (draft(ann), publish(boss, ann))
+    for (field, text, job) in [
+      ("title", "\u{200b}", sample_job("\u{200b}")),
+      ("company", "\u{200b} \u{2060}", Job { ..sample_job(), company: "\u{200b} \u{2060}" }),
+      ("apply", "---", Job { ..sample_job(), apply: "---" }),
+    ] {
+      change = json.object().put(field, text).finish()
+      for reply in [
+        ann.post("/ads", json.encode(job)),
+        ann.patch("/ads/{id}", change),
+        boss.patch("/moderation/ads/{id}?revision=1", change),
+        boss.patch(live, change),
+      ] {
+        expect reply.status() == 400 and reply.text_at("field") == field
+      }
+    }
+
+    ads = json.decode<AdPage>(ann.get("/ads").body).ads
+    expect ads.map(ad => (ad.revision, ad.job)) == [(none, sample_job()), (some(1), sample_job())]
+  })
+}
+
+test "a letter or a digit in any script will do" with scenarios {
+  with_server(() => {
+    ann = sign_up("ann")
+    for job in [sample_job("Ọ̀ṣun"), sample_job("سائق"), Job { ..sample_job(), company: "9" }] {
+      expect ann.post("/ads", json.encode(job)).status() == 201
+    }
+  })
+}
+
 // Follows the pages of an employer's list to its end.
 fn listed_ids(employer: TestClient, limit: Int, from: Str = "") -> List<Text> {
   page = json.decode<AdPage>(employer.get("/ads?limit={limit}&from={from}").body)
