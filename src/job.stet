@@ -93,5 +93,21 @@ pub data Job {
 
 pub Job is Json { omits_defaults = true }
 
+// Unicode counts a few invisible characters as letters, such as the Hangul filler.
+fn is_readable(text: Str) -> Bool {
+  text.chars.any(char => {
+    (unicode.is_letter(char) or unicode.is_digit(char)) and not unicode.is_default_ignorable(char)
+  })
+}
+
+// The first field that needs a letter or a digit and has none. Ads were once saved without, so this
+// can't be part of their types, and a field that's the same as in `earlier` is let through.
+pub fn Job.unreadable_field(self, earlier: Job?) -> Text? {
+  if earlier?.title != @title and not is_readable(@title) { return "title" }
+  if earlier?.company != @company and not is_readable(@company) { return "company" }
+  if earlier?.apply != @apply and not is_readable(@apply) { return "apply" }
+  none
+}
+
 // The end of the deadline's day in Nigeria, which is an hour ahead of UTC all year.
 pub fn Job.closes_at(self) -> Moment { @deadline.start_of_day() + 23h }

@@ -100,6 +100,17 @@ pub State is saved_state.Stored {
     )
     proved require kept_moderated
 
+    all_readable = ads.all_changes(before.ads, (_, was, now) => {
+      job_of(now, board)?.unreadable_field(job_of(was, before.board)) is none
+    })
+      and board.listings.all_changes(before.board.listings, (_, was, now) => {
+        was is none or now?.job.unreadable_field(was?.job) is none
+      })
+
+    kept_readable =
+      tx.keeps_rule("a new title, company or apply has a letter or a digit", all_readable)
+    proved require kept_readable
+
     can_be_told = board.follows(before.board)
     tx.guard_rule("phones can be told of every change", can_be_told)
 
@@ -139,6 +150,13 @@ fn is_next_stage(was: Ad?, now: Ad?, board: Board) -> Bool {
     (some(:draft(first)), some(:draft(second))) => second.revision > first.revision
     (some(:draft(draft)), some(:published(number))) => board.listings.get(number)?.job == draft.job
     (from, to) => (from is some(:published(_))) == (to is some(:published(_)))
+  }
+}
+
+fn job_of(ad: Ad?, board: Board) -> Job? {
+  match try ad?.stage {
+    :draft(draft) => draft.job
+    :published(number) => board.listings.get(number)?.job
   }
 }
 

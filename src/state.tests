@@ -1,6 +1,6 @@
 // These tests break each rule in `State.rules` on purpose. The routes never do, so nothing else
 // would notice if a rule were weakened or removed.
-import ./samples { sample_job }
+import ./samples { march, sample_job }
 
 // Returns whether the rules let `user_id` make this edit, when Ann has a draft, a live ad and a
 // closed one.
@@ -85,6 +85,34 @@ test "only a moderator or a deadline changes what phones are sent" {
   expect not is_allowed("", now: closes_at, state => {
     _ = state.board.correct(1, sample_job("Cook"))
   })
+}
+
+test "a new title has a letter or a digit, in a draft, a live ad or one that moves" {
+  title = each("Cook", "\u{200b}")
+  (job, is_readable) = (sample_job(title), title == "Cook")
+  expect may_set_stage(each("draft", "undrafted"), :draft(Draft { job, revision: 2 }))
+    == is_readable
+
+  corrected = Job { ..job, place: each(:lagos, :kano) }
+  is_corrected = is_allowed("mo", moderator_role, state => {
+    stage = Stage.published(state.board.correct(1, corrected))
+    state.ads.put("live", Ad { employer: "ann", stage })
+  })
+
+  expect is_corrected == is_readable
+}
+
+test "an ad that was saved with an invisible title can still be extended and withdrawn" {
+  saved = sample_job("\u{200b}")
+  var before = State {}
+  before.ads.put("old", Ad { employer: "ann", stage: :published(before.board.publish(saved)) })
+
+  var after = copy before, tx = saved_state.fake_tx("mo", Moment.epoch(), moderator_role)
+  _ = after.board.correct(1, Job { ..saved, deadline: march(25) })
+  after.board.withdraw(1, :closed)
+  after.board.flag_as_scam(1)
+  saved_state.run_rules(before, after, edit tx)
+  expect tx.broken_rule is none
 }
 
 test "phones can be told of every change" {
