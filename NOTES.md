@@ -43,5 +43,8 @@
   warnings that it's owed.
 - A marker that's damaged, or is from after the backup that the server was restored from, gets `reset`.
 - An ad's text has no control characters or direction marks, apart from line breaks in its details.
+- An invisible letter, such as the Hangul filler U+3164, doesn't count as the letter or digit that a
+  title, company or `apply` needs. One that was saved without any may stay as it is while the rest of
+  its ad is edited, published or withdrawn.
 - Anyone may sign up as an employer, and may have 200 drafts waiting. Accounts can't be deleted.
 - Published ads are kept for good, so a marker never gets too old.

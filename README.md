@@ -73,9 +73,11 @@ phone dropped and whose place or field it then didn't want.
 ## Employers and moderators
 
 A job has a `title` and a `company` (80 bytes each), a `place`, a `field`, a `deadline` date, how to
-`apply` (160 bytes) and optional `details` (500 bytes). Send the token from `/join` or `/login` as a
-bearer token. A write that repeats an `idempotency-key` header is done once. Lists take `limit`,
-and `from` for the `next` of the page before.
+`apply` (160 bytes) and optional `details` (500 bytes). A title, company or `apply` that's drafted or
+changed needs a letter or a digit, in any script, or it gets a 400 that names the `field`.
+
+Send the token from `/join` or `/login` as a bearer token. A write that repeats an `idempotency-key`
+header is done once. Lists take `limit`, and `from` for the `next` of the page before.
 
 | Who | Route | |
 |-|-|-|
@@ -123,6 +125,8 @@ and `from` for the `next` of the page before.
   that they named. After that, its words change only by a moderator's own patch. That a person really
   read that revision is beyond the server.
 - A withdrawn ad never comes back, even under a new number, and a scam stays marked as one.
+- No title, company or `apply` is drafted or changed without a letter or a digit. Which characters
+  count as those is only tested.
 - An employer changes only their own drafts. `GET /ads` and `GET /ads/:id` give them only their own
   ads, whatever cursor they send (src/employers.stet).
 

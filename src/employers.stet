@@ -25,6 +25,7 @@ fn own_ad(state: State, employer: Str, id: Str) -> Ad {
 }
 
 fn draft(caller: SignedIn<Text>, request: Request, job: Job) -> Response {
+  job.check_readable(earlier: none)
   database.write(request, caller, (state, tx) => {
     (id, ad) = (tx.new_id(), Ad { employer: tx.user_id, stage: :draft(Draft { job }) })
     state.ads.insert(id, ad)
@@ -62,7 +63,9 @@ fn revise(caller: SignedIn<Text>, request: Request, id: Str, patch: Patch<Job>) 
   database.write(request, caller, (state, tx) => {
     var ad = own_ad(state, tx.user_id, id)
     current = ad.draft()
-    ad.stage = :draft(current.revised(patch.applied_to(current.job)))
+    job = patch.applied_to(current.job)
+    job.check_readable(current.job)
+    ad.stage = :draft(current.revised(job))
     state.ads.put(id, ad)
     http.json_of(200, view(state, id, ad))
   })

@@ -1,4 +1,5 @@
 // What an ad says.
+import error
 import json { Json }
 import time
 import unicode
@@ -107,6 +108,12 @@ pub fn Job.unreadable_field(self, earlier: Job?) -> Text? {
   if earlier?.company != @company and not is_readable(@company) { return "company" }
   if earlier?.apply != @apply and not is_readable(@apply) { return "apply" }
   none
+}
+
+// Fails with 400, naming that field.
+pub fn Job.check_readable(self, earlier: Job?) {
+  field = @unreadable_field(earlier) else return
+  fail error.with_field(error.bad_request("must have a letter or a digit"), field)
 }
 
 // The end of the deadline's day in Nigeria, which is an hour ahead of UTC all year.

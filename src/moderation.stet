@@ -131,7 +131,9 @@ fn correct(
     ad.stage = match (ad.stage, basis.revision) {
       (_, some(revision)) => {
         draft = draft_as_read(ad, revision)
-        :draft(draft.revised(patch.applied_to(draft.job)))
+        job = patch.applied_to(draft.job)
+        job.check_readable(draft.job)
+        :draft(draft.revised(job))
       }
       (:draft(_), none) =>
         fail error.bad_request("Say which revision you read.", code: "revision_needed")
@@ -142,6 +144,7 @@ fn correct(
         }
 
         job = patch.applied_to(listing.job)
+        job.check_readable(listing.job)
         check_open(job, tx.now)
         :published(state.board.correct(number, job))
       }

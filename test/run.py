@@ -14,12 +14,12 @@ from concurrent.futures import ThreadPoolExecutor
 ADS = int(os.environ.get("ADS", "2000"))
 ADMIN = {"name": "boss", "password": "a long password"}
 LARGEST_JOB = {
-    "title": '"' * 80,
-    "company": "\\" * 80,
+    "title": "a" + '"' * 79,
+    "company": "a" + "\\" * 79,
     "place": "cross_river",
     "field": "manufacturing",
     "deadline": "9999-12-30",
-    "apply": '"' * 160,
+    "apply": "a" + '"' * 159,
     "details": "\n" * 500,
 }
 
