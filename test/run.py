@@ -52,18 +52,23 @@ def call(method, path, body=None, token=None):
 class Phone:
     def __init__(self, interests=""):
         self.interests, self.marker, self.ads, self.scams = interests, "", {}, set()
+        self.sent = set()
 
     def visit(self, allowance):
         body = call("GET", f"/updates?bytes={allowance}&marker={self.marker}{self.interests}")
         assert len(body) <= min(allowance, 65536)
         update = json.loads(body)
         assert update.get("reset", False) == (self.marker == "")
-        self.scams.update(update.get("scams", []))
-        for number in update.get("scams", []) + update.get("withdrawn", []):
+        for number in update.get("scams", []):
+            assert number in self.sent and number not in self.scams
+            self.scams.add(number)
+            self.ads.pop(number, None)
+        for number in update.get("withdrawn", []):
             del self.ads[number]
         for number, deadline in update.get("deadlines", []):
             self.ads[number]["deadline"] = deadline
         for ad in update.get("corrected", []) + update.get("new", []):
+            self.sent.add(ad["id"])
             self.ads[ad.pop("id")] = ad
         self.marker = update["marker"]
         return update
@@ -122,6 +127,20 @@ try:
     extended = LARGEST_JOB | {"deadline": "9999-12-31"}
     assert phone.scams == {number for number in paths if number % 2}
     assert phone.ads == {number: extended for number in paths if number % 2 == 0}
+
+    def withdraw_all(numbers, reason):
+        in_parallel(lambda n: call("POST", paths[n] + "/withdraw", {"reason": reason}, boss), numbers)
+
+    # The rest close, and turn out to be scams just before the phone moves to another place.
+    rest = list(phone.ads)
+    withdraw_all(rest, "closed")
+    phone.catch_up(65536)
+    assert not phone.ads
+    withdraw_all(rest, "scam")
+    phone.interests = "&place=oyo"
+    assert set(phone.visit(200)) == {"scams", "more", "marker"}
+    timed("the late warnings", lambda: phone.catch_up(65536))
+    assert phone.scams == set(paths)
 
     server.terminate()
     assert server.wait(20) == 0
