@@ -1,21 +1,7 @@
 # Notes
 
 ## Open questions
-- The spec orders scam withdrawals, corrected deadlines and new jobs. Where do the other changes go?
-  Here all other withdrawals come straight after scams, and corrected wording comes just before new
-  jobs, since a wrong phone number on an ad that someone holds matters more than one more ad.
-- Which new jobs are the most useful? Here the earliest published go first, and a short ad never
-  jumps a long one. That's what keeps a marker to a few bytes, with nothing stored for each phone.
-  But a phone that can never afford one long ad gets no later ads until that one ends.
-- Is an ad still live after its deadline? Here it isn't: the service withdraws it.
-- May an employer withdraw their own published ad? The spec gives that to moderators, so here they
-  may not.
-- Should a scam stay withdrawn after a restore from an older backup? Here it's live again, and phones
-  are reset and sent it as new. Whoever restores has to repeat the later withdrawals.
-- Should moderators be able to ban an employer, or should sign-up be vetted? Here neither. One address
-  can open 600 accounts an hour, and put 120,000 drafts in the queue, which are rejected one by one.
-- Should one address's visits be limited? Here they aren't, since a carrier's phones share addresses.
-  With 100,000 live ads, some 60 first visits a second that match nothing use up four cores.
+None.
 
 ## Rules that must always hold
 1. An update never costs me more bytes than I said I could afford.
@@ -38,6 +24,9 @@
   `more`. That's usually a moment, but lasts as long as the disk can't be written.
 - Correcting an ad's place or field withdraws it, and sends it as new under another number.
 - A withdrawn ad can still be marked as a scam.
+- A warning goes by the place and field that the ad had under that number. A phone that wanted both
+  the old ones and the new may be told both numbers.
+- New ads go earliest first, and a short one doesn't pass a long one.
 - A phone that changes its interests keeps the ads that still match. If it changes them again before
   it has caught up on older ads, it gets `reset`. A change only counts once the phone has all the
   warnings that it's owed.

@@ -25,6 +25,9 @@ The admin is a moderator who can appoint others. In another shell, with curl and
     curl -s "$U/updates?bytes=200&place=lagos&marker=$marker"
     # {"scams":[1],"marker":"…"}
 
+A restore from a backup brings back what the backup held, so an ad that was withdrawn later is live
+again, even a scam. Repeat the later withdrawals before you let phones in.
+
 ## Phones
 
 `GET /updates` needs no account, and the server stores nothing about a phone.
