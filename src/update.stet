@@ -180,7 +180,6 @@ fn Batch.add_lane(edit self, board: Board, start: Start, lane: Lane, edit room: 
   marker = start.marker_in(lane)
   var heard = marker.heard(lane)
   loop {
-    invariant if @changes.is_empty() { (old @changes).is_empty() and room == old room }
     invariant @stop is none
       and @is_sound(board, start)
       and @runs_through(Turn { lane, version: heard }, board, start)
@@ -238,7 +237,6 @@ fn Batch.update(self, board: Board, start: Start, allowance: Allowance) -> Updat
   }
 
   for at, change in @changes {
-    invariant update.quotes(board)
     invariant every lane: Lane {
       every number: Version {
         update.has(lane, number) == includes(@changes[..at], lane, number)

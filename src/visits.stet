@@ -165,5 +165,4 @@ proof fn applying_is_updating(
     == updated(marker, number, listing, if sent.reset { none } else { held }, stop)
 
   prove sent.has(:scam, number) == start.saved.is_sent(:scam, number, listing, stop)
-  prove sent.has(:wording, number) == marker.is_sent(:wording, number, listing, stop)
 }
