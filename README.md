@@ -71,7 +71,8 @@ That ad always matches its interests or those that it's changing from, was publi
 visit, and was flagged after its first. A first visit has no `scams`.
 
 A warning can be missed after a damaged marker or a restore from a backup, or for an ad that the
-phone dropped and whose place or field it then didn't want.
+phone dropped and whose place or field it then didn't want. After a restore, numbers that were given
+out since the backup may go to other ads, so a new ad replaces any that's remembered by its number.
 
 ## Employers and moderators
 
@@ -109,7 +110,8 @@ header is done once. Lists take `limit`, and `from` for the `next` of the page b
   it's caught up it holds exactly the live matching ads, as they now read (src/visits.stet).
 - Only a scam is listed under `scams`, and a scam is never listed as merely withdrawn or unwanted.
 - An ad matches just when it has a wanted place and a wanted field. A marker reads back as it was
-  written, so a phone that keeps its marker and its interests isn't reset.
+  written, so a phone that keeps its marker and its interests isn't reset, unless that was still
+  waiting for warnings.
 - While a live ad is past its closing time, no phone gets a new ad or is told that it's caught up.
   At other times an update with `more` has a change or `needs`, and offering `needs` gets a change if
   the board is still the same (src/progress.stet). Those two rest on the size check below.
