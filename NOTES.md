@@ -4,10 +4,10 @@
 None.
 
 ## Rules that must always hold
-1. An update never costs me more bytes than I said I could afford.
+1. An update never costs me more bytes than I said I could afford, headlines and opened ads included.
 2. I'm never sent a new ad while I still hold one that has been withdrawn, and I hear of scams first.
-3. Once I'm caught up, I hold exactly the live ads that match my interests, as they now read, even if
-   replies were lost and I asked again.
+3. Once I'm caught up, I hold exactly the live ads that match my interests, whole or as headlines,
+   as they now read, even if replies were lost and I asked again.
 4. Nothing reaches my phone unless a moderator approved those very words.
 5. An ad that was withdrawn never comes back, and a scam stays marked as one.
 6. No other employer can read or change my drafts.
@@ -16,17 +16,23 @@ None.
    before I'm sent anything else, even if I've dropped it.
 9. Only real scams are named as scams.
 10. Changing my interests never costs me a warning that I'm already owed.
+11. No ad is opened for me once it's withdrawn or past its deadline, or while I'm still owed a warning
+    or a withdrawal.
+12. The way to apply and the details that I hold always belong with the title and company that I hold.
 
 ## Other rules
 - A deadline lasts to the end of that day in Nigeria. A job can't be published with, or corrected to,
   one that has passed.
-- Between a deadline and the saving of that withdrawal, no phone gets new ads, and every update says
-  `more`. That's usually a moment, but lasts as long as the disk can't be written.
+- Between a deadline and the saving of that withdrawal, no phone gets new or opened ads, and every
+  update says `more`. That's usually a moment, but lasts as long as the disk can't be written.
 - Correcting an ad's place or field withdraws it, and sends it as new under another number.
 - A withdrawn ad can still be marked as a scam.
 - A warning goes by the place and field that the ad had under that number. A phone that wanted both
   the old ones and the new may be told both numbers.
 - New ads go earliest first, and a short one doesn't pass a long one.
+- `brief` is spelled just `true` or `false`, and is sent once, so `1`, `TRUE` or an empty one gets 400.
+- An `open` is written in digits alone. One that's too large to be any ad's number is passed over. A
+  repeated one counts toward the 20, and is answered where it was first asked.
 - A phone that changes its interests keeps the ads that still match. If it changes them again before
   it has caught up on older ads, it gets `reset`. A change only counts once the phone has all the
   warnings that it's owed.
