@@ -37,6 +37,7 @@ again, even a scam. Repeat the later withdrawals before you let phones in.
 | `bytes` | The allowance for the reply's body. Under 200 gets 400, and over 65,536 is accepted as 65,536. Any ad fits in 2,000. |
 | `marker` | The one from the last update that the phone applied. Leave it out the first time. |
 | `place`, `field` | Interests, each of which may be repeated. An ad has to match one of each, and leaving one out matches any. src/job.stet lists the names, such as `akwa_ibom`, `fct` and `tech`. |
+| `brief` | With `true`, ads come as headlines. Any headline fits in 600 bytes. |
 
 The reply has `marker`, and whichever of the others apply. Changes are chosen in this order.
 
@@ -55,6 +56,16 @@ The reply has `marker`, and whichever of the others apply. Changes are chosen in
 
 If a reply is lost, ask again with the same marker. Apply a reply only if the phone still has the
 marker that it asked with.
+
+### Headlines
+
+With `brief=true`, each ad under `new` and `corrected` is `[id, title, company, place, field, deadline]`.
+A phone that holds a headline holds the ad, and gets the same warnings, withdrawals and deadlines.
+
+A headline under `corrected` replaces all that the phone has of that ad, so drop its old `apply` and
+`details`. It's sent even if only those changed. An entry of `deadlines` leaves them in place.
+
+A phone may turn `brief` on or off at any visit, with no reset and nothing sent again.
 
 ### Warnings
 

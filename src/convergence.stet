@@ -3,17 +3,17 @@
 // still do after anything that can happen. A lost reply changes neither the phone nor the server.
 //
 // visits.stet applies it to the real board and the real updates.
+import ./holding { Holding }
 import ./interests { Interests }
-import ./job { Job }
-import ./listing { Listing, Version, has_same_wording }
+import ./listing { Listing, Version }
 import ./marker { Marker, Turn }
 
 // The marker is right about whether the phone has a copy, and about which parts are up to date.
-pub spec fn agrees(marker: Marker, number: Version, listing: Listing, held: Job?) -> Bool {
-  job = held else return not marker.holds(number, listing)
+pub spec fn agrees(marker: Marker, number: Version, listing: Listing, held: Holding?) -> Bool {
+  ad = held else return not marker.holds(number, listing)
   marker.holds(number, listing)
-    and (listing.deadline_corrected > marker.deadline or job.deadline == listing.job.deadline)
-    and (listing.wording_corrected > marker.wording or has_same_wording(job, listing.job))
+    and (listing.deadline_corrected > marker.deadline or ad.deadline == listing.job.deadline)
+    and (listing.wording_corrected > marker.wording or ad.has_wording_of(listing.job))
 }
 
 pub proof fn an_empty_phone_agrees(
@@ -37,7 +37,7 @@ pub proof fn moderating_keeps_agreement(
   number: Version,
   before: Listing,
   after: Listing,
-  held: Job?,
+  held: Holding?,
   latest: Version,
 ) {
   require agrees(marker, number, before, held), marker.scam <= latest, after.follows(before, latest)
@@ -48,7 +48,7 @@ pub proof fn new_interests_keep_agreement(
   marker: Marker,
   number: Version,
   listing: Listing,
-  held: Job?,
+  held: Holding?,
   interests: Interests,
 ) {
   require number > 0, agrees(marker, number, listing, held)
@@ -62,18 +62,19 @@ pub spec fn updated(
   marker: Marker,
   number: Version,
   listing: Listing,
-  held: Job?,
+  held: Holding?,
+  is_brief: Bool,
   stop: Turn?,
-) -> Job? {
+) -> Holding? {
   if marker.is_sent(:scam, number, listing, stop)
       or marker.is_sent(:withdrawn, number, listing, stop)
       or marker.is_sent(:unwanted, number, listing, stop) {
     none
   } else if marker.is_sent(:wording, number, listing, stop)
       or marker.is_sent(:new, number, listing, stop) {
-    listing.job
-  } else if marker.is_sent(:deadline, number, listing, stop) and held is some(job) {
-    Job { ..job, deadline: listing.job.deadline }
+    Holding.of(listing.job, is_brief)
+  } else if marker.is_sent(:deadline, number, listing, stop) and held is some(ad) {
+    Holding { ..ad, deadline: listing.job.deadline }
   } else {
     held
   }
@@ -84,7 +85,8 @@ pub proof fn updating_keeps_agreement(
   marker: Marker,
   number: Version,
   listing: Listing,
-  held: Job?,
+  held: Holding?,
+  is_brief: Bool,
   stop: Turn?,
   latest: Version,
 ) {
@@ -92,7 +94,7 @@ pub proof fn updating_keeps_agreement(
   require 0 < number <= latest, listing.is_as_of(latest)
   require marker.scam <= latest, (stop?.version else 0) <= latest
 
-  spec after = updated(marker, number, listing, held, stop)
+  spec after = updated(marker, number, listing, held, is_brief, stop)
 
   claim agrees(marker.advanced(stop, latest), number, listing, after)
 
@@ -106,7 +108,7 @@ pub proof fn updating_keeps_agreement(
   // One that doesn't stop leaves exactly the live ads that the phone wants, as they now read.
   claim if stop is none {
     if listing.status is :live and marker.interests.covers(listing.job) {
-      after == listing.job
+      after is some(ad) and ad.reads_as(listing.job)
     } else {
       after is none
     }

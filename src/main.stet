@@ -1,9 +1,10 @@
 // Publishes job listings to phones with little data. NOTES.md lists what must always hold.
 //
 // - job.stet says what an ad may contain. listing.stet and board.stet keep the published ones.
+// - entry.stet has the forms in which a phone is sent an ad.
 // - marker.stet and start.stet say what a phone is owed, and update.stet fits that into its bytes.
 // - convergence.stet, visits.stet, warnings.stet and progress.stet prove what updates do to a
-//   phone.
+//   phone, whose copy of an ad is in holding.stet.
 // - state.stet has the stored data, and the rules that every change has to pass.
 // - accounts.stet, employers.stet, moderation.stet and phones.stet have the routes.
 // - expiry.stet withdraws ads at their deadlines.

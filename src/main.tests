@@ -1,6 +1,7 @@
 // These tests run the real server on a simulated network, disk and clock.
 import json
 import tasks
+import time
 import server/access_test { Customer }
 import server/request_search
 import server/scenarios {
@@ -8,7 +9,7 @@ import server/scenarios {
 }
 import server/two_worlds
 import ./job { Field, Job, Place }
-import ./phone { Heard, Phone }
+import ./phone { Heard, Phone, headline_of }
 import ./samples { march, sample_job }
 import ./views { AdPage }
 
@@ -625,7 +626,8 @@ test "a reset waits for the warnings that don't fit, even if replies are lost" w
     }
 
     expect warned == List.filled_by(100, i => i + 2)
-    expect phone.visit("bytes=2000&{three_places}") == Heard { ..only_a_marker, changes: 1, new: 1 }
+    expect phone.visit("bytes=2000&{three_places}")
+      == Heard { ..only_a_marker, written: [1], changes: 1, new: 1 }
     expect phone.ads.keys() == [1]
   })
 }
@@ -717,6 +719,99 @@ test "while a full disk holds up an expiry, new ads wait, and then they come" wi
     scenarios.set_disk_fault(:ok)
     scenarios.wait(2m)
     expect phone.visit() is Heard { withdrawn: [1], new: 1, more: false, .. }
+  })
+}
+
+const briefly = "bytes=2000&place=lagos&brief=true"
+
+fn night_job() -> Job {
+  deadline = time.Date.of(2035, 6, 30) else panic("that's a date")
+  Job { ..sample_job(), deadline, apply: "0803 000 0000", details: "Night shifts" }
+}
+
+fn night_headline(number: Int, deadline: Str = "2035-06-30") -> Text {
+  "[{number}," + `"Driver","Eko Foods","lagos","transport",` + "\"{deadline}\"]"
+}
+
+// The members that come before the marker, just as they're written.
+fn Phone.preview(self, query: Str) -> Text {
+  @ask(query).body.cut_text(`"marker":`).0.trim_prefix("\{").trim_suffix(",")
+}
+
+// The same, but the reply isn't lost.
+fn Phone.fetch(edit self, query: Str) -> Text {
+  members = @preview(query)
+  _ = @visit(query)
+  members
+}
+
+test "a phone may turn headlines on and off, and is sent nothing again" with scenarios {
+  with_server(() => {
+    (ann, boss) = (sign_up("ann"), log_in("boss"))
+    _ = publish(boss, ann, night_job())
+    var phone = Phone {}
+    expect phone.preview("{in_lagos}&brief=false") == phone.preview(in_lagos)
+    expect phone.fetch(briefly)
+      == `"reset":true,"new":[[1,"Driver","Eko Foods","lagos","transport","2035-06-30"]]`
+
+    _ = publish(boss, ann, night_job())
+    expect phone.visit(in_lagos) == Heard { ..only_a_marker, written: [2], changes: 1, new: 1 }
+    expect phone.visit(briefly) == only_a_marker
+    expect phone.ads.values() == [headline_of(night_job()), night_job()]
+  })
+}
+
+test "a corrected headline is sent even if only the way to apply has changed" with scenarios {
+  with_server(() => {
+    boss = log_in("boss")
+    path = publish(boss, sign_up("ann"), night_job())
+    var phone = Phone {}
+    _ = phone.visit(in_lagos)
+
+    _ = boss.patch(path, `{"deadline":"2035-07-31"}`)
+    expect phone.fetch(briefly) == `"deadlines":[[1,"2035-07-31"]]`
+    _ = boss.patch(path, `{"apply":"0805 111 1111"}`)
+    expect phone.fetch(briefly) == `"corrected":[` + night_headline(1, "2035-07-31") + "]"
+  })
+}
+
+test "a long ad doesn't hold up a phone that takes headlines" with scenarios {
+  with_server(() => {
+    (ann, boss) = (sign_up("ann"), log_in("boss"))
+    _ = publish(boss, ann, Job { ..night_job(), details: "a".repeat(500) })
+    for _ in 2..=21 { _ = publish(boss, ann, night_job()) }
+
+    var phone = Phone {}
+    visits = List.filled_by(3, _ => phone.visit("bytes=600&place=lagos&brief=true"))
+    expect visits.map(heard => heard.more) == [true, true, false]
+    expect visits.flat_map(heard => heard.written) == List.filled_by(21, i => i + 1)
+  })
+}
+
+test "the longest headline fits in a first visit of 600 bytes" with scenarios {
+  with_server(() => {
+    name = "a" + `"`.repeat(79)
+    job = Job {
+      ..night_job(),
+      title: name,
+      company: name,
+      place: :cross_river,
+      field: :manufacturing,
+    }
+
+    _ = publish(log_in("boss"), sign_up("ann"), job)
+
+    var phone = Phone {}
+    expect not phone.visit("bytes=600&brief=true").more and phone.ads.get(1) == headline_of(job)
+  })
+}
+
+test "a brief that isn't true or false is refused by name" with scenarios {
+  with_server(() => {
+    for value in ["maybe", "", "1", "on", "TRUE", "%C1", "true&brief=false"] {
+      reply = Phone {}.ask("bytes=2000&brief={value}")
+      expect reply.status() == 400 and reply.text_at("field") == "brief"
+    }
   })
 }
 

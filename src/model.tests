@@ -8,8 +8,9 @@ import ./interests { Interests }
 import ./job { Field, Job, Place }
 import ./listing { Version }
 import ./marker_text
-import ./phone { Heard, Phone }
+import ./phone { Heard, Phone, headline_of }
 import ./samples { march, sample_job }
+import ./start { Choices }
 import ./update
 
 // Left to itself, a generated test makes `Random` repeat small numbers. Two histories would then
@@ -29,6 +30,7 @@ data Seeker {
   phone: Phone = Phone {},
   places: List<Place> = [],
   fields: List<Field> = [],
+  choices: Choices = Choices {},
   past: Past = Past {},
 }
 
@@ -119,6 +121,11 @@ fn Seeker.wants(self, job: Job) -> Bool {
   (@places.is_empty() or @places.has(job.place)) and (@fields.is_empty() or @fields.has(job.field))
 }
 
+// Whether `held` is that live ad as it now reads, whole or as a headline.
+fn World.is_current(self, id: Int, held: Job) -> Bool {
+  @live.get(id) is some(job) and (held == job or held == headline_of(job))
+}
+
 // `before` is the phone as it was when it asked.
 fn Seeker.check_warnings(edit self, world: World, before: Phone, heard: Heard) {
   // A marker that's from after a restored backup is as good as none.
@@ -156,8 +163,14 @@ fn Seeker.check_warnings(edit self, world: World, before: Phone, heard: Heard) {
 
 // Asks for an update, applies it and checks the rules.
 fn Seeker.visit(edit self, world: World, allowance: Int) -> Heard {
-  body =
-    update.body(world.board, @phone.marker, Interests.of(@places, @fields), allowance, world.now())
+  body = update.body(
+    world.board,
+    @phone.marker,
+    Interests.of(@places, @fields),
+    @choices,
+    allowance,
+    world.now(),
+  )
   before = copy @phone
   heard = @phone.apply(body)
   @check_warnings(world, before, heard)
@@ -166,17 +179,22 @@ fn Seeker.visit(edit self, world: World, allowance: Int) -> Heard {
   expect heard.withdrawn.all(id => not world.scams.has(id) and not world.live.has(id))
 
   held = @phone.ads
+  for id in heard.written {
+    job = world.live.get(id) else panic("only a live ad is sent")
+    expect held.get(id) == if @choices.is_brief { headline_of(job) } else { job }
+  }
+
   if heard.changes > heard.scams.size { expect held.all((id, _) => not world.scams.has(id)) }
   if heard.changes > heard.scams.size + heard.withdrawn.size {
     expect held.all((id, _) => world.live.has(id))
   }
 
   if heard.new > 0 {
-    expect held.all((id, job) => world.live.get(id) == job and @wants(job))
+    expect held.all((id, job) => world.is_current(id, job) and @wants(job))
   }
 
   is_exact = held.size == world.live.count((_, job) => @wants(job))
-    and held.all((id, job) => world.live.get(id) == job and @wants(job))
+    and held.all((id, job) => world.is_current(id, job) and @wants(job))
   if not heard.more { expect is_exact }
   if not world.overdue().is_empty() {
     expect heard.more and heard.new == 0
@@ -209,7 +227,7 @@ test "phones keep to the rules through lost replies, new interests, midnights an
   for _ in 0..175 {
     edit seeker = seekers[rng.below(3)]
     allowance = 200 + rng.below(3) * rng.below(400)
-    match rng.below(46) {
+    match rng.below(49) {
       0..=11 => for _ in 0..=rng.below(3) * rng.below(6) { world.moderate(edit rng) }
       12..=26 => _ = seeker.visit(world, allowance)
       27..=30 => {
@@ -222,6 +240,7 @@ test "phones keep to the rules through lost replies, new interests, midnights an
       37..=38 => backup = copy world
       39..=42 => world.move_clock()
       43..=44 => world.expire(1 + rng.below(20))
+      45..=47 => seeker.choices.is_brief = not seeker.choices.is_brief
       else => world = copy backup
     }
   }

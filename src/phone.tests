@@ -2,14 +2,21 @@
 // it's made to pay for a change that it has no use for. model.tests judges the warnings.
 import json
 import time
-import ./job { Job }
+import ./job { Field, Job, Place }
 
 pub data Phone { marker: Text? = none, ads: Map<Int, Job> = Map() }
+
+// No ad has this as its `apply`, since it has no letter or digit.
+const unopened = "?"
+
+// A job as a phone holds it if it has only the headline.
+pub fn headline_of(job: Job) -> Job { Job { ..job, apply: unopened, details: "" } }
 
 // What an update told the phone.
 pub data Heard {
   scams: List<Int> = [],
   withdrawn: List<Int> = [],
+  written: List<Int> = [],  // those under `corrected` and `new`
   changes: Int = 0,
   new: Int = 0,
   reset: Bool,
@@ -28,9 +35,26 @@ fn items<T: json.Json + Owned>(update: json.Doc, name: Str) -> List<T> {
 
 data Id is json.Json { id: Int }
 
-fn whole_ads(update: json.Doc, name: Str) -> List<(Int, Job)> {
-  items<json.RawJson>(update, name)
-    .map(ad => (json.decode<Id>(ad.text()).id, json.decode<Job>(ad.text())))
+fn read_ad(text: Str) -> (Int, Job) {
+  if not text.starts_with("[") { return (json.decode<Id>(text).id, json.decode<Job>(text)) }
+
+  (id, title, company, place, field, deadline) =
+    json.decode<(Int, Text, Text, Text, Text, time.Date)>(text)
+  (
+    id,
+    Job {
+      title,
+      company,
+      place: Place.from_name(place) else panic("that's no place"),
+      field: Field.from_name(field) else panic("that's no field"),
+      deadline,
+      apply: unopened,
+    },
+  )
+}
+
+fn read_ads(update: json.Doc, name: Str) -> List<(Int, Job)> {
+  items<json.RawJson>(update, name).map(ad => read_ad(ad.text()))
 }
 
 pub fn Phone.apply(edit self, body: Str) -> Heard {
@@ -50,7 +74,7 @@ pub fn Phone.apply(edit self, body: Str) -> Heard {
     job.deadline = deadline
   }
 
-  (corrected, new) = (whole_ads(update, "corrected"), whole_ads(update, "new"))
+  (corrected, new) = (read_ads(update, "corrected"), read_ads(update, "new"))
   for (id, _) in corrected {
     expect @ads.has(id) and not deadlines.any(entry => entry.0 == id)
   }
@@ -62,6 +86,7 @@ pub fn Phone.apply(edit self, body: Str) -> Heard {
   Heard {
     scams,
     withdrawn,
+    written: (corrected + new).map(ad => ad.0),
     changes: scams.size + dropped.size + deadlines.size + corrected.size + new.size,
     new: new.size,
     reset,

@@ -4,6 +4,7 @@ import server/http { Anyone, Later, Request, Response }
 import server/verbs { Verbs }
 import ./interests { Interests, is_wanted }
 import ./job { Field, Job, Place }
+import ./start { Choices }
 import ./state { database }
 import ./update { least_allowance, most_allowance }
 
@@ -11,7 +12,15 @@ pub fn add_routes(edit router: http.Router<Text>) { router.read("GET /updates", 
 
 type Affordable = Int where it >= least_allowance
 
-data Visit is http.Query { place: List<Place> = [], field: List<Field> = [], bytes: Affordable }
+// A Bool would also take other spellings, such as `1` and `on`.
+type TrueOrFalse = Text where it is "true" | "false", "must be true or false"
+
+data Visit is http.Query {
+  place: List<Place> = [],
+  field: List<Field> = [],
+  bytes: Affordable,
+  brief: TrueOrFalse = "false",
+}
 
 // This is read apart from the rest, since a damaged marker may not even be text. Refusing it would
 // shut that phone out for good.
@@ -31,9 +40,10 @@ fn last_marker(saved: Later<Saved>) -> Text? {
 fn send_update(_: Anyone, request: Request, visit: Visit, saved: Later<Saved>) -> Response {
   claim if succeeds { result.bytes() is some(sent) and sent.size <= visit.bytes }
 
-  // The update is for the marker and the interests that the phone sent, at the present time.
-  claim before update.body(_, last, wanted, offer, time) {
+  // The update is for the marker, interests and choices that the phone sent, at the present time.
+  claim before update.body(_, last, wanted, chosen, offer, time) {
     (any last_marker(_) returned sent { last == sent })
+      and chosen.is_brief == (visit.brief == "true")
       and offer == min(visit.bytes, 65_536)
       and Clock.now returned time
       and every job: Job {
@@ -42,16 +52,19 @@ fn send_update(_: Anyone, request: Request, visit: Visit, saved: Later<Saved>) -
   }
 
   claim if succeeds {
-    any update.body(_, _, _, _, _) returned made { result.bytes() == made.bytes }
+    any update.body(_, _, _, _, _, _) returned made { result.bytes() == made.bytes }
   }
 
   // A phone that can afford more than one update holds gets the rest by asking again.
   allowance = min(visit.bytes, most_allowance)
   interests = Interests.of(visit.place, visit.field)
+  choices = Choices { is_brief: visit.brief == "true" }
   marker = last_marker(saved)
   now = Clock.now()
-  body =
-    database.read(request, state => update.body(state.board, marker, interests, allowance, now))
+  body = database.read(
+    request,
+    state => update.body(state.board, marker, interests, choices, allowance, now),
+  )
 
   // A carrier's cache would answer the same marker with an old update, and hide a withdrawal.
   http.json(200, body).header("cache-control", "no-store")

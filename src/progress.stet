@@ -5,7 +5,7 @@ import ./board { Board }
 import ./interests { Interests }
 import ./marker { Marker, Turn }
 import ./marker_text { spells }
-import ./start { Start }
+import ./start { Choices, Start }
 import ./update { Allowance, Change, Update, for_phone, resume }
 
 // This is for a board that hasn't changed meanwhile, since a longer correction could go first.
@@ -13,26 +13,27 @@ pub proof fn offering_what_is_needed_gets_a_change(
   board: Board,
   last: Str?,
   interests: Interests,
+  choices: Choices,
   allowance: Allowance,
   offer: Allowance,
   now: Moment,
 ) {
   require board.is_valid()
-  claim if for_phone(board, last, interests, allowance, now) returns first {
-    if for_phone(board, first.marker, interests, offer, now) returns second {
+  claim if for_phone(board, last, interests, choices, allowance, now) returns first {
+    if for_phone(board, first.marker, interests, choices, offer, now) returns second {
       if first.needs is some(needs) and offer >= needs and not board.has_overdue(now) {
         second.has_changes()
       }
     }
   }
 
-  start = resume(board, last, interests)
+  start = resume(board, last, interests, choices)
   prove start.changed.interests == interests
   prove every first: Update {
     if first.answers(start, board, allowance, holds_new_ads: false)
         and first.needs is some(needs)
         and offer >= needs {
-      leads_to_a_change(first.marker, board, interests, offer)
+      leads_to_a_change(first.marker, board, interests, choices, offer)
     }
   } by {
     needs_is_enough(board, start, first, allowance, offer)
@@ -40,10 +41,16 @@ pub proof fn offering_what_is_needed_gets_a_change(
 }
 
 // Any answer to this marker and offer has a change.
-spec fn leads_to_a_change(text: Str, board: Board, interests: Interests, offer: Allowance) -> Bool {
+spec fn leads_to_a_change(
+  text: Str,
+  board: Board,
+  interests: Interests,
+  choices: Choices,
+  offer: Allowance,
+) -> Bool {
   any marker: Marker {
     spells(text, marker, board)
-      and cannot_stall(Start(marker, interests, board.version), board, offer)
+      and cannot_stall(Start(marker, interests, choices, board.version), board, offer)
   }
 }
 
@@ -62,13 +69,13 @@ proof fn needs_is_enough(
 ) {
   require board.is_valid(), first.answers(start, board, allowance, holds_new_ads: false)
   require first.needs is some(needs) and offer >= needs
-  claim leads_to_a_change(first.marker, board, start.changed.interests, offer)
+  claim leads_to_a_change(first.marker, board, start.changed.interests, start.choices, offer)
 
   prove every waiting: Change {
     if first.ends_at(waiting.turn, board, start)
         and waiting.is_owed(board, start)
         and first.needs == waiting.needs(allowance) {
-      leads_to_a_change(first.marker, board, start.changed.interests, offer)
+      leads_to_a_change(first.marker, board, start.changed.interests, start.choices, offer)
     }
   } by {
     prove waiting.needs(offer) is none
@@ -86,8 +93,12 @@ proof fn the_waiting_change_goes_next(
   require start.marker_in(waiting.turn.lane).scam <= board.version,
     waiting.turn.version <= board.version
 
-  spec next =
-    Start(start.advanced(waiting.turn, board.version), start.changed.interests, board.version)
+  spec next = Start(
+    start.advanced(waiting.turn, board.version),
+    start.changed.interests,
+    start.choices,
+    board.version,
+  )
 
   claim cannot_stall(next, board, offer)
 

@@ -4,17 +4,26 @@ import ./interests { Interests }
 import ./listing { Version }
 import ./marker { Lane, Marker, Turn }
 
+// What a phone asks of this one visit. Its marker keeps none of it.
+pub data Choices { is_brief: Bool = false }
+
 pub data Start {
   saved: Marker,    // as the phone sent it
   changed: Marker,  // with the interests that it asks for now
   needs_reset: Bool,
+  choices: Choices,
 }
 
 // `last` is none on a first visit, or if the marker can't be read. `latest` is the board's version.
-pub fn Start.new(last: Marker?, interests: Interests, latest: Version) -> Start {
+pub fn Start.new(last: Marker?, interests: Interests, choices: Choices, latest: Version) -> Start {
   empty = Marker.empty(interests, latest)
   changed = last?.with_interests(interests)
-  Start { saved: last else empty, changed: changed else empty, needs_reset: changed is none }
+  Start {
+    saved: last else empty,
+    changed: changed else empty,
+    needs_reset: changed is none,
+    choices,
+  }
 }
 
 // The marker that says what's owed in this lane. None is the end of the queue.

@@ -1,16 +1,16 @@
 // Fits what a phone has missed into the bytes that it can afford.
 part update_terms
 
-import format
 import json { Json }
 import time
 import ./board { Board }
+import ./entry { Entry }
 import ./interests { Interests }
 import ./job { Job }
 import ./listing { Version }
 import ./marker { Lane, Marker, Turn, version_in }
 import ./marker_text
-import ./start { Start }
+import ./start { Choices, Start }
 
 // The most that an update takes apart from its changes, if it has only one kind of them.
 const envelope_size = 170
@@ -20,25 +20,22 @@ pub const least_allowance = 200
 pub const most_allowance = 65_536
 pub type Allowance = Int where least_allowance <= it <= most_allowance
 
-pub data Ad { id: Version, job: format.Flat<Job> }
-
 pub data Update {
   reset: Bool = false,  // The phone has to drop all that it holds before it applies the rest.
   scams: List<Version> = [],
   withdrawn: List<Version> = [],
   unwanted: List<Version> = [],
   deadlines: List<(Version, time.Date)> = [],
-  corrected: List<Ad> = [],
-  new: List<Ad> = [],
+  corrected: List<Entry> = [],
+  new: List<Entry> = [],
   more: Bool = false,
   needs: Int? = none,  // an allowance that fits the next change, if this one may not
   marker: Text,
 }
 
-pub Ad is Json
 pub Update is Json { omits_defaults = true }
 
-pub data Change { turn: Turn, number: Version, job: Job }
+pub data Change { turn: Turn, number: Version, job: Job, is_brief: Bool }
 
 // Where an update stops, and the change that's waiting there. There's none if new ads are held
 // back.
@@ -52,13 +49,14 @@ pub fn body(
   board: Board,
   last: Str?,
   interests: Interests,
+  choices: Choices,
   allowance: Allowance,
   now: Moment,
 ) -> Text {
   claim result.size <= allowance
-  claim result == json.encode(for_phone(board, last, interests, allowance, now))
+  claim result == json.encode(for_phone(board, last, interests, choices, allowance, now))
 
-  json.encode(for_phone(board, last, interests, allowance, now))
+  json.encode(for_phone(board, last, interests, choices, allowance, now))
 }
 
 // visits.stet proves what this does to a phone.
@@ -66,10 +64,11 @@ pub fn for_phone(
   board: Board,
   last: Str?,
   interests: Interests,
+  choices: Choices,
   allowance: Allowance,
   now: Moment,
 ) -> Update {
-  spec resumed = resume(board, last, interests)
+  spec resumed = resume(board, last, interests, choices)
 
   claim json.encode(result).size <= allowance
   claim if board.is_valid() {
@@ -111,7 +110,7 @@ pub fn for_phone(
     result.needs is some(needs) and needs > allowance
   }
 
-  start = resume(board, last, interests)
+  start = resume(board, last, interests, choices)
   var batch = gather(board, start, allowance, holds_new_ads: board.has_overdue(now))
 
   // The marker's own size depends on where the batch ends, so measure the finished text.
@@ -133,9 +132,9 @@ pub fn for_phone(
   }
 }
 
-pub fn resume(board: Board, last: Str?, interests: Interests) -> Start {
+pub fn resume(board: Board, last: Str?, interests: Interests, choices: Choices) -> Start {
   saved = if last is some(text) { marker_text.read(text, board) } else { none }
-  Start(saved, interests, board.version)
+  Start(saved, interests, choices, board.version)
 }
 
 // Takes owed changes in turn, until they alone would overflow the allowance. A listing is in a
@@ -206,7 +205,13 @@ fn Batch.add_lane(edit self, board: Board, start: Start, lane: Lane, edit room: 
       heard = version
       if not marker.is_owed(lane, number, listing) { continue }
 
-      change = Change { turn: Turn { lane, version }, number, job: listing.job }
+      change = Change {
+        turn: Turn { lane, version },
+        number,
+        job: listing.job,
+        is_brief: start.choices.is_brief,
+      }
+
       room -= change.size()
       if lane is :wording and marker.is_owed(:deadline, number, listing) {
         room += change.deadline_size()  // The corrected ad takes its place.
@@ -263,8 +268,9 @@ fn Update.add(edit self, change: Change) {
   }
 
   claim every board: Board {
-    if (old self).quotes(board) and board.listings.row(change.number)?.job == change.job {
-      @quotes(board)
+    if (old self).quotes(board, change.is_brief)
+        and board.listings.row(change.number)?.job == change.job {
+      @quotes(board, change.is_brief)
     }
   }
 
@@ -273,8 +279,8 @@ fn Update.add(edit self, change: Change) {
     :withdrawn => @withdrawn.push(change.number)
     :unwanted => @unwanted.push(change.number)
     :deadline => @deadlines.push((change.number, change.job.deadline))
-    :wording => @corrected.push(change.ad())
-    :new => @new.push(change.ad())
+    :wording => @corrected.push(change.entry())
+    :new => @new.push(change.entry())
   }
 }
 
@@ -285,13 +291,13 @@ fn Update.drop_repeated_deadlines(edit self) {
     @has(:deadline, number) == ((old self).has(:deadline, number) and not @has(:wording, number))
   }
 
-  corrected = Set.of(@corrected.map(ad => ad.id))
+  corrected = Set.of(@corrected.map(ad => ad.id()))
   @deadlines.retain(((number, _)) => not corrected.has(number))
 }
 
 fn Change.as_stop(self) -> Stop { Stop { turn: @turn, waiting: self } }
 
-fn Change.ad(self) -> Ad { Ad { id: @number, job: format.Flat(@job) } }
+fn Change.entry(self) -> Entry { Entry.of(@number, @job, @is_brief) }
 
 // An allowance that's enough for this change alone, unless `allowance` already is.
 pub fn Change.needs(self, allowance: Allowance) -> Int? {
@@ -306,7 +312,7 @@ fn Change.size(self) -> Int {
   match @turn.lane {
     :scam | :withdrawn | :unwanted => json.encode(@number).size + 1
     :deadline => @deadline_size()
-    :wording | :new => json.encode(@ad()).size + 1
+    :wording | :new => json.encode(@entry()).size + 1
   }
 }
 

@@ -1,10 +1,10 @@
 import ./samples { march, sample_job }
 
 fn ask(board: Board, last: Str?, allowance: Allowance = 65_536) -> Update {
-  json.decode<Update>(body(board, last, Interests {}, allowance, Moment.epoch()))
+  json.decode<Update>(body(board, last, Interests {}, Choices {}, allowance, Moment.epoch()))
 }
 
-fn ids(ads: [Ad]) -> List<Version> { ads.map(ad => ad.id) }
+fn ids(ads: [Entry]) -> List<Version> { ads.map(ad => ad.id()) }
 
 fn board_with(ads: Int, job: Job = sample_job()) -> Board {
   var board = Board()
@@ -16,7 +16,7 @@ test "a phone that's caught up is sent only its marker" {
   board = board_with(2)
   first = ask(board, none)
   expect first.reset and ids(first.new) == [1, 2] and not first.more
-  expect body(board, first.marker, Interests {}, 200, Moment.epoch())
+  expect body(board, first.marker, Interests {}, Choices {}, 200, Moment.epoch())
     == "\{\"marker\":\"{first.marker}\"}"
 }
 
@@ -42,7 +42,7 @@ test "all that was missed collapses to one change for each ad" {
     withdrawn: [3],
     deadlines: [(1, march(25))],
     corrected: [
-      Ad { id: 2, job: format.Flat(Job { ..sample_job("Rider 25"), deadline: march(25) }) },
+      Entry.of(2, Job { ..sample_job("Rider 25"), deadline: march(25) }, is_brief: false),
     ],
     marker: update.marker,
   }
@@ -99,8 +99,8 @@ fn numbers(first: Version, last: Version) -> List<Version> {
 
 test "an allowance is used to its last byte" {
   board = board_with(5)
-  whole = body(board, none, Interests {}, 65_536, Moment.epoch())
-  expect body(board, none, Interests {}, whole.size, Moment.epoch()) == whole
+  whole = body(board, none, Interests {}, Choices {}, 65_536, Moment.epoch())
+  expect body(board, none, Interests {}, Choices {}, whole.size, Moment.epoch()) == whole
 
   short = ask(board, none, whole.size - 1)
   expect ids(short.new) == [1, 2, 3, 4] and short.more
@@ -112,13 +112,15 @@ test "new ads wait while an ad that's past its deadline has yet to be withdrawn"
   marker = ask(board, none).marker
   _ = board.publish(Job { ..sample_job(), deadline: march(21) })
   midnight = time.parse("2027-03-21T00:00:00+01:00") else panic("that's a time")
-  expect ids(json.decode<Update>(body(board, marker, Interests {}, 999, midnight - 1ms)).new) == [2]
+  expect ids(
+    json.decode<Update>(body(board, marker, Interests {}, Choices {}, 999, midnight - 1ms)).new
+  ) == [2]
 
-  waiting = json.decode<Update>(body(board, marker, Interests {}, 999, midnight))
+  waiting = json.decode<Update>(body(board, marker, Interests {}, Choices {}, 999, midnight))
   expect waiting == Update { more: true, marker: waiting.marker }
 
   board.withdraw(1, :expired)
-  update = json.decode<Update>(body(board, waiting.marker, Interests {}, 999, midnight))
+  update = json.decode<Update>(body(board, waiting.marker, Interests {}, Choices {}, 999, midnight))
   expect update.withdrawn == [1] and ids(update.new) == [2] and not update.more
 }
 
@@ -144,14 +146,15 @@ test "a phone is told what allowance a large ad needs, and 2,000 is enough for a
   expect ids(ask(board, stuck.marker, 2000).new) == [1]
 }
 
-test "2,000 bytes is enough in any place and field" {
+test "2,000 bytes is enough in any place and field, and 600 for a headline" {
   largest = Job { ..largest_job(), place: each(job.Place.all), field: each(job.Field.all) }
   expect last_change(:new, largest).needs(2000) is none
+  expect last_change(:new, largest, is_brief: true).needs(600) is none
 }
 
 // No number is longer than this one's.
-fn last_change(lane: Lane, job: Job = largest_job()) -> Change {
-  Change { turn: Turn { lane, version: 1 << 32 }, number: 1 << 32, job }
+fn last_change(lane: Lane, job: Job = largest_job(), is_brief: Bool = false) -> Change {
+  Change { turn: Turn { lane, version: 1 << 32 }, number: 1 << 32, job, is_brief }
 }
 
 test "no job has more text than the largest" {
@@ -172,7 +175,7 @@ test "the envelope has room for the longest marker beside any kind of change" {
   var update = Update { reset: true, more: true, needs: 2000, marker }
   expect json.encode(update).size <= envelope_size
 
-  change = last_change(each(Lane.all))
+  change = last_change(each(Lane.all), is_brief: each(false, true))
   update.add(change)
   expect json.encode(update).size <= envelope_size + change.size()
 }

@@ -38,16 +38,20 @@ pub spec fn Update.has(self, lane: Lane, number: Version) -> Bool {
     :withdrawn => @withdrawn.has(number)
     :unwanted => @unwanted.has(number)
     :deadline => any entry in @deadlines { entry.0 == number }
-    :wording => any ad in @corrected { ad.id == number }
-    :new => any ad in @new { ad.id == number }
+    :wording => any ad in @corrected { ad.id() == number }
+    :new => any ad in @new { ad.id() == number }
   }
 }
 
-// Its ads and deadlines are as they stand on the board.
-pub spec fn Update.quotes(self, board: Board) -> Bool {
+// Its ads and deadlines are as they stand on the board, and in the form that was asked for.
+pub spec fn Update.quotes(self, board: Board, is_brief: Bool) -> Bool {
   (every (number, deadline) in @deadlines { board.listings.row(number)?.job.deadline == deadline })
-    and (every ad in @corrected { board.listings.row(ad.id)?.job == ad.job.value })
-    and (every ad in @new { board.listings.row(ad.id)?.job == ad.job.value })
+    and (every ad in @corrected { is_quote(ad, board, is_brief) })
+    and (every ad in @new { is_quote(ad, board, is_brief) })
+}
+
+spec fn is_quote(ad: Entry, board: Board, is_brief: Bool) -> Bool {
+  board.listings.row(ad.id()) is some(listing) and ad == Entry.of(ad.id(), listing.job, is_brief)
 }
 
 pub spec fn Update.answers(
@@ -65,7 +69,7 @@ pub spec fn Update.answers(
 // It has the changes that are owed before `stop` and no others, and its marker says so.
 pub spec fn Update.ends_at(self, stop: Turn?, board: Board, start: Start) -> Bool {
   @has_just_changes_before(stop, board, start)
-    and @quotes(board)
+    and @quotes(board, start.choices.is_brief)
     and @more == (stop is not none)
     and @reset == start.resets(stop)
     and start.marker_in(stop?.lane).scam <= board.version
@@ -114,8 +118,8 @@ pub proof fn Update.keeps_order(self, stop: Turn?, board: Board, start: Start) {
   prove if @withdrawn.first() is some(number) { @has(:withdrawn, number) }
   prove if @unwanted.first() is some(number) { @has(:unwanted, number) }
   prove if @deadlines.first() is some(entry) { @has(:deadline, entry.0) }
-  prove if @corrected.first() is some(ad) { @has(:wording, ad.id) }
-  prove if @new.first() is some(ad) { @has(:new, ad.id) }
+  prove if @corrected.first() is some(ad) { @has(:wording, ad.id()) }
+  prove if @new.first() is some(ad) { @has(:new, ad.id()) }
 }
 
 spec fn includes(changes: [Change], lane: Lane, number: Version) -> Bool {
@@ -131,6 +135,7 @@ pub spec fn Change.is_owed(self, board: Board, start: Start) -> Bool {
     and start.marker_in(@turn.lane).is_owed(@turn.lane, @number, listing)
     and version_in(@turn.lane, @number, listing) == @turn.version
     and listing.job == @job
+    and @is_brief == start.choices.is_brief
 }
 
 // Its changes are all owed, and are in turn.

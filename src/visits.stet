@@ -5,17 +5,17 @@
 // A lost reply changes neither the phone nor the board.
 import ./board { Board }
 import ./convergence { agrees, updated }
+import ./holding { Holding }
 import ./interests { Interests }
-import ./job { Job }
 import ./listing { Listing, Version }
 import ./marker { Marker, Turn }
 import ./marker_text { spells }
-import ./start { Start }
+import ./start { Choices, Start }
 import ./update { Allowance, Update, for_phone, resume }
 
 // What README.md tells a phone to do with an update.
-spec fn applied(sent: Update, number: Version, held: Job?) -> Job? {
-  if sent.new.first_where(ad => ad.id == number) is some(ad) { return ad.job.value }
+spec fn applied(sent: Update, number: Version, held: Holding?) -> Holding? {
+  if sent.new.first_where(ad => ad.id() == number) is some(ad) { return Holding.from_entry(ad) }
   if sent.reset
       or sent.scams.has(number)
       or sent.withdrawn.has(number)
@@ -23,27 +23,30 @@ spec fn applied(sent: Update, number: Version, held: Job?) -> Job? {
     return none
   }
 
-  job = try held
-  if sent.corrected.first_where(ad => ad.id == number) is some(ad) { return ad.job.value }
-  entry = sent.deadlines.first_where(each => each.0 == number) else return job
-  Job { ..job, deadline: entry.1 }
+  kept = try held
+  if sent.corrected.first_where(ad => ad.id() == number) is some(ad) {
+    return Holding.from_entry(ad)
+  }
+
+  entry = sent.deadlines.first_where(each => each.0 == number) else return kept
+  Holding { ..kept, deadline: entry.1 }
 }
 
 // The marker that the phone has saved is true of its copy.
-pub spec fn is_in_step(text: Str, board: Board, number: Version, held: Job?) -> Bool {
+pub spec fn is_in_step(text: Str, board: Board, number: Version, held: Holding?) -> Bool {
   any marker: Marker {
     spells(text, marker, board) and describes(marker, board, number, held)
   }
 }
 
 // A phone whose marker is missing or can't be read may hold anything at all.
-spec fn is_new_or_in_step(last: Str?, board: Board, number: Version, held: Job?) -> Bool {
+spec fn is_new_or_in_step(last: Str?, board: Board, number: Version, held: Holding?) -> Bool {
   if last is some(text) and marker_text.read(text, board) is not none {
     is_in_step(text, board, number, held)
   }
 }
 
-pub spec fn describes(marker: Marker, board: Board, number: Version, held: Job?) -> Bool {
+pub spec fn describes(marker: Marker, board: Board, number: Version, held: Holding?) -> Bool {
   listing = board.listings.row(number) else return held is none
   agrees(marker, number, listing, held)
 }
@@ -54,7 +57,7 @@ spec fn keeps_promises(
   board: Board,
   interests: Interests,
   number: Version,
-  held: Job?,
+  held: Holding?,
 ) -> Bool {
   listing = board.listings.row(number) else return held is none
   is_live = listing.status is :live
@@ -67,10 +70,14 @@ spec fn keeps_promises(
     and (if sent.withdrawn.has(number) { listing.status is :withdrawn(_, _) })
     and (if sent.unwanted.has(number) { is_live and not interests.covers(listing.job) })
     // No bytes go on a new ad while one that it holds is withdrawn or out of date.
-    and (if not sent.new.is_empty() and held is some(job) { is_live and job == listing.job })
+    and (if not sent.new.is_empty() and held is some(ad) { is_live and ad.reads_as(listing.job) })
     // Once it's caught up, it has exactly the live ads that it wants, as they now read.
     and if not sent.more {
-      if is_live and interests.covers(listing.job) { held == listing.job } else { held is none }
+      if is_live and interests.covers(listing.job) {
+        held is some(ad) and ad.reads_as(listing.job)
+      } else {
+        held is none
+      }
     }
 }
 
@@ -80,7 +87,7 @@ pub proof fn a_change_keeps_a_phone_in_step(
   before: Board,
   after: Board,
   number: Version,
-  held: Job?,
+  held: Holding?,
 ) {
   require before.is_valid(), after.continues(before), is_in_step(text, before, number, held)
   claim is_in_step(text, after, number, held)
@@ -90,19 +97,20 @@ pub proof fn a_visit_keeps_its_promises(
   board: Board,
   last: Str?,
   interests: Interests,
+  choices: Choices,
   allowance: Allowance,
   now: Moment,
   number: Version,
-  held: Job?,
+  held: Holding?,
 ) {
   require board.is_valid(), is_new_or_in_step(last, board, number, held)
-  claim if for_phone(board, last, interests, allowance, now) returns sent {
+  claim if for_phone(board, last, interests, choices, allowance, now) returns sent {
     after = applied(sent, number, held)
     is_in_step(sent.marker, board, number, after)
       and keeps_promises(sent, board, interests, number, after)
   }
 
-  start = resume(board, last, interests)
+  start = resume(board, last, interests, choices)
 
   // The update starts from markers that are true of the phone, once any reset has emptied it.
   prove describes(start.changed, board, number, if start.needs_reset { none } else { held })
@@ -125,7 +133,7 @@ proof fn any_stop_will_do(
   board: Board,
   start: Start,
   number: Version,
-  held: Job?,
+  held: Holding?,
 ) {
   spec marker = start.marker_in(stop?.lane)
 
@@ -140,7 +148,9 @@ proof fn any_stop_will_do(
   sent.keeps_order(stop, board, start)
   if board.listings.row(number) is some(listing) {
     applying_is_updating(sent, stop, board, start, number, listing, held)
-    convergence.updating_keeps_agreement(marker, number, listing, kept, stop, board.version)
+    convergence.updating_keeps_agreement(
+      marker, number, listing, kept, start.choices.is_brief, stop, board.version,
+    )
   }
 }
 
@@ -151,18 +161,25 @@ proof fn applying_is_updating(
   start: Start,
   number: Version,
   listing: Listing,
-  held: Job?,
+  held: Holding?,
 ) {
   require board.listings.row(number) == listing
-  require sent.has_just_changes_before(stop, board, start), sent.quotes(board)
+  require sent.has_just_changes_before(stop, board, start),
+    sent.quotes(board, start.choices.is_brief)
 
   spec marker = start.marker_in(stop?.lane)
 
   require agrees(marker, number, listing, if sent.reset { none } else { held })
   require sent.reset or agrees(start.saved, number, listing, held)
 
-  claim applied(sent, number, held)
-    == updated(marker, number, listing, if sent.reset { none } else { held }, stop)
+  claim applied(sent, number, held) == updated(
+    marker,
+    number,
+    listing,
+    if sent.reset { none } else { held },
+    start.choices.is_brief,
+    stop,
+  )
 
   prove sent.has(:scam, number) == start.saved.is_sent(:scam, number, listing, stop)
 }

@@ -1,11 +1,12 @@
 // Rules 8 and 10 of NOTES.md, proved of the updates that phones are really sent. As in visits.stet,
 // each lemma is about any one listing's number. A lost reply changes nothing that they speak of.
 import ./board { Board }
+import ./holding { Holding }
 import ./interests { Interests }
-import ./job { Job }
 import ./listing { Version }
 import ./marker { Marker }
 import ./marker_text { spells }
+import ./start { Choices }
 import ./update { Allowance, Update, for_phone }
 import ./visits { describes, is_in_step }
 
@@ -30,7 +31,13 @@ spec fn Past.after(
 }
 
 // What a job seeker is promised of the update `sent`, given their past and their copy of the ad.
-spec fn warns_in_time(sent: Update, board: Board, number: Version, past: Past, held: Job?) -> Bool {
+spec fn warns_in_time(
+  sent: Update,
+  board: Board,
+  number: Version,
+  past: Past,
+  held: Holding?,
+) -> Bool {
   is_scam = board.listings.row(number)?.status is some(:scam(_, _))
   is_owed = is_scam and (past is :follows or held is not none)
   has_only_warnings = not sent.goes_past(:scam) and not sent.reset
@@ -62,12 +69,13 @@ pub proof fn a_first_visit_has_no_warnings(
   board: Board,
   last: Str?,
   interests: Interests,
+  choices: Choices,
   allowance: Allowance,
   now: Moment,
   number: Version,
 ) {
   require board.is_valid(), if last is some(text) { marker_text.read(text, board) is none }
-  claim if for_phone(board, last, interests, allowance, now) returns sent {
+  claim if for_phone(board, last, interests, choices, allowance, now) returns sent {
     sent.reset
       and not sent.scams.has(number)
       and is_remembered(
@@ -95,15 +103,16 @@ pub proof fn a_later_visit_warns_in_time(
   board: Board,
   last: Str,
   interests: Interests,
+  choices: Choices,
   allowance: Allowance,
   now: Moment,
   number: Version,
   past: Past,
-  held: Job?,
+  held: Holding?,
 ) {
   require board.is_valid(), is_remembered(last, board, number, past)
   require is_in_step(last, board, number, held)
-  claim if for_phone(board, last, interests, allowance, now) returns sent {
+  claim if for_phone(board, last, interests, choices, allowance, now) returns sent {
     warns_in_time(sent, board, number, past, held)
       and is_remembered(sent.marker, board, number, past.after(sent, board, interests, number))
   }
@@ -116,13 +125,14 @@ pub proof fn other_warnings_are_relevant(
   last: Str,
   saved: Marker,
   interests: Interests,
+  choices: Choices,
   allowance: Allowance,
   now: Moment,
   number: Version,
 ) {
   require then.is_valid(), board.continues(then), spells(last, saved, then)
   require describes(saved, board, number, held: none)
-  claim if for_phone(board, last, interests, allowance, now) returns sent {
+  claim if for_phone(board, last, interests, choices, allowance, now) returns sent {
     if sent.scams.has(number) {
       then.listings.row(number) is some(listing) and saved.interests.covers(listing.job)
     }

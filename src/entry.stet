@@ -1,0 +1,31 @@
+// The forms in which a phone is sent an ad.
+import format
+import json { Json }
+import time
+import ./job { Field, Job, Name, Place }
+import ./listing { Version }
+
+pub data Ad { id: Version, job: format.Flat<Job> }
+
+// The id, title, company, place, field and deadline, as a list so that no bytes go on their names.
+pub type Headline = (Version, Name, Name, Place, Field, time.Date)
+
+pub type Entry = whole(Ad) | headline(Headline)
+
+pub Ad is Json
+pub Entry is Json { tag = :untagged }
+
+pub fn Entry.of(number: Version, job: Job, is_brief: Bool) -> Entry {
+  if is_brief {
+    :headline((number, job.title, job.company, job.place, job.field, job.deadline))
+  } else {
+    :whole(Ad { id: number, job: format.Flat(job) })
+  }
+}
+
+pub fn Entry.id(self) -> Version {
+  match self {
+    :whole(ad) => ad.id
+    :headline(headline) => headline.0
+  }
+}
