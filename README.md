@@ -38,6 +38,7 @@ again, even a scam. Repeat the later withdrawals before you let phones in.
 | `marker` | The one from the last update that the phone applied. Leave it out the first time. |
 | `place`, `field` | Interests, each of which may be repeated. An ad has to match one of each, and leaving one out matches any. src/job.stet lists the names, such as `akwa_ibom`, `fct` and `tech`. |
 | `brief` | With `true`, ads come as headlines. Any headline fits in 600 bytes. |
+| `open` | The id of an ad to open, which may be repeated up to 20 times. Any one fits in 2,000 bytes. |
 
 The reply has `marker`, and whichever of the others apply. Changes are chosen in this order.
 
@@ -49,6 +50,7 @@ The reply has `marker`, and whichever of the others apply. Changes are chosen in
 | `unwanted: [id]` | Drop these, which no longer match its interests. |
 | `deadlines: [[id, date]]` | Change these ads' deadlines. |
 | `corrected: [ad]` | Replace these ads. |
+| `opened: [[id, apply, details]]` | Add these to the ads that it holds, after applying `corrected`. |
 | `new: [ad]` | Add these ads. |
 | `more: true` | Ask again when it can, but wait a while if there was no change and no `needs`. Without this, it's caught up. |
 | `needs: n` | Offer `n` bytes next time, since the next ad may not fit in less. |
@@ -65,7 +67,30 @@ A phone that holds a headline holds the ad, and gets the same warnings, withdraw
 A headline under `corrected` replaces all that the phone has of that ad, so drop its old `apply` and
 `details`. It's sent even if only those changed. An entry of `deadlines` leaves them in place.
 
-A phone may turn `brief` on or off at any visit, with no reset and nothing sent again.
+A phone may turn `brief` on or off at any visit, with no reset and nothing sent again. Its headlines
+stay headlines until they're opened or corrected.
+
+### Opening an ad
+
+To get an ad's `apply` and `details`, add `open=ID` to a visit, with or without `brief`. They come as
+they now read, with `""` for no details.
+
+    curl -s "$U/updates?bytes=600&place=lagos&brief=true"
+    # {"reset":true,"new":[[7,"Driver","Eko Foods","lagos","transport","2035-06-30"]],"marker":"…"}
+    curl -s "$U/updates?bytes=600&place=lagos&brief=true&open=7&marker=…"
+    # {"opened":[[7,"0803 000 0000",""]],"marker":"…"}
+
+- They go in the order asked, each once. One that doesn't fit waits, as do the later ones and all new
+  ads, with `more` and perhaps `needs`.
+- The server remembers nothing of `open`. While there's `more`, name again the ones that are still
+  wanted. Leave out those that have come, or they're sent again, ahead of the rest.
+- Only an ad that the phone held when it asked, and still holds after this update, is opened. Any
+  other number is passed over, so an update with `reset` opens nothing.
+- An ad that comes whole under `corrected` isn't repeated under `opened`.
+- Without `more`, every number has been answered or passed over.
+
+A `brief` that isn't `true` or `false`, an `open` that isn't a positive whole number, or more than 20
+of them, gets a 400 that names the `field`.
 
 ### Warnings
 

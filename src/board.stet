@@ -85,6 +85,7 @@ pub fn Board.after(self, lane: Lane, heard: Version) -> List<Version> {
     :deadline => @listings.all_by(it => it.deadline).after(heard).limit(page_size).keys()
     :wording => @listings.all_by(it => it.wording).after(heard).limit(page_size).keys()
     :unwanted | :new => @listings.all_by(it => it.live).after(heard).limit(page_size).keys()
+    :opened => []
   }
 }
 

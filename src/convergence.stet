@@ -92,7 +92,7 @@ pub proof fn updating_keeps_agreement(
 ) {
   require agrees(marker, number, listing, held)
   require 0 < number <= latest, listing.is_as_of(latest)
-  require marker.scam <= latest, (stop?.version else 0) <= latest
+  require marker.scam <= latest, stop?.is_as_of(latest) else true
 
   spec after = updated(marker, number, listing, held, is_brief, stop)
 

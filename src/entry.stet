@@ -2,7 +2,7 @@
 import format
 import json { Json }
 import time
-import ./job { Field, Job, Name, Place }
+import ./job { Contact, Details, Field, Job, Name, Place }
 import ./listing { Version }
 
 pub data Ad { id: Version, job: format.Flat<Job> }
@@ -11,6 +11,9 @@ pub data Ad { id: Version, job: format.Flat<Job> }
 pub type Headline = (Version, Name, Name, Place, Field, time.Date)
 
 pub type Entry = whole(Ad) | headline(Headline)
+
+// The id, and what a headline leaves out.
+pub type Opened = (Version, Contact, Details)
 
 pub Ad is Json
 pub Entry is Json { tag = :untagged }

@@ -761,21 +761,32 @@ test "a phone may turn headlines on and off, and is sent nothing again" with sce
   })
 }
 
-test "a corrected headline is sent even if only the way to apply has changed" with scenarios {
+test "a corrected headline is sent even if only the way to apply has changed, and can be opened at once"
+    with scenarios {
   with_server(() => {
     boss = log_in("boss")
     path = publish(boss, sign_up("ann"), night_job())
     var phone = Phone {}
-    _ = phone.visit(in_lagos)
+    _ = phone.visit(briefly)
+    _ = phone.visit(opening([1]))
 
     _ = boss.patch(path, `{"deadline":"2035-07-31"}`)
     expect phone.fetch(briefly) == `"deadlines":[[1,"2035-07-31"]]`
     _ = boss.patch(path, `{"apply":"0805 111 1111"}`)
-    expect phone.fetch(briefly) == `"corrected":[` + night_headline(1, "2035-07-31") + "]"
+    corrected = `"corrected":[` + night_headline(1, "2035-07-31") + "]"
+    expect phone.preview(briefly) == corrected
+    expect phone.preview(opening([1]))
+      == corrected + `,"opened":[[1,"0805 111 1111","Night shifts"]]`
+
+    // An ad that comes whole isn't repeated.
+    expect phone.visit(opening([1], in_lagos))
+      == Heard { ..only_a_marker, written: [1], changes: 1 }
+    expect phone.ads.get(1)?.apply == "0805 111 1111"
   })
 }
 
-test "a long ad doesn't hold up a phone that takes headlines" with scenarios {
+test "a long ad doesn't hold up headlines, but opening it holds up all that comes after"
+    with scenarios {
   with_server(() => {
     (ann, boss) = (sign_up("ann"), log_in("boss"))
     _ = publish(boss, ann, Job { ..night_job(), details: "a".repeat(500) })
@@ -785,6 +796,15 @@ test "a long ad doesn't hold up a phone that takes headlines" with scenarios {
     visits = List.filled_by(3, _ => phone.visit("bytes=600&place=lagos&brief=true"))
     expect visits.map(heard => heard.more) == [true, true, false]
     expect visits.flat_map(heard => heard.written) == List.filled_by(21, i => i + 1)
+
+    _ = publish(boss, ann, night_job())
+    short = phone.visit(opening([2, 1, 3], "bytes=300&place=lagos&brief=true"))
+    expect short is Heard { opened: [2], changes: 1, more: true, .. }
+    needs = short.needs else panic("it should say what it needs")
+    var frugal = copy phone
+    expect frugal.visit(opening([1, 3], "bytes={needs}&place=lagos&brief=true")).opened.first() == 1
+    expect phone.visit(opening([1, 3]))
+      == Heard { ..only_a_marker, opened: [1, 3], written: [22], changes: 3, new: 1 }
   })
 }
 
@@ -811,6 +831,54 @@ test "a brief that isn't true or false is refused by name" with scenarios {
     for value in ["maybe", "", "1", "on", "TRUE", "%C1", "true&brief=false"] {
       reply = Phone {}.ask("bytes=2000&brief={value}")
       expect reply.status() == 400 and reply.text_at("field") == "brief"
+    }
+  })
+}
+
+fn opening(numbers: [Int], query: Str = briefly) -> Text {
+  query + numbers.map(number => "&open={number}").join("")
+}
+
+fn night_opened(number: Int) -> Text {
+  `"opened":[[` + "{number}" + `,"0803 000 0000","Night shifts"]]`
+}
+
+test "an ad is opened once the phone holds it, and again if that reply is lost" with scenarios {
+  with_server(() => {
+    (ann, boss) = (sign_up("ann"), log_in("boss"))
+    _ = publish(boss, ann, night_job())
+    var phone = Phone {}
+    expect phone.fetch(opening([1])) == `"reset":true,"new":[` + night_headline(1) + "]"
+    expect phone.preview(opening([1, 99, 1])) == `"opened":[[1,"0803 000 0000","Night shifts"]]`
+    expect phone.fetch(opening([1, 99, 1])) == night_opened(1)
+    expect phone.fetch(briefly) == ""
+
+    _ = publish(boss, ann, Job { ..night_job(), details: "" })
+    expect phone.fetch(opening([2])) == `"new":[` + night_headline(2) + "]"
+    expect phone.fetch(opening([2], in_lagos)) == `"opened":[[2,"0803 000 0000",""]]`
+  })
+}
+
+test "an open that isn't a positive whole number is refused by name, as is a 21st" with scenarios {
+  with_server(() => {
+    twenty = opening(List.filled_by(20, i => i + 1))
+    expect Phone {}.ask(twenty).status() == 200
+    for query in ["x", "0", "-1", "1.5", "1,2", "", "%C1"].map(value => "{briefly}&open={value}")
+        + ["{twenty}&open=21", "{twenty}&open=1"] {
+      reply = Phone {}.ask(query)
+      expect reply.status() == 400 and reply.text_at("field") == "open"
+    }
+  })
+}
+
+test "a number that's too large for any ad is passed over" with scenarios {
+  with_server(() => {
+    _ = publish(log_in("boss"), sign_up("ann"), night_job())
+    var phone = Phone {}
+    _ = phone.visit(briefly)
+    for digits in ["4294967297", "18446744073709551617", "9".repeat(100)] {
+      expect phone.visit("{briefly}&open={digits}") == only_a_marker
+      expect phone.preview("{briefly}&open={digits}&open=1") == night_opened(1)
     }
   })
 }

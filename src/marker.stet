@@ -13,10 +13,14 @@ pub type Lane =
   | unwanted  // The ad is live, but the phone's interests have changed.
   | deadline
   | wording
+  | opened  // The phone asks for these at each visit, so a marker has no version for them.
   | new
 
-// A change's place in the queue.
+// A change's place in the queue. An opened ad's `version` is its position among those asked for.
 pub data Turn { lane: Lane, version: Version }
+
+// Whether a board at version `latest` can have this turn.
+pub fn Turn.is_as_of(self, latest: Version) -> Bool { @lane is :opened or @version <= latest }
 
 // None is the end of the queue.
 pub spec fn Turn.is_before(self, stop: Turn?) -> Bool {
@@ -71,6 +75,7 @@ pub fn Marker.heard(self, lane: Lane) -> Version {
     :unwanted => @unwanted
     :deadline => @deadline
     :wording => @wording
+    :opened => 0
     :new => @new
   }
 }
@@ -118,6 +123,7 @@ pub fn Marker.is_owed(self, lane: Lane, number: Version, listing: Listing) -> Bo
     :withdrawn => is_held
     :unwanted => is_held and not is_wanted
     :deadline | :wording => is_held and is_wanted
+    :opened => false
     :new => is_wanted and not is_held
   }
 }
@@ -137,7 +143,7 @@ pub spec fn Marker.is_sent(
 // The marker once the phone has every change that it's owed before `next`, or all of them if that's
 // none. `latest` is the board's version.
 pub fn Marker.advanced(self, next: Turn?, latest: Version) -> Marker {
-  require @scam <= latest, (next?.version else 0) <= latest
+  require @scam <= latest, next?.is_as_of(latest) else true
 
   turn = next else return Marker.caught_up(@interests, latest)
   new = @heard_before(turn, :new, latest)

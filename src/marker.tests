@@ -32,7 +32,7 @@ test "a late scam flag reaches a phone that may have had the ad, and still wants
 
 test "advancing finishes the earlier lanes, and leaves the later ones" {
   marker = Marker.caught_up(Interests {}, 5).advanced(Turn { lane: :deadline, version: 8 }, 9)
-  expect Lane.all.map(lane => marker.heard(lane)) == [9, 9, 9, 7, 5, 5]
+  expect Lane.all.map(lane => marker.heard(lane)) == [9, 9, 9, 7, 5, 0, 5]
 }
 
 test "with new interests, a phone keeps what still matches" {

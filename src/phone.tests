@@ -17,6 +17,7 @@ pub data Heard {
   scams: List<Int> = [],
   withdrawn: List<Int> = [],
   written: List<Int> = [],  // those under `corrected` and `new`
+  opened: List<Int> = [],
   changes: Int = 0,
   new: Int = 0,
   reset: Bool,
@@ -75,19 +76,29 @@ pub fn Phone.apply(edit self, body: Str) -> Heard {
   }
 
   (corrected, new) = (read_ads(update, "corrected"), read_ads(update, "new"))
-  for (id, _) in corrected {
+  for (id, job) in corrected {
     expect @ads.has(id) and not deadlines.any(entry => entry.0 == id)
+    @ads[id] = job
   }
 
-  for (id, _) in new { expect not @ads.has(id) }
-  for (id, job) in corrected + new { @ads[id] = job }
+  opened = items<(Int, Text, Text)>(update, "opened")
+  for (id, apply, details) in opened {
+    edit job = @ads.get(id) else panic("an ad was opened that the phone doesn't hold")
+    job = Job { ..job, apply, details }
+  }
+
+  for (id, job) in new {
+    expect not @ads.has(id)
+    @ads[id] = job
+  }
 
   @marker = update.at("marker").text()
   Heard {
     scams,
     withdrawn,
     written: (corrected + new).map(ad => ad.0),
-    changes: scams.size + dropped.size + deadlines.size + corrected.size + new.size,
+    opened: opened.map(entry => entry.0),
+    changes: opened.size + scams.size + dropped.size + deadlines.size + corrected.size + new.size,
     new: new.size,
     reset,
     more: update.at("more").opt_bool() else false,

@@ -4,7 +4,8 @@ import server/http { Anyone, Later, Request, Response }
 import server/verbs { Verbs }
 import ./interests { Interests, is_wanted }
 import ./job { Field, Job, Place }
-import ./start { Choices }
+import ./listing { Version }
+import ./start { Choices, most_to_open }
 import ./state { database }
 import ./update { least_allowance, most_allowance }
 
@@ -15,11 +16,25 @@ type Affordable = Int where it >= least_allowance
 // A Bool would also take other spellings, such as `1` and `on`.
 type TrueOrFalse = Text where it is "true" | "false", "must be true or false"
 
+// An Int would refuse a number that's merely too large to be an ad's.
+type Positive = Text
+  where it.bytes.parse_size_clamped() is some(n) and n > 0, "must be a positive whole number"
+
+type Numbers = List<Positive> where it.size <= most_to_open, "may be sent at most 20 times"
+
 data Visit is http.Query {
   place: List<Place> = [],
   field: List<Field> = [],
   bytes: Affordable,
   brief: TrueOrFalse = "false",
+  open: Numbers = [],
+}
+
+fn Visit.choices(self) -> Choices {
+  Choices {
+    is_brief: @brief == "true",
+    to_open: @open.filter_map(digits => Version.of(try digits.bytes.parse_size_clamped())),
+  }
 }
 
 // This is read apart from the rest, since a damaged marker may not even be text. Refusing it would
@@ -43,7 +58,7 @@ fn send_update(_: Anyone, request: Request, visit: Visit, saved: Later<Saved>) -
   // The update is for the marker, interests and choices that the phone sent, at the present time.
   claim before update.body(_, last, wanted, chosen, offer, time) {
     (any last_marker(_) returned sent { last == sent })
-      and chosen.is_brief == (visit.brief == "true")
+      and chosen == visit.choices()
       and offer == min(visit.bytes, 65_536)
       and Clock.now returned time
       and every job: Job {
@@ -58,7 +73,7 @@ fn send_update(_: Anyone, request: Request, visit: Visit, saved: Later<Saved>) -
   // A phone that can afford more than one update holds gets the rest by asking again.
   allowance = min(visit.bytes, most_allowance)
   interests = Interests.of(visit.place, visit.field)
-  choices = Choices { is_brief: visit.brief == "true" }
+  choices = visit.choices()
   marker = last_marker(saved)
   now = Clock.now()
   body = database.read(

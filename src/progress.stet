@@ -30,7 +30,7 @@ pub proof fn offering_what_is_needed_gets_a_change(
   start = resume(board, last, interests, choices)
   prove start.changed.interests == interests
   prove every first: Update {
-    if first.answers(start, board, allowance, holds_new_ads: false)
+    if first.answers(start, board, allowance, holds_ads: false)
         and first.needs is some(needs)
         and offer >= needs {
       leads_to_a_change(first.marker, board, interests, choices, offer)
@@ -56,7 +56,7 @@ spec fn leads_to_a_change(
 
 spec fn cannot_stall(start: Start, board: Board, offer: Allowance) -> Bool {
   every sent: Update {
-    if sent.answers(start, board, offer, holds_new_ads: false) { sent.has_changes() }
+    if sent.answers(start, board, offer, holds_ads: false) { sent.has_changes() }
   }
 }
 
@@ -67,7 +67,7 @@ proof fn needs_is_enough(
   allowance: Allowance,
   offer: Allowance,
 ) {
-  require board.is_valid(), first.answers(start, board, allowance, holds_new_ads: false)
+  require board.is_valid(), first.answers(start, board, allowance, holds_ads: false)
   require first.needs is some(needs) and offer >= needs
   claim leads_to_a_change(first.marker, board, start.changed.interests, start.choices, offer)
 
@@ -91,7 +91,7 @@ proof fn the_waiting_change_goes_next(
 ) {
   require board.is_valid(), waiting.is_owed(board, start), waiting.needs(offer) is none
   require start.marker_in(waiting.turn.lane).scam <= board.version,
-    waiting.turn.version <= board.version
+    waiting.turn.is_as_of(board.version)
 
   spec next = Start(
     start.advanced(waiting.turn, board.version),

@@ -4,7 +4,7 @@ part update_terms
 import json { Json }
 import time
 import ./board { Board }
-import ./entry { Entry }
+import ./entry { Entry, Opened }
 import ./interests { Interests }
 import ./job { Job }
 import ./listing { Version }
@@ -27,6 +27,7 @@ pub data Update {
   unwanted: List<Version> = [],
   deadlines: List<(Version, time.Date)> = [],
   corrected: List<Entry> = [],
+  opened: List<Opened> = [],
   new: List<Entry> = [],
   more: Bool = false,
   needs: Int? = none,  // an allowance that fits the next change, if this one may not
@@ -37,8 +38,8 @@ pub Update is Json { omits_defaults = true }
 
 pub data Change { turn: Turn, number: Version, job: Job, is_brief: Bool }
 
-// Where an update stops, and the change that's waiting there. There's none if new ads are held
-// back.
+// Where an update stops, and the change that's waiting there. There's none if opened and new ads
+// are held back.
 data Stop { turn: Turn, waiting: Change? = none }
 
 // The first changes that a phone is owed. There's no stop if they're all of them.
@@ -91,7 +92,7 @@ pub fn for_phone(
   }
 
   // An update has every scam that's owed before it has anything else, and every withdrawal before
-  // any correction or new ad.
+  // any correction, opened ad or new ad.
   claim if result.goes_past(:scam) { lists_all_owed(result.scams, board, resumed, :scam) }
   claim if result.goes_past(:withdrawn) {
     lists_all_owed(result.withdrawn, board, resumed, :withdrawn)
@@ -102,8 +103,10 @@ pub fn for_phone(
   }
 
   // An ad's withdrawal is saved a moment after its deadline, or later if the server was down. It's
-  // owed already, so new ads wait for it, and no phone is told that it's caught up.
-  claim if board.is_valid() and board.has_overdue(now) { result.more and result.new.is_empty() }
+  // owed already, so opened and new ads wait for it, and no phone is told that it's caught up.
+  claim if board.is_valid() and board.has_overdue(now) {
+    result.more and result.opened.is_empty() and result.new.is_empty()
+  }
 
   // Otherwise, a phone that isn't caught up gets a change, or is told to offer more bytes.
   claim if result.more and not result.has_changes() and not board.has_overdue(now) {
@@ -111,14 +114,14 @@ pub fn for_phone(
   }
 
   start = resume(board, last, interests, choices)
-  var batch = gather(board, start, allowance, holds_new_ads: board.has_overdue(now))
+  var batch = gather(board, start, allowance, holds_ads: board.has_overdue(now))
 
   // The marker's own size depends on where the batch ends, so measure the finished text.
   loop {
     // Leaving out the last change moves the stop back to it.
     invariant batch.is_exact(board, start)
     invariant batch.has_reason_to_stop(board, start, allowance, board.has_overdue(now))
-    invariant if board.has_overdue(now) { batch.stops_before_new_ads() }
+    invariant if board.has_overdue(now) { batch.stops_before_ads() }
 
     update = batch.update(board, start, allowance)
     proof update.keeps_order(batch.stop?.turn, board, start)
@@ -139,20 +142,20 @@ pub fn resume(board: Board, last: Str?, interests: Interests, choices: Choices) 
 
 // Takes owed changes in turn, until they alone would overflow the allowance. A listing is in a
 // lane only once, as it now stands, which is what collapses all the changes that were missed.
-fn gather(board: Board, start: Start, allowance: Allowance, holds_new_ads: Bool) -> Batch {
+fn gather(board: Board, start: Start, allowance: Allowance, holds_ads: Bool) -> Batch {
   claim result.is_exact(board, start)
-  claim result.has_reason_to_stop(board, start, allowance, holds_new_ads)
-  claim if holds_new_ads { result.stops_before_new_ads() }
+  claim result.has_reason_to_stop(board, start, allowance, holds_ads)
+  claim if holds_ads { result.stops_before_ads() }
 
   var batch = Batch {}, room = Int(allowance)
   for at, lane in Lane.all {
     invariant batch.stop is none and batch.ends_at(start_of_lane(at), board, start)
     invariant if batch.changes.is_empty() { room == allowance }
 
-    if lane is :new and holds_new_ads {
-      batch.stop = Stop { turn: Turn { lane, version: 0 } }
-    } else {
-      batch.add_lane(board, start, lane, edit room)
+    match lane {
+      :opened if holds_ads => batch.stop = Stop { turn: Turn { lane, version: 0 } }
+      :opened => batch.add_opened(board, start, edit room)
+      else => batch.add_lane(board, start, lane, edit room)
     }
 
     if batch.stop is not none { return batch }
@@ -163,7 +166,9 @@ fn gather(board: Board, start: Start, allowance: Allowance, holds_new_ads: Bool)
 
 // Adds the changes that are owed in this lane, and stops at the first that there's no room for.
 fn Batch.add_lane(edit self, board: Board, start: Start, lane: Lane, edit room: Int) {
-  proved require @stop is none, @ends_at(start_of_lane(Int(lane)), board, start)
+  proved require lane is not :opened,
+    @stop is none,
+    @ends_at(start_of_lane(Int(lane)), board, start)
   claim @ends_at(@stop?.turn else start_of_lane(Int(lane) + 1), board, start)
   claim if @stop is some(stop) { stop.turn.lane == lane }
   claim if @changes.is_empty() {
@@ -227,6 +232,24 @@ fn Batch.add_lane(edit self, board: Board, start: Start, lane: Lane, edit room: 
   }
 }
 
+// Adds the ads to open, in the order asked, and stops at the first that there's no room for.
+fn Batch.add_opened(edit self, board: Board, start: Start, edit room: Int) {
+  for at, number in start.choices.to_open {
+    listing = board.listings.get(number) else continue
+    if start.position_to_open(number, listing) != at { continue }  // It's passed over, or a repeat.
+
+    turn = Turn { lane: :opened, version: at }
+    change = Change { turn, number, job: listing.job, is_brief: start.choices.is_brief }
+    room -= change.size()
+    if room < 0 {
+      @stop = change.as_stop()
+      return
+    }
+
+    @changes.push(change)
+  }
+}
+
 fn Batch.update(self, board: Board, start: Start, allowance: Allowance) -> Update {
   proved require @is_exact(board, start)
   claim if board.is_valid() { result.ends_at(@stop?.turn, board, start) }
@@ -280,6 +303,7 @@ fn Update.add(edit self, change: Change) {
     :unwanted => @unwanted.push(change.number)
     :deadline => @deadlines.push((change.number, change.job.deadline))
     :wording => @corrected.push(change.entry())
+    :opened => @opened.push(change.opened())
     :new => @new.push(change.entry())
   }
 }
@@ -299,6 +323,8 @@ fn Change.as_stop(self) -> Stop { Stop { turn: @turn, waiting: self } }
 
 fn Change.entry(self) -> Entry { Entry.of(@number, @job, @is_brief) }
 
+fn Change.opened(self) -> Opened { (@number, @job.apply, @job.details) }
+
 // An allowance that's enough for this change alone, unless `allowance` already is.
 pub fn Change.needs(self, allowance: Allowance) -> Int? {
   claim if result is some(needed) { needed > allowance }
@@ -313,6 +339,7 @@ fn Change.size(self) -> Int {
     :scam | :withdrawn | :unwanted => json.encode(@number).size + 1
     :deadline => @deadline_size()
     :wording | :new => json.encode(@entry()).size + 1
+    :opened => json.encode(@opened()).size + 1
   }
 }
 

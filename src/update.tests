@@ -148,7 +148,7 @@ test "a phone is told what allowance a large ad needs, and 2,000 is enough for a
 
 test "2,000 bytes is enough in any place and field, and 600 for a headline" {
   largest = Job { ..largest_job(), place: each(job.Place.all), field: each(job.Field.all) }
-  expect last_change(:new, largest).needs(2000) is none
+  expect last_change(each(:opened, :new), largest).needs(2000) is none
   expect last_change(:new, largest, is_brief: true).needs(600) is none
 }
 

@@ -8,12 +8,20 @@ pub spec fn Update.count(self, lane: Lane) -> Int {
     :unwanted => @unwanted.size
     :deadline => @deadlines.size
     :wording => @corrected.size
+    :opened => @opened.size
     :new => @new.size
   }
 }
 
 pub spec fn Update.has_changes(self) -> Bool {
-  @scams.size + @withdrawn.size + @unwanted.size + @deadlines.size + @corrected.size + @new.size > 0
+  @scams.size
+      + @withdrawn.size
+      + @unwanted.size
+      + @deadlines.size
+      + @corrected.size
+      + @opened.size
+      + @new.size
+    > 0
 }
 
 // Whether it has a change from a later lane, or says that the phone is caught up.
@@ -28,8 +36,15 @@ spec fn lists_all_owed(numbers: [Version], board: Board, start: Start, lane: Lan
 }
 
 pub spec fn is_sent(board: Board, start: Start, lane: Lane, number: Version, stop: Turn?) -> Bool {
-  board.listings.row(number) is some(listing)
-    and start.marker_in(lane).is_sent(lane, number, listing, stop)
+  owed_at(board, start, lane, number) is some(version) and Turn { lane, version }.is_before(stop)
+}
+
+// Where a listing stands in a lane, if the phone is owed that change.
+pub spec fn owed_at(board: Board, start: Start, lane: Lane, number: Version) -> Version? {
+  listing = try board.listings.row(number)
+  if lane is :opened { return start.position_to_open(number, listing) }
+  if not start.marker_in(lane).is_owed(lane, number, listing) { return none }
+  version_in(lane, number, listing)
 }
 
 pub spec fn Update.has(self, lane: Lane, number: Version) -> Bool {
@@ -39,6 +54,7 @@ pub spec fn Update.has(self, lane: Lane, number: Version) -> Bool {
     :unwanted => @unwanted.has(number)
     :deadline => any entry in @deadlines { entry.0 == number }
     :wording => any ad in @corrected { ad.id() == number }
+    :opened => any entry in @opened { entry.0 == number }
     :new => any ad in @new { ad.id() == number }
   }
 }
@@ -47,6 +63,9 @@ pub spec fn Update.has(self, lane: Lane, number: Version) -> Bool {
 pub spec fn Update.quotes(self, board: Board, is_brief: Bool) -> Bool {
   (every (number, deadline) in @deadlines { board.listings.row(number)?.job.deadline == deadline })
     and (every ad in @corrected { is_quote(ad, board, is_brief) })
+    and (every (number, apply, details) in @opened {
+      board.listings.row(number)?.job is some(job) and job.apply == apply and job.details == details
+    })
     and (every ad in @new { is_quote(ad, board, is_brief) })
 }
 
@@ -59,10 +78,10 @@ pub spec fn Update.answers(
   start: Start,
   board: Board,
   allowance: Allowance,
-  holds_new_ads: Bool,
+  holds_ads: Bool,
 ) -> Bool {
   any stop: Turn? {
-    @ends_at(stop, board, start) and @explains(stop, board, start, allowance, holds_new_ads)
+    @ends_at(stop, board, start) and @explains(stop, board, start, allowance, holds_ads)
   }
 }
 
@@ -73,7 +92,7 @@ pub spec fn Update.ends_at(self, stop: Turn?, board: Board, start: Start) -> Boo
     and @more == (stop is not none)
     and @reset == start.resets(stop)
     and start.marker_in(stop?.lane).scam <= board.version
-    and (stop?.version else 0) <= board.version
+    and (stop?.is_as_of(board.version) else true)
     and marker_text.spells(@marker, start.advanced(stop, board.version), board)
 }
 
@@ -86,7 +105,7 @@ pub spec fn Update.has_just_changes_before(self, stop: Turn?, board: Board, star
   }
 }
 
-// It stops only where new ads are held back, or at a change that's owed. Then it says what that
+// It stops only where ads are held back, or at a change that's owed. Then it says what that
 // change needs, and is only empty if that's more than the allowance.
 pub spec fn Update.explains(
   self,
@@ -94,10 +113,10 @@ pub spec fn Update.explains(
   board: Board,
   start: Start,
   allowance: Allowance,
-  holds_new_ads: Bool,
+  holds_ads: Bool,
 ) -> Bool {
   turn = stop else return @needs is none
-  (holds_new_ads and turn == Turn { lane: :new, version: 0 } and @needs is none)
+  (holds_ads and turn == Turn { lane: :opened, version: 0 } and @needs is none)
     or any waiting: Change {
       waiting.turn == turn
         and waiting.is_owed(board, start)
@@ -119,6 +138,7 @@ pub proof fn Update.keeps_order(self, stop: Turn?, board: Board, start: Start) {
   prove if @unwanted.first() is some(number) { @has(:unwanted, number) }
   prove if @deadlines.first() is some(entry) { @has(:deadline, entry.0) }
   prove if @corrected.first() is some(ad) { @has(:wording, ad.id()) }
+  prove if @opened.first() is some(entry) { @has(:opened, entry.0) }
   prove if @new.first() is some(ad) { @has(:new, ad.id()) }
 }
 
@@ -131,10 +151,8 @@ spec fn start_of_lane(position: Int) -> Turn? {
 }
 
 pub spec fn Change.is_owed(self, board: Board, start: Start) -> Bool {
-  board.listings.row(@number) is some(listing)
-    and start.marker_in(@turn.lane).is_owed(@turn.lane, @number, listing)
-    and version_in(@turn.lane, @number, listing) == @turn.version
-    and listing.job == @job
+  owed_at(board, start, @turn.lane, @number) == @turn.version
+    and board.listings.row(@number)?.job == @job
     and @is_brief == start.choices.is_brief
 }
 
@@ -174,8 +192,8 @@ spec fn Batch.is_exact(self, board: Board, start: Start) -> Bool {
   @ends_at(@stop?.turn, board, start)
 }
 
-spec fn Batch.stops_before_new_ads(self) -> Bool {
-  not Turn { lane: :new, version: 0 }.is_before(@stop?.turn)
+spec fn Batch.stops_before_ads(self) -> Bool {
+  not Turn { lane: :opened, version: 0 }.is_before(@stop?.turn)
 }
 
 // What `Update.explains` will need.
@@ -184,10 +202,10 @@ spec fn Batch.has_reason_to_stop(
   board: Board,
   start: Start,
   allowance: Allowance,
-  holds_new_ads: Bool,
+  holds_ads: Bool,
 ) -> Bool {
   stop = @stop else return true
-  waiting = stop.waiting else return holds_new_ads and stop.turn == Turn { lane: :new, version: 0 }
+  waiting = stop.waiting else return holds_ads and stop.turn == Turn { lane: :opened, version: 0 }
   waiting.turn == stop.turn
     and waiting.is_owed(board, start)
     and (not @changes.is_empty() or waiting.needs(allowance) is not none)
