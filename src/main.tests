@@ -859,6 +859,88 @@ test "an ad is opened once the phone holds it, and again if that reply is lost" 
   })
 }
 
+test "an ad that's withdrawn or was never held isn't opened" with scenarios {
+  with_server(() => {
+    (ann, boss) = (sign_up("ann"), log_in("boss"))
+    paths = List.filled_by(4, _ => publish(boss, ann, night_job()))
+    var phone = Phone {}
+    _ = phone.visit(briefly)
+
+    flag(boss, paths[0])
+    _ = moderate(boss, paths[1], :close, 0)
+    expect boss.patch(paths[2], `{"place":"kano"}`).int_at("number") == 8
+    expect phone.fetch(opening([1, 2, 3, 4, 8]))
+      == `"scams":[1],"withdrawn":[2,3],` + night_opened(4)
+
+    flag(boss, paths[1])
+    expect phone.fetch(opening([2])) == `"scams":[2]`
+  })
+}
+
+test "an ad is opened only after the last warning, even if replies are lost" with scenarios {
+  with_server(() => {
+    (ann, boss) = (sign_up("ann"), log_in("boss"))
+    paths = List.filled_by(101, _ => publish(boss, ann, night_job()))
+    var phone = Phone {}
+    while phone.visit(briefly).more {}
+    for path in paths[..100] { flag(boss, path) }
+
+    query = opening([101], "bytes=200&place=lagos&brief=true")
+    var warned = List<Int>()
+    loop {
+      lost = phone.ask(query)
+      expect lost.bytes().size <= 200 and phone.ask(query).body == lost.body
+
+      heard = phone.apply(lost.body)
+      warned += heard.scams
+      expect heard.changes > 0 and (heard.opened.is_empty() or warned.size == 100)
+      if not heard.more { break }
+    }
+
+    expect warned == List.filled_by(100, i => i + 1)
+    expect phone.ads == Map.of_pairs([(101, night_job())])
+  })
+}
+
+test "an ad that's no longer wanted isn't opened, and nor is any after a reset" with scenarios {
+  with_server(() => {
+    (ann, boss) = (sign_up("ann"), log_in("boss"))
+    _ = (publish(boss, ann, night_job()), publish(boss, ann, Job { ..night_job(), place: :kano }))
+    var phone = Phone {}
+    expect phone.visit("{briefly}&place=kano").new == 2
+    expect phone.fetch(opening([2, 1])) == `"unwanted":[2],` + night_opened(1)
+
+    _ = publish(boss, ann, night_job())
+    expect phone.visit(in_lagos) == Heard { ..only_a_marker, written: [3], changes: 1, new: 1 }
+    expect phone.ads.get(3) == night_job()
+
+    phone.marker = "x{phone.marker else ""}"
+    expect phone.fetch(opening([1]))
+      == `"reset":true,"new":[` + "{night_headline(1)},{night_headline(3)}]"
+  })
+}
+
+test "nothing is opened until a passed deadline's withdrawal is saved" with scenarios {
+  with_server(() => {
+    (ann, boss) = (sign_up("ann"), log_in("boss"))
+    _ = (
+      publish(boss, ann, Job { ..night_job(), deadline: march(1) }),
+      publish(boss, ann, night_job()),
+    )
+    var phone = Phone {}
+    _ = phone.visit(briefly)
+
+    scenarios.set_disk_fault(:full)
+    move_clock(14h)
+    scenarios.wait(1h)
+    expect phone.preview(opening([1, 2])) == `"more":true`
+
+    scenarios.set_disk_fault(:ok)
+    scenarios.wait(2m)
+    expect phone.fetch(opening([1, 2])) == `"withdrawn":[1],` + night_opened(2)
+  })
+}
+
 test "an open that isn't a positive whole number is refused by name, as is a 21st" with scenarios {
   with_server(() => {
     twenty = opening(List.filled_by(20, i => i + 1))

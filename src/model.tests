@@ -6,7 +6,7 @@ import time
 import ./board { Board }
 import ./interests { Interests }
 import ./job { Field, Job, Place }
-import ./listing { Version }
+import ./listing { Version, has_same_wording }
 import ./marker_text
 import ./phone { Heard, Phone, headline_of }
 import ./samples { march, sample_job }
@@ -78,6 +78,7 @@ fn World.any_job(self, edit rng: random.Rng) -> Job {
     place: places[rng.below(3)],
     field: fields[rng.below(2)],
     deadline: @day_after(rng.below(2) * rng.below(31)),
+    apply: "Call {rng.below(1000)}",
     details: "é\n".repeat(rng.below(3) * rng.below(40)),
   }
 }
@@ -105,10 +106,11 @@ fn World.moderate(edit self, edit rng: random.Rng) {
   if rng.below(5) == 0 { return @flag_as_scam(ad) }
 
   job = @live.swap_remove(number) else return
-  corrected = match rng.below(5) {
+  corrected = match rng.below(6) {
     0 => return @board.withdraw(number, :closed)
     1 | 2 => Job { ..job, deadline: other.deadline }
     3 => Job { ..job, details: other.details }
+    4 => Job { ..job, title: other.title, apply: other.apply }
     else => other
   }
 
@@ -161,6 +163,48 @@ fn Seeker.check_warnings(edit self, world: World, before: Phone, heard: Heard) {
   @past.last_visit = world.board.version
 }
 
+// Names some ads that it holds, and some numbers that may be anything, with repeats.
+fn Seeker.choose_ads(edit self, world: World, edit rng: random.Rng) {
+  held = @phone.ads.keys()
+  @choices.to_open = List.filled_by(rng.below(3) * rng.below(11), _ => {
+    is_held = not held.is_empty() and rng.below(3) > 0
+    Version(
+      if is_held { held[rng.below(held.size)] } else { 1 + rng.below(world.board.version + 3) }
+    )
+  })
+}
+
+// The numbers that are to be opened, in order, if the update has room for them all.
+fn Seeker.to_be_opened(self, world: World, before: Phone, heard: Heard) -> List<Int> {
+  var numbers = List<Int>()
+  for id in @choices.to_open {
+    is_kept =
+      not heard.reset and before.ads.has(id) and world.live.get(id) is some(job) and @wants(job)
+    came_whole = not @choices.is_brief and heard.written.has(id)
+    if is_kept and not came_whole { numbers.push_unique(id) }
+  }
+
+  numbers
+}
+
+fn Seeker.check_opened(self, world: World, before: Phone, heard: Heard) {
+  due = @to_be_opened(world, before, heard)
+  expect heard.opened == due.first_items(heard.opened.size)
+  if heard.new > 0 or not heard.more { expect heard.opened == due }
+  if not world.overdue().is_empty() { expect heard.opened.is_empty() }
+
+  // Nothing else changes an ad's words, so its title and its way to apply always belong together.
+  for id, held in @phone.ads {
+    if heard.opened.has(id) or heard.written.has(id) {
+      job = world.live.get(id) else panic("only a live ad is sent")
+      expect held
+        == if @choices.is_brief and not heard.opened.has(id) { headline_of(job) } else { job }
+    } else {
+      expect before.ads.get(id) is some(was) and has_same_wording(was, held)
+    }
+  }
+}
+
 // Asks for an update, applies it and checks the rules.
 fn Seeker.visit(edit self, world: World, allowance: Int) -> Heard {
   body = update.body(
@@ -174,22 +218,18 @@ fn Seeker.visit(edit self, world: World, allowance: Int) -> Heard {
   before = copy @phone
   heard = @phone.apply(body)
   @check_warnings(world, before, heard)
+  @check_opened(world, before, heard)
   expect body.size <= allowance
   expect heard.scams.all(id => world.scams.has(id))
   expect heard.withdrawn.all(id => not world.scams.has(id) and not world.live.has(id))
 
   held = @phone.ads
-  for id in heard.written {
-    job = world.live.get(id) else panic("only a live ad is sent")
-    expect held.get(id) == if @choices.is_brief { headline_of(job) } else { job }
-  }
-
   if heard.changes > heard.scams.size { expect held.all((id, _) => not world.scams.has(id)) }
   if heard.changes > heard.scams.size + heard.withdrawn.size {
     expect held.all((id, _) => world.live.has(id))
   }
 
-  if heard.new > 0 {
+  if heard.new > 0 or not heard.opened.is_empty() {
     expect held.all((id, job) => world.is_current(id, job) and @wants(job))
   }
 
@@ -202,8 +242,12 @@ fn Seeker.visit(edit self, world: World, allowance: Int) -> Heard {
     expect heard.needs is some(needs) and needs > allowance
   }
 
-  // Only new ads wait for an expiry.
+  // Only opened and new ads wait for an expiry.
   if heard.changes == 0 { expect held.all((id, _) => world.live.has(id)) }
+
+  // It names again those that it's still waiting for.
+  due = @to_be_opened(world, before, heard)
+  @choices.to_open = @choices.to_open.filter(id => due.has(id) and not heard.opened.has(id))
   heard
 }
 
@@ -227,6 +271,7 @@ test "phones keep to the rules through lost replies, new interests, midnights an
   for _ in 0..175 {
     edit seeker = seekers[rng.below(3)]
     allowance = 200 + rng.below(3) * rng.below(400)
+    if rng.below(3) == 0 { seeker.choose_ads(world, edit rng) }
     match rng.below(49) {
       0..=11 => for _ in 0..=rng.below(3) * rng.below(6) { world.moderate(edit rng) }
       12..=26 => _ = seeker.visit(world, allowance)
@@ -257,6 +302,7 @@ test "a phone catches up from anywhere in a long backlog, while more keeps happe
   for _ in 0..700 { world.moderate(edit rng) }
   seeker.places = [:kano]
   for _ in 0..15 {
+    seeker.choose_ads(world, edit rng)
     expect not seeker.visit(world, 200 + rng.below(20)).reset
     world.moderate(edit rng)
   }
@@ -281,9 +327,27 @@ test "no warning is lost when interests keep changing partway through a purge" (
   for _ in 0..10 {
     seeker.places = places.filter(_ => rng.below(2) == 0)
     seeker.fields = fields.filter(_ => rng.below(2) == 0)
+    seeker.choose_ads(world, edit rng)
     _ = seeker.visit(world, 200 + rng.below(40))
     world.moderate(edit rng)
   }
 
   while seeker.visit(world, 65_536).more {}
+}
+
+// A phone that's nearly caught up is the one that gets as far as opening ads.
+test "ads are opened as they now read, while they're corrected and withdrawn" (seed: u32) {
+  var rng = random.new(seed), world = World {}, seeker = Seeker {}
+  for _ in 0..20 { world.publish(world.any_job(edit rng)) }
+  for _ in 0..60 {
+    for _ in 0..rng.below(4) { world.moderate(edit rng) }
+    if rng.below(10) == 0 { seeker.places = places.filter(_ => rng.below(2) == 0) }
+    seeker.choices.is_brief = rng.below(4) > 0
+    seeker.choose_ads(world, edit rng)
+    if rng.below(5) == 0 {
+      seeker.catch_up(edit world)
+    } else {
+      _ = seeker.visit(world, 200 + rng.below(1000))
+    }
+  }
 }
