@@ -23,6 +23,8 @@ LARGEST_JOB = {
     "details": "\n" * 500,
 }
 
+HEADLINE = ["title", "company", "place", "field", "deadline"]
+
 local = threading.local()
 
 
@@ -54,8 +56,9 @@ class Phone:
         self.interests, self.marker, self.ads, self.scams = interests, "", {}, set()
         self.sent = set()
 
-    def visit(self, allowance):
-        body = call("GET", f"/updates?bytes={allowance}&marker={self.marker}{self.interests}")
+    def visit(self, allowance, choices=""):
+        query = f"bytes={allowance}&marker={self.marker}{self.interests}{choices}"
+        body = call("GET", f"/updates?{query}")
         assert len(body) <= min(allowance, 65536)
         update = json.loads(body)
         assert update.get("reset", False) == (self.marker == "")
@@ -68,13 +71,17 @@ class Phone:
         for number, deadline in update.get("deadlines", []):
             self.ads[number]["deadline"] = deadline
         for ad in update.get("corrected", []) + update.get("new", []):
+            if isinstance(ad, list):
+                ad = dict(zip(["id"] + HEADLINE, ad))
             self.sent.add(ad["id"])
             self.ads[ad.pop("id")] = ad
+        for number, apply, details in update.get("opened", []):
+            self.ads[number] |= {"apply": apply, "details": details}
         self.marker = update["marker"]
         return update
 
-    def catch_up(self, allowance):
-        while self.visit(allowance).get("more"):
+    def catch_up(self, allowance, choices=""):
+        while self.visit(allowance, choices).get("more"):
             pass
 
 
@@ -108,6 +115,18 @@ try:
     assert phone.ads == {number: LARGEST_JOB for number in paths}
     timed("a visit with no news", lambda: phone.visit(200))
     assert not timed("a search that finds none", lambda: Phone("&place=oyo").visit(200)).get("more")
+
+    browser = Phone()
+    assert len(browser.visit(600, "&brief=true")["new"]) == 1
+    timed("downloading their headlines", lambda: browser.catch_up(65536, "&brief=true"))
+    assert browser.ads == {number: {key: LARGEST_JOB[key] for key in HEADLINE} for number in paths}
+
+    chosen = sorted(paths, reverse=True)[:20]
+    opens = "".join(f"&open={number}" for number in chosen)
+    assert [entry[0] for entry in browser.visit(2000, opens)["opened"]] == chosen[:1]
+    update = timed("opening twenty", lambda: browser.visit(65536, opens))
+    assert [entry[0] for entry in update["opened"]] == chosen and "more" not in update
+    assert all(browser.ads[number] == LARGEST_JOB for number in chosen)
 
     def moderate(number):
         if number % 2:
