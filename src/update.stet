@@ -125,6 +125,7 @@ pub fn for_phone(
 
     update = batch.update(board, start, allowance)
     proof update.keeps_order(batch.stop?.turn, board, start)
+    prove update.explains(batch.stop?.turn, board, start, allowance, board.has_overdue(now))
     if json.encode(update).size <= allowance { return update }
     left_out = batch.changes.pop() else panic("an empty update fits the least allowance")
     if batch.changes.is_empty() and left_out.needs(allowance) is none {
@@ -234,7 +235,22 @@ fn Batch.add_lane(edit self, board: Board, start: Start, lane: Lane, edit room: 
 
 // Adds the ads to open, in the order asked, and stops at the first that there's no room for.
 fn Batch.add_opened(edit self, board: Board, start: Start, edit room: Int) {
+  proved require @stop is none, @ends_at(start_of_lane(Int(Lane.opened)), board, start)
+  claim @ends_at(@stop?.turn else start_of_lane(Int(Lane.new)), board, start)
+  claim if @changes.is_empty() {
+    (old @changes).is_empty() and (@stop is not none or room == old room)
+  }
+
+  claim every allowance: Allowance {
+    if not (old @changes).is_empty() or old room == allowance {
+      @has_reason_to_stop(board, start, allowance, false)
+    }
+  }
+
   for at, number in start.choices.to_open {
+    invariant @stop is none and @ends_at(Turn { lane: :opened, version: at }, board, start)
+    invariant if @changes.is_empty() { (old @changes).is_empty() and room == old room }
+
     listing = board.listings.get(number) else continue
     if start.position_to_open(number, listing) != at { continue }  // It's passed over, or a repeat.
 

@@ -1,11 +1,11 @@
-// Rules 2 and 3 of NOTES.md, proved of the updates that phones are really sent. Each lemma is about
-// any one listing's number, and `held`, which is the phone's copy of that ad.
+// Rules 2, 3, 11 and 12 of NOTES.md, proved of the updates that phones are really sent. Each lemma
+// is about any one listing's number, and `held`, which is the phone's copy of that ad.
 //
 // A phone is in step after its first visit, and stays so through each change and each later visit.
 // A lost reply changes neither the phone nor the board.
 import ./board { Board }
 import ./convergence { agrees, updated }
-import ./holding { Holding }
+import ./holding { Holding, Inside }
 import ./interests { Interests }
 import ./listing { Listing, Version }
 import ./marker { Marker, Turn }
@@ -15,6 +15,13 @@ import ./update { Allowance, Update, for_phone, resume }
 
 // What README.md tells a phone to do with an update.
 spec fn applied(sent: Update, number: Version, held: Holding?) -> Holding? {
+  ad = try with_changes(sent, number, held)
+  entry = sent.opened.first_where(each => each.0 == number) else return ad
+  Holding { ..ad, inside: Inside { apply: entry.1, details: entry.2 } }
+}
+
+// All of that but `opened`.
+spec fn with_changes(sent: Update, number: Version, held: Holding?) -> Holding? {
   if sent.new.first_where(ad => ad.id() == number) is some(ad) { return Holding.from_entry(ad) }
   if sent.reset
       or sent.scams.has(number)
@@ -69,8 +76,8 @@ spec fn keeps_promises(
     and (if sent.scams.has(number) { listing.status is :scam(_, _) })
     and (if sent.withdrawn.has(number) { listing.status is :withdrawn(_, _) })
     and (if sent.unwanted.has(number) { is_live and not interests.covers(listing.job) })
-    // No bytes go on a new ad while one that it holds is withdrawn or out of date.
-    and (if not sent.new.is_empty() and held is some(ad) { is_live and ad.reads_as(listing.job) })
+    // No bytes go on an opened or new ad while one that it holds is withdrawn or out of date.
+    and (if sent.goes_past(:wording) and held is some(ad) { is_live and ad.reads_as(listing.job) })
     // Once it's caught up, it has exactly the live ads that it wants, as they now read.
     and if not sent.more {
       if is_live and interests.covers(listing.job) {
@@ -79,6 +86,32 @@ spec fn keeps_promises(
         held is none
       }
     }
+}
+
+// What they're promised about an ad's words, given their copy `before` and `after` applying `sent`.
+spec fn keeps_words_together(
+  sent: Update,
+  board: Board,
+  choices: Choices,
+  number: Version,
+  before: Holding?,
+  after: Holding?,
+) -> Bool {
+  ad = after else return not sent.has(:opened, number)
+  listing = board.listings.row(number) else return false
+  is_as_before = before is some(was) and ad == Holding { ..was, deadline: ad.deadline }
+  is_asked = choices.to_open.has(number) and before is not none and not sent.reset
+  is_whole = ad == Holding.of(listing.job, is_brief: false)
+  came_whole = sent.has(:wording, number) and not choices.is_brief
+
+  // Its words all stay as they were, or all become the board's, so two versions are never mixed.
+  (is_as_before or ad.has_wording_of(listing.job))
+    // Only a live ad that they held and asked for is opened, and it isn't paid for twice.
+    and (if sent.has(:opened, number) {
+      is_asked and is_whole and listing.status is :live and not came_whole
+    })
+    // They have each of those before any new ad, and before they're told that they're caught up.
+    and if is_asked and sent.goes_past(:opened) { is_whole }
 }
 
 // `State.rules` proves that every change continues the board.
@@ -108,6 +141,7 @@ pub proof fn a_visit_keeps_its_promises(
     after = applied(sent, number, held)
     is_in_step(sent.marker, board, number, after)
       and keeps_promises(sent, board, interests, number, after)
+      and keeps_words_together(sent, board, choices, number, held, after)
   }
 
   start = resume(board, last, interests, choices)
@@ -120,10 +154,28 @@ pub proof fn a_visit_keeps_its_promises(
           and sent.explains(stop, board, start, allowance, board.has_overdue(now)) {
         is_in_step(sent.marker, board, number, applied(sent, number, held))
           and keeps_promises(sent, board, interests, number, applied(sent, number, held))
+          and keeps_words_together(sent, board, choices, number, held, applied(sent, number, held))
       }
     }
   } by {
     any_stop_will_do(sent, stop, board, start, number, held)
+  }
+}
+
+// This holds even before the ad's withdrawal has been saved. `for_phone` calls `has_overdue`,
+// so supposing that it returns leaves out no update.
+pub proof fn no_ad_is_opened_past_its_deadline(
+  board: Board,
+  last: Str?,
+  interests: Interests,
+  choices: Choices,
+  allowance: Allowance,
+  now: Moment,
+  number: Version,
+) {
+  require board.is_valid(), board.listings.row(number) is some(listing) and listing.is_overdue(now)
+  claim if for_phone(board, last, interests, choices, allowance, now) returns sent {
+    if board.has_overdue(now) returns _ { sent.opened.is_empty() }
   }
 }
 
@@ -143,6 +195,7 @@ proof fn any_stop_will_do(
 
   claim is_in_step(sent.marker, board, number, applied(sent, number, held))
   claim keeps_promises(sent, board, start.changed.interests, number, applied(sent, number, held))
+  claim keeps_words_together(sent, board, start.choices, number, held, applied(sent, number, held))
 
   kept = if sent.reset { none } else { held }
   sent.keeps_order(stop, board, start)
@@ -151,6 +204,11 @@ proof fn any_stop_will_do(
     convergence.updating_keeps_agreement(
       marker, number, listing, kept, start.choices.is_brief, stop, board.version,
     )
+    prove sent.has(:opened, number) == update.is_sent(board, start, :opened, number, stop)
+    prove sent.has(:wording, number) == marker.is_sent(:wording, number, listing, stop)
+    prove if sent.opened.first_where(each => each.0 == number) is some(entry) {
+      entry.1 == listing.job.apply and entry.2 == listing.job.details
+    }
   }
 }
 
@@ -172,7 +230,7 @@ proof fn applying_is_updating(
   require agrees(marker, number, listing, if sent.reset { none } else { held })
   require sent.reset or agrees(start.saved, number, listing, held)
 
-  claim applied(sent, number, held) == updated(
+  claim with_changes(sent, number, held) == updated(
     marker,
     number,
     listing,
