@@ -107,7 +107,6 @@ proof fn needs_is_enough(
       leads_to_a_change(first.marker, board, start.changed.interests, again, offer)
     }
   } by {
-    prove waiting.needs(offer) is none
     the_waiting_change_goes_next(board, start, first, waiting, again, offer)
   }
 }
@@ -135,7 +134,6 @@ proof fn the_waiting_change_goes_next(
   // It's still owed, and nothing is owed before it. An ad to open may have moved up the list.
   lane = waiting.turn.lane
   prove owed_at(board, next, lane, waiting.number) is not none by {
-    prove not first.has(lane, waiting.number)
     prove if lane is :opened {
       not first.has(:new, waiting.number) and again.to_open.has(waiting.number)
     }
@@ -149,11 +147,7 @@ proof fn the_waiting_change_goes_next(
       lane is :opened and not goes_first(number, waiting.number, again)
     }
   } by {
-    prove first.has(:new, number) == update.is_sent(board, start, :new, number, waiting.turn)
-    prove first.has(:wording, number)
-      == update.is_sent(board, start, :wording, number, waiting.turn)
     prove first.has(:opened, number) == update.is_sent(board, start, :opened, number, waiting.turn)
-    prove owed_at(board, start, :opened, number) is not none
   }
 
   prove every other: Change {

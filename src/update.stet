@@ -248,6 +248,7 @@ fn Batch.add_opened(edit self, board: Board, start: Start, edit room: Int) {
   }
 
   for at, number in start.choices.to_open {
+    // The batch has every ad that's to be opened before this one.
     invariant @stop is none and @ends_at(Turn { lane: :opened, version: at }, board, start)
     invariant if @changes.is_empty() { (old @changes).is_empty() and room == old room }
 
