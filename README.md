@@ -3,6 +3,7 @@
 An HTTP service that publishes job listings to phones with little data. Employers draft ads, and
 moderators publish, correct or withdraw them. A phone says how many bytes it can afford, and gets
 the most useful of the changes that it missed, scams first. The rest wait for its next visit.
+It may take just headlines, and open only the ads that its owner chooses.
 
 ## Running it
 
@@ -137,20 +138,28 @@ header is done once. Lists take `limit`, and `from` for the `next` of the page b
 
 **Proved about updates,** for each one that's sent:
 - The reply's body never exceeds the phone's `bytes`. It's measured on every call, and trimmed until
-  it fits. It's the update for the marker and interests that the phone sent (src/phones.stet).
+  it fits. It's the update for the marker, interests, `brief` and `open` that were read from the
+  query (src/phones.stet).
 - An update has every change that's owed before the point where it stops and no others, as they now
-  read, and the marker for that point. Scams come first, and no correction or new ad goes out without
-  every owed withdrawal (src/update.stet).
+  read and in the form asked for, and the marker for that point. Scams come first, and no correction,
+  opened ad or new ad goes out without every owed withdrawal (src/update.stet).
 - A phone that applies updates as above stays in step with its marker through any moderation, change
-  of interests or lost reply. It holds no withdrawn or out-of-date ad once it gets a new one, and when
-  it's caught up it holds exactly the live matching ads, as they now read (src/visits.stet).
+  of interests or lost reply. It holds no withdrawn or out-of-date ad once it gets an opened or new
+  one, and when it's caught up it holds exactly the live matching ads, whole or as headlines, as they
+  now read (src/visits.stet).
+- An update leaves all of a phone's words for an ad as they were, or makes them all the present ones.
+  So the `apply` and `details` that it holds always belong with its title and company.
+- An ad is opened only if it's live, and the phone named it, held it and still holds it. The phone has
+  each of those whole before it gets a new ad or is told that it's caught up. One that comes whole
+  under `corrected` isn't also opened.
 - Only a scam is listed under `scams`, and a scam is never listed as merely withdrawn or unwanted.
 - An ad matches just when it has a wanted place and a wanted field. A marker reads back as it was
   written, so a phone that keeps its marker and its interests isn't reset, unless that was still
   waiting for warnings.
-- While a live ad is past its closing time, no phone gets a new ad or is told that it's caught up.
-  At other times an update with `more` has a change or `needs`, and offering `needs` gets a change if
-  the board is still the same (src/progress.stet). Those two rest on the size check below.
+- While a live ad is past its closing time, no phone gets an opened or new ad, or is told that it's
+  caught up. At other times an update with `more` has a change or `needs`. Offering `needs` gets a
+  change if the board and `brief` are still the same, and the phone names again, in order, just the
+  ads that haven't come (src/progress.stet). Those two rest on the size check below.
 
 **Proved about warnings,** for each number that's flagged (src/warnings.stet):
 - A phone that holds it, or was sent it and wanted it until it was flagged, gets no other kind of
@@ -180,8 +189,10 @@ the allowance. If not, the phone gets a 500. Each write is also checked against 
 src/state.stet, of which only the limit of 200 drafts isn't proved.
 
 **Only tested:**
-- That those size checks always pass, that any ad fits in 2,000 bytes, and that catching up ends.
+- That those size checks always pass, that any ad or opened ad fits in 2,000 bytes and any headline in
+  600, and that catching up ends.
 - The JSON's form, reading the query, and that an update fills its allowance and repeats no change.
+- The order within each of an update's lists, such as that opened ads are listed as they were asked.
 - That an ad's closing time is midnight in Nigeria, and that it's then withdrawn.
 - That a scam flag reaches an ad's earlier listings, and that a moderator finds it by their numbers.
 - That no later visit names a scam that was flagged before the phone's first.
@@ -192,8 +203,9 @@ src/state.stet, of which only the limit of 200 drafts isn't proved.
   given, an edit that races with publishing, and crashes, power failures and full disks.
 
 src/model.tests also plays updates against a plain model, with lost replies, changing interests,
-midnights and restored backups.
+headlines, opened ads, midnights and restored backups.
 
 test/run.py tries the built server. With 100,000 live ads of the largest size it used 390 MB and
 restarted in 4 s. A visit with no news took 1 ms, and a first visit that searched them all 0.2 s.
+Fetching all their headlines took 0.7 s, and opening twenty under 1 ms.
 In a trial by hand, 20,000 ads that were overdue at once paused new ads for 1 s, and 100,000 for 4 s.
