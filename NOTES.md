@@ -19,6 +19,9 @@ None.
 11. No ad is opened for me once it's withdrawn or past its deadline, or while I'm still owed a warning
     or a withdrawal.
 12. The way to apply and the details that I hold always belong with the title and company that I hold.
+13. Only I can mark my ad as filled, and doing so changes none of its words and no other ad.
+14. Once my job is filled, it's never sent as new or opened, and no phone that has caught up since
+    still holds it.
 
 ## Other rules
 - A deadline lasts to the end of that day in Nigeria. A job can't be published with, or corrected to,
@@ -26,7 +29,9 @@ None.
 - Between a deadline and the saving of that withdrawal, no phone gets new or opened ads, and every
   update says `more`. That's usually a moment, but lasts as long as the disk can't be written.
 - Correcting an ad's place or field withdraws it, and sends it as new under another number.
-- A withdrawn ad can still be marked as a scam.
+- A withdrawn ad can still be marked as a scam. So can a filled one, which then no longer shows that
+  it was filled.
+- A scam can't be marked as filled, by rule 5. That gets 409, even if it was filled before it was flagged.
 - A warning goes by the place and field that the ad had under that number. A phone that wanted both
   the old ones and the new may be told both numbers.
 - New ads go earliest first, and a short one doesn't pass a long one.
