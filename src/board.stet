@@ -134,6 +134,23 @@ pub fn Board.withdraw(edit self, number: Version, ending: Ending) {
   @listings.put(number, listing)
 }
 
+// One that's already withdrawn keeps that version, so a phone that has dropped it isn't told again.
+pub fn Board.mark_filled(edit self, number: Version) {
+  claim @continues(old self)
+  claim @keeps_words(old self, but: none) and @listings.differs_only_at(old @listings, number)
+  claim @listings.row(number)?.status is some(:withdrawn(_, :filled))
+
+  var listing = @listing(number)
+  withdrawn_at = match listing.status {
+    :live => @next_version()
+    :withdrawn(at, _) => at
+    :scam(_, _) => panic("a scam stays marked as one")
+  }
+
+  listing.status = :withdrawn(withdrawn_at, :filled)
+  @listings.put(number, listing)
+}
+
 // This covers the ad's earlier listings too, which a phone that has been away may still hold.
 pub fn Board.flag_as_scam(edit self, number: Version) {
   claim @continues(old self)

@@ -27,6 +27,21 @@ test "an ad that moves is listed again, and a scam flag reaches both listings" {
   }
 }
 
+test "a filled listing is withdrawn just once, and can still be flagged" {
+  var board = Board()
+  number = board.publish(sample_job())
+  if each(false, true) { board.withdraw(number, each(:closed, :expired)) }
+
+  for _ in 0..2 {
+    board.mark_filled(number)
+    expect board.listing(number) == Listing { job: sample_job(), status: :withdrawn(2, :filled) }
+    expect board.version == 2
+  }
+
+  board.flag_as_scam(number)
+  expect board.listing(number).status == :scam(2, 3)
+}
+
 // Returns whether this edit is allowed, when listing 1 is live, 2 is withdrawn and 3 is a scam.
 fn can_follow(make_edit: fn(edit Board)) -> Bool {
   var before = Board()
@@ -65,4 +80,11 @@ test "a listing is never removed, moved, revived or cleared of being a scam" {
     listing.job.place = :kano
     listing.wording_corrected = 6
   })
+}
+
+test "a withdrawal's reason changes only to filled, and its version never does" {
+  expect can_become(2, listing => { listing.status = :withdrawn(4, :filled) })
+  expect not can_become(2, listing => { listing.status = :withdrawn(each(3, 6), :filled) })
+  expect not can_become(2, listing => { listing.status = :withdrawn(4, :expired) })
+  expect not can_become(3, listing => { listing.status = :withdrawn(each(5, 6), :filled) })
 }

@@ -6,7 +6,7 @@ import ./job { Job }
 pub type Version = Int where 0 <= it <= 1 << 32
 
 // `relisted` means that its place or field was corrected, and it has gone on under a new number.
-pub type Ending = closed | expired | relisted
+pub type Ending = closed | expired | relisted | filled
 
 pub type Status =
   | live
@@ -74,6 +74,8 @@ fn Status.follows(self, before: Status, heard: Version) -> Bool {
     (:live, :withdrawn(at, _)) => at > heard
     (:live, :scam(at, flagged_at)) => at > heard and flagged_at > heard
     (:withdrawn(was_at, _), :scam(at, flagged_at)) => at == was_at and flagged_at > heard
+    // Phones aren't told why an ad was withdrawn, so this needs no new version.
+    (:withdrawn(was_at, _), :withdrawn(at, :filled)) => at == was_at
     else => self == before
   }
 }

@@ -97,6 +97,13 @@ fn World.flag_as_scam(edit self, ad: Size) {
   _ = @live.swap_remove(@number_of(ad))
 }
 
+// An employer may say this of any ad but a scam, even one that has already come down.
+fn World.mark_filled(edit self, number: Version) {
+  if @scams.has(number) { return }
+  @board.mark_filled(number)
+  _ = @live.swap_remove(number)
+}
+
 fn World.moderate(edit self, edit rng: random.Rng) {
   other = @any_job(edit rng)
   if @ads.is_empty() or rng.below(3) == 0 { return @publish(other) }
@@ -104,6 +111,7 @@ fn World.moderate(edit self, edit rng: random.Rng) {
   ad = rng.below(@ads.size)
   number = @number_of(ad)
   if rng.below(5) == 0 { return @flag_as_scam(ad) }
+  if rng.below(8) == 0 { return @mark_filled(number) }
 
   job = @live.swap_remove(number) else return
   corrected = match rng.below(6) {
