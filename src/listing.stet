@@ -43,6 +43,8 @@ pub fn Listing.flag_as_scam(edit self, version: Version) {
   }
 }
 
+pub fn Listing.is_filled(self) -> Bool { @status is :withdrawn(_, :filled) }
+
 // Whether its deadline has passed, and it has yet to be withdrawn for that.
 pub fn Listing.is_overdue(self, now: Moment) -> Bool {
   @status is :live and @job.closes_at() <= now

@@ -90,15 +90,33 @@ pub State is saved_state.Stored {
       tx.keeps_rule("only a live ad is listed again, in place of itself", only_live_move)
     proved require kept_live_move
 
-    only_expiries = board.listings.all_changes(before.board.listings, (_, was, now) => {
-      was is some(earlier) and now is some(later) and is_expiry(earlier, later, tx.now)
+    only_expired_or_filled = board.listings.all_changes(before.board.listings, (_, was, now) => {
+      was is some(earlier)
+        and now is some(later)
+        and (is_expiry(earlier, later, tx.now) or later.is_filled())
     })
 
     kept_moderated = tx.keeps_rule(
-      "only a moderator or a deadline changes what phones are sent",
-      is_moderator or only_expiries,
+      "only a moderator, a deadline or a filled job changes what phones are sent",
+      is_moderator or only_expired_or_filled,
     )
     proved require kept_moderated
+
+    // This binds moderators too.
+    only_own_filled = board.listings.all_changes(before.board.listings, (number, was, now) => {
+      if now?.is_filled() != true { return true }
+      before.ads.find(it => it.number, number) is some((_, ad))
+        and ad.employer == tx.user_id
+        and now?.job == was?.job
+        and ads.all_changes(before.ads, (_, _, _) => false)
+        and board.listings.all_changes(before.board.listings, (changed, _, _) => changed == number)
+    })
+
+    kept_own_filled = tx.keeps_rule(
+      "only its employer marks an ad as filled, which changes no words and no other ad",
+      only_own_filled,
+    )
+    proved require kept_own_filled
 
     all_readable = ads.all_changes(before.ads, (_, was, now) => {
       job_of(now, board)?.unreadable_field(job_of(was, before.board)) is none

@@ -74,7 +74,7 @@ fn may_list_again(id: Str, prepare: fn(edit Board)) -> Bool {
   })
 }
 
-test "only a moderator or a deadline changes what phones are sent" {
+test "only a moderator, a deadline or a filled job changes what phones are sent" {
   role = each(0, moderator_role)
   expect is_allowed("ann", role, state => { _ = state.board.publish(sample_job()) }) == (role > 0)
   expect is_allowed("ann", role, state => state.board.withdraw(1, :closed)) == (role > 0)
@@ -85,6 +85,28 @@ test "only a moderator or a deadline changes what phones are sent" {
   expect not is_allowed("", now: closes_at, state => {
     _ = state.board.correct(1, sample_job("Cook"))
   })
+}
+
+test "only its employer marks an ad as filled, whatever their role" {
+  (user_id, role, number) = (each("ann", "bo", ""), each(0, admin_role), each(1, 2))
+  expect is_allowed(user_id, role, state => state.board.mark_filled(number)) == (user_id == "ann")
+}
+
+// Ann is a moderator here, so she could make the edit by itself.
+fn may_fill_after(make_edit: fn(edit State)) -> Bool {
+  expect is_allowed("ann", moderator_role, make_edit)
+  is_allowed("ann", moderator_role, state => {
+    make_edit(edit state)
+    state.board.mark_filled(1)
+  })
+}
+
+test "marking an ad as filled changes no words and no other ad" {
+  expect may_fill_after(_ => {})
+  expect not may_fill_after(state => { _ = state.board.correct(1, sample_job("Cook")) })
+  expect not may_fill_after(state => state.board.mark_filled(2))
+  expect not may_fill_after(state => state.board.flag_as_scam(2))
+  expect not may_fill_after(state => state.ads.remove("draft"))
 }
 
 test "a new title has a letter or a digit, in a draft, a live ad or one that moves" {
