@@ -124,8 +124,9 @@ header is done once. Lists take `limit`, and `from` for the `next` of the page b
 |-|-|-|
 | Anyone | `POST /join`, `POST /login` | Takes `name` and `password`. `POST /logout` ends the session. |
 | Employer | `POST /ads` | Drafts a job. |
-| | `GET /ads`, `GET /ads/:id` | Their ads, each with a `status` of draft, live, closed, expired or scam. |
+| | `GET /ads`, `GET /ads/:id` | Their ads, each with a `status` of draft, live, closed, expired, filled or scam. |
 | | `PATCH /ads/:id`, `DELETE /ads/:id` | Edits or deletes their draft. |
+| | `POST /ads/:id/filled` | Marks their job as filled, whether the ad is live, closed or expired. It takes no body, and may be repeated. A draft or a scam gets 409. |
 | Moderator | `GET /moderation/ads` | The drafts, or with `?stage=published` the rest. |
 | | `GET /moderation/ads/:id`, `GET /moderation/listings/:number` | One ad, by its id or by any number that phones have had as its id. It's shown as it is now. |
 | | `POST /moderation/ads/:id/publish` | Takes the `revision` that they read, and gets 409 if there's a later one. |
@@ -133,6 +134,9 @@ header is done once. Lists take `limit`, and `from` for the `next` of the page b
 | | `POST /moderation/ads/:id/withdraw` | Takes a `reason` of `scam` or `closed`. |
 | | `DELETE /moderation/ads/:id` | Rejects a draft. |
 | Admin | `PUT /moderators/:name`, `DELETE /moderators/:name` | Appoints or dismisses a moderator. |
+
+A phone that holds a filled ad gets its number under `withdrawn`. For moderators it works like a
+closed one, so it can't be corrected, but can still be flagged as a scam.
 
 ## How sure it is
 

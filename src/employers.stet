@@ -1,4 +1,4 @@
-// The routes with which employers draft ads.
+// The routes with which employers draft ads, and say that a job is filled.
 import error
 import server/http { Created, Patch, Reply, Request, Response, SignedIn }
 import server/verbs { Verbs }
@@ -12,6 +12,7 @@ pub fn add_routes(edit router: http.Router<Text>) {
   router.read("GET /ads/:id", show)
   router.write("PATCH /ads/:id", revise)
   router.write("DELETE /ads/:id", delete)
+  router.write("POST /ads/:id/filled", mark_filled)
 }
 
 // Another employer's ad gets 404, as if it didn't exist.
@@ -76,5 +77,20 @@ fn delete(caller: SignedIn<Text>, request: Request, id: Str) -> Response {
     _ = own_ad(state, tx.user_id, id).draft()
     state.ads.remove(id)
     http.empty(204)
+  })
+}
+
+fn mark_filled(caller: SignedIn<Text>, request: Request, id: Str) -> Response {
+  database.write(request, caller, (state, tx) => {
+    ad = own_ad(state, tx.user_id, id)
+    number = ad.number()
+    match state.board.listing(number).status {
+      :live => tx.allow_when_full()  // The reserve is only for taking an ad off phones.
+      :withdrawn(_, _) => {}
+      :scam(_, _) => fail error.conflict("It's been withdrawn as a scam.", code: "scam")
+    }
+
+    state.board.mark_filled(number)
+    http.json_of(200, view(state, id, ad))
   })
 }

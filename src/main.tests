@@ -167,11 +167,13 @@ test "nobody else can tell that an employer has a draft" with scenarios {
       outsiders: [bo, anonymous()],
       () => ann.post("/ads", json.encode(sample_job("Cook"))),
     )
+    _ = fill(bo, publish(log_in("boss"), bo))
     worlds.also_get(["/ads?limit=1", "/ads?limit=2", "/updates?bytes=2000"])
   })
 }
 
 test "nobody else can tell what a draft says" with scenarios {
+  set_time_limit(5m)
   two_worlds.run(with_server, worlds => {
     (ann, bo) = (sign_up("ann"), sign_up("bo"))
     _ = (draft(bo), publish(log_in("boss"), ann))
@@ -184,6 +186,7 @@ test "nobody else can tell what a draft says" with scenarios {
 
     _ = draft(bo)
     expect listed_ids(bo, 1).size == 2
+    _ = fill(bo, publish(log_in("boss"), bo))
     worlds.also_get(["/ads?limit=1", "/updates?bytes=2000"])
   })
 }
@@ -965,6 +968,156 @@ test "a number that's too large for any ad is passed over" with scenarios {
   })
 }
 
+// The employer's path for the ad that moderators have at `path`.
+fn own(path: Str) -> Str { path.trim_prefix("/moderation") }
+
+fn fill(employer: TestClient, path: Str) -> Reply { employer.post("{own(path)}/filled", "") }
+
+test "a filled ad shows as that, and is withdrawn from phones even if a reply is lost"
+    with scenarios {
+  with_server(() => {
+    (ann, boss) = (sign_up("ann"), log_in("boss"))
+    path = publish(boss, ann, night_job())
+    var phone = Phone {}
+    _ = phone.visit(in_lagos)
+
+    filled = fill(ann, path)
+    expect filled.status() == 200 and filled.text_at("status") == "filled"
+    expect filled.int_at("number") == 1 and filled.json_at("job") == json.encode(night_job())
+    for shown in [ann.get(own(path)), boss.get(path), boss.get("/moderation/listings/1")] {
+      expect shown.body == filled.body
+    }
+
+    for page in [ann.get("/ads"), boss.get("/moderation/ads?stage=published")] {
+      expect page.json_at("ads.0") == filled.body
+    }
+
+    expect phone.preview(in_lagos) == `"withdrawn":[1]`
+    expect phone.fetch(in_lagos) == `"withdrawn":[1]`
+    expect phone.fetch(in_lagos) == ""
+    expect Phone {}.preview(in_lagos) == `"reset":true`
+  })
+}
+
+test "a filled ad isn't opened, and its employer's other ads stay live" with scenarios {
+  with_server(() => {
+    (ann, boss) = (sign_up("ann"), log_in("boss"))
+    var paths = List.filled_by(2, _ => publish(boss, ann, night_job())), phone = Phone {}
+    _ = phone.visit(briefly)
+    paths.push(publish(boss, ann, night_job()))
+
+    expect fill(ann, paths[0]).status() == 200
+    expect phone.fetch(opening([1, 2]))
+      == `"withdrawn":[1],` + night_opened(2) + `,"new":[` + night_headline(3) + "]"
+    expect paths.map(path => boss.get(path).text_at("status")) == ["filled", "live", "live"]
+  })
+}
+
+test "a closed or expired ad can be filled, and a phone that dropped it isn't told again"
+    with scenarios {
+  with_server(() => {
+    (ann, boss) = (sign_up("ann"), log_in("boss"))
+    path = publish(boss, ann, Job { ..night_job(), deadline: march(1) })
+    var first = Phone {}, second = Phone {}
+    _ = (first.visit(in_lagos), second.visit(in_lagos))
+
+    ending = each("closed", "expired")
+    if ending == "closed" { _ = moderate(boss, path, :close, 0) } else { move_clock(14h) }
+    expect becomes_true(5s, () => boss.get(path).text_at("status") == ending)
+    expect first.fetch(in_lagos) == `"withdrawn":[1]`
+
+    filled = fill(ann, path)
+    expect filled.status() == 200 and filled.text_at("status") == "filled"
+    expect first.fetch(in_lagos) == ""
+    expect second.fetch(in_lagos) == `"withdrawn":[1]`
+  })
+}
+
+test "nobody else can mark an ad as filled, and a draft can't be" with scenarios {
+  with_server(() => {
+    (ann, boss) = (sign_up("ann"), log_in("boss"))
+    path = publish(boss, ann, night_job())
+    waiting = "/moderation/ads/{draft(ann, night_job())}"
+    var phone = Phone {}
+    _ = phone.visit(in_lagos)
+
+    for other in [sign_up("bo"), new_moderator("mo"), boss] {
+      expect fill(other, path).status() == 404 and fill(other, waiting).status() == 404
+    }
+
+    expect fill(anonymous(), path).status() == 401
+    expect boss.get(path).text_at("status") == "live" and phone.fetch(in_lagos) == ""
+
+    expect ann.post("/ads/unknown/filled", "").status() == 404
+    expect fill(ann, waiting).status() == 409
+    expect ann.get(own(waiting)).int_at("revision") == 1
+    expect boss.post("{waiting}/publish", `{"revision":1}`).text_at("status") == "live"
+    expect fill(boss, publish(boss, boss)).text_at("status") == "filled"
+  })
+}
+
+test "an ad that has moved is filled under its present number" with scenarios {
+  with_server(() => {
+    (ann, boss, in_kano) = (sign_up("ann"), log_in("boss"), "bytes=2000&place=kano")
+    path = publish(boss, ann, night_job())
+    var first = Phone {}, second = Phone {}
+    _ = first.visit(in_lagos)
+    expect boss.patch(path, `{"place":"kano"}`).int_at("number") == 3
+    expect second.visit(in_kano).written == [3]
+
+    filled = fill(ann, path)
+    expect filled.status() == 200 and filled.int_at("number") == 3
+    expect first.fetch(in_lagos) == `"withdrawn":[1]`
+    expect second.fetch(in_kano) == `"withdrawn":[3]`
+    for number in [1, 3] {
+      expect boss.get("/moderation/listings/{number}").text_at("status") == "filled"
+    }
+  })
+}
+
+test "a filled ad stays as it is through a crash, a repeat, edits and being closed" with scenarios {
+  with_server(() => {
+    (ann, boss) = (sign_up("ann"), log_in("boss"))
+    path = publish(boss, ann, night_job())
+    var phone = Phone {}
+    _ = phone.visit(in_lagos)
+    filled = fill(ann, path)
+    expect phone.fetch(in_lagos) == `"withdrawn":[1]`
+    caught_up = phone.marker
+
+    kill()
+    start([])
+    expect ann.get(own(path)).text_at("status") == "filled"
+    for reply in [fill(ann, path), moderate(boss, path, :close, 0)] {
+      expect reply.status() == 200 and reply.body == filled.body
+    }
+
+    expect ann.patch(own(path), `{"title":"Cook"}`).status() == 409
+    expect ann.delete(own(path)).status() == 409
+    expect boss.patch(path, `{"title":"Cook"}`).status() == 409
+    expect boss.get(path).body == filled.body
+    expect phone.fetch(in_lagos) == "" and phone.marker == caught_up
+  })
+}
+
+test "saying that a job is filled neither hides a scam nor costs a phone its warning"
+    with scenarios {
+  with_server(() => {
+    (ann, boss) = (sign_up("ann"), log_in("boss"))
+    path = publish(boss, ann, night_job())
+    var phone = Phone {}
+    _ = phone.visit(in_lagos)
+    if each(false, true) { expect boss.patch(path, `{"place":"kano"}`).status() == 200 }
+    if each(false, true) { expect fill(ann, path).status() == 200 }
+    if each(false, true) { _ = phone.visit(in_lagos) }
+
+    flag(boss, path)
+    expect fill(ann, path).status() == 409
+    expect boss.get(path).text_at("status") == "scam"
+    expect phone.fetch(in_lagos) == `"scams":[1]`
+  })
+}
+
 // This runs many times, with a crash, a power loss or a bad disk at each write in turn.
 test "whatever fails while moderators work, a phone ends up with what they were told"
     with scenarios {
@@ -1010,6 +1163,7 @@ fn set_up_customer(name: Str) -> Customer {
     publish(boss, owner),
     json.encode(Job { ..sample_job("Public ad"), details: "No fees" }),
   )
+  _ = fill(owner, publish(boss, owner))
   Customer {
     people: [owner],
     staff: [boss],

@@ -163,8 +163,7 @@ fn withdraw(caller: Staff<Text>, request: Request, id: Str, withdrawal: Withdraw
   database.write(request, caller, (state, tx) => {
     tx.allow_when_full()
     ad = ad_to_moderate(state, tx, id)
-    :published(number) =
-      ad.stage else fail error.conflict("It's still a draft.", code: "not_published")
+    number = ad.number()
     match withdrawal.reason {
       :scam => state.board.flag_as_scam(number)
       :closed => if state.board.listing(number).status is :live {

@@ -49,6 +49,12 @@ pub fn Ad.draft(self) -> Draft {
   draft
 }
 
+// Fails with 409 if it's still a draft.
+pub fn Ad.number(self) -> Version {
+  :published(number) = @stage else fail error.conflict("It's still a draft.", code: "not_published")
+  number
+}
+
 pub type State {
   pub ads: store.Table<Text, Ad, store.InMemory, AdIndexes> = store.Table(),
   pub board: Board = Board(),
