@@ -1118,6 +1118,55 @@ test "saying that a job is filled neither hides a scam nor costs a phone its war
   })
 }
 
+test "when filling races with a moderator, the ad ends up filled unless it's a scam"
+    with scenarios {
+  with_server(() => {
+    (ann, boss, step) = (sign_up("ann"), log_in("boss"), each(AdStep.all))
+    path = publish(boss, ann)
+    var phone = Phone {}
+    _ = phone.visit()
+
+    (filled, moderated, update) = simulate(
+      only: [],
+      () => tasks.all(
+        () => fill(ann, path),
+        () => moderate(boss, path, step, 0),
+        () => phone.ask("bytes=2000"),
+      ),
+    )
+    ad = boss.get(path)
+    outcome = (filled.status(), moderated.status(), ad.text_at("status"))
+    match step {
+      :flag_as_scam => expect outcome is (200 | 409, 200, "scam")
+      :close => expect outcome is (200, 200, "filled")
+      else => expect outcome is (200, 200 | 409, "filled") and ad.body == filled.body
+    }
+
+    _ = phone.apply(update.body)
+    expect not phone.visit().more and phone.ads.is_empty()
+  })
+}
+
+test "an ad that's filled as its deadline passes stays filled, whatever fails" with scenarios {
+  with_server(() => {
+    (ann, boss) = (sign_up("ann"), log_in("boss"))
+    path = publish(boss, ann, Job { ..sample_job(), deadline: march(1) })
+    var phone = Phone {}
+    _ = phone.visit()
+
+    filled = simulate(() => {
+      move_clock(14h)
+      fill(ann, path)
+    })
+
+    scenarios.wait(2m)
+    status = ann.get(own(path)).text_at("status")
+    expect status == "filled" or (status == "expired" and filled.end is not :status(200))
+    expect phone.fetch("bytes=2000") == `"withdrawn":[1]`
+    expect fill(ann, path).text_at("status") == "filled" and phone.fetch("bytes=2000") == ""
+  })
+}
+
 // This runs many times, with a crash, a power loss or a bad disk at each write in turn.
 test "whatever fails while moderators work, a phone ends up with what they were told"
     with scenarios {

@@ -150,11 +150,21 @@ try:
     def withdraw_all(numbers, reason):
         in_parallel(lambda n: call("POST", paths[n] + "/withdraw", {"reason": reason}, boss), numbers)
 
-    # The rest close, and turn out to be scams just before the phone moves to another place.
+    def fill(number):
+        path = paths[number].removeprefix("/moderation") + "/filled"
+        ad = json.loads(call("POST", path, token=ann))
+        assert (ad["status"], ad["number"], ad["job"]) == ("filled", number, extended)
+
+    # Half of the rest close, and then all of them are filled.
     rest = list(phone.ads)
-    withdraw_all(rest, "closed")
+    withdraw_all(rest[::2], "closed")
+    phone.catch_up(65536)
+    assert list(phone.ads) == rest[1::2]
+    timed(f"filling {len(rest)} jobs", lambda: in_parallel(fill, rest))
     phone.catch_up(65536)
     assert not phone.ads
+
+    # They turn out to be scams just before the phone moves to another place.
     withdraw_all(rest, "scam")
     phone.interests = "&place=oyo"
     assert set(phone.visit(200)) == {"scams", "more", "marker"}
