@@ -80,5 +80,6 @@ pub proof fn nothing_is_revived(before: Board, after: Board, number: Version) {
   spec now = after.listings.row(number)?.status
 
   claim if was is some(:withdrawn(_, _)) { now is some(:withdrawn(_, _) | :scam(_, _)) }
+  claim if was is some(:withdrawn(_, :filled)) { now == was or now is some(:scam(_, _)) }
   claim if was is some(:scam(_, _)) { now is some(:scam(_, _)) }
 }

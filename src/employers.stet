@@ -2,6 +2,7 @@
 import error
 import server/http { Created, Patch, Reply, Request, Response, SignedIn }
 import server/verbs { Verbs }
+import ./board { Board }
 import ./job { Job }
 import ./state { Ad, Draft, State, database }
 import ./views { AdPage, AdView, Paging, view }
@@ -81,6 +82,11 @@ fn delete(caller: SignedIn<Text>, request: Request, id: Str) -> Response {
 }
 
 fn mark_filled(caller: SignedIn<Text>, request: Request, id: Str) -> Response {
+  // It's this ad that's marked, and not another of theirs.
+  claim before Board.mark_filled(_, number) {
+    any own_ad(state, _, _) returned _ { state.ads.row(id)?.stage == :published(number) }
+  }
+
   database.write(request, caller, (state, tx) => {
     ad = own_ad(state, tx.user_id, id)
     number = ad.number()

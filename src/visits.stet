@@ -1,5 +1,5 @@
-// Rules 2, 3, 11 and 12 of NOTES.md, proved of the updates that phones are really sent. Each lemma
-// is about any one listing's number, and `held`, which is the phone's copy of that ad.
+// Rules 2, 3, 11, 12 and 14 of NOTES.md, proved of the updates that phones are really sent. Each
+// lemma is about any one listing's number, and `held`, which is the phone's copy of that ad.
 //
 // A phone is in step after its first visit, and stays so through each change and each later visit.
 // A lost reply changes neither the phone nor the board.
@@ -176,6 +176,33 @@ pub proof fn no_ad_is_opened_past_its_deadline(
   require board.is_valid(), board.listings.row(number) is some(listing) and listing.is_overdue(now)
   claim if for_phone(board, last, interests, choices, allowance, now) returns sent {
     if board.has_overdue(now) returns _ { sent.opened.is_empty() }
+  }
+}
+
+// This covers a filled job's number, and any that it had before it moved, on every later board.
+pub proof fn a_withdrawn_ad_stays_off_phones(
+  earlier: Board,
+  board: Board,
+  last: Str?,
+  interests: Interests,
+  choices: Choices,
+  allowance: Allowance,
+  now: Moment,
+  number: Version,
+  held: Holding?,
+) {
+  require earlier.is_valid(), board.continues(earlier)
+  require earlier.listings.row(number) is some(listing) and listing.status is not :live
+  claim if for_phone(board, last, interests, choices, allowance, now) returns sent {
+    not sent.has(:new, number)
+      and not sent.has(:opened, number)
+      and if is_new_or_in_step(last, board, number, held) and not sent.more {
+        applied(sent, number, held) is none
+      }
+  }
+
+  if is_new_or_in_step(last, board, number, held) {
+    a_visit_keeps_its_promises(board, last, interests, choices, allowance, now, number, held)
   }
 }
 
