@@ -27,7 +27,8 @@ The admin is a moderator who can appoint others. In another shell, with curl and
     # {"scams":[1],"marker":"…"}
 
 A restore from a backup brings back what the backup held, so an ad that was withdrawn later is live
-again, even a scam. Repeat the later withdrawals before you let phones in.
+again, even a scam. Repeat the later withdrawals before you let phones in, closing the ads that were
+filled. Once an ad has been marked as filled, a build from before that status refuses the data.
 
 ## Phones
 
@@ -156,6 +157,8 @@ closed one, so it can't be corrected, but can still be flagged as a scam.
 - An ad is opened only if it's live, and the phone named it, held it and still holds it. The phone has
   each of those whole before it gets a new ad or is told that it's caught up. One that comes whole
   under `corrected` isn't also opened.
+- Once a job is filled, it's never sent as new or opened, and no phone that has caught up since still
+  holds it.
 - Only a scam is listed under `scams`, and a scam is never listed as merely withdrawn or unwanted.
 - An ad matches just when it has a wanted place and a wanted field. A marker reads back as it was
   written, so a phone that keeps its marker and its interests isn't reset, unless that was still
@@ -173,16 +176,18 @@ closed one, so it can't be corrected, but can still be flagged as a scam.
   published before the visit that gave it that marker.
 
 **Proved of every route and job** (src/state.stet, src/main.stet):
-- Only a moderator or a passed deadline changes what phones are sent, and phones can be told of each
-  such change. The board stays valid, which the proofs above suppose.
+- Only a moderator, a passed deadline or a filled job changes what phones are sent, and phones can be
+  told of each such change. The board stays valid, which the proofs above suppose.
+- Only its own employer marks an ad as filled. It's the one that they named, and doing so changes none
+  of its words and no other ad. It then stays filled, unless it's flagged as a scam.
 - Each edit of a draft takes a later revision, and a moderator corrects or publishes only the revision
   that they named. After that, its words change only by a moderator's own patch. That a person really
   read that revision is beyond the server.
 - A withdrawn ad never comes back, even under a new number, and a scam stays marked as one.
 - No title, company or `apply` is drafted or changed without a letter or a digit. Which characters
   count as those is only tested.
-- An employer changes only their own drafts. `GET /ads` and `GET /ads/:id` give them only their own
-  ads, whatever cursor they send (src/employers.stet).
+- Apart from marking a job as filled, an employer changes only their own drafts. `GET /ads` and
+  `GET /ads/:id` give them only their own ads, whatever cursor they send (src/employers.stet).
 
 **Where the proofs stop.** They take the libraries' word for tables, indexes, sign-in and JSON, and
 don't rule out a request that fails with a 500. They're about an update before it's written as JSON,
@@ -203,13 +208,15 @@ src/state.stet, of which only the limit of 200 drafts isn't proved.
 - That damaged markers and restores are safe.
 - That an employer's pages have each of their ads once, and that no reply or cursor that a phone or
   another employer gets depends on a draft.
+- The replies to marking a job as filled, that it's then shown as `filled`, and its races with
+  moderators and with its deadline.
 - That valid writes are accepted, that a withdrawal is saved for the ad and the reason that were
   given, an edit that races with publishing, and crashes, power failures and full disks.
 
 src/model.tests also plays updates against a plain model, with lost replies, changing interests,
-headlines, opened ads, midnights and restored backups.
+headlines, opened ads, filled jobs, midnights and restored backups.
 
 test/run.py tries the built server. With 100,000 live ads of the largest size it used 390 MB and
 restarted in 4 s. A visit with no news took 1 ms, and a first visit that searched them all 0.2 s.
-Fetching all their headlines took 0.7 s, and opening twenty under 1 ms.
+Fetching all their headlines took 0.7 s, opening twenty under 1 ms, and filling 50,000 jobs 10 s.
 In a trial by hand, 20,000 ads that were overdue at once paused new ads for 1 s, and 100,000 for 4 s.
