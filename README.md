@@ -145,28 +145,29 @@ closed one, so it can't be corrected, but can still be flagged as a scam.
 - The reply's body never exceeds the phone's `bytes`. It's measured on every call, and trimmed until
   it fits. It's the update for the marker, interests, `brief` and `open` that were read from the
   query (src/phones.stet).
-- An update has every change that's owed before the point where it stops and no others, as they now
-  read and in the form asked for, and the marker for that point. Scams come first, and no correction,
-  opened ad or new ad goes out without every owed withdrawal (src/update.stet).
-- A phone that applies updates as above stays in step with its marker through any moderation, change
-  of interests or lost reply. It holds no withdrawn or out-of-date ad once it gets an opened or new
-  one, and when it's caught up it holds exactly the live matching ads, whole or as headlines, as they
-  now read (src/visits.stet).
+- An update takes the changes that the phone is owed in turn, and skips none. Ads come as they now
+  read, in the form asked for. Scams come first, and no correction, opened ad or new ad goes out
+  without every owed withdrawal (src/update.stet).
+- A phone that's caught up holds exactly the live matching ads, whole or as headlines, as they now
+  read. It holds no withdrawn or out-of-date ad once it gets an opened or new one. Both are true
+  through any moderation, change of interests or lost reply, if it applies updates as above
+  (src/visits.stet).
 - An update leaves all of a phone's words for an ad as they were, or makes them all the present ones.
   So the `apply` and `details` that it holds always belong with its title and company.
 - An ad is opened only if it's live, and the phone named it, held it and still holds it. The phone has
-  each of those whole before it gets a new ad or is told that it's caught up. One that comes whole
+  every such ad whole before it gets a new one or is told that it's caught up. One that comes whole
   under `corrected` isn't also opened.
-- Once a job is filled, it's never sent as new or opened, and no phone that has caught up since still
-  holds it.
+- Once a job is filled, its number is never sent as new or opened, and no phone that has caught up
+  since still holds it. See below for an ad that has moved.
 - Only a scam is listed under `scams`, and a scam is never listed as merely withdrawn or unwanted.
-- An ad matches just when it has a wanted place and a wanted field. A marker reads back as it was
-  written, so a phone that keeps its marker and its interests isn't reset, unless that was still
-  waiting for warnings.
+- An ad matches just when it has a wanted place and a wanted field.
+- A phone that keeps its marker and its interests isn't reset, unless an earlier change of interests
+  was still waiting for warnings.
 - While a live ad is past its closing time, no phone gets an opened or new ad, or is told that it's
-  caught up. At other times an update with `more` has a change or `needs`. Offering `needs` gets a
-  change if the board and `brief` are still the same, and the phone names again, in order, just the
-  ads that haven't come (src/progress.stet). Those two rest on the size check below.
+  caught up.
+- At other times, an update with `more` has a change or `needs`. Offering `needs` then gets a change,
+  if the ads, the interests and `brief` are the same, and `open` names just the ads that haven't come,
+  in the same order (src/progress.stet). This rests on the size check under "Checked as it runs".
 
 **Proved about warnings,** for each number that's flagged (src/warnings.stet):
 - A phone that holds it, or was sent it and wanted it until it was flagged, gets no other kind of
@@ -177,17 +178,22 @@ closed one, so it can't be corrected, but can still be flagged as a scam.
 
 **Proved of every route and job** (src/state.stet, src/main.stet):
 - Only a moderator, a passed deadline or a filled job changes what phones are sent, and phones can be
-  told of each such change. The board stays valid, which the proofs above suppose.
+  told of each such change, as the proofs above suppose.
 - Only its own employer marks an ad as filled. It's the one that they named, and doing so changes none
   of its words and no other ad. It then stays filled, unless it's flagged as a scam.
 - Each edit of a draft takes a later revision, and a moderator corrects or publishes only the revision
   that they named. After that, its words change only by a moderator's own patch. That a person really
   read that revision is beyond the server.
 - A withdrawn ad never comes back, even under a new number, and a scam stays marked as one.
-- No title, company or `apply` is drafted or changed without a letter or a digit. Which characters
-  count as those is only tested.
+- Every title, company or `apply` that's drafted or changed passes the check for a letter or a digit.
+  The check itself, including that it looks at all three, is only tested.
 - Apart from marking a job as filled, an employer changes only their own drafts. `GET /ads` and
   `GET /ads/:id` give them only their own ads, whatever cursor they send (src/employers.stet).
+
+**An ad that has moved.** Correcting an ad's place or field gives it a new number. The proofs about
+filled, withdrawn and scam ads cover one number at a time. It's only tested that filling or
+withdrawing the ad acts on its newest number, that a scam flag reaches all of its numbers, and that
+a moderator finds it by any of them.
 
 **Where the proofs stop.** They take the libraries' word for tables, indexes, sign-in and JSON, and
 don't rule out a request that fails with a 500. They're about an update before it's written as JSON,
@@ -203,15 +209,16 @@ src/state.stet, of which only the limit of 200 drafts isn't proved.
 - The JSON's form, reading the query, and that an update fills its allowance and repeats no change.
 - The order within each of an update's lists, such as that opened ads are listed as they were asked.
 - That an ad's closing time is midnight in Nigeria, and that it's then withdrawn.
-- That a scam flag reaches an ad's earlier listings, and that a moderator finds it by their numbers.
+- That only the admin appoints and dismisses moderators. The proofs trust whoever has that role.
 - That no later visit names a scam that was flagged before the phone's first.
 - That damaged markers and restores are safe.
 - That an employer's pages have each of their ads once, and that no reply or cursor that a phone or
   another employer gets depends on a draft.
-- The replies to marking a job as filled, that it's then shown as `filled`, and its races with
-  moderators and with its deadline.
-- That valid writes are accepted, that a withdrawal is saved for the ad and the reason that were
-  given, an edit that races with publishing, and crashes, power failures and full disks.
+- That employers and moderators are shown an ad's true `status`, such as `filled` or `scam`.
+- That valid writes are accepted and saved, with the right replies. A correction or a withdrawal
+  changes the ad that was named, and a withdrawal has the reason that was given.
+- An edit that races with publishing, and filling a job that races with moderators or its deadline.
+- Crashes, power failures and full disks.
 
 src/model.tests also plays updates against a plain model, with lost replies, changing interests,
 headlines, opened ads, filled jobs, midnights and restored backups.
