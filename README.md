@@ -211,7 +211,8 @@ src/state.stet, of which only the limit of 200 drafts isn't proved.
 - That an ad's closing time is midnight in Nigeria, and that it's then withdrawn.
 - That only the admin appoints and dismisses moderators. The proofs trust whoever has that role.
 - That no later visit names a scam that was flagged before the phone's first.
-- That damaged markers and restores are safe.
+- That a phone catches up correctly after a damaged marker or a restore. Either can still cost it a
+  warning, and a restore can bring a scam back.
 - That an employer's pages have each of their ads once, and that no reply or cursor that a phone or
   another employer gets depends on a draft.
 - That employers and moderators are shown an ad's true `status`, such as `filled` or `scam`.
