@@ -44,6 +44,39 @@ test "only an admin appoints and dismisses moderators" with scenarios {
   })
 }
 
+fn try_login(name: Str, password: Str) -> Reply {
+  anonymous().post("/login", json.object().put("name", name).put("password", password).finish())
+}
+
+test "a new ADMIN_PASSWORD ends the old one and its sessions, and nobody else's" with scenarios {
+  with_server(() => {
+    (thief, mo, ann) = (log_in("boss"), new_moderator("mo"), sign_up("ann"))
+    kill()
+    start(["ADMIN_PASSWORD=another password"])
+    expect try_login("boss", "boss password").status() == 401
+    expect thief.get("/moderation/ads").status() == 401
+
+    boss = as_user("boss").with_login(try_login("boss", "another password"))
+    for (name, password) in [("boss", "another password"), ("", ""), ("BOSS", "another password")] {
+      start(["ADMIN_NAME={name}", "ADMIN_PASSWORD={password}"])
+      for user in [boss, mo, ann] { expect user.get("/ads").status() == 200 }
+    }
+  })
+}
+
+test "a new ADMIN_NAME makes the old admin an employer" with scenarios {
+  with_server(() => {
+    (thief, _) = (log_in("boss"), new_moderator("mo"))
+    start(["ADMIN_NAME=chief", "ADMIN_PASSWORD=chief password"])
+    expect log_in("chief").delete("/moderators/mo").status() == 204
+    expect thief.get("/ads").status() == 401
+
+    boss = log_in("boss")
+    expect boss.get("/moderation/ads").status() == 403
+    expect boss.put("/moderators/mo", "").status() == 403
+  })
+}
+
 test "a draft is saved once for each idempotency key, even across a crash" with scenarios {
   with_server(() => {
     ann = sign_up("ann").with_header("idempotency-key", "k")
