@@ -77,6 +77,62 @@ test "a new ADMIN_NAME makes the old admin an employer" with scenarios {
   })
 }
 
+table NameSetting | value: Str {
+  boss            | "boss"
+  chief           | "chief"
+  mo              | "mo"
+  unset           | ""
+}
+
+table PasswordSetting | value: Str {
+  first               | "boss password"
+  second              | "another password"
+  short               | "short"
+  unset               | ""
+}
+
+// After each start, a thief tries every password, and a token from each earlier admin.
+test "after any starts, only the last name and password that were accepted are the admin's" (
+  starts: [(NameSetting, PasswordSetting); 6],
+) with scenarios {
+  with_server(() => {
+    mo = new_moderator("mo")
+    var admin = (NameSetting.boss, PasswordSetting.first), session = log_in("boss")
+    var ended = List<TestClient>(), employers = List<(NameSetting, PasswordSetting)>()
+    for (name, password) in starts {
+      power_loss()
+      start(["ADMIN_NAME={name.value}", "ADMIN_PASSWORD={password.value}"])
+      is_accepted = name is :boss | :chief
+        and password is :first | :second
+        and employers.all(employer => employer.0 != name)
+      expect scenarios.program_is_running() == (is_accepted or (name, password) is (:unset, :unset))
+      if not is_accepted { start(["ADMIN_NAME=", "ADMIN_PASSWORD="]) }
+      if is_accepted and admin != (name, password) {
+        if admin.0 != name { employers.push(admin) }
+        ended.push(session)
+        admin = (name, password)
+        session = as_user(name.value).with_login(try_login(name.value, password.value))
+      }
+
+      expect mo.get("/moderation/ads").status() == 200
+      expect session.put("/moderators/mo", "").status() == 204
+      for stolen in ended { expect stolen.put("/moderators/mo", "").status() == 401 }
+      for user in [NameSetting.boss, :chief, :mo] {
+        for guess in [PasswordSetting.first, :second] {
+          login = try_login(user.value, guess.value)
+          if admin == (user, guess) {
+            expect login.int_at("role") == admin_role
+          } else if employers.has((user, guess)) {
+            expect login.int_at("role") == 0
+          } else {
+            expect login.status() == 401
+          }
+        }
+      }
+    }
+  })
+}
+
 test "a draft is saved once for each idempotency key, even across a crash" with scenarios {
   with_server(() => {
     ann = sign_up("ann").with_header("idempotency-key", "k")
