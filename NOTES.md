@@ -1,7 +1,8 @@
 # Notes
 
 ## Open questions
-None.
+- Should a start with only one of `ADMIN_NAME` and `ADMIN_PASSWORD` be refused? It is, since ignoring a
+  new password would leave a leaked one working. An empty setting counts as unset.
 
 ## Rules that must always hold
 1. An update never costs me more bytes than I said I could afford, headlines and opened ads included.
@@ -22,6 +23,8 @@ None.
 13. Only I can mark my ad as filled, and doing so changes none of its words and no other ad.
 14. Once my job is filled, it's never sent as new or opened, and no phone that has caught up since
     still holds it.
+15. Once I've replaced the admin or their password, the old password and its tokens can't moderate or
+    appoint anyone.
 
 ## Other rules
 - A deadline lasts to the end of that day in Nigeria. A job can't be published with, or corrected to,

@@ -11,7 +11,7 @@ It may take just headlines, and open only the ads that its owner chooses.
     ADMIN_NAME=boss ADMIN_PASSWORD='a long password' tmp/main
 
 It listens on `HOST` and `PORT` (127.0.0.1:8080), and keeps its data in the folder `DATA` (data/).
-The admin is a moderator who can appoint others. In another shell, with curl and jq:
+In another shell, with curl and jq:
 
     U=127.0.0.1:8080
     ann=$(curl -s $U/join --json '{"name":"ann","password":"her own password"}' | jq -r .token)
@@ -29,6 +29,22 @@ The admin is a moderator who can appoint others. In another shell, with curl and
 A restore from a backup brings back what the backup held, so an ad that was withdrawn later is live
 again, even a scam. Repeat the later withdrawals before you let phones in, closing the ads that were
 filled. Once an ad has been marked as filled, a build from before that status refuses the data.
+
+### The admin
+
+The admin is a moderator who can appoint others. After a start with both `ADMIN_NAME` and
+`ADMIN_PASSWORD`, that name is the only admin, with only that password.
+
+- A changed password ends that account's sessions.
+- Any other admin becomes an ordinary employer, and their sessions end. They keep their password, so
+  don't appoint that account as a moderator if it has leaked.
+- A start with the same settings, or neither, logs nobody out. The first start with both on older
+  data logs the admin out once.
+- If the name belongs to someone who isn't an admin, the password can't be used, or only one of the two
+  is set, the server says why, exits with 2, and changes no account.
+
+Moderators stay, and a thief may have appointed some, so check `GET /moderators` after a leak. A backup
+has the admin of its day, so start with both settings after a restore.
 
 ## Phones
 

@@ -1,7 +1,7 @@
 // Signing up and logging in. Anyone who signs up is an employer. Phones need no account.
 import error
 import server/http { Anyone, NoLimit, Request, Response, SignedIn, Staff }
-import server/members
+import server/members { Member, Members }
 import server/verbs { Verbs }
 import ./state { admin_role, database, moderator_role }
 
@@ -45,4 +45,14 @@ fn set_role(caller: Staff<Text>, request: Request, name: Str, role: Int) -> Resp
     members.set_role(edit tx, member.id, role, members.as_staff(caller), database)
     http.empty(204)
   })
+}
+
+// This goes a page at a time, since strangers may have made any number of accounts.
+pub fn members_with_role(all: Members, role: Int) -> List<Member> {
+  var found = List<Member>(), cursor = ""
+  loop {
+    page = all.list(after: cursor, limit: 1000)
+    found += page.items.filter(member => member.role == role)
+    cursor = page.next else return found
+  }
 }

@@ -7,7 +7,7 @@
 //   phone, whose copy of an ad is in holding.stet.
 // - state.stet has the stored data, and the rules that every change has to pass.
 // - accounts.stet, employers.stet, moderation.stet and phones.stet have the routes.
-// - expiry.stet withdraws ads at their deadlines.
+// - expiry.stet withdraws ads at their deadlines, and admin.stet sets the admin at each start.
 
 import cores
 import settings
@@ -18,13 +18,14 @@ import server/http
 import server/members
 import server/saved_state
 import ./accounts
+import ./admin
 import ./board { Board }
 import ./employers
 import ./expiry
 import ./listing { Listing }
 import ./moderation
 import ./phones
-import ./state { admin_role, database, moderator_role }
+import ./state { database, moderator_role }
 
 // Words reach phones only through these two routes, whose claims say that a moderator chose them.
 claim never uses Board.publish except [moderation.publish, Board.correct]
@@ -56,8 +57,9 @@ fn main() {
 
   // Check the settings first, since opening the data may upgrade it, and that can't be undone.
   http_config.validate(host)
+  named_admin = admin.from_settings()
   with saved_state.Store = database.open() {
-    members.add_admin_from_env("ADMIN_NAME", "ADMIN_PASSWORD", database, role: admin_role)
+    if named_admin is some(named) { admin.install(named) }
     cores.each(config.core_count(port), _ => {
       http.serve(
         host,

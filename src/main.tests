@@ -11,6 +11,7 @@ import server/two_worlds
 import ./job { Field, Job, Place }
 import ./phone { Heard, Phone, headline_of }
 import ./samples { march, sample_job }
+import ./state { admin_role }
 import ./views { AdPage }
 
 fn with_server(scenario: fn()) {
@@ -77,6 +78,15 @@ test "a new ADMIN_NAME makes the old admin an employer" with scenarios {
   })
 }
 
+// Returns false if the server refuses these settings.
+fn restart_as(name: Str, password: Str) -> Bool {
+  power_loss()
+  since = scenarios.checkpoint()
+  start(["ADMIN_NAME={name}", "ADMIN_PASSWORD={password}"])
+  expect scenarios.program_is_running() or since.exit_codes() == [2]
+  scenarios.program_is_running()
+}
+
 table NameSetting | value: Str {
   boss            | "boss"
   chief           | "chief"
@@ -97,20 +107,19 @@ test "after any starts, only the last name and password that were accepted are t
 ) with scenarios {
   with_server(() => {
     mo = new_moderator("mo")
-    var admin = (NameSetting.boss, PasswordSetting.first), session = log_in("boss")
+    var current = (NameSetting.boss, PasswordSetting.first), session = log_in("boss")
     var ended = List<TestClient>(), employers = List<(NameSetting, PasswordSetting)>()
     for (name, password) in starts {
-      power_loss()
-      start(["ADMIN_NAME={name.value}", "ADMIN_PASSWORD={password.value}"])
       is_accepted = name is :boss | :chief
         and password is :first | :second
         and employers.all(employer => employer.0 != name)
-      expect scenarios.program_is_running() == (is_accepted or (name, password) is (:unset, :unset))
-      if not is_accepted { start(["ADMIN_NAME=", "ADMIN_PASSWORD="]) }
-      if is_accepted and admin != (name, password) {
-        if admin.0 != name { employers.push(admin) }
+      expect restart_as(name.value, password.value)
+        == (is_accepted or (name, password) is (:unset, :unset))
+      if not is_accepted { expect restart_as("", "") }
+      if is_accepted and current != (name, password) {
+        if current.0 != name { employers.push(current) }
         ended.push(session)
-        admin = (name, password)
+        current = (name, password)
         session = as_user(name.value).with_login(try_login(name.value, password.value))
       }
 
@@ -120,7 +129,7 @@ test "after any starts, only the last name and password that were accepted are t
       for user in [NameSetting.boss, :chief, :mo] {
         for guess in [PasswordSetting.first, :second] {
           login = try_login(user.value, guess.value)
-          if admin == (user, guess) {
+          if current == (user, guess) {
             expect login.int_at("role") == admin_role
           } else if employers.has((user, guess)) {
             expect login.int_at("role") == 0
@@ -130,6 +139,74 @@ test "after any starts, only the last name and password that were accepted are t
         }
       }
     }
+  })
+}
+
+test "a start that's refused says why, and changes no account" with scenarios {
+  with_server(() => {
+    start(["ADMIN_NAME=chief", "ADMIN_PASSWORD=chief password"])
+    (chief, ann) = (log_in("chief"), sign_up("ann"))
+    for (name, password, reason) in [
+      ("ann", "chief password", "ADMIN_NAME: it belongs to someone who isn't an admin"),
+      ("ANN", "ann password", "ADMIN_NAME: it belongs to someone who isn't an admin"),
+      ("boss", "boss password", "ADMIN_NAME: it belongs to someone who isn't an admin"),
+      ("a/b", "chief password", "ADMIN_NAME"),
+      ("chief", "short", "ADMIN_PASSWORD: it has to be 8 to"),
+      ("fresh", "password", "ADMIN_PASSWORD: it's one of the most common"),
+      ("chief", "", "ADMIN_PASSWORD: set it too"),
+      ("", "another password", "ADMIN_NAME: set it too"),
+    ] {
+      since = scenarios.checkpoint()
+      expect not restart_as(name, password) and since.was_logged(reason)
+    }
+
+    expect restart_as("", "")
+    expect chief.get("/moderation/ads").status() == 200 and ann.get("/ads").status() == 200
+    expect try_login("chief", "chief password").int_at("role") == admin_role
+    expect try_login("ann", "ann password").int_at("role") == 0
+    expect sign_up("fresh").get("/moderation/ads").status() == 403
+  })
+}
+
+// What a start did to the data in earlier builds.
+fn add_another_admin() {
+  with saved_state.Store = database.open() {
+    members.add_admin_from_env("ADMIN_NAME", "ADMIN_PASSWORD", database, role: admin_role)
+  }
+}
+
+fn either_build() -> u8 {
+  if Env.get("OLD") != "1" { return main() }
+  add_another_admin() catch _ { return 1 }
+  0
+}
+
+test "on older data with two admins, a start leaves only the one that it names" with scenarios {
+  scenarios.run(either_build, autostart: false, () => {
+    for name in ["boss", "chief"] {
+      start(["OLD=1", "ADMIN_NAME={name}", "ADMIN_PASSWORD={name} password"])
+    }
+
+    start(["OLD=", "ADMIN_NAME=", "ADMIN_PASSWORD="])
+    boss = log_in("boss")
+    expect boss.get("/moderation/ads").status() == 200
+
+    password = each("chief password", "another password")
+    start(["ADMIN_NAME=chief", "ADMIN_PASSWORD={password}"])
+    expect boss.get("/ads").status() == 401
+    expect try_login("boss", "boss password").int_at("role") == 0
+    expect try_login("chief", password).int_at("role") == admin_role
+  })
+}
+
+test "whatever fails while the admin is replaced, there's just one" with scenarios {
+  with_server(() => {
+    boss = log_in("boss")
+    simulate(() => start(["ADMIN_NAME=chief", "ADMIN_PASSWORD=chief password"]))
+    has_started = scenarios.program_is_running()
+    expect restart_as("", "")
+    statuses = (boss.get("/moderation/ads").status(), try_login("chief", "chief password").status())
+    expect statuses == (401, 200) or (statuses == (200, 401) and not has_started)
   })
 }
 

@@ -55,9 +55,14 @@ pub fn Ad.number(self) -> Version {
   number
 }
 
+// Whom the settings last named. server/members keeps its own hashes private, so this one tells a
+// later start whether the password has changed.
+pub data Admin { id: Text, password_hash: Text }
+
 pub type State {
   pub ads: store.Table<Text, Ad, store.InMemory, AdIndexes> = store.Table(),
   pub board: Board = Board(),
+  pub admin: Admin? = none,
 }
 
 pub State is store.Tables
@@ -70,7 +75,7 @@ pub State is saved_state.Stored {
   keeps_members = true
 
   fn rules(before: State, after: State, edit tx: Tx) {
-    State { ads, board } = after  // A new table won't compile until it's listed here.
+    State { ads, board, admin: _ } = after  // A new table won't compile until it's listed here.
     is_moderator = tx.role >= moderator_role
 
     only_own_drafts = ads.all_changes(before.ads, (_, was, now) => {
