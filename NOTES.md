@@ -50,4 +50,5 @@
   title, company or `apply` needs. One that was saved without any may stay as it is while the rest of
   its ad is edited, published or withdrawn.
 - Anyone may sign up as an employer, and may have 200 drafts waiting. Accounts can't be deleted.
+- Moderators' names are sorted by their bytes, so `Zed` comes before `amy`.
 - Published ads are kept for good, so a marker never gets too old.

@@ -151,6 +151,7 @@ header is done once. Lists take `limit`, and `from` for the `next` of the page b
 | | `POST /moderation/ads/:id/withdraw` | Takes a `reason` of `scam` or `closed`. |
 | | `DELETE /moderation/ads/:id` | Rejects a draft. |
 | Admin | `PUT /moderators/:name`, `DELETE /moderators/:name` | Appoints or dismisses a moderator. |
+| | `GET /moderators` | Gives `{"moderators": [name]}` in ascending order, without the admin. |
 
 A phone that holds a filled ad gets its number under `withdrawn`. For moderators it works like a
 closed one, so it can't be corrected, but can still be flagged as a scam.

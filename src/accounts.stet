@@ -1,12 +1,15 @@
 // Signing up and logging in. Anyone who signs up is an employer. Phones need no account.
 import error
+import json { Json }
 import server/http { Anyone, NoLimit, Request, Response, SignedIn, Staff }
 import server/members { Member, Members }
+import server/saved_state
 import server/verbs { Verbs }
 import ./state { admin_role, database, moderator_role }
 
 pub fn add_routes(edit router: http.Router<Text>) {
   router.write("POST /logout", log_out)
+  router.read("GET /moderators", list_moderators)
   router.write("PUT /moderators/:name", appoint)
   router.write("DELETE /moderators/:name", dismiss)
 
@@ -30,6 +33,19 @@ fn log_out(caller: SignedIn<Text>, request: Request) -> Response {
   members.log_out(request, caller, database)
 }
 
+fn check_admin(caller: Staff<Text>) {
+  if caller.role < admin_role { fail error.forbidden(code: "admins_only") }
+}
+
+data Moderators is Json { moderators: List<Text> }
+
+fn list_moderators(caller: Staff<Text>, request: Request) -> Moderators {
+  check_admin(caller)
+  saved_state.read(request, database.members(), all => {
+    Moderators { moderators: members_with_role(all, moderator_role).map(it => it.name).sorted() }
+  })
+}
+
 fn appoint(caller: Staff<Text>, request: Request, name: Str) -> Response {
   set_role(caller, request, name, moderator_role)
 }
@@ -39,7 +55,7 @@ fn dismiss(caller: Staff<Text>, request: Request, name: Str) -> Response {
 }
 
 fn set_role(caller: Staff<Text>, request: Request, name: Str, role: Int) -> Response {
-  if caller.role < admin_role { fail error.forbidden(code: "admins_only") }
+  check_admin(caller)
   database.write(request, caller, (_, tx) => {
     member = error.found(tx.members.any_by_name(name))
     members.set_role(edit tx, member.id, role, members.as_staff(caller), database)

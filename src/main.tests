@@ -45,6 +45,22 @@ test "only an admin appoints and dismisses moderators" with scenarios {
   })
 }
 
+test "only the admin lists the other moderators, in order of name" with scenarios {
+  with_server(() => {
+    boss = log_in("boss")
+    expect boss.get("/moderators").body == `{"moderators":[]}`
+
+    (mo, _, _) = (new_moderator("mo"), new_moderator("zed"), new_moderator("bo"))
+    for other in [mo, sign_up("ann")] { expect other.get("/moderators").status() == 403 }
+    expect anonymous().get("/moderators").status() == 401
+    expect boss.get("/moderators").body == `{"moderators":["bo","mo","zed"]}`
+
+    expect boss.delete("/moderators/bo").status() == 204
+    expect restart_as("chief", "chief password")
+    expect log_in("chief").get("/moderators").body == `{"moderators":["mo","zed"]}`
+  })
+}
+
 fn try_login(name: Str, password: Str) -> Reply {
   anonymous().post("/login", json.object().put("name", name).put("password", password).finish())
 }
@@ -58,6 +74,7 @@ test "a new ADMIN_PASSWORD ends the old one and its sessions, and nobody else's"
     expect thief.get("/moderation/ads").status() == 401
 
     boss = as_user("boss").with_login(try_login("boss", "another password"))
+    expect boss.get("/moderators").body == `{"moderators":["mo"]}`
     for (name, password) in [("boss", "another password"), ("", ""), ("BOSS", "another password")] {
       start(["ADMIN_NAME={name}", "ADMIN_PASSWORD={password}"])
       for user in [boss, mo, ann] { expect user.get("/ads").status() == 200 }
