@@ -519,6 +519,31 @@ test "a moderator corrects a draft or a live ad, but not to a deadline that has 
   })
 }
 
+test "a stale copy of a live ad doesn't undo another moderator's correction" with scenarios {
+  with_server(() => {
+    (boss, mo) = (log_in("boss"), new_moderator("mo"))
+    path = publish(boss, sign_up("ann"))
+    first = mo.patch("{path}?revision=2", `{"apply":"0805 111 1111"}`)
+
+    stale = json.encode(sample_job("Van driver"))
+    expect boss.patch(path, stale).status() == 400
+    for revision in [1, 2, 4] {
+      expect boss.patch("{path}?revision={revision}", stale).status() == 409
+    }
+
+    expect first.int_at("revision") == 3 and boss.get(path).body == first.body
+    var phone = Phone {}
+    expect not phone.ask("bytes=2000").contains("revision")
+    _ = phone.visit()
+    expect phone.ads.values() == [Job { ..sample_job(), apply: "0805 111 1111" }]
+
+    second = boss.patch("{path}?revision=3", `{"title":"Van driver"}`)
+    expect second.int_at("revision") == 4
+    expect second.json_at("job")
+      == json.encode(Job { ..sample_job("Van driver"), apply: "0805 111 1111" })
+  })
+}
+
 test "an ad that has moved is still found by the number that an offline phone has" with scenarios {
   with_server(() => {
     boss = log_in("boss")
