@@ -12,7 +12,7 @@ import ./job { Field, Job, Place }
 import ./phone { Heard, Phone, headline_of }
 import ./samples { march, sample_job }
 import ./state { admin_role }
-import ./views { AdPage }
+import ./views { AdPage, AdView }
 
 fn with_server(scenario: fn()) {
   scenarios.run(main, settings: ["ADMIN_NAME=boss", "ADMIN_PASSWORD=boss password"], scenario)
@@ -541,6 +541,68 @@ test "a stale copy of a live ad doesn't undo another moderator's correction" wit
     expect second.int_at("revision") == 4
     expect second.json_at("job")
       == json.encode(Job { ..sample_job("Van driver"), apply: "0805 111 1111" })
+  })
+}
+
+type CopyStep = reads | rewords | moves | extends | saves_unchanged
+
+// Each of two moderators keeps a copy of the ad, and saves all of it, with any revision that it
+// has.
+test "a correction is accepted just when no other was since its moderator read the ad" (
+  steps: [(Bool, CopyStep); 10],
+) with scenarios {
+  with_server(() => {
+    moderators = [log_in("boss"), new_moderator("mo")]
+    path = publish(moderators[0], sign_up("ann"))
+    var latest = json.decode<AdView>(moderators[0].get(path).body)
+    var copies = [latest, latest], is_stale = [false, false]
+    for turn, (is_first, step) in steps {
+      who = if is_first { 0 } else { 1 }
+      var job = copy copies[who].job
+      match step {
+        :reads => {
+          copies[who] = latest
+          is_stale[who] = false
+          continue
+        }
+        :rewords => job.title = "Cook {turn % 2}"
+        :moves => job.place = Place.all[turn % 2]
+        :extends => job.deadline = march(20 + turn % 2)
+        :saves_unchanged => {}
+      }
+
+      query = copies[who].revision.map(revision => "?revision={revision}") else ""
+      reply = moderators[who].patch(path + query, json.encode(job))
+      expect reply.status() == if is_stale[who] { 409 } else { 200 }
+      if not is_stale[who] {
+        latest = json.decode<AdView>(reply.body)
+        expect latest.job == job and latest.revision == copies[who].revision.map(it => it + 1)
+        copies[who] = latest
+        is_stale[1 - who] = true
+      }
+
+      var phone = Phone {}
+      _ = phone.visit()
+      expect json.decode<AdView>(moderators[who].get(path).body) == latest
+      expect phone.ads.values() == [latest.job]
+    }
+  })
+}
+
+test "when two corrections of one revision race, only one of them happens" with scenarios {
+  with_server(() => {
+    (boss, mo) = (log_in("boss"), new_moderator("mo"))
+    path = publish(boss, sign_up("ann"))
+    (moved, reworded) = simulate(
+      only: [],
+      () => tasks.all(
+        () => mo.patch("{path}?revision=2", `{"place":"kano"}`).status(),
+        () => boss.patch("{path}?revision=2", `{"title":"Cook"}`).status(),
+      ),
+    )
+    ad = boss.get(path)
+    outcome = (moved, reworded, ad.text_at("job.place"), ad.text_at("job.title"))
+    expect outcome is (200, 409, "kano", "Driver") | (409, 200, "lagos", "Cook")
   })
 }
 
