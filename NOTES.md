@@ -25,6 +25,7 @@
     still holds it.
 15. Once I've replaced the admin or their password, the old password and its tokens can't moderate or
     appoint anyone.
+16. My correction is only ever applied to the revision that I read.
 
 ## Other rules
 - A deadline lasts to the end of that day in Nigeria. A job can't be published with, or corrected to,
@@ -32,6 +33,7 @@
 - Between a deadline and the saving of that withdrawal, no phone gets new or opened ads, and every
   update says `more`. That's usually a moment, but lasts as long as the disk can't be written.
 - Correcting an ad's place or field withdraws it, and sends it as new under another number.
+- An ad that's no longer live still shows its last `revision`. Correcting it gets 409, with or without one.
 - A withdrawn ad can still be marked as a scam. So can a filled one, which then no longer shows that
   it was filled.
 - A scam can't be marked as filled, by rule 5. That gets 409, even if it was filled before it was flagged.

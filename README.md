@@ -147,11 +147,15 @@ header is done once. Lists take `limit`, and `from` for the `next` of the page b
 | Moderator | `GET /moderation/ads` | The drafts, or with `?stage=published` the rest. |
 | | `GET /moderation/ads/:id`, `GET /moderation/listings/:number` | One ad, by its id or by any number that phones have had as its id. It's shown as it is now. |
 | | `POST /moderation/ads/:id/publish` | Takes the `revision` that they read, and gets 409 if there's a later one. |
-| | `PATCH /moderation/ads/:id` | Corrects a live ad. To correct a draft, add `?revision=` with the one that they read, which gets 409 if there's a later one. |
+| | `PATCH /moderation/ads/:id` | Corrects a draft or a live ad. It needs `?revision=` with the one that they read, and gets 400 without it, or 409 with any but the present one. |
 | | `POST /moderation/ads/:id/withdraw` | Takes a `reason` of `scam` or `closed`. |
 | | `DELETE /moderation/ads/:id` | Rejects a draft. |
 | Admin | `PUT /moderators/:name`, `DELETE /moderators/:name` | Appoints or dismisses a moderator. |
 | | `GET /moderators` | Gives `{"moderators": [name]}` in ascending order, without the admin. |
+
+An ad's `revision` starts at 1. Each edit adds 1, as do publishing and each accepted correction, even one
+that moves the ad or changes nothing. Ads that were published before they had revisions start at 1.
+Withdrawing and filling need no revision, and phones never see one.
 
 A phone that holds a filled ad gets its number under `withdrawn`. For moderators it works like a
 closed one, so it can't be corrected, but can still be flagged as a scam.

@@ -96,13 +96,13 @@ fn Board.live_listing(self, number: Version) -> Listing {
 }
 
 // Returns the new listing's number.
-pub fn Board.publish(edit self, job: Job, replaces: Version? = none) -> Version {
+pub fn Board.publish(edit self, job: Job, revision: Int = 1, replaces: Version? = none) -> Version {
   claim @continues(old self)
   claim @keeps_words(old self, but: result) and @shows(result, job)
-  claim (old @listings).row(result) is none
+  claim (old @listings).row(result) is none and @listings.row(result)?.revision == revision
 
   number = @next_version()
-  @listings.insert(number, Listing { job, replaces })
+  @listings.insert(number, Listing { job, replaces, revision })
   number
 }
 
@@ -111,15 +111,18 @@ pub fn Board.publish(edit self, job: Job, replaces: Version? = none) -> Version 
 pub fn Board.correct(edit self, number: Version, job: Job) -> Version {
   claim @continues(old self)
   claim @keeps_words(old self, but: result) and @shows(result, job)
+  claim (old @listings).row(number) is some(was)
+    and @listings.row(result) is some(now)
+    and now.revision == was.revision + 1
 
   var listing = @live_listing(number)
-  if listing.job == job { return number }
+  listing.revision += 1
   if not has_same_topic(listing.job, job) {
     @withdraw(number, :relisted)
-    return @publish(job, replaces: number)
+    return @publish(job, listing.revision, replaces: number)
   }
 
-  listing.correct(job, @next_version())
+  if listing.job != job { listing.correct(job, @next_version()) }
   @listings.put(number, listing)
   number
 }

@@ -10,7 +10,8 @@ test "a correction records which parts changed" {
 
   job = Job { ..sample_job("Rider"), deadline: march(25) }
   _ = board.correct(number, job)
-  expect board.listing(number) == Listing { job, deadline_corrected: 2, wording_corrected: 3 }
+  expect board.listing(number)
+    == Listing { job, deadline_corrected: 2, wording_corrected: 3, revision: 4 }
 }
 
 test "an ad that moves is listed again, and a scam flag reaches both listings" {

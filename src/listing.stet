@@ -20,6 +20,7 @@ pub data Listing {
   deadline_corrected: Version = 0,
   wording_corrected: Version = 0,
   replaces: Version? = none,  // the same ad's previous listing
+  revision: Int = 1,          // It goes on from the draft's, and is only for moderators to name.
 }
 
 pub fn has_same_topic(a: Job, b: Job) -> Bool { a.place == b.place and a.field == b.field }

@@ -281,6 +281,11 @@ fn publish(moderator: TestClient, employer: TestClient, job: Job = sample_job())
   path
 }
 
+// Reads the ad, and corrects that revision.
+fn correct(moderator: TestClient, path: Str, changes: Str) -> Reply {
+  moderator.patch("{path}?revision={moderator.get(path).int_at("revision")}", changes)
+}
+
 test "a title, company or apply with no letter or digit is refused by name, whoever writes it"
     with scenarios {
   with_server(() => {
@@ -296,14 +301,14 @@ test "a title, company or apply with no letter or digit is refused by name, whoe
         ann.post("/ads", json.encode(job)),
         ann.patch("/ads/{id}", change),
         boss.patch("/moderation/ads/{id}?revision=1", change),
-        boss.patch(live, change),
+        correct(boss, live, change),
       ] {
         expect reply.status() == 400 and reply.text_at("field") == field
       }
     }
 
     ads = json.decode<AdPage>(ann.get("/ads").body).ads
-    expect ads.map(ad => (ad.revision, ad.job)) == [(none, sample_job()), (some(1), sample_job())]
+    expect ads.map(ad => (ad.revision, ad.job)) == [(2, sample_job()), (1, sample_job())]
   })
 }
 
@@ -511,10 +516,10 @@ test "a moderator corrects a draft or a live ad, but not to a deadline that has 
       == 2
 
     path = publish(boss, ann)
-    expect boss.patch("{path}?revision=1", `{"title":"Cook"}`).contains("not_a_draft")
-    expect boss.patch(path, `{"title":"Cook"}`).int_at("number") == 1
-    expect boss.patch(path, `{"deadline":"2027-02-28"}`).contains("deadline_passed")
-    expect boss.patch(path, `{"place":"kano"}`).int_at("number") == 4
+    expect boss.patch("{path}?revision=1", `{"title":"Cook"}`).contains("revised")
+    expect correct(boss, path, `{"title":"Cook"}`).int_at("number") == 1
+    expect correct(boss, path, `{"deadline":"2027-02-28"}`).contains("deadline_passed")
+    expect correct(boss, path, `{"place":"kano"}`).int_at("number") == 4
     expect boss.get(path).json_at("job") == json.encode(Job { ..sample_job("Cook"), place: :kano })
   })
 }
@@ -544,10 +549,39 @@ test "a stale copy of a live ad doesn't undo another moderator's correction" wit
   })
 }
 
+test "an ad's revision goes on through publishing, a move and a crash" with scenarios {
+  with_server(() => {
+    (ann, mo) = (sign_up("ann"), new_moderator("mo"))
+    path = publish(mo, ann)
+    expect mo.get(path).int_at("revision") == 2 and ann.get(own(path)).int_at("revision") == 2
+    moved = mo.patch("{path}?revision=2", `{"place":"kano"}`)
+    expect moved.int_at("number") == 3 and moved.int_at("revision") == 3
+
+    kill()
+    start([])
+    extension = `{"deadline":"2035-07-31"}`
+    expect mo.patch("{path}?revision=2", extension).status() == 409
+    expect mo.patch("{path}?revision=3", extension).status() == 200
+    expect mo.post("{path}/withdraw", `{"reason":"closed"}`).int_at("revision") == 4
+    expect mo.patch("{path}?revision=4", extension).status() == 409
+  })
+}
+
+test "a correction that changes nothing takes a revision, and costs phones nothing" with scenarios {
+  with_server(() => {
+    boss = log_in("boss")
+    path = publish(boss, sign_up("ann"))
+    var phone = Phone {}
+    _ = phone.visit()
+    quiet = phone.ask("bytes=2000").body
+    expect correct(boss, path, `{}`).int_at("revision") == 3
+    expect phone.ask("bytes=2000").body == quiet
+  })
+}
+
 type CopyStep = reads | rewords | moves | extends | saves_unchanged
 
-// Each of two moderators keeps a copy of the ad, and saves all of it, with any revision that it
-// has.
+// Each of two moderators keeps a copy of the ad, and saves all of it.
 test "a correction is accepted just when no other was since its moderator read the ad" (
   steps: [(Bool, CopyStep); 10],
 ) with scenarios {
@@ -571,12 +605,11 @@ test "a correction is accepted just when no other was since its moderator read t
         :saves_unchanged => {}
       }
 
-      query = copies[who].revision.map(revision => "?revision={revision}") else ""
-      reply = moderators[who].patch(path + query, json.encode(job))
+      reply = moderators[who].patch("{path}?revision={copies[who].revision}", json.encode(job))
       expect reply.status() == if is_stale[who] { 409 } else { 200 }
       if not is_stale[who] {
         latest = json.decode<AdView>(reply.body)
-        expect latest.job == job and latest.revision == copies[who].revision.map(it => it + 1)
+        expect latest.job == job and latest.revision == copies[who].revision + 1
         copies[who] = latest
         is_stale[1 - who] = true
       }
@@ -609,7 +642,7 @@ test "when two corrections of one revision race, only one of them happens" with 
 test "an ad that has moved is still found by the number that an offline phone has" with scenarios {
   with_server(() => {
     boss = log_in("boss")
-    moved = boss.patch(publish(boss, sign_up("ann")), `{"place":"kano"}`)
+    moved = correct(boss, publish(boss, sign_up("ann")), `{"place":"kano"}`)
     found = boss.get("/moderation/listings/1")
     expect found.status() == 200 and found.body == moved.body
   })
@@ -617,12 +650,19 @@ test "an ad that has moved is still found by the number that an offline phone ha
 
 type AdStep = reword | move | change_field | close | flag_as_scam
 
-fn moderate(moderator: TestClient, path: Str, step: AdStep, turn: Size) -> Reply {
+fn moderate(
+  moderator: TestClient,
+  path: Str,
+  step: AdStep,
+  turn: Size,
+  revision: Int = 2,
+) -> Reply {
+  as_read = "{path}?revision={revision}"
   match step {
-    :reword => moderator.patch(path, json.object().put("title", "Cook {turn}").finish())
-    :move => moderator.patch(path, json.object().put("place", Place.all[turn].name).finish())
+    :reword => moderator.patch(as_read, json.object().put("title", "Cook {turn}").finish())
+    :move => moderator.patch(as_read, json.object().put("place", Place.all[turn].name).finish())
     :change_field =>
-      moderator.patch(path, json.object().put("field", Field.all[turn].name).finish())
+      moderator.patch(as_read, json.object().put("field", Field.all[turn].name).finish())
     :close => moderator.post("{path}/withdraw", `{"reason":"closed"}`)
     :flag_as_scam => moderator.post("{path}/withdraw", `{"reason":"scam"}`)
   }
@@ -638,7 +678,7 @@ test "each number that a phone was ever sent leads to its ad, and no other numbe
     _ = phone.visit()
     for turn, (is_first, step) in steps {
       ad = if is_first { 0 } else { 1 }
-      _ = moderate(boss, paths[ad], step, turn)
+      _ = moderate(boss, paths[ad], step, turn, boss.get(paths[ad]).int_at("revision"))
       _ = phone.visit()
       for number, _ in phone.ads { _ = sent.get_or_insert(number, ad) }
     }
@@ -669,6 +709,7 @@ test "a withdrawal is final, though it may turn out to be for a scam" with scena
           .text_at("status")
         == status
       expect boss.patch(path, `{"title":"Cook"}`).status() == 409
+      expect correct(boss, path, `{"title":"Cook"}`).status() == 409
       expect boss.post("{path}/publish", `{"revision":1}`).status() == 409
       expect boss.delete(path).status() == 409
     }
@@ -834,7 +875,7 @@ test "a scam that had moved is named by the number that the phone was sent" with
     path = publish(boss, sign_up("ann"))
     var phone = Phone {}
     _ = phone.visit(in_lagos)
-    expect boss.patch(path, `{"place":"kano"}`).status() == 200
+    expect correct(boss, path, `{"place":"kano"}`).status() == 200
     expect phone.visit(in_lagos).withdrawn == [1]
 
     flag(boss, path)
@@ -926,7 +967,7 @@ test "an ad is withdrawn when its deadline ends in Nigeria, unless that was exte
     (ann, boss) = (sign_up("ann"), log_in("boss"))
     ending = publish(boss, ann, Job { ..sample_job("Ending"), deadline: march(1) })
     extended = publish(boss, ann, Job { ..sample_job("Extended"), deadline: march(1) })
-    expect boss.patch(extended, `{"deadline":"9999-12-31"}`).status() == 200
+    expect correct(boss, extended, `{"deadline":"9999-12-31"}`).status() == 200
 
     var phone = Phone {}
     move_clock(13h + 59m)  // It was just after 10:00 in Lagos.
@@ -1043,9 +1084,9 @@ test "a corrected headline is sent even if only the way to apply has changed, an
     _ = phone.visit(briefly)
     _ = phone.visit(opening([1]))
 
-    _ = boss.patch(path, `{"deadline":"2035-07-31"}`)
+    _ = correct(boss, path, `{"deadline":"2035-07-31"}`)
     expect phone.fetch(briefly) == `"deadlines":[[1,"2035-07-31"]]`
-    _ = boss.patch(path, `{"apply":"0805 111 1111"}`)
+    _ = correct(boss, path, `{"apply":"0805 111 1111"}`)
     corrected = `"corrected":[` + night_headline(1, "2035-07-31") + "]"
     expect phone.preview(briefly) == corrected
     expect phone.preview(opening([1]))
@@ -1141,7 +1182,7 @@ test "an ad that's withdrawn or was never held isn't opened" with scenarios {
 
     flag(boss, paths[0])
     _ = moderate(boss, paths[1], :close, 0)
-    expect boss.patch(paths[2], `{"place":"kano"}`).int_at("number") == 8
+    expect correct(boss, paths[2], `{"place":"kano"}`).int_at("number") == 8
     expect phone.fetch(opening([1, 2, 3, 4, 8]))
       == `"scams":[1],"withdrawn":[2,3],` + night_opened(4)
 
@@ -1332,7 +1373,7 @@ test "an ad that has moved is filled under its present number" with scenarios {
     path = publish(boss, ann, night_job())
     var first = Phone {}, second = Phone {}
     _ = first.visit(in_lagos)
-    expect boss.patch(path, `{"place":"kano"}`).int_at("number") == 3
+    expect correct(boss, path, `{"place":"kano"}`).int_at("number") == 3
     expect second.visit(in_kano).written == [3]
 
     filled = fill(ann, path)
@@ -1365,6 +1406,7 @@ test "a filled ad stays as it is through a crash, a repeat, edits and being clos
     expect ann.patch(own(path), `{"title":"Cook"}`).status() == 409
     expect ann.delete(own(path)).status() == 409
     expect boss.patch(path, `{"title":"Cook"}`).status() == 409
+    expect correct(boss, path, `{"title":"Cook"}`).status() == 409
     expect boss.get(path).body == filled.body
     expect phone.fetch(in_lagos) == "" and phone.marker == caught_up
   })
@@ -1377,7 +1419,10 @@ test "saying that a job is filled neither hides a scam nor costs a phone its war
     path = publish(boss, ann, night_job())
     var phone = Phone {}
     _ = phone.visit(in_lagos)
-    if each(false, true) { expect boss.patch(path, `{"place":"kano"}`).status() == 200 }
+    if each(false, true) {
+      expect correct(boss, path, `{"place":"kano"}`).status() == 200
+    }
+
     if each(false, true) { expect fill(ann, path).status() == 200 }
     if each(false, true) { _ = phone.visit(in_lagos) }
 
@@ -1451,7 +1496,7 @@ test "whatever fails while moderators work, a phone ends up with what they were 
     (withdrawal, correction, publication, update) = simulate(
       () => tasks.all(
         () => boss.post("{scam}/withdraw", `{"reason":"scam"}`),
-        () => boss.patch(moved, `{"place":"kano"}`),
+        () => boss.patch("{moved}?revision=2", `{"place":"kano"}`),
         () => boss.post("{added}/publish", `{"revision":1}`),
         () => phone.ask("bytes=300"),
       )
@@ -1478,7 +1523,8 @@ fn set_up_customer(name: Str) -> Customer {
     "/moderation/ads/{draft(owner, sample_job("{name}'s draft"))}?revision=1",
     `{"field":"other"}`,
   )
-  _ = boss.patch(
+  _ = correct(
+    boss,
     publish(boss, owner),
     json.encode(Job { ..sample_job("Public ad"), details: "No fees" }),
   )

@@ -53,22 +53,23 @@ fn ad_to_moderate(state: State, tx: Tx, id: Str) -> Ad {
   error.found(state.ads.get(id))
 }
 
-// A moderator acts on a draft only as they last read it, since its employer may edit it at any
-// time.
-fn draft_as_read(ad: Ad, revision: Int) -> Draft {
-  draft = ad.draft()
-  if draft.revision != revision {
-    fail error.conflict("The draft has changed. Read it again.", code: "revised")
+// A moderator acts on an ad's words only as they last read them, since its employer or another
+// moderator may have changed them.
+fn check_revision(present: Int, named: Int?) {
+  if named is none {
+    fail error.bad_request("Say which revision you read.", code: "revision_needed")
   }
 
-  draft
+  if named != present {
+    fail error.conflict("The ad has changed. Read it again.", code: "revised")
+  }
 }
 
 data Approval is Json { revision: Int }
 
 fn publish(caller: Staff<Text>, request: Request, id: Str, approval: Approval) -> Response {
   // What's published is this draft, at the revision that the moderator read.
-  claim before Board.publish(_, job, _) {
+  claim before Board.publish(_, job, _, _) {
     any ad_to_moderate(state, _, _) returned _ {
       state.ads.row(id)?.stage == :draft(Draft { job, revision: approval.revision })
     }
@@ -76,9 +77,10 @@ fn publish(caller: Staff<Text>, request: Request, id: Str, approval: Approval) -
 
   database.write(request, caller, (state, tx) => {
     var ad = ad_to_moderate(state, tx, id)
-    draft = draft_as_read(ad, approval.revision)
+    draft = ad.draft()
+    check_revision(draft.revision, approval.revision)
     check_open(draft.job, tx.now)
-    ad.stage = :published(state.board.publish(draft.job))
+    ad.stage = :published(state.board.publish(draft.job, draft.revision + 1))
     state.ads.put(id, ad)
     http.json_of(200, view(state, id, ad))
   })
@@ -98,7 +100,7 @@ fn reject(caller: Staff<Text>, request: Request, id: Str) -> Response {
   })
 }
 
-// A draft's correction names the revision that it's for. A live ad has none.
+// A correction names the revision that it's for.
 data Basis is http.Query { revision: Int? }
 
 fn correct(
@@ -119,30 +121,34 @@ fn correct(
       }
   }
 
-  // A live ad's new words are its approved ones, with the moderator's own changes.
+  // So are a live ad's.
   claim before Board.correct(board, number, job) {
-    any Patch<Job>.applied_to(changes, approved) returned made {
-      identical(changes, patch) and board.listings.row(number)?.job == approved and made == job
-    }
+    board.listings.row(number) is some(earlier)
+      and basis.revision == earlier.revision
+      and (any ad_to_moderate(state, _, _) returned _ {
+        state.ads.row(id)?.stage == :published(number)
+      })
+      and any Patch<Job>.applied_to(changes, seen) returned made {
+        identical(changes, patch) and seen == earlier.job and made == job
+      }
   }
 
   database.write(request, caller, (state, tx) => {
     var ad = ad_to_moderate(state, tx, id)
-    ad.stage = match (ad.stage, basis.revision) {
-      (_, some(revision)) => {
-        draft = draft_as_read(ad, revision)
+    ad.stage = match ad.stage {
+      :draft(draft) => {
+        check_revision(draft.revision, basis.revision)
         job = patch.applied_to(draft.job)
         job.check_readable(draft.job)
         :draft(draft.revised(job))
       }
-      (:draft(_), none) =>
-        fail error.bad_request("Say which revision you read.", code: "revision_needed")
-      (:published(number), none) => {
+      :published(number) => {
         listing = state.board.listing(number)
         if listing.status is not :live {
           fail error.conflict("It's been withdrawn.", code: "withdrawn")
         }
 
+        check_revision(listing.revision, basis.revision)
         job = patch.applied_to(listing.job)
         job.check_readable(listing.job)
         check_open(job, tx.now)

@@ -90,6 +90,24 @@ pub State is saved_state.Stored {
     kept_in_order = tx.keeps_rule("a revision stands for the words that are published", in_order)
     proved require kept_in_order
 
+    never_reused = ads.all_changes(before.ads, (_, was, now) => {
+      if was?.stage == now?.stage { return true }
+      earlier = revision_of(was, before.board) else return true
+      later = revision_of(now, board) else return true
+      later > earlier
+    })
+      and board.listings.all_changes(before.board.listings, (_, was, now) => {
+        (some(earlier), some(later)) = (was, now) else return true
+        later.revision > earlier.revision
+          or (later.revision == earlier.revision and later.job == earlier.job)
+      })
+
+    kept_never_reused = tx.keeps_rule(
+      "an ad that's published, corrected or moved takes a later revision",
+      never_reused,
+    )
+    proved require kept_never_reused
+
     // A withdrawn listing can't become live, but nor may its ad move on to a fresh one.
     only_live_move = ads.all_changes(before.ads, (_, was, now) => match (was?.stage, now?.stage) {
       (some(:published(first)), some(:published(second))) if first != second =>
@@ -186,6 +204,13 @@ fn job_of(ad: Ad?, board: Board) -> Job? {
   match try ad?.stage {
     :draft(draft) => draft.job
     :published(number) => board.listings.get(number)?.job
+  }
+}
+
+fn revision_of(ad: Ad?, board: Board) -> Int? {
+  match try ad?.stage {
+    :draft(draft) => draft.revision
+    :published(number) => board.listings.get(number)?.revision
   }
 }
 

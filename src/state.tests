@@ -22,8 +22,9 @@ fn is_allowed(
   tx.broken_rule is none
 }
 
-fn add_published(edit state: State, id: Str) {
-  state.ads.put(id, Ad { employer: "ann", stage: :published(state.board.publish(sample_job())) })
+fn add_published(edit state: State, id: Str, revision: Int = 2) {
+  number = state.board.publish(sample_job(), revision)
+  state.ads.put(id, Ad { employer: "ann", stage: :published(number) })
 }
 
 fn add_draft(edit state: State, employer: Str, id: Str) {
@@ -52,7 +53,7 @@ test "even a moderator can't reword a draft without a new revision, or give it t
 test "an ad is published once, from a draft, and with that draft's words" {
   (id, title) = (each("draft", "undrafted"), each("Driver", "Cook"))
   is_published = is_allowed("mo", moderator_role, state => {
-    stage = Stage.published(state.board.publish(sample_job(title)))
+    stage = Stage.published(state.board.publish(sample_job(title), revision: 2))
     state.ads.put(id, Ad { employer: "ann", stage })
   })
 
@@ -70,8 +71,35 @@ test "only a live ad is listed again, in place of itself" {
 fn may_list_again(id: Str, prepare: fn(edit Board)) -> Bool {
   is_allowed("mo", moderator_role, state => {
     prepare(edit state.board)
-    add_published(edit state, id)
+    add_published(edit state, id, revision: 3)
   })
+}
+
+test "an ad that's published or moved takes a later revision" {
+  revision = each(1, 2, 3)
+  expect is_allowed("mo", moderator_role, state => add_published(edit state, "draft", revision))
+    == (revision > 1)
+
+  is_moved = is_allowed("mo", moderator_role, state => {
+    state.board.withdraw(1, :relisted)
+    add_published(edit state, "live", revision)
+  })
+
+  expect is_moved == (revision > 2)
+}
+
+// No method of the board breaks this rule, so the test swaps in a board with another history.
+test "a live ad's new words take a later revision" {
+  var before = State {}, after = State {}
+  add_published(edit before, "live", revision: 3)
+  after.ads = copy before.ads
+  revision = each(1, 2, 3)
+  _ = after.board.publish(sample_job(), revision)
+  _ = after.board.correct(1, sample_job("Cook"))
+
+  var tx = saved_state.fake_tx("mo", Moment.epoch(), moderator_role)
+  saved_state.run_rules(before, after, edit tx)
+  expect (tx.broken_rule is none) == (revision + 1 > 3)
 }
 
 test "only a moderator, a deadline or a filled job changes what phones are sent" {

@@ -5,12 +5,12 @@ import ./job { Job }
 import ./listing { Status, Version }
 import ./state { Ad, State }
 
-// A draft has a `revision`, and any other ad has the `number` that phones know it by.
+// Any ad but a draft has the `number` that phones know it by.
 pub data AdView is Json {
   id: Text,
   employer: Text,
   status: Text,
-  revision: Int? = none,
+  revision: Int,
   number: Version? = none,
   job: Job,
 }
@@ -18,7 +18,10 @@ pub data AdView is Json {
 pub spec fn AdView.is_of(self, ad: Ad, state: State) -> Bool {
   @employer == ad.employer and match ad.stage {
     :draft(draft) => @job == draft.job and @revision == draft.revision
-    :published(number) => state.board.listings.row(number)?.job == @job and @number == number
+    :published(number) => state.board.listings.row(number) is some(listing)
+      and @job == listing.job
+      and @revision == listing.revision
+      and @number == number
   }
 }
 
@@ -41,6 +44,7 @@ pub fn view(state: State, id: Str, ad: Ad) -> AdView {
         id,
         employer: ad.employer,
         status: name_of(listing.status),
+        revision: listing.revision,
         number,
         job: listing.job,
       }

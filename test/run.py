@@ -132,7 +132,7 @@ try:
         if number % 2:
             call("POST", paths[number] + "/withdraw", {"reason": "scam"}, boss)
         else:
-            call("PATCH", paths[number], {"deadline": "9999-12-31"}, boss)
+            call("PATCH", paths[number] + "?revision=2", {"deadline": "9999-12-31"}, boss)
 
     in_parallel(moderate, paths)
     server.kill()
