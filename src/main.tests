@@ -1482,6 +1482,70 @@ test "an ad that's filled as its deadline passes stays filled, whatever fails" w
   })
 }
 
+// The path for banning the employer of the ad at `path`.
+fn ban_path(moderator: TestClient, path: Str) -> Text {
+  "/moderation/bans/{moderator.get(path).text_at("employer")}"
+}
+
+test "a ban empties a scammer's queue and shuts them out, and leaves their published ads"
+    with scenarios {
+  with_server(() => {
+    (ann, eve, mo) = (sign_up("ann"), sign_up("eve"), new_moderator("mo"))
+    (live, scam) = (publish(mo, eve), publish(mo, eve))
+    flag(mo, scam)
+    (flood, honest) = (List.filled_by(200, _ => draft(eve)), draft(ann))
+    var phone = Phone {}
+    _ = phone.visit(in_lagos)
+
+    ban = ban_path(mo, scam)
+    for _ in 0..2 { expect mo.put(ban, "").status() == 204 }
+    for _ in 0..2 {
+      expect json.decode<AdPage>(mo.get("/moderation/ads").body).ads.map(ad => ad.id) == [honest]
+      expect mo.post("/moderation/ads/{flood[0]}/publish", `{"revision":1}`).status() == 404
+      expect eve.post("/ads", json.encode(sample_job())).status() == 401
+      expect try_login("eve", "eve password").status() == 403
+      kill()
+      start([])
+    }
+
+    expect phone.fetch(in_lagos) == ""
+    flag(mo, live)
+    expect phone.fetch(in_lagos) == `"scams":[1]`
+
+    for _ in 0..2 { expect mo.delete(ban).status() == 204 }
+    expect eve.get("/ads").status() == 401
+    returned = log_in("eve")
+    expect listed_ids(returned, 50).map(id => "/moderation/ads/{id}") == [scam, live]
+    expect returned.post("/ads", json.encode(sample_job())).status() == 201
+  })
+}
+
+test "only a moderator bans, and only an employer is banned" with scenarios {
+  with_server(() => {
+    (ann, eve, mo, boss) = (sign_up("ann"), sign_up("eve"), new_moderator("mo"), log_in("boss"))
+    ban = ban_path(mo, "/moderation/ads/{draft(eve)}")
+    for (caller, path, status) in [
+      (ann, ban, 403),
+      (anonymous(), ban, 401),
+      (mo, "/moderation/bans/unknown", 404),
+      (mo, "/moderation/bans/eve", 404),
+    ] {
+      expect caller.put(path, "").status() == status and caller.delete(path).status() == status
+    }
+
+    expect mo.delete(ban).status() == 204 and eve.get("/ads").int_at("ads.size") == 1
+    for target in [mo, boss] {
+      waiting = "/moderation/ads/{draft(target)}"
+      for caller in [mo, boss] {
+        expect caller.put(ban_path(mo, waiting), "").status() == 403
+        expect caller.delete(ban_path(mo, waiting)).status() == 204
+      }
+
+      expect target.get(waiting).status() == 200
+    }
+  })
+}
+
 // This runs many times, with a crash, a power loss or a bad disk at each write in turn.
 test "whatever fails while moderators work, a phone ends up with what they were told"
     with scenarios {
