@@ -1546,6 +1546,112 @@ test "only a moderator bans, and only an employer is banned" with scenarios {
   })
 }
 
+type BanStep = drafts | is_published | is_banned | is_let_back
+
+test "through any bans, the queue has just the drafts made since each employer's last one" (
+  steps: [(Bool, BanStep); 12],
+) with scenarios {
+  with_server(() => {
+    (mo, names) = (new_moderator("mo"), ["ann", "eve"])
+    var sessions = names.map(sign_up), is_banned = [false, false], published = 0
+    var queue = List.filled_by(2, who => (who, draft(sessions[who])))
+    bans = queue.map(((_, id)) => ban_path(mo, "/moderation/ads/{id}"))
+    for (is_first, step) in steps {
+      who = if is_first { 0 } else { 1 }
+      match step {
+        :drafts => {
+          reply = sessions[who].post("/ads", json.encode(sample_job()))
+          expect reply.status() == if is_banned[who] { 401 } else { 201 }
+          if not is_banned[who] { queue.push((who, reply.text_at("id"))) }
+        }
+        :is_published => {
+          (_, id) = queue.remove(queue.find_where(entry => entry.0 == who) else continue)
+          expect mo.post("/moderation/ads/{id}/publish", `{"revision":1}`).status() == 200
+          published += 1
+        }
+        :is_banned => {
+          expect mo.put(bans[who], "").status() == 204
+          is_banned[who] = true
+          queue.retain(entry => entry.0 != who)
+        }
+        :is_let_back => {
+          expect mo.delete(bans[who]).status() == 204
+          if is_banned[who] { sessions[who] = log_in(names[who]) }
+          is_banned[who] = false
+        }
+      }
+
+      expect (try_login(names[who], "{names[who]} password").status() == 403) == is_banned[who]
+      expect json.decode<AdPage>(mo.get("/moderation/ads").body).ads.map(ad => ad.id)
+        == queue.map(entry => entry.1)
+      var phone = Phone {}
+      expect phone.visit().new == published
+    }
+  })
+}
+
+type Attempt = drafts | edits | fills | logs_in
+
+fn attempt(employer: TestClient, what: Attempt, waiting: Str, live: Str) -> Reply {
+  match what {
+    :drafts => employer.post("/ads", json.encode(sample_job()))
+    :edits => employer.patch("/ads/{waiting}", `{"title":"Cook"}`)
+    :fills => fill(employer, live)
+    :logs_in => try_login("eve", "eve password")
+  }
+}
+
+test "a request that races with a ban changes nothing after it" with scenarios {
+  with_server(() => {
+    (eve, boss, what) = (sign_up("eve"), log_in("boss"), each(Attempt.all))
+    (waiting, live) = (draft(eve), publish(boss, eve))
+    ban = ban_path(boss, live)
+    (reply, when_banned) = simulate(
+      only: [],
+      () => tasks.all(
+        () => attempt(eve, what, waiting, live),
+        () => {
+          expect boss.put(ban, "").status() == 204
+          boss.get(live).body
+        },
+      ),
+    )
+
+    expect boss.get(live).body == when_banned
+    expect boss.get("/moderation/ads").int_at("ads.size") == 0
+    if what is :logs_in and reply.status() != 403 {
+      expect as_user("eve").with_login(reply).get("/ads").status() == 401
+    }
+  })
+}
+
+test "a draft whose body arrives after a ban isn't saved, even if that's been lifted"
+    with scenarios {
+  with_server(() => {
+    (_, boss) = (sign_up("eve"), log_in("boss"))
+    (login, body) = (try_login("eve", "eve password"), json.encode(sample_job()))
+    head = "POST /ads HTTP/1.1\r\nhost: 127.0.0.1\r\ncontent-type: application/json\r\n"
+      + "authorization: Bearer {login.text_at("token")}\r\ncontent-length: {body.size}\r\n\r\n"
+    expect scenarios.write("slow", head + body[..9], 1s)[0].end is :gave_up
+
+    ban = "/moderation/bans/{login.text_at("id")}"
+    expect boss.put(ban, "").status() == 204
+    if each(false, true) { expect boss.delete(ban).status() == 204 }
+    expect scenarios.write("slow", body[9..], 1s)[0].status() == 401
+    expect boss.get("/moderation/ads").int_at("ads.size") == 0
+  })
+}
+
+test "whatever fails during a ban, all of it happens or none" with scenarios {
+  with_server(() => {
+    (eve, boss) = (sign_up("eve"), log_in("boss"))
+    (ban, _) = (ban_path(boss, "/moderation/ads/{draft(eve)}"), draft(eve))
+    reply = simulate(() => boss.put(ban, ""))
+    outcome = (boss.get("/moderation/ads").int_at("ads.size"), eve.get("/ads").status())
+    expect outcome == (0, 401) or (outcome == (2, 200) and reply.end is not :status(204))
+  })
+}
+
 // This runs many times, with a crash, a power loss or a bad disk at each write in turn.
 test "whatever fails while moderators work, a phone ends up with what they were told"
     with scenarios {
