@@ -26,6 +26,8 @@
 15. Once I've replaced the admin or their password, the old password and its tokens can't moderate or
     appoint anyone.
 16. My correction is only ever applied to the revision that I read.
+17. While an employer is banned, they have no draft and can change nothing, even by a request that was
+    already under way.
 
 ## Other rules
 - A deadline lasts to the end of that day in Nigeria. A job can't be published with, or corrected to,
@@ -52,5 +54,7 @@
   title, company or `apply` needs. One that was saved without any may stay as it is while the rest of
   its ad is edited, published or withdrawn.
 - Anyone may sign up as an employer, and may have 200 drafts waiting. Accounts can't be deleted.
+- Appointing someone who's banned doesn't lift the ban. Lifting one brings no token back, and gets 204
+  for any account, even a moderator's.
 - Moderators' names are sorted by their bytes, so `Zed` comes before `amy`.
 - Published ads are kept for good, so a marker never gets too old.

@@ -150,6 +150,8 @@ header is done once. Lists take `limit`, and `from` for the `next` of the page b
 | | `PATCH /moderation/ads/:id` | Corrects a draft or a live ad. It needs `?revision=` with the one that they read, and gets 400 without it, or 409 with any but the present one. |
 | | `POST /moderation/ads/:id/withdraw` | Takes a `reason` of `scam` or `closed`. |
 | | `DELETE /moderation/ads/:id` | Rejects a draft. |
+| | `PUT /moderation/bans/:employer` | Bans the `employer` that an ad shows. Their drafts are deleted, their tokens get 401 and logging in gets 403. Their published ads stay as they are. A moderator or the admin can't be banned, which gets 403. |
+| | `DELETE /moderation/bans/:employer` | Lets them log in again, and brings no draft back. Both answer 204 and may be repeated, or 404 for an unknown employer. |
 | Admin | `PUT /moderators/:name`, `DELETE /moderators/:name` | Appoints or dismisses a moderator. |
 | | `GET /moderators` | Gives `{"moderators": [name]}` in ascending order, without the admin. |
 

@@ -51,7 +51,7 @@ fn main() {
   port = settings.port("PORT") else 8080
   http_config = http.Config {
     max_body: 65_536,
-    logged_params: ["id", "name"],
+    logged_params: ["id", "name", "employer"],
     staff_role: moderator_role,
   }
 

@@ -1546,6 +1546,17 @@ test "only a moderator bans, and only an employer is banned" with scenarios {
   })
 }
 
+test "appointing someone doesn't lift their ban, and any moderator still can" with scenarios {
+  with_server(() => {
+    (mo, boss) = (new_moderator("mo"), log_in("boss"))
+    ban = ban_path(mo, "/moderation/ads/{draft(sign_up("eve"))}")
+    expect mo.put(ban, "").status() == 204 and boss.put("/moderators/eve", "").status() == 204
+    expect try_login("eve", "eve password").status() == 403
+    expect boss.get("/moderators").body == `{"moderators":["eve","mo"]}`
+    expect mo.delete(ban).status() == 204 and try_login("eve", "eve password").status() == 200
+  })
+}
+
 type BanStep = drafts | is_published | is_banned | is_let_back
 
 test "through any bans, the queue has just the drafts made since each employer's last one" (

@@ -1,7 +1,8 @@
-// The routes with which moderators decide what phones are sent.
+// The routes with which moderators decide what phones are sent, and who may draft.
 import error
 import json { Json }
 import server/http { Patch, Request, Response, Staff }
+import server/members
 import server/saved_state { Tx }
 import server/verbs { Verbs }
 import ./board { Board }
@@ -21,6 +22,8 @@ pub fn add_routes(edit router: http.Router<Text>) {
   router.write("DELETE /moderation/ads/:id", reject)
   router.write("PATCH /moderation/ads/:id", correct)
   router.write("POST /moderation/ads/:id/withdraw", withdraw)
+  router.write("PUT /moderation/bans/:employer", ban)
+  router.write("DELETE /moderation/bans/:employer", lift_ban)
 }
 
 type WantedStage = draft | published
@@ -48,8 +51,12 @@ fn show_listing(_: Staff<Text>, request: Request, number: Version) -> AdView {
 }
 
 // `Staff` is whatever role main has set. Testing it here means that the rules don't rest on that.
-fn ad_to_moderate(state: State, tx: Tx, id: Str) -> Ad {
+fn check_moderator(tx: Tx) {
   if tx.role < moderator_role { fail error.forbidden() }
+}
+
+fn ad_to_moderate(state: State, tx: Tx, id: Str) -> Ad {
+  check_moderator(tx)
   error.found(state.ads.get(id))
 }
 
@@ -178,5 +185,55 @@ fn withdraw(caller: Staff<Text>, request: Request, id: Str, withdrawal: Withdraw
     }
 
     http.json_of(200, view(state, id, ad))
+  })
+}
+
+// server/members refuses a disabled member's logins, and any write of theirs that's under way.
+fn ban(caller: Staff<Text>, request: Request, employer: Str) -> Response {
+  claim before members.disable(_, id, _, _) {
+    id == employer and delete_drafts(_, employer) returned _
+  }
+
+  database.write(request, caller, (state, tx) => {
+    check_moderator(tx)
+    if error.found(tx.members.get(employer)).role >= moderator_role {
+      fail error.forbidden("A moderator can't be banned.", code: "is_moderator")
+    }
+
+    tx.allow_when_full()
+    delete_drafts(edit state, employer)
+    members.disable(edit tx, employer, members.as_staff(caller), database)
+    http.empty(204)
+  })
+}
+
+fn delete_drafts(edit state: State, employer: Str) {
+  // None of theirs is left, and no other ad changes.
+  claim every id: Text {
+    was = (old state).ads.row(id)
+    is_theirs = was is some(ad) and ad.employer == employer and ad.stage is :draft(_)
+    if is_theirs { state.ads.row(id) is none } else { state.ads.row(id) == was }
+  }
+
+  drafts = state.ads.all_with_key(it => it.drafts_by_employer, employer).keys()
+  for done, draft in drafts {
+    invariant every id: Text {
+      state.ads.row(id) == if drafts[..done].has(id) { none } else { (old state).ads.row(id) }
+    }
+
+    state.ads.remove(draft)
+  }
+}
+
+fn lift_ban(caller: Staff<Text>, request: Request, employer: Str) -> Response {
+  database.write(request, caller, (_, tx) => {
+    check_moderator(tx)
+
+    // `as_staff` wouldn't cover someone whom the admin has appointed since their ban.
+    if error.found(tx.members.get(employer)).disabled {
+      members.enable(edit tx, employer, members.allowed_by_app(), database)
+    }
+
+    http.empty(204)
   })
 }
