@@ -312,6 +312,23 @@ test "a title, company or apply with no letter or digit is refused by name, whoe
   })
 }
 
+test "a browser's line break in details is saved and sent as a plain one" with scenarios {
+  with_server(() => {
+    ann = sign_up("ann")
+    drafted = ann.post("/ads", job_with_details("Day shift\r\nIkeja"))
+    expect drafted.status() == 201 and drafted.text_at("job.details") == "Day shift\nIkeja"
+
+    id = drafted.text_at("id")
+    expect ann.patch("/ads/{id}", `{"title":"Day\r\ndriver"}`).text_at("field") == "title"
+    expect log_in("boss").post("/moderation/ads/{id}/publish", `{"revision":1}`).status() == 200
+    expect Phone {}.ask("bytes=2000").text_at("new.0.details") == "Day shift\nIkeja"
+  })
+}
+
+fn job_with_details(details: Str) -> Text {
+  json.encode(sample_job()).trim_suffix("}") + `,"details":` + json.quote(details) + "}"
+}
+
 test "a letter or a digit in any script will do" with scenarios {
   with_server(() => {
     ann = sign_up("ann")
