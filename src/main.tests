@@ -329,6 +329,63 @@ fn job_with_details(details: Str) -> Text {
   json.encode(sample_job()).trim_suffix("}") + `,"details":` + json.quote(details) + "}"
 }
 
+// A stray CR comes with what follows it, so that the next piece can't complete a line break.
+table Piece     | sent: Str | saved: Str? {
+  letter        | "é"       | "é"
+  plain_break   | "\n"      | "\n"
+  browser_break | "\r\n"    | "\n"
+  stray         | "\rb"     | none
+  doubled       | "\r\r\n"  | none
+}
+
+type Padding = Int where 494 <= it <= 498
+
+test "each way of writing details takes either line break as one byte, and no other CR" (
+  pieces: [Piece; 3],
+  padding: Padding,
+) with scenarios {
+  with_server(() => {
+    letters = "a".repeat(padding)
+    saved = letters + pieces.filter_map(piece => piece.saved).join("")
+    is_valid = pieces.all(piece => piece.saved is not none) and saved.size <= 500
+    sent = letters + pieces.map(piece => piece.sent).join("")
+    expect_details([(sent, if is_valid { saved } else { none })])
+  })
+}
+
+test "a browser's line break may be the 500th byte, but not the 501st" with scenarios {
+  with_server(() => {
+    expect_details([
+      ("a".repeat(499) + "\r\n", "a".repeat(499) + "\n"),
+      ("\r\n".repeat(500), "\n".repeat(500)),
+      ("a".repeat(500) + "\r\n", none),
+      ("a\rb", none),
+      ("a\r\r\nb", none),
+      ("a\n\r", none),
+    ])
+  })
+}
+
+// Sends each text in all four ways. It should be saved as the one beside it, or refused for none.
+fn expect_details(cases: List<(Text, Text?)>) {
+  (ann, boss) = (sign_up("ann"), log_in("boss"))
+  (id, live) = (draft(ann), publish(boss, ann))
+  for (sent, saved) in cases {
+    change = json.object().put("details", sent).finish()
+    for reply in [
+      ann.post("/ads", job_with_details(sent)),
+      ann.patch("/ads/{id}", change),
+      correct(boss, "/moderation/ads/{id}", change),
+      correct(boss, live, change),
+    ] {
+      match saved {
+        some(details) => expect reply.text_at("job.details") == details
+        none => expect reply.status() == 400 and reply.text_at("field") == "details"
+      }
+    }
+  }
+}
+
 test "a letter or a digit in any script will do" with scenarios {
   with_server(() => {
     ann = sign_up("ann")
