@@ -132,7 +132,8 @@ out since the backup may go to other ads, so a new ad replaces any that's rememb
 
 A job has a `title` and a `company` (80 bytes each), a `place`, a `field`, a `deadline` date, how to
 `apply` (160 bytes) and optional `details` (500 bytes). A title, company or `apply` that's drafted or
-changed needs a letter or a digit, in any script, or it gets a 400 that names the `field`.
+changed needs a letter or a digit, in any script, or it gets a 400 that names the `field`. Each `\r\n` in
+`details` is saved as `\n`, and counts as one byte. Any other `\r` gets 400.
 
 Send the token from `/join` or `/login` as a bearer token. A write that repeats an `idempotency-key`
 header is done once. Lists take `limit`, and `from` for the `next` of the page before.

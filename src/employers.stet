@@ -3,7 +3,7 @@ import error
 import server/http { Created, Patch, Reply, Request, Response, SignedIn }
 import server/verbs { Verbs }
 import ./board { Board }
-import ./job { Job }
+import ./job_form { JobForm }
 import ./state { Ad, Draft, State, database }
 import ./views { AdPage, AdView, Paging, view }
 
@@ -26,7 +26,8 @@ fn own_ad(state: State, employer: Str, id: Str) -> Ad {
   ad
 }
 
-fn draft(caller: SignedIn<Text>, request: Request, job: Job) -> Response {
+fn draft(caller: SignedIn<Text>, request: Request, form: JobForm) -> Response {
+  job = form.job()
   job.check_readable(earlier: none)
   database.write(request, caller, (state, tx) => {
     (id, ad) = (tx.new_id(), Ad { employer: tx.user_id, stage: :draft(Draft { job }) })
@@ -61,11 +62,11 @@ fn show(caller: SignedIn<Text>, request: Request, id: Str) -> AdView {
   database.read(request, state => view(state, id, own_ad(state, caller.id, id)))
 }
 
-fn revise(caller: SignedIn<Text>, request: Request, id: Str, patch: Patch<Job>) -> Response {
+fn revise(caller: SignedIn<Text>, request: Request, id: Str, patch: Patch<JobForm>) -> Response {
   database.write(request, caller, (state, tx) => {
     var ad = own_ad(state, tx.user_id, id)
     current = ad.draft()
-    job = patch.applied_to(current.job)
+    job = patch.applied_to(JobForm.of(current.job)).job()
     job.check_readable(current.job)
     ad.stage = :draft(current.revised(job))
     state.ads.put(id, ad)

@@ -1,6 +1,7 @@
 // Publishes job listings to phones with little data. NOTES.md lists what must always hold.
 //
-// - job.stet says what an ad may contain. listing.stet and board.stet keep the published ones.
+// - job.stet says what an ad may contain, and job_form.stet reads one from a request.
+// - listing.stet and board.stet keep the published ones.
 // - entry.stet has the forms in which a phone is sent an ad.
 // - marker.stet and start.stet say what a phone is owed, and update.stet fits that into its bytes.
 // - convergence.stet, visits.stet, warnings.stet and progress.stet prove what updates do to a

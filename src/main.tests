@@ -823,6 +823,14 @@ test "a phone is sent only published ads that match its interests" with scenario
   })
 }
 
+test "a phone pays no bytes for empty details" with scenarios {
+  with_server(() => {
+    _ = publish(log_in("boss"), sign_up("ann"))
+    update = Phone {}.ask("bytes=2000")
+    expect update.contains("apply") and not update.contains("details")
+  })
+}
+
 test "an allowance under 200 is refused, as is an unknown interest" with scenarios {
   with_server(() => {
     for query in [

@@ -7,6 +7,7 @@ import server/saved_state { Tx }
 import server/verbs { Verbs }
 import ./board { Board }
 import ./job { Job }
+import ./job_form { JobForm }
 import ./listing { Version }
 import ./state { Ad, Draft, State, database, moderator_role }
 import ./views { AdPage, AdView, Paging, view }
@@ -115,7 +116,7 @@ fn correct(
   request: Request,
   id: Str,
   basis: Basis,
-  patch: Patch<Job>,
+  patch: Patch<JobForm>,
 ) -> Response {
   // A draft's new words are the ones that the moderator read, with their own changes.
   claim before Draft.revised(earlier, job) {
@@ -123,8 +124,8 @@ fn correct(
       and (any ad_to_moderate(state, _, _) returned _ {
         state.ads.row(id)?.stage == :draft(earlier)
       })
-      and any Patch<Job>.applied_to(changes, seen) returned made {
-        identical(changes, patch) and seen == earlier.job and made == job
+      and any Patch<JobForm>.applied_to(changes, seen) returned made {
+        identical(changes, patch) and seen == JobForm.of(earlier.job) and made.job() == job
       }
   }
 
@@ -135,8 +136,8 @@ fn correct(
       and (any ad_to_moderate(state, _, _) returned _ {
         state.ads.row(id)?.stage == :published(number)
       })
-      and any Patch<Job>.applied_to(changes, seen) returned made {
-        identical(changes, patch) and seen == earlier.job and made == job
+      and any Patch<JobForm>.applied_to(changes, seen) returned made {
+        identical(changes, patch) and seen == JobForm.of(earlier.job) and made.job() == job
       }
   }
 
@@ -145,7 +146,7 @@ fn correct(
     ad.stage = match ad.stage {
       :draft(draft) => {
         check_revision(draft.revision, basis.revision)
-        job = patch.applied_to(draft.job)
+        job = patch.applied_to(JobForm.of(draft.job)).job()
         job.check_readable(draft.job)
         :draft(draft.revised(job))
       }
@@ -156,7 +157,7 @@ fn correct(
         }
 
         check_revision(listing.revision, basis.revision)
-        job = patch.applied_to(listing.job)
+        job = patch.applied_to(JobForm.of(listing.job)).job()
         job.check_readable(listing.job)
         check_open(job, tx.now)
         :published(state.board.correct(number, job))
