@@ -845,6 +845,21 @@ test "an allowance under 200 is refused, as is an unknown interest" with scenari
   })
 }
 
+test "an allowance that's too large for an Int gets the largest update" with scenarios {
+  with_server(() => {
+    (ann, boss) = (sign_up("ann"), log_in("boss"))
+    job = Job { ..sample_job(), apply: "a".repeat(160), details: "a".repeat(500) }
+    for _ in 0..100 { _ = publish(boss, ann, job) }
+
+    largest = Phone {}.ask("bytes=65536")
+    expect largest.json_at("more") == "true"
+    for digits in ["9223372036854775808", "99999999999999999999", "9".repeat(5000)] {
+      reply = Phone {}.ask("bytes={digits}")
+      expect reply.status() == 200 and reply.body == largest.body
+    }
+  })
+}
+
 test "a marker that's too damaged to be text starts the phone again" with scenarios {
   with_server(() => {
     _ = publish(log_in("boss"), sign_up("ann"))
