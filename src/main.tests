@@ -860,6 +860,40 @@ test "an allowance that's too large for an Int gets the largest update" with sce
   })
 }
 
+test "an allowance goes by its value, whatever its length, sign or leading zeros" with scenarios {
+  with_server(() => {
+    _ = publish(log_in("boss"), sign_up("ann"), Job { ..sample_job(), details: "a".repeat(500) })
+    (digit, zeros) = (each("1", "2", "9"), "0".repeat(each(0, 1, 30)))
+    for length in 1..=42 {
+      is_enough = length > 3 or (length == 3 and digit != "1")
+      has_room = length > 3 or digit == "9"
+      for sign in ["", "%2B", "-"] {
+        reply = Phone {}.ask("bytes={sign}{zeros}{digit.repeat(length)}")
+        if is_enough and sign != "-" {
+          expect reply.status() == 200 and reply.contains("Driver") == has_room
+        } else {
+          expect reply.status() == 400 and reply.text_at("field") == "bytes"
+        }
+      }
+    }
+  })
+}
+
+test "an allowance that's refused is told why" with scenarios {
+  with_server(() => {
+    huge = "9".repeat(20)
+    for value in ["", "5e2", "500.0", "+500", "%2B%2B500", "-{huge}", "{huge}x", "%2B%2B{huge}"] {
+      expect Phone {}.ask("bytes={value}").text_at("message") == "bytes: it has to be an integer"
+    }
+
+    for value in ["199", "-1"] {
+      expect Phone {}.ask("bytes={value}").text_at("message") == "bytes: it must be at least 200"
+    }
+
+    expect Phone {}.ask("bytes=0500").status() == 200
+  })
+}
+
 test "a marker that's too damaged to be text starts the phone again" with scenarios {
   with_server(() => {
     _ = publish(log_in("boss"), sign_up("ann"))
