@@ -1841,6 +1841,7 @@ fn set_up_customer(name: Str) -> Customer {
     json.encode(Job { ..sample_job("Public ad"), details: "No fees" }),
   )
   _ = fill(owner, publish(boss, owner))
+  _ = owner.get("/updates?bytes=2000")
   Customer {
     people: [owner],
     staff: [boss],

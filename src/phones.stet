@@ -11,7 +11,23 @@ import ./update { least_allowance, most_allowance }
 
 pub fn add_routes(edit router: http.Router<Text>) { router.read("GET /updates", send_update) }
 
-type Affordable = Int where it >= least_allowance
+// A phone that can afford more than one update holds gets the rest by asking again.
+fn allowance_in(text: Str) -> Int? {
+  claim if result is some(allowance) {
+    parsed_int(text) is some(offer) and allowance == min(offer, 65_536)
+  }
+
+  claim if parsed_int(text) is some(offer) and offer > 0 { result is not none }
+
+  number = text.to_int() else try text.trim_prefix("+").bytes.parse_size_clamped()
+  min(number, most_allowance)
+}
+
+// An Int would refuse a number that has too many digits.
+type Integer = Text where allowance_in(it) is not none, "has to be an integer"
+
+type Affordable = Integer
+  where allowance_in(it) is some(n) and n >= least_allowance, "must be at least 200"
 
 // A Bool would also take other spellings, such as `1` and `on`.
 type TrueOrFalse = Text where it is "true" | "false", "must be true or false"
@@ -53,13 +69,16 @@ fn last_marker(saved: Later<Saved>) -> Text? {
 }
 
 fn send_update(_: Anyone, request: Request, visit: Visit, saved: Later<Saved>) -> Response {
-  claim if succeeds { result.bytes() is some(sent) and sent.size <= visit.bytes }
+  claim if succeeds {
+    result.bytes() is some(sent) and parsed_int(visit.bytes) is some(most) and sent.size <= most
+  }
 
   // The update is for the marker, interests and choices that the phone sent, at the present time.
   claim before update.body(_, last, wanted, chosen, offer, time) {
     (any last_marker(_) returned sent { last == sent })
       and chosen == visit.choices()
-      and offer == min(visit.bytes, 65_536)
+      and parsed_int(visit.bytes) is some(most)
+      and offer == min(most, 65_536)
       and Clock.now returned time
       and every job: Job {
         wanted.covers(job) == is_wanted(job, visit.place, visit.field)
@@ -70,8 +89,7 @@ fn send_update(_: Anyone, request: Request, visit: Visit, saved: Later<Saved>) -
     any update.body(_, _, _, _, _, _) returned made { result.bytes() == made.bytes }
   }
 
-  // A phone that can afford more than one update holds gets the rest by asking again.
-  allowance = min(visit.bytes, most_allowance)
+  allowance = allowance_in(visit.bytes) else panic("an Affordable is an integer")
   interests = Interests.of(visit.place, visit.field)
   choices = visit.choices()
   marker = last_marker(saved)
