@@ -13,6 +13,7 @@ from concurrent.futures import ThreadPoolExecutor
 
 ADS = int(os.environ.get("ADS", "2000"))
 ADMIN = {"name": "boss", "password": "a long password"}
+ANN = {"name": "ann", "password": "her own password"}
 LARGEST_JOB = {
     "title": "a" + '"' * 79,
     "company": "a" + "\\" * 79,
@@ -23,6 +24,7 @@ LARGEST_JOB = {
     "details": "\n" * 500,
 }
 
+FROM_A_BROWSER = LARGEST_JOB | {"details": "\r\n" * 500}
 HEADLINE = ["title", "company", "place", "field", "deadline"]
 
 local = threading.local()
@@ -38,7 +40,14 @@ def start():
     return server
 
 
-def call(method, path, body=None, token=None):
+def restart(server):
+    server.kill()
+    server.wait()
+    del local.connection
+    return start()
+
+
+def call(method, path, body=None, token=None, refusal=None):
     if not hasattr(local, "connection"):
         local.connection = http.client.HTTPConnection("127.0.0.1", os.environ["PORT"], timeout=60)
     headers = {"content-type": "application/json", "authorization": f"Bearer {token}"}
@@ -47,7 +56,8 @@ def call(method, path, body=None, token=None):
     local.connection.request(method, path, body and json.dumps(body), headers)
     response = local.connection.getresponse()
     data = response.read()
-    assert response.status < 300, (method, path, response.status, data)
+    is_expected = response.status == refusal if refusal else response.status < 300
+    assert is_expected, (method, path, response.status, data)
     return data
 
 
@@ -100,10 +110,10 @@ def in_parallel(work, items):
 server = start()
 try:
     boss = json.loads(call("POST", "/login", ADMIN))["token"]
-    ann = json.loads(call("POST", "/join", ADMIN | {"name": "ann"}))["token"]
+    ann = json.loads(call("POST", "/join", ANN))["token"]
 
     def publish(_):
-        path = "/moderation/ads/" + json.loads(call("POST", "/ads", LARGEST_JOB, ann))["id"]
+        path = "/moderation/ads/" + json.loads(call("POST", "/ads", FROM_A_BROWSER, ann))["id"]
         return json.loads(call("POST", path + "/publish", {"revision": 1}, boss))["number"], path
 
     paths = dict(timed(f"publishing {ADS} ads", lambda: in_parallel(publish, range(ADS))))
@@ -111,7 +121,7 @@ try:
 
     phone = Phone()
     assert len(phone.visit(2000)["new"]) == 1
-    timed("downloading them all", lambda: phone.catch_up(1_000_000))
+    timed("downloading them all", lambda: phone.catch_up(10**4000))
     assert phone.ads == {number: LARGEST_JOB for number in paths}
     timed("a visit with no news", lambda: phone.visit(200))
     assert not timed("a search that finds none", lambda: Phone("&place=oyo").visit(200)).get("more")
@@ -132,13 +142,11 @@ try:
         if number % 2:
             call("POST", paths[number] + "/withdraw", {"reason": "scam"}, boss)
         else:
-            call("PATCH", paths[number] + "?revision=2", {"deadline": "9999-12-31"}, boss)
+            correction = FROM_A_BROWSER | {"deadline": "9999-12-31"}
+            call("PATCH", paths[number] + "?revision=2", correction, boss)
 
     in_parallel(moderate, paths)
-    server.kill()
-    server.wait()
-    del local.connection
-    server = timed("restarting after a kill", start)
+    server = timed("restarting after a kill", lambda: restart(server))
 
     assert set(phone.visit(200)) == {"scams", "more", "marker"}
     timed("the fullest update", lambda: phone.visit(65536))
@@ -170,6 +178,23 @@ try:
     assert set(phone.visit(200)) == {"scams", "more", "marker"}
     timed("the late warnings", lambda: phone.catch_up(65536))
     assert phone.scams == set(paths)
+
+    # Their employer fills the queue, and is banned.
+    drafts = in_parallel(lambda _: json.loads(call("POST", "/ads", LARGEST_JOB, ann)), range(200))
+    ban = "/moderation/bans/" + drafts[0]["employer"]
+    timed("banning an employer with 200 drafts", lambda: call("PUT", ban, token=boss))
+
+    # The admin's password is changed, and then kept. Only this script has real password hashes.
+    leaked = dict(ADMIN)
+    ADMIN["password"] = "another long password"
+    server = restart(server)
+    call("GET", "/moderators", token=boss, refusal=401)
+    call("POST", "/login", leaked, refusal=401)
+    boss = json.loads(call("POST", "/login", ADMIN))["token"]
+    server = restart(server)
+    assert json.loads(call("GET", "/moderation/ads", token=boss))["ads"] == []
+    call("GET", "/ads", token=ann, refusal=401)
+    call("POST", "/login", ANN, refusal=403)
 
     server.terminate()
     assert server.wait(20) == 0
