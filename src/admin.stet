@@ -59,6 +59,11 @@ fn add_account(edit tx: Tx, name: Str, password: members.PasswordHash) -> Text {
     fail settings.invalid("ADMIN_NAME", "an account can't have that name")
   }
 
+  // The operator vouches for a name that's an email address.
+  if member.unconfirmed {
+    members.confirm_address(edit tx, member.id, name, members.allowed_by_app(), database)
+  }
+
   member.id
 }
 

@@ -4,6 +4,7 @@ import tasks
 import time
 import server/access_test { Customer }
 import server/request_search
+import server/rules
 import server/scenarios {
   Reply, TestClient, anonymous, as_user, becomes_true, kill, move_clock, power_loss, start,
 }
@@ -185,9 +186,27 @@ test "a start that's refused says why, and changes no account" with scenarios {
   })
 }
 
-// What a start did to the data in earlier builds.
+test "the admin's name may be an email address" with scenarios {
+  with_server(() => {
+    expect restart_as("Chief@Example.com", "chief password")
+    login = try_login("chief@example.com", "chief password")
+    expect login.json_at("unconfirmed") == "false"
+    expect restart_as("Chief@Example.com", "chief password")
+    expect as_user("chief").with_login(login).get("/moderators").status() == 200
+  })
+}
+
+// What a start did to the data in earlier builds, once a page of employers had signed up.
 fn add_another_admin() {
   with saved_state.Store = database.open() {
+    database.change(
+      rules.no_caller(),
+      (_, tx) => for _ in 0..1000 {
+        name = tx.new_id()
+        _ = members.add_account(edit tx, name, members.no_password(), database)
+      },
+    )
+
     members.add_admin_from_env("ADMIN_NAME", "ADMIN_PASSWORD", database, role: admin_role)
   }
 }
