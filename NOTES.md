@@ -3,6 +3,9 @@
 ## Open questions
 - Should a start with only one of `ADMIN_NAME` and `ADMIN_PASSWORD` be refused? It is, since ignoring a
   new password would leave a leaked one working. An empty setting counts as unset.
+- Ads that were live before they had revisions start at 1, which their drafts once had too. So a
+  moderator who kept such a draft open across the upgrade could correct words that they haven't read,
+  despite rule 16. Is it enough to have moderators reload after the upgrade?
 
 ## Rules that must always hold
 1. An update never costs me more bytes than I said I could afford, headlines and opened ads included.

@@ -28,7 +28,8 @@ In another shell, with curl and jq:
 
 A restore from a backup brings back what the backup held, so an ad that was withdrawn later is live
 again, even a scam. Repeat the later withdrawals before you let phones in, closing the ads that were
-filled. Once an ad has been marked as filled, a build from before that status refuses the data.
+filled. An earlier build refuses the data once this one has set the admin, or published or corrected
+an ad, so take a backup before you upgrade.
 
 ### The admin
 
@@ -163,12 +164,19 @@ Withdrawing and filling need no revision, and phones never see one.
 A phone that holds a filled ad gets its number under `withdrawn`. For moderators it works like a
 closed one, so it can't be corrected, but can still be flagged as a scam.
 
+## Limits
+
+- A banned person can sign up under another name.
+- Strangers can fill a small server's memory, with many accounts' drafts or one account's idempotency
+  keys. Sign-ups and drafts are then refused.
+- A clock that's ahead expires ads for good, even if it's soon put right.
+
 ## How sure it is
 
 **Proved about updates,** for each one that's sent:
-- The reply's body never exceeds the phone's `bytes`. It's measured on every call, and trimmed until
-  it fits. It's the update for the marker, interests, `brief` and `open` that were read from the
-  query (src/phones.stet).
+- The reply's body never exceeds the phone's `bytes`, however many digits that has. It's measured on
+  every call, and trimmed until it fits. It's the update for the marker, interests, `brief` and `open`
+  that were read from the query (src/phones.stet).
 - An update takes the changes that the phone is owed in turn, and skips none. Ads come as they now
   read, in the form asked for. Scams come first, and no correction, opened ad or new ad goes out
   without every owed withdrawal (src/update.stet).
@@ -205,9 +213,11 @@ closed one, so it can't be corrected, but can still be flagged as a scam.
   told of each such change, as the proofs above suppose.
 - Only its own employer marks an ad as filled. It's the one that they named, and doing so changes none
   of its words and no other ad. It then stays filled, unless it's flagged as a scam.
-- Each edit of a draft takes a later revision, and a moderator corrects or publishes only the revision
-  that they named. After that, its words change only by a moderator's own patch. That a person really
-  read that revision is beyond the server.
+- Editing, publishing or correcting an ad gives it a later revision. A moderator corrects a draft or a
+  live ad, or publishes, only at the revision that they named. Once it's published, its words change
+  only by a moderator's own patch. That a person really read that revision is beyond the server.
+- A ban deletes all of that employer's drafts before it shuts them out, and that deletes no other ad
+  (src/moderation.stet). Keeping them out is only tested.
 - A withdrawn ad never comes back, even under a new number, and a scam stays marked as one.
 - Every title, company or `apply` that's drafted or changed passes the check for a letter or a digit.
   The check itself, including that it looks at all three, is only tested.
@@ -233,7 +243,11 @@ src/state.stet, of which only the limit of 200 drafts isn't proved.
 - The JSON's form, reading the query, and that an update fills its allowance and repeats no change.
 - The order within each of an update's lists, such as that opened ads are listed as they were asked.
 - That an ad's closing time is midnight in Nigeria, and that it's then withdrawn.
-- That only the admin appoints and dismisses moderators. The proofs trust whoever has that role.
+- That only the admin appoints, lists and dismisses moderators. The proofs trust whoever has that role.
+- That a start leaves just the admin and password that it names, and ends the old ones' sessions.
+- That only employers can be banned, and that they then can't log in or change anything, even by a
+  request that was under way.
+- That `\r\n` in `details` is saved as `\n`, and that a patch keeps the fields that it leaves out.
 - That no later visit names a scam that was flagged before the phone's first.
 - That a phone catches up correctly after a damaged marker or a restore. Either can still cost it a
   warning, and a restore can bring a scam back.
@@ -242,7 +256,8 @@ src/state.stet, of which only the limit of 200 drafts isn't proved.
 - That employers and moderators are shown an ad's true `status`, such as `filled` or `scam`.
 - That valid writes are accepted and saved, with the right replies. A correction or a withdrawal
   changes the ad that was named, and a withdrawal has the reason that was given.
-- An edit that races with publishing, and filling a job that races with moderators or its deadline.
+- An edit that races with publishing, two corrections that race, and filling a job that races with
+  moderators or its deadline.
 - Crashes, power failures and full disks.
 
 src/model.tests also plays updates against a plain model, with lost replies, changing interests,

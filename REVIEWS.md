@@ -81,3 +81,7 @@ Other employers' drafts, moderating and updates still worked.
 - `"details": null` in a patch gets 400. It takes `""` to clear them.
 - `POST /ads/:id/filled` ignores a body, so `{"filled":false}` marks the job as filled.
 - `/healthz` says `ok` while nothing can be saved, even a scam flag.
+
+## Settled since
+A ticket mended 7 and 8, and the refusals of `\r\n` and of a very large `bytes`. It added bans, which
+answer 10 and part of 3. The owner wants no change to the program for the rest.
