@@ -29,7 +29,8 @@ In another shell, with curl and jq:
 A restore from a backup brings back what the backup held, so an ad that was withdrawn later is live
 again, even a scam. Repeat the later withdrawals before you let phones in, closing the ads that were
 filled. An earlier build refuses the data once this one has set the admin, or published or corrected
-an ad, so take a backup before you upgrade.
+an ad, so take a backup before you upgrade. After an upgrade from a build whose live ads had no
+revisions, have moderators reload any ad that they have open.
 
 ### The admin
 

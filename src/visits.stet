@@ -1,5 +1,5 @@
-// Rules 2, 3, 11, 12 and 14 of NOTES.md, proved of the updates that phones are really sent. Each
-// lemma is about any one listing's number, and `held`, which is the phone's copy of that ad.
+// Rules 2, 3, 5 and 8 of NOTES.md, and the first half of 7, proved of the updates that phones are
+// really sent. Each lemma is about any one listing's number, and `held`, the phone's copy of it.
 //
 // A phone is in step after its first visit, and stays so through each change and each later visit.
 // A lost reply changes neither the phone nor the board.

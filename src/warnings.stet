@@ -1,4 +1,4 @@
-// Rules 8 and 10 of NOTES.md, proved of the updates that phones are really sent. As in visits.stet,
+// Rule 6 of NOTES.md, proved of the updates that phones are really sent. As in visits.stet,
 // each lemma is about any one listing's number. A lost reply changes nothing that they speak of.
 import ./board { Board }
 import ./holding { Holding }
