@@ -267,10 +267,51 @@ test "a draft needs an account, a known place and a real date" with scenarios {
   })
 }
 
-// Returns the ad's id.
+// Returns the ad's id, which is how the other helpers name an ad.
 fn draft(employer: TestClient, job: Job = sample_job()) -> Text {
   employer.post("/ads", json.encode(job)).text_at("id")
 }
+
+fn publish_draft(moderator: TestClient, id: Str, revision: Int = 1) -> Reply {
+  moderator.post("/moderation/ads/{id}/publish", json.object().put("revision", revision).finish())
+}
+
+// Drafts an ad and publishes it, which leaves it live at revision 2. Returns its id.
+fn publish(moderator: TestClient, employer: TestClient, job: Job = sample_job()) -> Text {
+  id = draft(employer, job)
+  expect publish_draft(moderator, id).status() == 200
+  id
+}
+
+// The ad as a moderator is shown it.
+fn review(moderator: TestClient, id: Str) -> Reply { moderator.get("/moderation/ads/{id}") }
+
+// The first page of the drafts that are waiting for a moderator.
+fn queued_ids(moderator: TestClient) -> List<Text> {
+  json.decode<AdPage>(moderator.get("/moderation/ads").body).ads.map(ad => ad.id)
+}
+
+fn correct_at(moderator: TestClient, id: Str, revision: Int?, changes: Str) -> Reply {
+  query = if revision is some(named) { "?revision={named}" } else { "" }
+  moderator.patch("/moderation/ads/{id}{query}", changes)
+}
+
+// Reads the ad, and corrects that revision.
+fn correct(moderator: TestClient, id: Str, changes: Str) -> Reply {
+  correct_at(moderator, id, review(moderator, id).int_at("revision"), changes)
+}
+
+fn withdraw(moderator: TestClient, id: Str, reason: Str) -> Reply {
+  moderator.post("/moderation/ads/{id}/withdraw", json.object().put("reason", reason).finish())
+}
+
+// Leaves a live ad "closed" or "expired". Its deadline has to be 1 March, the day that tests begin.
+fn end_as(moderator: TestClient, id: Str, ending: Str) {
+  if ending == "closed" { _ = withdraw(moderator, id, "closed") } else { move_clock(14h) }
+  expect becomes_true(5s, () => review(moderator, id).text_at("status") == ending)
+}
+
+fn fill(employer: TestClient, id: Str) -> Reply { employer.post("/ads/{id}/filled", "") }
 
 test "an employer lists, edits and deletes their own drafts, and nobody else's" with scenarios {
   with_server(() => {
@@ -293,18 +334,6 @@ test "an employer lists, edits and deletes their own drafts, and nobody else's" 
   })
 }
 
-// Returns the ad's path for moderators.
-fn publish(moderator: TestClient, employer: TestClient, job: Job = sample_job()) -> Text {
-  path = "/moderation/ads/{draft(employer, job)}"
-  expect moderator.post("{path}/publish", `{"revision":1}`).status() == 200
-  path
-}
-
-// Reads the ad, and corrects that revision.
-fn correct(moderator: TestClient, path: Str, changes: Str) -> Reply {
-  moderator.patch("{path}?revision={moderator.get(path).int_at("revision")}", changes)
-}
-
 test "a title, company or apply with no letter or digit is refused by name, whoever writes it"
     with scenarios {
   with_server(() => {
@@ -319,7 +348,7 @@ test "a title, company or apply with no letter or digit is refused by name, whoe
       for reply in [
         ann.post("/ads", json.encode(job)),
         ann.patch("/ads/{id}", change),
-        boss.patch("/moderation/ads/{id}?revision=1", change),
+        correct_at(boss, id, 1, change),
         correct(boss, live, change),
       ] {
         expect reply.status() == 400 and reply.text_at("field") == field
@@ -339,7 +368,7 @@ test "a browser's line break in details is saved and sent as a plain one" with s
 
     id = drafted.text_at("id")
     expect ann.patch("/ads/{id}", `{"title":"Day\r\ndriver"}`).text_at("field") == "title"
-    expect log_in("boss").post("/moderation/ads/{id}/publish", `{"revision":1}`).status() == 200
+    expect publish_draft(log_in("boss"), id).status() == 200
     expect Phone {}.ask("bytes=2000").text_at("new.0.details") == "Day shift\nIkeja"
   })
 }
@@ -394,7 +423,7 @@ fn expect_details(cases: List<(Text, Text?)>) {
     for reply in [
       ann.post("/ads", job_with_details(sent)),
       ann.patch("/ads/{id}", change),
-      correct(boss, "/moderation/ads/{id}", change),
+      correct(boss, id, change),
       correct(boss, live, change),
     ] {
       match saved {
@@ -428,8 +457,7 @@ test "pages have each of an employer's ads once, and another's cursor reaches no
   with_server(() => {
     (ann, bo) = (sign_up("ann"), sign_up("bo"))
     pairs = List.filled_by(4, _ => (draft(ann), draft(bo))).reversed()
-    expect log_in("boss").post("/moderation/ads/{pairs[1].0}/publish", `{"revision":1}`).status()
-      == 200
+    expect publish_draft(log_in("boss"), pairs[1].0).status() == 200
 
     for limit in 1..=5 { expect listed_ids(ann, limit) == pairs.map(pair => pair.0) }
     for limit in 1..=3 {
@@ -479,11 +507,10 @@ test "a moderator publishes only the words that they read" with scenarios {
     expect mo.get("/moderation/ads").int_at("ads.0.revision") == 1
     expect ann.patch("/ads/{id}", `{"apply":"Send a fee first"}`).status() == 200
 
-    path = "/moderation/ads/{id}/publish"
-    expect mo.post(path, `{"revision":1}`).contains("revised")
-    expect ann.post(path, `{"revision":2}`).status() == 403
-    expect mo.post(path, `{"revision":2}`).text_at("status") == "live"
-    expect mo.post(path, `{"revision":2}`).status() == 409
+    expect publish_draft(mo, id, revision: 1).contains("revised")
+    expect publish_draft(ann, id, revision: 2).status() == 403
+    expect publish_draft(mo, id, revision: 2).text_at("status") == "live"
+    expect publish_draft(mo, id, revision: 2).status() == 409
 
     expect ann.get("/ads/{id}").int_at("number") == 1
     expect ann.patch("/ads/{id}", `{"title":"Cook"}`).status() == 409
@@ -501,13 +528,10 @@ test "correcting a draft gives it a new revision, and shows the moderator all of
     id = draft(ann)
     expect ann.patch("/ads/{id}", `{"apply":"Send a fee first"}`).status() == 200
 
-    corrected = boss.patch("/moderation/ads/{id}?revision=2", `{"title":"Cook"}`)
+    corrected = correct_at(boss, id, 2, `{"title":"Cook"}`)
     expect corrected.int_at("revision") == 3
       and corrected.text_at("job.apply") == "Send a fee first"
-    for revision in [1, 2, 4] {
-      approval = json.object().put("revision", revision).finish()
-      expect boss.post("/moderation/ads/{id}/publish", approval).contains("revised")
-    }
+    for revision in [1, 2, 4] { expect publish_draft(boss, id, revision).contains("revised") }
   })
 }
 
@@ -515,13 +539,12 @@ test "correcting a draft doesn't approve an edit that the moderator hasn't read"
   with_server(() => {
     (ann, boss) = (sign_up("ann"), log_in("boss"))
     id = draft(ann)
-    path = "/moderation/ads/{id}"
-    expect boss.get(path).int_at("revision") == 1
+    expect review(boss, id).int_at("revision") == 1
     expect ann.patch("/ads/{id}", `{"apply":"Send a fee first"}`).status() == 200
 
-    expect boss.patch("{path}?revision=1", `{"title":"Cook"}`).contains("revised")
-    expect boss.patch(path, `{"title":"Cook"}`).contains("revision_needed")
-    expect boss.get(path).text_at("job.title") == "Driver"
+    expect correct_at(boss, id, 1, `{"title":"Cook"}`).contains("revised")
+    expect correct_at(boss, id, none, `{"title":"Cook"}`).contains("revision_needed")
+    expect review(boss, id).text_at("job.title") == "Driver"
   })
 }
 
@@ -535,7 +558,6 @@ test "phones get only words that a moderator read or wrote, whenever the employe
   with_server(() => {
     (ann, boss) = (sign_up("ann"), log_in("boss"))
     id = draft(ann)
-    path = "/moderation/ads/{id}"
     var approved = sample_job(), revision = 1, is_stale = false
     for at, step in steps {
       match step {
@@ -544,15 +566,14 @@ test "phones get only words that a moderator read or wrote, whenever the employe
           is_stale = true
         }
         :moderator_reads => {
-          ad = boss.get(path)
+          ad = review(boss, id)
           approved = json.decode<Job>(ad.json_at("job"))
           revision = ad.int_at("revision")
           is_stale = false
         }
         :moderator_corrects => {
           title = "Cook {at}"
-          reply =
-            boss.patch("{path}?revision={revision}", json.object().put("title", title).finish())
+          reply = correct_at(boss, id, revision, json.object().put("title", title).finish())
           expect is_stale or reply.status() == 200
           if reply.status() == 200 {
             approved.title = title
@@ -560,7 +581,7 @@ test "phones get only words that a moderator read or wrote, whenever the employe
           }
         }
         :moderator_publishes => {
-          reply = boss.post("{path}/publish", json.object().put("revision", revision).finish())
+          reply = publish_draft(boss, id, revision)
           var phone = Phone {}
           _ = phone.visit()
           expect phone.ads.all((_, job) => job == approved)
@@ -580,7 +601,7 @@ test "when an edit races with publishing, only one of them happens" with scenari
       only: [],
       () => tasks.all(
         () => ann.patch("/ads/{id}", `{"title":"Cook"}`).status(),
-        () => boss.post("/moderation/ads/{id}/publish", `{"revision":1}`).status(),
+        () => publish_draft(boss, id).status(),
       ),
     )
     ad = ann.get("/ads/{id}")
@@ -593,10 +614,10 @@ test "a draft whose deadline has passed isn't published, and can be rejected" wi
   with_server(() => {
     boss = log_in("boss")
     body = json.encode(sample_job()).replace("03-20", "02-28")
-    path = "/moderation/ads/{sign_up("ann").post("/ads", body).text_at("id")}"
-    expect boss.post("{path}/publish", `{"revision":1}`).contains("deadline_passed")
-    expect boss.delete(path).status() == 204
-    expect boss.get(path).status() == 404
+    id = sign_up("ann").post("/ads", body).text_at("id")
+    expect publish_draft(boss, id).contains("deadline_passed")
+    expect boss.delete("/moderation/ads/{id}").status() == 204
+    expect review(boss, id).status() == 404
   })
 }
 
@@ -604,38 +625,35 @@ test "a moderator corrects a draft or a live ad, but not to a deadline that has 
     with scenarios {
   with_server(() => {
     (ann, boss) = (sign_up("ann"), log_in("boss"))
-    expect boss.patch("/moderation/ads/{draft(ann)}?revision=1", `{"title":"Cook"}`)
-        .int_at("revision")
-      == 2
+    expect correct_at(boss, draft(ann), 1, `{"title":"Cook"}`).int_at("revision") == 2
 
-    path = publish(boss, ann)
-    expect boss.patch("{path}?revision=1", `{"title":"Cook"}`).contains("revised")
-    expect correct(boss, path, `{"title":"Cook"}`).int_at("number") == 1
-    expect correct(boss, path, `{"deadline":"2027-02-28"}`).contains("deadline_passed")
-    expect correct(boss, path, `{"place":"kano"}`).int_at("number") == 4
-    expect boss.get(path).json_at("job") == json.encode(Job { ..sample_job("Cook"), place: :kano })
+    id = publish(boss, ann)
+    expect correct_at(boss, id, 1, `{"title":"Cook"}`).contains("revised")
+    expect correct(boss, id, `{"title":"Cook"}`).int_at("number") == 1
+    expect correct(boss, id, `{"deadline":"2027-02-28"}`).contains("deadline_passed")
+    expect correct(boss, id, `{"place":"kano"}`).int_at("number") == 4
+    expect review(boss, id).json_at("job")
+      == json.encode(Job { ..sample_job("Cook"), place: :kano })
   })
 }
 
 test "a stale copy of a live ad doesn't undo another moderator's correction" with scenarios {
   with_server(() => {
     (boss, mo) = (log_in("boss"), new_moderator("mo"))
-    path = publish(boss, sign_up("ann"))
-    first = mo.patch("{path}?revision=2", `{"apply":"0805 111 1111"}`)
+    id = publish(boss, sign_up("ann"))
+    first = correct_at(mo, id, 2, `{"apply":"0805 111 1111"}`)
 
     stale = json.encode(sample_job("Van driver"))
-    expect boss.patch(path, stale).status() == 400
-    for revision in [1, 2, 4] {
-      expect boss.patch("{path}?revision={revision}", stale).status() == 409
-    }
+    expect correct_at(boss, id, none, stale).status() == 400
+    for revision in [1, 2, 4] { expect correct_at(boss, id, revision, stale).status() == 409 }
 
-    expect first.int_at("revision") == 3 and boss.get(path).body == first.body
+    expect first.int_at("revision") == 3 and review(boss, id).body == first.body
     var phone = Phone {}
     expect not phone.ask("bytes=2000").contains("revision")
     _ = phone.visit()
     expect phone.ads.values() == [Job { ..sample_job(), apply: "0805 111 1111" }]
 
-    second = boss.patch("{path}?revision=3", `{"title":"Van driver"}`)
+    second = correct_at(boss, id, 3, `{"title":"Van driver"}`)
     expect second.int_at("revision") == 4
     expect second.json_at("job")
       == json.encode(Job { ..sample_job("Van driver"), apply: "0805 111 1111" })
@@ -645,29 +663,29 @@ test "a stale copy of a live ad doesn't undo another moderator's correction" wit
 test "an ad's revision goes on through publishing, a move and a crash" with scenarios {
   with_server(() => {
     (ann, mo) = (sign_up("ann"), new_moderator("mo"))
-    path = publish(mo, ann)
-    expect mo.get(path).int_at("revision") == 2 and ann.get(own(path)).int_at("revision") == 2
-    moved = mo.patch("{path}?revision=2", `{"place":"kano"}`)
+    id = publish(mo, ann)
+    expect review(mo, id).int_at("revision") == 2 and ann.get("/ads/{id}").int_at("revision") == 2
+    moved = correct_at(mo, id, 2, `{"place":"kano"}`)
     expect moved.int_at("number") == 3 and moved.int_at("revision") == 3
 
     kill()
     start([])
     extension = `{"deadline":"2035-07-31"}`
-    expect mo.patch("{path}?revision=2", extension).status() == 409
-    expect mo.patch("{path}?revision=3", extension).status() == 200
-    expect mo.post("{path}/withdraw", `{"reason":"closed"}`).int_at("revision") == 4
-    expect mo.patch("{path}?revision=4", extension).status() == 409
+    expect correct_at(mo, id, 2, extension).status() == 409
+    expect correct_at(mo, id, 3, extension).status() == 200
+    expect withdraw(mo, id, "closed").int_at("revision") == 4
+    expect correct_at(mo, id, 4, extension).status() == 409
   })
 }
 
 test "a correction that changes nothing takes a revision, and costs phones nothing" with scenarios {
   with_server(() => {
     boss = log_in("boss")
-    path = publish(boss, sign_up("ann"))
+    id = publish(boss, sign_up("ann"))
     var phone = Phone {}
     _ = phone.visit()
     quiet = phone.ask("bytes=2000").body
-    expect correct(boss, path, `{}`).int_at("revision") == 3
+    expect correct(boss, id, `{}`).int_at("revision") == 3
     expect phone.ask("bytes=2000").body == quiet
   })
 }
@@ -680,8 +698,8 @@ test "a correction is accepted just when no other was since its moderator read t
 ) with scenarios {
   with_server(() => {
     moderators = [log_in("boss"), new_moderator("mo")]
-    path = publish(moderators[0], sign_up("ann"))
-    var latest = json.decode<AdView>(moderators[0].get(path).body)
+    id = publish(moderators[0], sign_up("ann"))
+    var latest = json.decode<AdView>(review(moderators[0], id).body)
     var copies = [latest, latest], is_stale = [false, false]
     for turn, (is_first, step) in steps {
       who = if is_first { 0 } else { 1 }
@@ -698,7 +716,7 @@ test "a correction is accepted just when no other was since its moderator read t
         :saves_unchanged => {}
       }
 
-      reply = moderators[who].patch("{path}?revision={copies[who].revision}", json.encode(job))
+      reply = correct_at(moderators[who], id, copies[who].revision, json.encode(job))
       expect reply.status() == if is_stale[who] { 409 } else { 200 }
       if not is_stale[who] {
         latest = json.decode<AdView>(reply.body)
@@ -709,7 +727,7 @@ test "a correction is accepted just when no other was since its moderator read t
 
       var phone = Phone {}
       _ = phone.visit()
-      expect json.decode<AdView>(moderators[who].get(path).body) == latest
+      expect json.decode<AdView>(review(moderators[who], id).body) == latest
       expect phone.ads.values() == [latest.job]
     }
   })
@@ -718,15 +736,15 @@ test "a correction is accepted just when no other was since its moderator read t
 test "when two corrections of one revision race, only one of them happens" with scenarios {
   with_server(() => {
     (boss, mo) = (log_in("boss"), new_moderator("mo"))
-    path = publish(boss, sign_up("ann"))
+    id = publish(boss, sign_up("ann"))
     (moved, reworded) = simulate(
       only: [],
       () => tasks.all(
-        () => mo.patch("{path}?revision=2", `{"place":"kano"}`).status(),
-        () => boss.patch("{path}?revision=2", `{"title":"Cook"}`).status(),
+        () => correct_at(mo, id, 2, `{"place":"kano"}`).status(),
+        () => correct_at(boss, id, 2, `{"title":"Cook"}`).status(),
       ),
     )
-    ad = boss.get(path)
+    ad = review(boss, id)
     outcome = (moved, reworded, ad.text_at("job.place"), ad.text_at("job.title"))
     expect outcome is (200, 409, "kano", "Driver") | (409, 200, "lagos", "Cook")
   })
@@ -743,22 +761,17 @@ test "an ad that has moved is still found by the number that an offline phone ha
 
 type AdStep = reword | move | change_field | close | flag_as_scam
 
-fn moderate(
-  moderator: TestClient,
-  path: Str,
-  step: AdStep,
-  turn: Size,
-  revision: Int = 2,
-) -> Reply {
-  as_read = "{path}?revision={revision}"
-  match step {
-    :reword => moderator.patch(as_read, json.object().put("title", "Cook {turn}").finish())
-    :move => moderator.patch(as_read, json.object().put("place", Place.all[turn].name).finish())
-    :change_field =>
-      moderator.patch(as_read, json.object().put("field", Field.all[turn].name).finish())
-    :close => moderator.post("{path}/withdraw", `{"reason":"closed"}`)
-    :flag_as_scam => moderator.post("{path}/withdraw", `{"reason":"scam"}`)
+// Each `turn` corrects the ad to something different.
+fn moderate(moderator: TestClient, id: Str, step: AdStep, turn: Size, revision: Int = 2) -> Reply {
+  changes = match step {
+    :reword => json.object().put("title", "Cook {turn}")
+    :move => json.object().put("place", Place.all[turn].name)
+    :change_field => json.object().put("field", Field.all[turn].name)
+    :close => return withdraw(moderator, id, "closed")
+    :flag_as_scam => return withdraw(moderator, id, "scam")
   }
+
+  correct_at(moderator, id, revision, changes.finish())
 }
 
 test "each number that a phone was ever sent leads to its ad, and no other number leads anywhere" (
@@ -766,12 +779,12 @@ test "each number that a phone was ever sent leads to its ad, and no other numbe
 ) with scenarios {
   with_server(() => {
     (ann, boss) = (sign_up("ann"), log_in("boss"))
-    paths = List.filled_by(2, _ => publish(boss, ann))
+    ids = List.filled_by(2, _ => publish(boss, ann))
     var phone = Phone {}, sent = Map.of_pairs([(1, 0), (2, 1)])
     _ = phone.visit()
     for turn, (is_first, step) in steps {
       ad = if is_first { 0 } else { 1 }
-      _ = moderate(boss, paths[ad], step, turn, boss.get(paths[ad]).int_at("revision"))
+      _ = moderate(boss, ids[ad], step, turn, review(boss, ids[ad]).int_at("revision"))
       _ = phone.visit()
       for number, _ in phone.ads { _ = sent.get_or_insert(number, ad) }
     }
@@ -779,7 +792,7 @@ test "each number that a phone was ever sent leads to its ad, and no other numbe
     for number in 0..25 {
       found = boss.get("/moderation/listings/{number}")
       match sent.get(number) {
-        some(ad) => expect found.body == boss.get(paths[ad]).body
+        some(ad) => expect found.body == review(boss, ids[ad]).body
         none => expect found.status() == 404
       }
     }
@@ -789,22 +802,20 @@ test "each number that a phone was ever sent leads to its ad, and no other numbe
 test "a withdrawal is final, though it may turn out to be for a scam" with scenarios {
   with_server(() => {
     (ann, boss) = (sign_up("ann"), log_in("boss"))
-    expect boss.post("/moderation/ads/{draft(ann)}/withdraw", `{"reason":"scam"}`).status() == 409
+    expect withdraw(boss, draft(ann), "scam").status() == 409
 
-    path = publish(boss, ann)
+    id = publish(boss, ann)
     for (reason, status) in [
       ("closed", "closed"),
       ("closed", "closed"),
       ("scam", "scam"),
       ("closed", "scam"),
     ] {
-      expect boss.post("{path}/withdraw", json.object().put("reason", reason).finish())
-          .text_at("status")
-        == status
-      expect boss.patch(path, `{"title":"Cook"}`).status() == 409
-      expect correct(boss, path, `{"title":"Cook"}`).status() == 409
-      expect boss.post("{path}/publish", `{"revision":1}`).status() == 409
-      expect boss.delete(path).status() == 409
+      expect withdraw(boss, id, reason).text_at("status") == status
+      expect correct_at(boss, id, none, `{"title":"Cook"}`).status() == 409
+      expect correct(boss, id, `{"title":"Cook"}`).status() == 409
+      expect publish_draft(boss, id).status() == 409
+      expect boss.delete("/moderation/ads/{id}").status() == 409
     }
   })
 }
@@ -813,7 +824,7 @@ test "a dismissed moderator can't moderate" with scenarios {
   with_server(() => {
     mo = new_moderator("mo")
     expect log_in("boss").delete("/moderators/mo").status() == 204
-    expect mo.post("/moderation/ads/{draft(mo)}/publish", `{"revision":1}`).status() == 403
+    expect publish_draft(mo, draft(mo)).status() == 403
   })
 }
 
@@ -965,7 +976,7 @@ test "a withdrawal whose reply was lost is sent again, even after a power failur
       details: "This is too long to fit beside the scam.",
     })
 
-    expect boss.post("{scam}/withdraw", `{"reason":"scam"}`).status() == 200
+    expect withdraw(boss, scam, "scam").status() == 200
 
     lost = phone.ask("bytes=200")
     expect lost.bytes().size <= 200
@@ -977,26 +988,20 @@ test "a withdrawal whose reply was lost is sent again, even after a power failur
   })
 }
 
-fn flag(moderator: TestClient, path: Str) {
-  expect moderator.post("{path}/withdraw", `{"reason":"scam"}`).status() == 200
-}
-
 const in_lagos = "bytes=2000&place=lagos"
 const only_a_marker = Heard { reset: false, more: false, needs: none }
 
 test "a phone is warned of a scam that it had dropped as closed or expired" with scenarios {
   with_server(() => {
     boss = log_in("boss")
-    path = publish(boss, sign_up("ann"), Job { ..sample_job(), deadline: march(1) })
+    id = publish(boss, sign_up("ann"), Job { ..sample_job(), deadline: march(1) })
     var phone = Phone {}, elsewhere = Phone {}, latecomer = Phone {}
     expect phone.visit(in_lagos).new == 1
     expect elsewhere.visit("bytes=2000&place=kano").new == 0
 
-    ending = each("closed", "expired")
-    if ending == "closed" { _ = moderate(boss, path, :close, 0) } else { move_clock(14h) }
-    expect becomes_true(5s, () => boss.get(path).text_at("status") == ending)
+    end_as(boss, id, each("closed", "expired"))
     expect phone.visit(in_lagos).withdrawn == [1]
-    flag(boss, path)
+    expect withdraw(boss, id, "scam").status() == 200
 
     lost = phone.ask("bytes=200&place=lagos")
     expect phone.ask("bytes=200&place=lagos").body == lost.body
@@ -1014,7 +1019,7 @@ test "a scam that came and went between two visits isn't named" with scenarios {
     boss = log_in("boss")
     var phone = Phone {}
     _ = phone.visit(in_lagos)
-    flag(boss, publish(boss, sign_up("ann")))
+    expect withdraw(boss, publish(boss, sign_up("ann")), "scam").status() == 200
     expect phone.visit(in_lagos) == only_a_marker
   })
 }
@@ -1022,28 +1027,28 @@ test "a scam that came and went between two visits isn't named" with scenarios {
 test "a scam that had moved is named by the number that the phone was sent" with scenarios {
   with_server(() => {
     boss = log_in("boss")
-    path = publish(boss, sign_up("ann"))
+    id = publish(boss, sign_up("ann"))
     var phone = Phone {}
     _ = phone.visit(in_lagos)
-    expect correct(boss, path, `{"place":"kano"}`).status() == 200
+    expect correct(boss, id, `{"place":"kano"}`).status() == 200
     expect phone.visit(in_lagos).withdrawn == [1]
 
-    flag(boss, path)
+    expect withdraw(boss, id, "scam").status() == 200
     expect phone.visit(in_lagos).scams == [1]
   })
 }
 
-// Publishes a long Kano ad and then some Lagos ones. Returns the paths of those, and a phone that
+// Publishes a long Kano ad and then some Lagos ones. Returns the ids of those, and a phone that
 // holds them. It has added Kano to its interests, but hasn't been able to afford that ad.
 fn phone_adding_kano(boss: TestClient, lagos_ads: Size) -> (List<Text>, Phone) {
   ann = sign_up("ann")
   _ = publish(boss, ann, Job { ..sample_job(), place: :kano, details: "a".repeat(500) })
-  paths = List.filled_by(lagos_ads, _ => publish(boss, ann))
+  ids = List.filled_by(lagos_ads, _ => publish(boss, ann))
   var phone = Phone {}
   while phone.visit(in_lagos).more {}
   expect phone.visit("bytes=200&place=lagos&place=kano") is Heard { more: true, needs: some(_), .. }
   expect phone.ads.size == lagos_ads
-  (paths, phone)
+  (ids, phone)
 }
 
 const three_places = "place=lagos&place=kano&place=oyo"
@@ -1051,10 +1056,10 @@ const three_places = "place=lagos&place=kano&place=oyo"
 test "a phone is warned of a scam that it had dropped in a reset" with scenarios {
   with_server(() => {
     boss = log_in("boss")
-    var (paths, phone) = phone_adding_kano(boss, 1)
+    var (ids, phone) = phone_adding_kano(boss, 1)
     expect phone.visit("bytes=200&{three_places}").reset and phone.ads.is_empty()
 
-    flag(boss, paths[0])
+    expect withdraw(boss, ids[0], "scam").status() == 200
     expect phone.visit("bytes=2000&{three_places}") is Heard { scams: [2], new: 1, .. }
     expect phone.ads.keys() == [1]
   })
@@ -1063,8 +1068,8 @@ test "a phone is warned of a scam that it had dropped in a reset" with scenarios
 test "a reset for changed interests comes with the warning that was owed" with scenarios {
   with_server(() => {
     boss = log_in("boss")
-    var (paths, phone) = phone_adding_kano(boss, 1)
-    flag(boss, paths[0])
+    var (ids, phone) = phone_adding_kano(boss, 1)
+    expect withdraw(boss, ids[0], "scam").status() == 200
 
     expect phone.visit("bytes=2000&{three_places}") is Heard { scams: [2], reset: true, .. }
     expect phone.visit("bytes=2000&{three_places}") == only_a_marker
@@ -1075,8 +1080,8 @@ test "a reset for changed interests comes with the warning that was owed" with s
 test "a reset waits for the warnings that don't fit, even if replies are lost" with scenarios {
   with_server(() => {
     boss = log_in("boss")
-    var (paths, phone) = phone_adding_kano(boss, 100)
-    for path in paths { flag(boss, path) }
+    var (ids, phone) = phone_adding_kano(boss, 100)
+    for id in ids { expect withdraw(boss, id, "scam").status() == 200 }
 
     var warned = List<Int>()
     while warned.size < 100 {
@@ -1099,12 +1104,12 @@ test "a reset waits for the warnings that don't fit, even if replies are lost" w
 test "a phone that leaves a place still gets the warnings that it was owed there" with scenarios {
   with_server(() => {
     (ann, boss) = (sign_up("ann"), log_in("boss"))
-    paths = List.filled_by(100, _ => publish(boss, ann))
+    ids = List.filled_by(100, _ => publish(boss, ann))
     var phone = Phone {}
     while phone.visit(in_lagos).more {}
-    for path in paths { _ = moderate(boss, path, :close, 0) }
+    for id in ids { _ = withdraw(boss, id, "closed") }
     expect phone.visit(in_lagos).withdrawn.size == 100
-    for path in paths { flag(boss, path) }
+    for id in ids { expect withdraw(boss, id, "scam").status() == 200 }
 
     warned = ["kano", "oyo", "edo"].flat_map(place => phone.visit("bytes=200&place={place}").scams)
     expect warned == List.filled_by(100, i => i + 1)
@@ -1127,7 +1132,7 @@ test "an ad is withdrawn when its deadline ends in Nigeria, unless that was exte
     kill()
     move_clock(1m)
     start([])
-    expect becomes_true(5s, () => boss.get(ending).text_at("status") == "expired")
+    expect becomes_true(5s, () => review(boss, ending).text_at("status") == "expired")
     expect phone.visit() is Heard { withdrawn: [1], more: false, .. }
     expect phone.titles() == ["Extended"]
   })
@@ -1151,7 +1156,7 @@ test "when thousands of ads end at one midnight, new ads wait for seconds, and a
     expect becomes_true(5s, () => not phone.visit("bytes=65536").withdrawn.is_empty())
 
     // Partway through the expiries, a scam is found, and then the power fails.
-    expect boss.post("{scam}/withdraw", `{"reason":"scam"}`).status() == 200
+    expect withdraw(boss, scam, "scam").status() == 200
     expect phone.visit("bytes=65536")
       is Heard { scams: [3001], new: 0, more: true, needs: none, .. }
     expect 0 < phone.ads.size < 3000
@@ -1229,14 +1234,14 @@ test "a corrected headline is sent even if only the way to apply has changed, an
     with scenarios {
   with_server(() => {
     boss = log_in("boss")
-    path = publish(boss, sign_up("ann"), night_job())
+    id = publish(boss, sign_up("ann"), night_job())
     var phone = Phone {}
     _ = phone.visit(briefly)
     _ = phone.visit(opening([1]))
 
-    _ = correct(boss, path, `{"deadline":"2035-07-31"}`)
+    _ = correct(boss, id, `{"deadline":"2035-07-31"}`)
     expect phone.fetch(briefly) == `"deadlines":[[1,"2035-07-31"]]`
-    _ = correct(boss, path, `{"apply":"0805 111 1111"}`)
+    _ = correct(boss, id, `{"apply":"0805 111 1111"}`)
     corrected = `"corrected":[` + night_headline(1, "2035-07-31") + "]"
     expect phone.preview(briefly) == corrected
     expect phone.preview(opening([1]))
@@ -1326,17 +1331,17 @@ test "an ad is opened once the phone holds it, and again if that reply is lost" 
 test "an ad that's withdrawn or was never held isn't opened" with scenarios {
   with_server(() => {
     (ann, boss) = (sign_up("ann"), log_in("boss"))
-    paths = List.filled_by(4, _ => publish(boss, ann, night_job()))
+    ids = List.filled_by(4, _ => publish(boss, ann, night_job()))
     var phone = Phone {}
     _ = phone.visit(briefly)
 
-    flag(boss, paths[0])
-    _ = moderate(boss, paths[1], :close, 0)
-    expect correct(boss, paths[2], `{"place":"kano"}`).int_at("number") == 8
+    expect withdraw(boss, ids[0], "scam").status() == 200
+    _ = withdraw(boss, ids[1], "closed")
+    expect correct(boss, ids[2], `{"place":"kano"}`).int_at("number") == 8
     expect phone.fetch(opening([1, 2, 3, 4, 8]))
       == `"scams":[1],"withdrawn":[2,3],` + night_opened(4)
 
-    flag(boss, paths[1])
+    expect withdraw(boss, ids[1], "scam").status() == 200
     expect phone.fetch(opening([2])) == `"scams":[2]`
   })
 }
@@ -1344,10 +1349,10 @@ test "an ad that's withdrawn or was never held isn't opened" with scenarios {
 test "an ad is opened only after the last warning, even if replies are lost" with scenarios {
   with_server(() => {
     (ann, boss) = (sign_up("ann"), log_in("boss"))
-    paths = List.filled_by(101, _ => publish(boss, ann, night_job()))
+    ids = List.filled_by(101, _ => publish(boss, ann, night_job()))
     var phone = Phone {}
     while phone.visit(briefly).more {}
-    for path in paths[..100] { flag(boss, path) }
+    for id in ids[..100] { expect withdraw(boss, id, "scam").status() == 200 }
 
     query = opening([101], "bytes=200&place=lagos&brief=true")
     var warned = List<Int>()
@@ -1429,23 +1434,18 @@ test "a number that's too large for any ad is passed over" with scenarios {
   })
 }
 
-// The employer's path for the ad that moderators have at `path`.
-fn own(path: Str) -> Str { path.trim_prefix("/moderation") }
-
-fn fill(employer: TestClient, path: Str) -> Reply { employer.post("{own(path)}/filled", "") }
-
 test "a filled ad shows as that, and is withdrawn from phones even if a reply is lost"
     with scenarios {
   with_server(() => {
     (ann, boss) = (sign_up("ann"), log_in("boss"))
-    path = publish(boss, ann, night_job())
+    id = publish(boss, ann, night_job())
     var phone = Phone {}
     _ = phone.visit(in_lagos)
 
-    filled = fill(ann, path)
+    filled = fill(ann, id)
     expect filled.status() == 200 and filled.text_at("status") == "filled"
     expect filled.int_at("number") == 1 and filled.json_at("job") == json.encode(night_job())
-    for shown in [ann.get(own(path)), boss.get(path), boss.get("/moderation/listings/1")] {
+    for shown in [ann.get("/ads/{id}"), review(boss, id), boss.get("/moderation/listings/1")] {
       expect shown.body == filled.body
     }
 
@@ -1463,14 +1463,14 @@ test "a filled ad shows as that, and is withdrawn from phones even if a reply is
 test "a filled ad isn't opened, and its employer's other ads stay live" with scenarios {
   with_server(() => {
     (ann, boss) = (sign_up("ann"), log_in("boss"))
-    var paths = List.filled_by(2, _ => publish(boss, ann, night_job())), phone = Phone {}
+    var ids = List.filled_by(2, _ => publish(boss, ann, night_job())), phone = Phone {}
     _ = phone.visit(briefly)
-    paths.push(publish(boss, ann, night_job()))
+    ids.push(publish(boss, ann, night_job()))
 
-    expect fill(ann, paths[0]).status() == 200
+    expect fill(ann, ids[0]).status() == 200
     expect phone.fetch(opening([1, 2]))
       == `"withdrawn":[1],` + night_opened(2) + `,"new":[` + night_headline(3) + "]"
-    expect paths.map(path => boss.get(path).text_at("status")) == ["filled", "live", "live"]
+    expect ids.map(id => review(boss, id).text_at("status")) == ["filled", "live", "live"]
   })
 }
 
@@ -1478,16 +1478,14 @@ test "a closed or expired ad can be filled, and a phone that dropped it isn't to
     with scenarios {
   with_server(() => {
     (ann, boss) = (sign_up("ann"), log_in("boss"))
-    path = publish(boss, ann, Job { ..night_job(), deadline: march(1) })
+    id = publish(boss, ann, Job { ..night_job(), deadline: march(1) })
     var first = Phone {}, second = Phone {}
     _ = (first.visit(in_lagos), second.visit(in_lagos))
 
-    ending = each("closed", "expired")
-    if ending == "closed" { _ = moderate(boss, path, :close, 0) } else { move_clock(14h) }
-    expect becomes_true(5s, () => boss.get(path).text_at("status") == ending)
+    end_as(boss, id, each("closed", "expired"))
     expect first.fetch(in_lagos) == `"withdrawn":[1]`
 
-    filled = fill(ann, path)
+    filled = fill(ann, id)
     expect filled.status() == 200 and filled.text_at("status") == "filled"
     expect first.fetch(in_lagos) == ""
     expect second.fetch(in_lagos) == `"withdrawn":[1]`
@@ -1497,22 +1495,22 @@ test "a closed or expired ad can be filled, and a phone that dropped it isn't to
 test "nobody else can mark an ad as filled, and a draft can't be" with scenarios {
   with_server(() => {
     (ann, boss) = (sign_up("ann"), log_in("boss"))
-    path = publish(boss, ann, night_job())
-    waiting = "/moderation/ads/{draft(ann, night_job())}"
+    id = publish(boss, ann, night_job())
+    waiting = draft(ann, night_job())
     var phone = Phone {}
     _ = phone.visit(in_lagos)
 
     for other in [sign_up("bo"), new_moderator("mo"), boss] {
-      expect fill(other, path).status() == 404 and fill(other, waiting).status() == 404
+      expect fill(other, id).status() == 404 and fill(other, waiting).status() == 404
     }
 
-    expect fill(anonymous(), path).status() == 401
-    expect boss.get(path).text_at("status") == "live" and phone.fetch(in_lagos) == ""
+    expect fill(anonymous(), id).status() == 401
+    expect review(boss, id).text_at("status") == "live" and phone.fetch(in_lagos) == ""
 
     expect ann.post("/ads/unknown/filled", "").status() == 404
     expect fill(ann, waiting).status() == 409
-    expect ann.get(own(waiting)).int_at("revision") == 1
-    expect boss.post("{waiting}/publish", `{"revision":1}`).text_at("status") == "live"
+    expect ann.get("/ads/{waiting}").int_at("revision") == 1
+    expect publish_draft(boss, waiting).text_at("status") == "live"
     expect fill(boss, publish(boss, boss)).text_at("status") == "filled"
   })
 }
@@ -1520,13 +1518,13 @@ test "nobody else can mark an ad as filled, and a draft can't be" with scenarios
 test "an ad that has moved is filled under its present number" with scenarios {
   with_server(() => {
     (ann, boss, in_kano) = (sign_up("ann"), log_in("boss"), "bytes=2000&place=kano")
-    path = publish(boss, ann, night_job())
+    id = publish(boss, ann, night_job())
     var first = Phone {}, second = Phone {}
     _ = first.visit(in_lagos)
-    expect correct(boss, path, `{"place":"kano"}`).int_at("number") == 3
+    expect correct(boss, id, `{"place":"kano"}`).int_at("number") == 3
     expect second.visit(in_kano).written == [3]
 
-    filled = fill(ann, path)
+    filled = fill(ann, id)
     expect filled.status() == 200 and filled.int_at("number") == 3
     expect first.fetch(in_lagos) == `"withdrawn":[1]`
     expect second.fetch(in_kano) == `"withdrawn":[3]`
@@ -1539,25 +1537,25 @@ test "an ad that has moved is filled under its present number" with scenarios {
 test "a filled ad stays as it is through a crash, a repeat, edits and being closed" with scenarios {
   with_server(() => {
     (ann, boss) = (sign_up("ann"), log_in("boss"))
-    path = publish(boss, ann, night_job())
+    id = publish(boss, ann, night_job())
     var phone = Phone {}
     _ = phone.visit(in_lagos)
-    filled = fill(ann, path)
+    filled = fill(ann, id)
     expect phone.fetch(in_lagos) == `"withdrawn":[1]`
     caught_up = phone.marker
 
     kill()
     start([])
-    expect ann.get(own(path)).text_at("status") == "filled"
-    for reply in [fill(ann, path), moderate(boss, path, :close, 0)] {
+    expect ann.get("/ads/{id}").text_at("status") == "filled"
+    for reply in [fill(ann, id), withdraw(boss, id, "closed")] {
       expect reply.status() == 200 and reply.body == filled.body
     }
 
-    expect ann.patch(own(path), `{"title":"Cook"}`).status() == 409
-    expect ann.delete(own(path)).status() == 409
-    expect boss.patch(path, `{"title":"Cook"}`).status() == 409
-    expect correct(boss, path, `{"title":"Cook"}`).status() == 409
-    expect boss.get(path).body == filled.body
+    expect ann.patch("/ads/{id}", `{"title":"Cook"}`).status() == 409
+    expect ann.delete("/ads/{id}").status() == 409
+    expect correct_at(boss, id, none, `{"title":"Cook"}`).status() == 409
+    expect correct(boss, id, `{"title":"Cook"}`).status() == 409
+    expect review(boss, id).body == filled.body
     expect phone.fetch(in_lagos) == "" and phone.marker == caught_up
   })
 }
@@ -1566,19 +1564,17 @@ test "saying that a job is filled neither hides a scam nor costs a phone its war
     with scenarios {
   with_server(() => {
     (ann, boss) = (sign_up("ann"), log_in("boss"))
-    path = publish(boss, ann, night_job())
+    id = publish(boss, ann, night_job())
     var phone = Phone {}
     _ = phone.visit(in_lagos)
-    if each(false, true) {
-      expect correct(boss, path, `{"place":"kano"}`).status() == 200
-    }
+    if each(false, true) { expect correct(boss, id, `{"place":"kano"}`).status() == 200 }
 
-    if each(false, true) { expect fill(ann, path).status() == 200 }
+    if each(false, true) { expect fill(ann, id).status() == 200 }
     if each(false, true) { _ = phone.visit(in_lagos) }
 
-    flag(boss, path)
-    expect fill(ann, path).status() == 409
-    expect boss.get(path).text_at("status") == "scam"
+    expect withdraw(boss, id, "scam").status() == 200
+    expect fill(ann, id).status() == 409
+    expect review(boss, id).text_at("status") == "scam"
     expect phone.fetch(in_lagos) == `"scams":[1]`
   })
 }
@@ -1587,19 +1583,19 @@ test "when filling races with a moderator, the ad ends up filled unless it's a s
     with scenarios {
   with_server(() => {
     (ann, boss, step) = (sign_up("ann"), log_in("boss"), each(AdStep.all))
-    path = publish(boss, ann)
+    id = publish(boss, ann)
     var phone = Phone {}
     _ = phone.visit()
 
     (filled, moderated, update) = simulate(
       only: [],
       () => tasks.all(
-        () => fill(ann, path),
-        () => moderate(boss, path, step, 0),
+        () => fill(ann, id),
+        () => moderate(boss, id, step, 0),
         () => phone.ask("bytes=2000"),
       ),
     )
-    ad = boss.get(path)
+    ad = review(boss, id)
     outcome = (filled.status(), moderated.status(), ad.text_at("status"))
     match step {
       :flag_as_scam => expect outcome is (200 | 409, 200, "scam")
@@ -1615,26 +1611,26 @@ test "when filling races with a moderator, the ad ends up filled unless it's a s
 test "an ad that's filled as its deadline passes stays filled, whatever fails" with scenarios {
   with_server(() => {
     (ann, boss) = (sign_up("ann"), log_in("boss"))
-    path = publish(boss, ann, Job { ..sample_job(), deadline: march(1) })
+    id = publish(boss, ann, Job { ..sample_job(), deadline: march(1) })
     var phone = Phone {}
     _ = phone.visit()
 
     filled = simulate(() => {
       move_clock(14h)
-      fill(ann, path)
+      fill(ann, id)
     })
 
     scenarios.wait(2m)
-    status = ann.get(own(path)).text_at("status")
+    status = ann.get("/ads/{id}").text_at("status")
     expect status == "filled" or (status == "expired" and filled.end is not :status(200))
     expect phone.fetch("bytes=2000") == `"withdrawn":[1]`
-    expect fill(ann, path).text_at("status") == "filled" and phone.fetch("bytes=2000") == ""
+    expect fill(ann, id).text_at("status") == "filled" and phone.fetch("bytes=2000") == ""
   })
 }
 
-// The path for banning the employer of the ad at `path`.
-fn ban_path(moderator: TestClient, path: Str) -> Text {
-  "/moderation/bans/{moderator.get(path).text_at("employer")}"
+// The path for banning this ad's employer.
+fn ban_path(moderator: TestClient, id: Str) -> Text {
+  "/moderation/bans/{review(moderator, id).text_at("employer")}"
 }
 
 test "a ban empties a scammer's queue and shuts them out, and leaves their published ads"
@@ -1642,7 +1638,7 @@ test "a ban empties a scammer's queue and shuts them out, and leaves their publi
   with_server(() => {
     (ann, eve, mo) = (sign_up("ann"), sign_up("eve"), new_moderator("mo"))
     (live, scam) = (publish(mo, eve), publish(mo, eve))
-    flag(mo, scam)
+    expect withdraw(mo, scam, "scam").status() == 200
     (flood, honest) = (List.filled_by(200, _ => draft(eve)), draft(ann))
     var phone = Phone {}
     _ = phone.visit(in_lagos)
@@ -1650,8 +1646,8 @@ test "a ban empties a scammer's queue and shuts them out, and leaves their publi
     ban = ban_path(mo, scam)
     for _ in 0..2 { expect mo.put(ban, "").status() == 204 }
     for _ in 0..2 {
-      expect json.decode<AdPage>(mo.get("/moderation/ads").body).ads.map(ad => ad.id) == [honest]
-      expect mo.post("/moderation/ads/{flood[0]}/publish", `{"revision":1}`).status() == 404
+      expect queued_ids(mo) == [honest]
+      expect publish_draft(mo, flood[0]).status() == 404
       expect eve.post("/ads", json.encode(sample_job())).status() == 401
       expect try_login("eve", "eve password").status() == 403
       kill()
@@ -1659,13 +1655,13 @@ test "a ban empties a scammer's queue and shuts them out, and leaves their publi
     }
 
     expect phone.fetch(in_lagos) == ""
-    flag(mo, live)
+    expect withdraw(mo, live, "scam").status() == 200
     expect phone.fetch(in_lagos) == `"scams":[1]`
 
     for _ in 0..2 { expect mo.delete(ban).status() == 204 }
     expect eve.get("/ads").status() == 401
     returned = log_in("eve")
-    expect listed_ids(returned, 50).map(id => "/moderation/ads/{id}") == [scam, live]
+    expect listed_ids(returned, 50) == [scam, live]
     expect returned.post("/ads", json.encode(sample_job())).status() == 201
   })
 }
@@ -1673,7 +1669,7 @@ test "a ban empties a scammer's queue and shuts them out, and leaves their publi
 test "only a moderator bans, and only an employer is banned" with scenarios {
   with_server(() => {
     (ann, eve, mo, boss) = (sign_up("ann"), sign_up("eve"), new_moderator("mo"), log_in("boss"))
-    ban = ban_path(mo, "/moderation/ads/{draft(eve)}")
+    ban = ban_path(mo, draft(eve))
     for (caller, path, status) in [
       (ann, ban, 403),
       (anonymous(), ban, 401),
@@ -1685,13 +1681,13 @@ test "only a moderator bans, and only an employer is banned" with scenarios {
 
     expect mo.delete(ban).status() == 204 and eve.get("/ads").int_at("ads.size") == 1
     for target in [mo, boss] {
-      waiting = "/moderation/ads/{draft(target)}"
+      waiting = draft(target)
       for caller in [mo, boss] {
         expect caller.put(ban_path(mo, waiting), "").status() == 403
         expect caller.delete(ban_path(mo, waiting)).status() == 204
       }
 
-      expect target.get(waiting).status() == 200
+      expect review(target, waiting).status() == 200
     }
   })
 }
@@ -1699,7 +1695,7 @@ test "only a moderator bans, and only an employer is banned" with scenarios {
 test "appointing someone doesn't lift their ban, and any moderator still can" with scenarios {
   with_server(() => {
     (mo, boss) = (new_moderator("mo"), log_in("boss"))
-    ban = ban_path(mo, "/moderation/ads/{draft(sign_up("eve"))}")
+    ban = ban_path(mo, draft(sign_up("eve")))
     expect mo.put(ban, "").status() == 204 and boss.put("/moderators/eve", "").status() == 204
     expect try_login("eve", "eve password").status() == 403
     expect boss.get("/moderators").body == `{"moderators":["eve","mo"]}`
@@ -1716,7 +1712,7 @@ test "through any bans, the queue has just the drafts made since each employer's
     (mo, names) = (new_moderator("mo"), ["ann", "eve"])
     var sessions = names.map(sign_up), is_banned = [false, false], published = 0
     var queue = List.filled_by(2, who => (who, draft(sessions[who])))
-    bans = queue.map(((_, id)) => ban_path(mo, "/moderation/ads/{id}"))
+    bans = queue.map(((_, id)) => ban_path(mo, id))
     for (is_first, step) in steps {
       who = if is_first { 0 } else { 1 }
       match step {
@@ -1727,7 +1723,7 @@ test "through any bans, the queue has just the drafts made since each employer's
         }
         :is_published => {
           (_, id) = queue.remove(queue.find_where(entry => entry.0 == who) else continue)
-          expect mo.post("/moderation/ads/{id}/publish", `{"revision":1}`).status() == 200
+          expect publish_draft(mo, id).status() == 200
           published += 1
         }
         :is_banned => {
@@ -1743,8 +1739,7 @@ test "through any bans, the queue has just the drafts made since each employer's
       }
 
       expect (try_login(names[who], "{names[who]} password").status() == 403) == is_banned[who]
-      expect json.decode<AdPage>(mo.get("/moderation/ads").body).ads.map(ad => ad.id)
-        == queue.map(entry => entry.1)
+      expect queued_ids(mo) == queue.map(entry => entry.1)
       var phone = Phone {}
       expect phone.visit().new == published
     }
@@ -1773,12 +1768,12 @@ test "a request that races with a ban changes nothing after it" with scenarios {
         () => attempt(eve, what, waiting, live),
         () => {
           expect boss.put(ban, "").status() == 204
-          boss.get(live).body
+          review(boss, live).body
         },
       ),
     )
 
-    expect boss.get(live).body == when_banned
+    expect review(boss, live).body == when_banned
     expect boss.get("/moderation/ads").int_at("ads.size") == 0
     if what is :logs_in and reply.status() != 403 {
       expect as_user("eve").with_login(reply).get("/ads").status() == 401
@@ -1806,7 +1801,7 @@ test "a draft whose body arrives after a ban isn't saved, even if that's been li
 test "whatever fails during a ban, all of it happens or none" with scenarios {
   with_server(() => {
     (eve, boss) = (sign_up("eve"), log_in("boss"))
-    (ban, _) = (ban_path(boss, "/moderation/ads/{draft(eve)}"), draft(eve))
+    (ban, _) = (ban_path(boss, draft(eve)), draft(eve))
     reply = simulate(() => boss.put(ban, ""))
     outcome = (boss.get("/moderation/ads").int_at("ads.size"), eve.get("/ads").status())
     expect outcome == (0, 401) or (outcome == (2, 200) and reply.end is not :status(204))
@@ -1820,15 +1815,15 @@ test "whatever fails while moderators work, a phone ends up with what they were 
     (ann, boss) = (sign_up("ann"), log_in("boss"))
     (scam, moved) =
       (publish(boss, ann, sample_job("Scam")), publish(boss, ann, sample_job("Moved")))
-    added = "/moderation/ads/{draft(ann, sample_job("Added"))}"
+    added = draft(ann, sample_job("Added"))
     var phone = Phone {}
     _ = phone.visit()
 
     (withdrawal, correction, publication, update) = simulate(
       () => tasks.all(
-        () => boss.post("{scam}/withdraw", `{"reason":"scam"}`),
-        () => boss.patch("{moved}?revision=2", `{"place":"kano"}`),
-        () => boss.post("{added}/publish", `{"revision":1}`),
+        () => withdraw(boss, scam, "scam"),
+        () => correct_at(boss, moved, 2, `{"place":"kano"}`),
+        () => publish_draft(boss, added),
         () => phone.ask("bytes=300"),
       )
     )
@@ -1839,7 +1834,7 @@ test "whatever fails while moderators work, a phone ends up with what they were 
     if correction.end is :status(200) { expect phone.ads.any((_, job) => job.place is :kano) }
     if publication.end is :status(200) { expect phone.titles().has("Added") }
 
-    live = [boss.get(scam), boss.get(moved), boss.get(added)].filter(
+    live = [review(boss, scam), review(boss, moved), review(boss, added)].filter(
       ad => ad.text_at("status") == "live"
     )
     expect phone.ads
@@ -1850,10 +1845,7 @@ test "whatever fails while moderators work, a phone ends up with what they were 
 fn set_up_customer(name: Str) -> Customer {
   (owner, spare) = (sign_up(name), log_in(name))
   boss = log_in("boss")
-  _ = boss.patch(
-    "/moderation/ads/{draft(owner, sample_job("{name}'s draft"))}?revision=1",
-    `{"field":"other"}`,
-  )
+  _ = correct_at(boss, draft(owner, sample_job("{name}'s draft")), 1, `{"field":"other"}`)
   _ = correct(
     boss,
     publish(boss, owner),
