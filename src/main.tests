@@ -369,7 +369,7 @@ test "a browser's line break in details is saved and sent as a plain one" with s
     id = drafted.text_at("id")
     expect ann.patch("/ads/{id}", `{"title":"Day\r\ndriver"}`).text_at("field") == "title"
     expect publish_draft(log_in("boss"), id).status() == 200
-    expect Phone {}.ask("bytes=2000").text_at("new.0.details") == "Day shift\nIkeja"
+    expect Phone {}.peek("bytes=2000").text_at("new.0.details") == "Day shift\nIkeja"
   })
 }
 
@@ -583,7 +583,7 @@ test "phones get only words that a moderator read or wrote, whenever the employe
         :moderator_publishes => {
           reply = publish_draft(boss, id, revision)
           var phone = Phone {}
-          _ = phone.visit()
+          _ = phone.sync()
           expect phone.ads.all((_, job) => job == approved)
           expect phone.ads.is_empty() == is_stale
           if reply.status() == 200 { return }
@@ -649,8 +649,8 @@ test "a stale copy of a live ad doesn't undo another moderator's correction" wit
 
     expect first.int_at("revision") == 3 and review(boss, id).body == first.body
     var phone = Phone {}
-    expect not phone.ask("bytes=2000").contains("revision")
-    _ = phone.visit()
+    expect not phone.peek("bytes=2000").contains("revision")
+    _ = phone.sync()
     expect phone.ads.values() == [Job { ..sample_job(), apply: "0805 111 1111" }]
 
     second = correct_at(boss, id, 3, `{"title":"Van driver"}`)
@@ -683,10 +683,10 @@ test "a correction that changes nothing takes a revision, and costs phones nothi
     boss = log_in("boss")
     id = publish(boss, sign_up("ann"))
     var phone = Phone {}
-    _ = phone.visit()
-    quiet = phone.ask("bytes=2000").body
+    _ = phone.sync()
+    quiet = phone.peek("bytes=2000").body
     expect correct(boss, id, `{}`).int_at("revision") == 3
-    expect phone.ask("bytes=2000").body == quiet
+    expect phone.peek("bytes=2000").body == quiet
   })
 }
 
@@ -726,7 +726,7 @@ test "a correction is accepted just when no other was since its moderator read t
       }
 
       var phone = Phone {}
-      _ = phone.visit()
+      _ = phone.sync()
       expect json.decode<AdView>(review(moderators[who], id).body) == latest
       expect phone.ads.values() == [latest.job]
     }
@@ -781,11 +781,11 @@ test "each number that a phone was ever sent leads to its ad, and no other numbe
     (ann, boss) = (sign_up("ann"), log_in("boss"))
     ids = List.filled_by(2, _ => publish(boss, ann))
     var phone = Phone {}, sent = Map.of_pairs([(1, 0), (2, 1)])
-    _ = phone.visit()
+    _ = phone.sync()
     for turn, (is_first, step) in steps {
       ad = if is_first { 0 } else { 1 }
       _ = moderate(boss, ids[ad], step, turn, review(boss, ids[ad]).int_at("revision"))
-      _ = phone.visit()
+      _ = phone.sync()
       for number, _ in phone.ads { _ = sent.get_or_insert(number, ad) }
     }
 
@@ -828,11 +828,24 @@ test "a dismissed moderator can't moderate" with scenarios {
   })
 }
 
-fn Phone.ask(self, query: Str) -> Reply {
+// A phone that peeks doesn't apply the reply, just as if it were lost.
+fn Phone.peek(self, query: Str) -> Reply {
   anonymous().get("/updates?{query}&marker={@marker else ""}")
 }
 
-fn Phone.visit(edit self, query: Str = "bytes=2000") -> Heard { @apply(@ask(query).body) }
+// A phone that syncs applies the reply.
+fn Phone.sync(edit self, query: Str = "bytes=2000") -> Heard { @apply(@peek(query).body) }
+
+// Returns the members that come before the marker, just as they're written.
+fn Phone.peek_members(self, query: Str) -> Text {
+  @peek(query).body.cut_text(`"marker":`).0.trim_prefix("\{").trim_suffix(",")
+}
+
+fn Phone.sync_members(edit self, query: Str) -> Text {
+  members = @peek_members(query)
+  _ = @sync(query)
+  members
+}
 
 fn Phone.titles(self) -> List<Text> { @ads.map((_, job) => job.title).sorted() }
 
@@ -845,18 +858,18 @@ test "a phone is sent only published ads that match its interests" with scenario
     _ = publish(boss, ann, Job { ..sample_job("Rider"), place: :kano })
 
     var phone = Phone {}
-    expect not phone.visit("bytes=2000&place=lagos&place=ogun&field=transport").more
+    expect not phone.sync("bytes=2000&place=lagos&place=ogun&field=transport").more
     expect phone.titles() == ["Driver"]
-    expect phone.visit("bytes=2000&field=transport").changes == 1
+    expect phone.sync("bytes=2000&field=transport").changes == 1
     expect phone.titles() == ["Driver", "Rider"]
-    expect phone.ask("bytes=200").header("cache-control") == "no-store"
+    expect phone.peek("bytes=200").header("cache-control") == "no-store"
   })
 }
 
 test "a phone pays no bytes for empty details" with scenarios {
   with_server(() => {
     _ = publish(log_in("boss"), sign_up("ann"))
-    update = Phone {}.ask("bytes=2000")
+    update = Phone {}.peek("bytes=2000")
     expect update.contains("apply") and not update.contains("details")
   })
 }
@@ -866,11 +879,11 @@ test "an allowance under 200 is refused, as is an unknown interest" with scenari
     for query in [
       "place=oyo", "bytes=199", "bytes=-1", "bytes=500&place=accra", "bytes=500&field=x",
     ] {
-      expect Phone {}.ask(query).status() == 400
+      expect Phone {}.peek(query).status() == 400
     }
 
     for query in ["bytes=200", "bytes={Int.max_value()}"] {
-      expect Phone {}.ask(query).status() == 200
+      expect Phone {}.peek(query).status() == 200
     }
   })
 }
@@ -881,10 +894,10 @@ test "an allowance that's too large for an Int gets the largest update" with sce
     job = Job { ..sample_job(), apply: "a".repeat(160), details: "a".repeat(500) }
     for _ in 0..100 { _ = publish(boss, ann, job) }
 
-    largest = Phone {}.ask("bytes=65536")
+    largest = Phone {}.peek("bytes=65536")
     expect largest.json_at("more") == "true"
     for digits in ["9223372036854775808", "99999999999999999999", "9".repeat(5000)] {
-      reply = Phone {}.ask("bytes={digits}")
+      reply = Phone {}.peek("bytes={digits}")
       expect reply.status() == 200 and reply.body == largest.body
     }
   })
@@ -898,7 +911,7 @@ test "an allowance goes by its value, whatever its length, sign or leading zeros
       is_enough = length > 3 or (length == 3 and digit != "1")
       has_room = length > 3 or digit == "9"
       for sign in ["", "%2B", "-"] {
-        reply = Phone {}.ask("bytes={sign}{zeros}{digit.repeat(length)}")
+        reply = Phone {}.peek("bytes={sign}{zeros}{digit.repeat(length)}")
         if is_enough and sign != "-" {
           expect reply.status() == 200 and reply.contains("Driver") == has_room
         } else {
@@ -913,14 +926,14 @@ test "an allowance that's refused is told why" with scenarios {
   with_server(() => {
     huge = "9".repeat(20)
     for value in ["", "5e2", "500.0", "+500", "%2B%2B500", "-{huge}", "{huge}x", "%2B%2B{huge}"] {
-      expect Phone {}.ask("bytes={value}").text_at("message") == "bytes: it has to be an integer"
+      expect Phone {}.peek("bytes={value}").text_at("message") == "bytes: it has to be an integer"
     }
 
     for value in ["199", "-1"] {
-      expect Phone {}.ask("bytes={value}").text_at("message") == "bytes: it must be at least 200"
+      expect Phone {}.peek("bytes={value}").text_at("message") == "bytes: it must be at least 200"
     }
 
-    expect Phone {}.ask("bytes=0500").status() == 200
+    expect Phone {}.peek("bytes=0500").status() == 200
   })
 }
 
@@ -928,27 +941,27 @@ test "a marker that's too damaged to be text starts the phone again" with scenar
   with_server(() => {
     _ = publish(log_in("boss"), sign_up("ann"))
     var phone = Phone { marker: "%C1QAAAAAAAAAW03pd" }
-    expect phone.ask("bytes=2000").status() == 200
-    expect phone.visit() is Heard { reset: true, new: 1, more: false, .. }
-    expect phone.ask("bytes=2000&marker=another").status() == 400
+    expect phone.peek("bytes=2000").status() == 200
+    expect phone.sync() is Heard { reset: true, new: 1, more: false, .. }
+    expect phone.peek("bytes=2000&marker=another").status() == 400
   })
 }
 
 test "whatever a byte of its marker turns into, a phone starts again" with scenarios {
   with_server(() => {
     _ = publish(log_in("boss"), sign_up("ann"))
-    first = Phone {}.ask("bytes=2000")
+    first = Phone {}.peek("bytes=2000")
     marker = first.text_at("marker")
     position = each(0..marker.size)
     for byte in 0..=255 {
       if byte == marker[position] { continue }
       damaged = "{marker[..position]}%{byte.hex(2)}{marker[position + 1..]}"
-      expect Phone { marker: damaged }.ask("bytes=2000").body == first.body
+      expect Phone { marker: damaged }.peek("bytes=2000").body == first.body
     }
 
     // A phone needn't escape its marker, so this one goes as it is.
     stray = "{marker[..position]}%{marker[position + 1..]}"
-    expect Phone { marker: stray }.ask("bytes=2000").body == first.body
+    expect Phone { marker: stray }.peek("bytes=2000").body == first.body
   })
 }
 
@@ -957,11 +970,11 @@ test "a reply fills the phone's bytes to the last, and never passes them" with s
     (ann, boss) = (sign_up("ann"), log_in("boss"))
     for _ in 0..2 { _ = publish(boss, ann, sample_job("Olùkọ́, ₦80,000")) }
 
-    whole = Phone {}.ask("bytes=2000").bytes().size
+    whole = Phone {}.peek("bytes=2000").bytes().size
     var exact = Phone {}, short = Phone {}
-    expect exact.visit("bytes={whole}") is Heard { new: 2, more: false, .. }
-    expect short.ask("bytes={whole - 1}").bytes().size < whole
-    expect short.visit("bytes={whole - 1}") is Heard { new: 1, more: true, .. }
+    expect exact.sync("bytes={whole}") is Heard { new: 2, more: false, .. }
+    expect short.peek("bytes={whole - 1}").bytes().size < whole
+    expect short.sync("bytes={whole - 1}") is Heard { new: 1, more: true, .. }
   })
 }
 
@@ -970,7 +983,7 @@ test "a withdrawal whose reply was lost is sent again, even after a power failur
     (ann, boss) = (sign_up("ann"), log_in("boss"))
     scam = publish(boss, ann, sample_job("Easy money"))
     var phone = Phone {}
-    _ = phone.visit()
+    _ = phone.sync()
     _ = publish(boss, ann, Job {
       ..sample_job(),
       details: "This is too long to fit beside the scam.",
@@ -978,13 +991,13 @@ test "a withdrawal whose reply was lost is sent again, even after a power failur
 
     expect withdraw(boss, scam, "scam").status() == 200
 
-    lost = phone.ask("bytes=200")
+    lost = phone.peek("bytes=200")
     expect lost.bytes().size <= 200
     power_loss()
     start([])
-    expect phone.ask("bytes=200").body == lost.body
-    expect phone.visit("bytes=200") is Heard { scams: [1], new: 0, more: true, reset: false, .. }
-    expect not phone.visit().more and phone.titles() == ["Driver"]
+    expect phone.peek("bytes=200").body == lost.body
+    expect phone.sync("bytes=200") is Heard { scams: [1], new: 0, more: true, reset: false, .. }
+    expect not phone.sync().more and phone.titles() == ["Driver"]
   })
 }
 
@@ -996,21 +1009,21 @@ test "a phone is warned of a scam that it had dropped as closed or expired" with
     boss = log_in("boss")
     id = publish(boss, sign_up("ann"), Job { ..sample_job(), deadline: march(1) })
     var phone = Phone {}, elsewhere = Phone {}, latecomer = Phone {}
-    expect phone.visit(in_lagos).new == 1
-    expect elsewhere.visit("bytes=2000&place=kano").new == 0
+    expect phone.sync(in_lagos).new == 1
+    expect elsewhere.sync("bytes=2000&place=kano").new == 0
 
     end_as(boss, id, each("closed", "expired"))
-    expect phone.visit(in_lagos).withdrawn == [1]
+    expect phone.sync(in_lagos).withdrawn == [1]
     expect withdraw(boss, id, "scam").status() == 200
 
-    lost = phone.ask("bytes=200&place=lagos")
-    expect phone.ask("bytes=200&place=lagos").body == lost.body
+    lost = phone.peek("bytes=200&place=lagos")
+    expect phone.peek("bytes=200&place=lagos").body == lost.body
     expect phone.apply(lost.body) == Heard { ..only_a_marker, scams: [1], changes: 1 }
-    expect phone.visit(in_lagos) == only_a_marker
+    expect phone.sync(in_lagos) == only_a_marker
 
-    expect elsewhere.visit("bytes=2000&place=kano") == only_a_marker
-    expect latecomer.visit(in_lagos) == Heard { ..only_a_marker, reset: true }
-    expect latecomer.visit(in_lagos) == only_a_marker
+    expect elsewhere.sync("bytes=2000&place=kano") == only_a_marker
+    expect latecomer.sync(in_lagos) == Heard { ..only_a_marker, reset: true }
+    expect latecomer.sync(in_lagos) == only_a_marker
   })
 }
 
@@ -1018,9 +1031,9 @@ test "a scam that came and went between two visits isn't named" with scenarios {
   with_server(() => {
     boss = log_in("boss")
     var phone = Phone {}
-    _ = phone.visit(in_lagos)
+    _ = phone.sync(in_lagos)
     expect withdraw(boss, publish(boss, sign_up("ann")), "scam").status() == 200
-    expect phone.visit(in_lagos) == only_a_marker
+    expect phone.sync(in_lagos) == only_a_marker
   })
 }
 
@@ -1029,12 +1042,12 @@ test "a scam that had moved is named by the number that the phone was sent" with
     boss = log_in("boss")
     id = publish(boss, sign_up("ann"))
     var phone = Phone {}
-    _ = phone.visit(in_lagos)
+    _ = phone.sync(in_lagos)
     expect correct(boss, id, `{"place":"kano"}`).status() == 200
-    expect phone.visit(in_lagos).withdrawn == [1]
+    expect phone.sync(in_lagos).withdrawn == [1]
 
     expect withdraw(boss, id, "scam").status() == 200
-    expect phone.visit(in_lagos).scams == [1]
+    expect phone.sync(in_lagos).scams == [1]
   })
 }
 
@@ -1045,8 +1058,8 @@ fn phone_adding_kano(boss: TestClient, lagos_ads: Size) -> (List<Text>, Phone) {
   _ = publish(boss, ann, Job { ..sample_job(), place: :kano, details: "a".repeat(500) })
   ids = List.filled_by(lagos_ads, _ => publish(boss, ann))
   var phone = Phone {}
-  while phone.visit(in_lagos).more {}
-  expect phone.visit("bytes=200&place=lagos&place=kano") is Heard { more: true, needs: some(_), .. }
+  while phone.sync(in_lagos).more {}
+  expect phone.sync("bytes=200&place=lagos&place=kano") is Heard { more: true, needs: some(_), .. }
   expect phone.ads.size == lagos_ads
   (ids, phone)
 }
@@ -1057,10 +1070,10 @@ test "a phone is warned of a scam that it had dropped in a reset" with scenarios
   with_server(() => {
     boss = log_in("boss")
     var (ids, phone) = phone_adding_kano(boss, 1)
-    expect phone.visit("bytes=200&{three_places}").reset and phone.ads.is_empty()
+    expect phone.sync("bytes=200&{three_places}").reset and phone.ads.is_empty()
 
     expect withdraw(boss, ids[0], "scam").status() == 200
-    expect phone.visit("bytes=2000&{three_places}") is Heard { scams: [2], new: 1, .. }
+    expect phone.sync("bytes=2000&{three_places}") is Heard { scams: [2], new: 1, .. }
     expect phone.ads.keys() == [1]
   })
 }
@@ -1071,8 +1084,8 @@ test "a reset for changed interests comes with the warning that was owed" with s
     var (ids, phone) = phone_adding_kano(boss, 1)
     expect withdraw(boss, ids[0], "scam").status() == 200
 
-    expect phone.visit("bytes=2000&{three_places}") is Heard { scams: [2], reset: true, .. }
-    expect phone.visit("bytes=2000&{three_places}") == only_a_marker
+    expect phone.sync("bytes=2000&{three_places}") is Heard { scams: [2], reset: true, .. }
+    expect phone.sync("bytes=2000&{three_places}") == only_a_marker
     expect phone.ads.keys() == [1]
   })
 }
@@ -1085,8 +1098,8 @@ test "a reset waits for the warnings that don't fit, even if replies are lost" w
 
     var warned = List<Int>()
     while warned.size < 100 {
-      lost = phone.ask("bytes=200&{three_places}")
-      expect lost.bytes().size <= 200 and phone.ask("bytes=200&{three_places}").body == lost.body
+      lost = phone.peek("bytes=200&{three_places}")
+      expect lost.bytes().size <= 200 and phone.peek("bytes=200&{three_places}").body == lost.body
 
       heard = phone.apply(lost.body)
       warned += heard.scams
@@ -1095,7 +1108,7 @@ test "a reset waits for the warnings that don't fit, even if replies are lost" w
     }
 
     expect warned == List.filled_by(100, i => i + 2)
-    expect phone.visit("bytes=2000&{three_places}")
+    expect phone.sync("bytes=2000&{three_places}")
       == Heard { ..only_a_marker, written: [1], changes: 1, new: 1 }
     expect phone.ads.keys() == [1]
   })
@@ -1106,12 +1119,12 @@ test "a phone that leaves a place still gets the warnings that it was owed there
     (ann, boss) = (sign_up("ann"), log_in("boss"))
     ids = List.filled_by(100, _ => publish(boss, ann))
     var phone = Phone {}
-    while phone.visit(in_lagos).more {}
+    while phone.sync(in_lagos).more {}
     for id in ids { _ = withdraw(boss, id, "closed") }
-    expect phone.visit(in_lagos).withdrawn.size == 100
+    expect phone.sync(in_lagos).withdrawn.size == 100
     for id in ids { expect withdraw(boss, id, "scam").status() == 200 }
 
-    warned = ["kano", "oyo", "edo"].flat_map(place => phone.visit("bytes=200&place={place}").scams)
+    warned = ["kano", "oyo", "edo"].flat_map(place => phone.sync("bytes=200&place={place}").scams)
     expect warned == List.filled_by(100, i => i + 1)
   })
 }
@@ -1126,14 +1139,14 @@ test "an ad is withdrawn when its deadline ends in Nigeria, unless that was exte
 
     var phone = Phone {}
     move_clock(13h + 59m)  // It was just after 10:00 in Lagos.
-    expect phone.visit().new == 2
+    expect phone.sync().new == 2
 
     // The deadline passes while the server is down.
     kill()
     move_clock(1m)
     start([])
     expect becomes_true(5s, () => review(boss, ending).text_at("status") == "expired")
-    expect phone.visit() is Heard { withdrawn: [1], more: false, .. }
+    expect phone.sync() is Heard { withdrawn: [1], more: false, .. }
     expect phone.titles() == ["Extended"]
   })
 }
@@ -1149,21 +1162,20 @@ test "when thousands of ads end at one midnight, new ads wait for seconds, and a
 
     scam = publish(boss, ann, sample_job("Scam"))
     var phone = Phone {}
-    while phone.visit("bytes=65536").more {}
+    while phone.sync("bytes=65536").more {}
     _ = publish(boss, ann, sample_job("Fresh"))
 
     move_clock(14h)
-    expect becomes_true(5s, () => not phone.visit("bytes=65536").withdrawn.is_empty())
+    expect becomes_true(5s, () => not phone.sync("bytes=65536").withdrawn.is_empty())
 
     // Partway through the expiries, a scam is found, and then the power fails.
     expect withdraw(boss, scam, "scam").status() == 200
-    expect phone.visit("bytes=65536")
-      is Heard { scams: [3001], new: 0, more: true, needs: none, .. }
+    expect phone.sync("bytes=65536") is Heard { scams: [3001], new: 0, more: true, needs: none, .. }
     expect 0 < phone.ads.size < 3000
     power_loss()
     start([])
     expect becomes_true(5s, () => {
-      heard = phone.visit("bytes=65536")
+      heard = phone.sync("bytes=65536")
       expect not heard.reset and (heard.new == 0 or phone.titles() == ["Fresh"])
       not heard.more
     })
@@ -1177,17 +1189,17 @@ test "while a full disk holds up an expiry, new ads wait, and then they come" wi
     (ann, boss) = (sign_up("ann"), log_in("boss"))
     _ = publish(boss, ann, Job { ..sample_job("Ending"), deadline: march(1) })
     var phone = Phone {}
-    _ = phone.visit()
+    _ = phone.sync()
     _ = publish(boss, ann, sample_job("Fresh"))
 
     scenarios.set_disk_fault(:full)
     move_clock(14h)
     scenarios.wait(1h)
-    expect phone.visit() is Heard { changes: 0, more: true, needs: none, .. }
+    expect phone.sync() is Heard { changes: 0, more: true, needs: none, .. }
 
     scenarios.set_disk_fault(:ok)
     scenarios.wait(2m)
-    expect phone.visit() is Heard { withdrawn: [1], new: 1, more: false, .. }
+    expect phone.sync() is Heard { withdrawn: [1], new: 1, more: false, .. }
   })
 }
 
@@ -1202,30 +1214,18 @@ fn night_headline(number: Int, deadline: Str = "2035-06-30") -> Text {
   "[{number}," + `"Driver","Eko Foods","lagos","transport",` + "\"{deadline}\"]"
 }
 
-// The members that come before the marker, just as they're written.
-fn Phone.preview(self, query: Str) -> Text {
-  @ask(query).body.cut_text(`"marker":`).0.trim_prefix("\{").trim_suffix(",")
-}
-
-// The same, but the reply isn't lost.
-fn Phone.fetch(edit self, query: Str) -> Text {
-  members = @preview(query)
-  _ = @visit(query)
-  members
-}
-
 test "a phone may turn headlines on and off, and is sent nothing again" with scenarios {
   with_server(() => {
     (ann, boss) = (sign_up("ann"), log_in("boss"))
     _ = publish(boss, ann, night_job())
     var phone = Phone {}
-    expect phone.preview("{in_lagos}&brief=false") == phone.preview(in_lagos)
-    expect phone.fetch(briefly)
+    expect phone.peek_members("{in_lagos}&brief=false") == phone.peek_members(in_lagos)
+    expect phone.sync_members(briefly)
       == `"reset":true,"new":[[1,"Driver","Eko Foods","lagos","transport","2035-06-30"]]`
 
     _ = publish(boss, ann, night_job())
-    expect phone.visit(in_lagos) == Heard { ..only_a_marker, written: [2], changes: 1, new: 1 }
-    expect phone.visit(briefly) == only_a_marker
+    expect phone.sync(in_lagos) == Heard { ..only_a_marker, written: [2], changes: 1, new: 1 }
+    expect phone.sync(briefly) == only_a_marker
     expect phone.ads.values() == [headline_of(night_job()), night_job()]
   })
 }
@@ -1236,20 +1236,19 @@ test "a corrected headline is sent even if only the way to apply has changed, an
     boss = log_in("boss")
     id = publish(boss, sign_up("ann"), night_job())
     var phone = Phone {}
-    _ = phone.visit(briefly)
-    _ = phone.visit(opening([1]))
+    _ = phone.sync(briefly)
+    _ = phone.sync(opening([1]))
 
     _ = correct(boss, id, `{"deadline":"2035-07-31"}`)
-    expect phone.fetch(briefly) == `"deadlines":[[1,"2035-07-31"]]`
+    expect phone.sync_members(briefly) == `"deadlines":[[1,"2035-07-31"]]`
     _ = correct(boss, id, `{"apply":"0805 111 1111"}`)
     corrected = `"corrected":[` + night_headline(1, "2035-07-31") + "]"
-    expect phone.preview(briefly) == corrected
-    expect phone.preview(opening([1]))
+    expect phone.peek_members(briefly) == corrected
+    expect phone.peek_members(opening([1]))
       == corrected + `,"opened":[[1,"0805 111 1111","Night shifts"]]`
 
     // An ad that comes whole isn't repeated.
-    expect phone.visit(opening([1], in_lagos))
-      == Heard { ..only_a_marker, written: [1], changes: 1 }
+    expect phone.sync(opening([1], in_lagos)) == Heard { ..only_a_marker, written: [1], changes: 1 }
     expect phone.ads.get(1)?.apply == "0805 111 1111"
   })
 }
@@ -1262,17 +1261,17 @@ test "a long ad doesn't hold up headlines, but opening it holds up all that come
     for _ in 2..=21 { _ = publish(boss, ann, night_job()) }
 
     var phone = Phone {}
-    visits = List.filled_by(3, _ => phone.visit("bytes=600&place=lagos&brief=true"))
+    visits = List.filled_by(3, _ => phone.sync("bytes=600&place=lagos&brief=true"))
     expect visits.map(heard => heard.more) == [true, true, false]
     expect visits.flat_map(heard => heard.written) == List.filled_by(21, i => i + 1)
 
     _ = publish(boss, ann, night_job())
-    short = phone.visit(opening([2, 1, 3], "bytes=300&place=lagos&brief=true"))
+    short = phone.sync(opening([2, 1, 3], "bytes=300&place=lagos&brief=true"))
     expect short is Heard { opened: [2], changes: 1, more: true, .. }
     needs = short.needs else panic("it should say what it needs")
     var frugal = copy phone
-    expect frugal.visit(opening([1, 3], "bytes={needs}&place=lagos&brief=true")).opened.first() == 1
-    expect phone.visit(opening([1, 3]))
+    expect frugal.sync(opening([1, 3], "bytes={needs}&place=lagos&brief=true")).opened.first() == 1
+    expect phone.sync(opening([1, 3]))
       == Heard { ..only_a_marker, opened: [1, 3], written: [22], changes: 3, new: 1 }
   })
 }
@@ -1291,14 +1290,14 @@ test "the longest headline fits in a first visit of 600 bytes" with scenarios {
     _ = publish(log_in("boss"), sign_up("ann"), job)
 
     var phone = Phone {}
-    expect not phone.visit("bytes=600&brief=true").more and phone.ads.get(1) == headline_of(job)
+    expect not phone.sync("bytes=600&brief=true").more and phone.ads.get(1) == headline_of(job)
   })
 }
 
 test "a brief that isn't true or false is refused by name" with scenarios {
   with_server(() => {
     for value in ["maybe", "", "1", "on", "TRUE", "%C1", "true&brief=false"] {
-      reply = Phone {}.ask("bytes=2000&brief={value}")
+      reply = Phone {}.peek("bytes=2000&brief={value}")
       expect reply.status() == 400 and reply.text_at("field") == "brief"
     }
   })
@@ -1317,14 +1316,15 @@ test "an ad is opened once the phone holds it, and again if that reply is lost" 
     (ann, boss) = (sign_up("ann"), log_in("boss"))
     _ = publish(boss, ann, night_job())
     var phone = Phone {}
-    expect phone.fetch(opening([1])) == `"reset":true,"new":[` + night_headline(1) + "]"
-    expect phone.preview(opening([1, 99, 1])) == `"opened":[[1,"0803 000 0000","Night shifts"]]`
-    expect phone.fetch(opening([1, 99, 1])) == night_opened(1)
-    expect phone.fetch(briefly) == ""
+    expect phone.sync_members(opening([1])) == `"reset":true,"new":[` + night_headline(1) + "]"
+    expect phone.peek_members(opening([1, 99, 1]))
+      == `"opened":[[1,"0803 000 0000","Night shifts"]]`
+    expect phone.sync_members(opening([1, 99, 1])) == night_opened(1)
+    expect phone.sync_members(briefly) == ""
 
     _ = publish(boss, ann, Job { ..night_job(), details: "" })
-    expect phone.fetch(opening([2])) == `"new":[` + night_headline(2) + "]"
-    expect phone.fetch(opening([2], in_lagos)) == `"opened":[[2,"0803 000 0000",""]]`
+    expect phone.sync_members(opening([2])) == `"new":[` + night_headline(2) + "]"
+    expect phone.sync_members(opening([2], in_lagos)) == `"opened":[[2,"0803 000 0000",""]]`
   })
 }
 
@@ -1333,16 +1333,16 @@ test "an ad that's withdrawn or was never held isn't opened" with scenarios {
     (ann, boss) = (sign_up("ann"), log_in("boss"))
     ids = List.filled_by(4, _ => publish(boss, ann, night_job()))
     var phone = Phone {}
-    _ = phone.visit(briefly)
+    _ = phone.sync(briefly)
 
     expect withdraw(boss, ids[0], "scam").status() == 200
     _ = withdraw(boss, ids[1], "closed")
     expect correct(boss, ids[2], `{"place":"kano"}`).int_at("number") == 8
-    expect phone.fetch(opening([1, 2, 3, 4, 8]))
+    expect phone.sync_members(opening([1, 2, 3, 4, 8]))
       == `"scams":[1],"withdrawn":[2,3],` + night_opened(4)
 
     expect withdraw(boss, ids[1], "scam").status() == 200
-    expect phone.fetch(opening([2])) == `"scams":[2]`
+    expect phone.sync_members(opening([2])) == `"scams":[2]`
   })
 }
 
@@ -1351,14 +1351,14 @@ test "an ad is opened only after the last warning, even if replies are lost" wit
     (ann, boss) = (sign_up("ann"), log_in("boss"))
     ids = List.filled_by(101, _ => publish(boss, ann, night_job()))
     var phone = Phone {}
-    while phone.visit(briefly).more {}
+    while phone.sync(briefly).more {}
     for id in ids[..100] { expect withdraw(boss, id, "scam").status() == 200 }
 
     query = opening([101], "bytes=200&place=lagos&brief=true")
     var warned = List<Int>()
     loop {
-      lost = phone.ask(query)
-      expect lost.bytes().size <= 200 and phone.ask(query).body == lost.body
+      lost = phone.peek(query)
+      expect lost.bytes().size <= 200 and phone.peek(query).body == lost.body
 
       heard = phone.apply(lost.body)
       warned += heard.scams
@@ -1376,15 +1376,15 @@ test "an ad that's no longer wanted isn't opened, and nor is any after a reset" 
     (ann, boss) = (sign_up("ann"), log_in("boss"))
     _ = (publish(boss, ann, night_job()), publish(boss, ann, Job { ..night_job(), place: :kano }))
     var phone = Phone {}
-    expect phone.visit("{briefly}&place=kano").new == 2
-    expect phone.fetch(opening([2, 1])) == `"unwanted":[2],` + night_opened(1)
+    expect phone.sync("{briefly}&place=kano").new == 2
+    expect phone.sync_members(opening([2, 1])) == `"unwanted":[2],` + night_opened(1)
 
     _ = publish(boss, ann, night_job())
-    expect phone.visit(in_lagos) == Heard { ..only_a_marker, written: [3], changes: 1, new: 1 }
+    expect phone.sync(in_lagos) == Heard { ..only_a_marker, written: [3], changes: 1, new: 1 }
     expect phone.ads.get(3) == night_job()
 
     phone.marker = "x{phone.marker else ""}"
-    expect phone.fetch(opening([1]))
+    expect phone.sync_members(opening([1]))
       == `"reset":true,"new":[` + "{night_headline(1)},{night_headline(3)}]"
   })
 }
@@ -1397,26 +1397,26 @@ test "nothing is opened until a passed deadline's withdrawal is saved" with scen
       publish(boss, ann, night_job()),
     )
     var phone = Phone {}
-    _ = phone.visit(briefly)
+    _ = phone.sync(briefly)
 
     scenarios.set_disk_fault(:full)
     move_clock(14h)
     scenarios.wait(1h)
-    expect phone.preview(opening([1, 2])) == `"more":true`
+    expect phone.peek_members(opening([1, 2])) == `"more":true`
 
     scenarios.set_disk_fault(:ok)
     scenarios.wait(2m)
-    expect phone.fetch(opening([1, 2])) == `"withdrawn":[1],` + night_opened(2)
+    expect phone.sync_members(opening([1, 2])) == `"withdrawn":[1],` + night_opened(2)
   })
 }
 
 test "an open that isn't a positive whole number is refused by name, as is a 21st" with scenarios {
   with_server(() => {
     twenty = opening(List.filled_by(20, i => i + 1))
-    expect Phone {}.ask(twenty).status() == 200
+    expect Phone {}.peek(twenty).status() == 200
     for query in ["x", "0", "-1", "1.5", "1,2", "", "%C1"].map(value => "{briefly}&open={value}")
         + ["{twenty}&open=21", "{twenty}&open=1"] {
-      reply = Phone {}.ask(query)
+      reply = Phone {}.peek(query)
       expect reply.status() == 400 and reply.text_at("field") == "open"
     }
   })
@@ -1426,10 +1426,10 @@ test "a number that's too large for any ad is passed over" with scenarios {
   with_server(() => {
     _ = publish(log_in("boss"), sign_up("ann"), night_job())
     var phone = Phone {}
-    _ = phone.visit(briefly)
+    _ = phone.sync(briefly)
     for digits in ["4294967297", "18446744073709551617", "9".repeat(100)] {
-      expect phone.visit("{briefly}&open={digits}") == only_a_marker
-      expect phone.preview("{briefly}&open={digits}&open=1") == night_opened(1)
+      expect phone.sync("{briefly}&open={digits}") == only_a_marker
+      expect phone.peek_members("{briefly}&open={digits}&open=1") == night_opened(1)
     }
   })
 }
@@ -1440,7 +1440,7 @@ test "a filled ad shows as that, and is withdrawn from phones even if a reply is
     (ann, boss) = (sign_up("ann"), log_in("boss"))
     id = publish(boss, ann, night_job())
     var phone = Phone {}
-    _ = phone.visit(in_lagos)
+    _ = phone.sync(in_lagos)
 
     filled = fill(ann, id)
     expect filled.status() == 200 and filled.text_at("status") == "filled"
@@ -1453,10 +1453,10 @@ test "a filled ad shows as that, and is withdrawn from phones even if a reply is
       expect page.json_at("ads.0") == filled.body
     }
 
-    expect phone.preview(in_lagos) == `"withdrawn":[1]`
-    expect phone.fetch(in_lagos) == `"withdrawn":[1]`
-    expect phone.fetch(in_lagos) == ""
-    expect Phone {}.preview(in_lagos) == `"reset":true`
+    expect phone.peek_members(in_lagos) == `"withdrawn":[1]`
+    expect phone.sync_members(in_lagos) == `"withdrawn":[1]`
+    expect phone.sync_members(in_lagos) == ""
+    expect Phone {}.peek_members(in_lagos) == `"reset":true`
   })
 }
 
@@ -1464,11 +1464,11 @@ test "a filled ad isn't opened, and its employer's other ads stay live" with sce
   with_server(() => {
     (ann, boss) = (sign_up("ann"), log_in("boss"))
     var ids = List.filled_by(2, _ => publish(boss, ann, night_job())), phone = Phone {}
-    _ = phone.visit(briefly)
+    _ = phone.sync(briefly)
     ids.push(publish(boss, ann, night_job()))
 
     expect fill(ann, ids[0]).status() == 200
-    expect phone.fetch(opening([1, 2]))
+    expect phone.sync_members(opening([1, 2]))
       == `"withdrawn":[1],` + night_opened(2) + `,"new":[` + night_headline(3) + "]"
     expect ids.map(id => review(boss, id).text_at("status")) == ["filled", "live", "live"]
   })
@@ -1480,15 +1480,15 @@ test "a closed or expired ad can be filled, and a phone that dropped it isn't to
     (ann, boss) = (sign_up("ann"), log_in("boss"))
     id = publish(boss, ann, Job { ..night_job(), deadline: march(1) })
     var first = Phone {}, second = Phone {}
-    _ = (first.visit(in_lagos), second.visit(in_lagos))
+    _ = (first.sync(in_lagos), second.sync(in_lagos))
 
     end_as(boss, id, each("closed", "expired"))
-    expect first.fetch(in_lagos) == `"withdrawn":[1]`
+    expect first.sync_members(in_lagos) == `"withdrawn":[1]`
 
     filled = fill(ann, id)
     expect filled.status() == 200 and filled.text_at("status") == "filled"
-    expect first.fetch(in_lagos) == ""
-    expect second.fetch(in_lagos) == `"withdrawn":[1]`
+    expect first.sync_members(in_lagos) == ""
+    expect second.sync_members(in_lagos) == `"withdrawn":[1]`
   })
 }
 
@@ -1498,14 +1498,14 @@ test "nobody else can mark an ad as filled, and a draft can't be" with scenarios
     id = publish(boss, ann, night_job())
     waiting = draft(ann, night_job())
     var phone = Phone {}
-    _ = phone.visit(in_lagos)
+    _ = phone.sync(in_lagos)
 
     for other in [sign_up("bo"), new_moderator("mo"), boss] {
       expect fill(other, id).status() == 404 and fill(other, waiting).status() == 404
     }
 
     expect fill(anonymous(), id).status() == 401
-    expect review(boss, id).text_at("status") == "live" and phone.fetch(in_lagos) == ""
+    expect review(boss, id).text_at("status") == "live" and phone.sync_members(in_lagos) == ""
 
     expect ann.post("/ads/unknown/filled", "").status() == 404
     expect fill(ann, waiting).status() == 409
@@ -1520,14 +1520,14 @@ test "an ad that has moved is filled under its present number" with scenarios {
     (ann, boss, in_kano) = (sign_up("ann"), log_in("boss"), "bytes=2000&place=kano")
     id = publish(boss, ann, night_job())
     var first = Phone {}, second = Phone {}
-    _ = first.visit(in_lagos)
+    _ = first.sync(in_lagos)
     expect correct(boss, id, `{"place":"kano"}`).int_at("number") == 3
-    expect second.visit(in_kano).written == [3]
+    expect second.sync(in_kano).written == [3]
 
     filled = fill(ann, id)
     expect filled.status() == 200 and filled.int_at("number") == 3
-    expect first.fetch(in_lagos) == `"withdrawn":[1]`
-    expect second.fetch(in_kano) == `"withdrawn":[3]`
+    expect first.sync_members(in_lagos) == `"withdrawn":[1]`
+    expect second.sync_members(in_kano) == `"withdrawn":[3]`
     for number in [1, 3] {
       expect boss.get("/moderation/listings/{number}").text_at("status") == "filled"
     }
@@ -1539,9 +1539,9 @@ test "a filled ad stays as it is through a crash, a repeat, edits and being clos
     (ann, boss) = (sign_up("ann"), log_in("boss"))
     id = publish(boss, ann, night_job())
     var phone = Phone {}
-    _ = phone.visit(in_lagos)
+    _ = phone.sync(in_lagos)
     filled = fill(ann, id)
-    expect phone.fetch(in_lagos) == `"withdrawn":[1]`
+    expect phone.sync_members(in_lagos) == `"withdrawn":[1]`
     caught_up = phone.marker
 
     kill()
@@ -1556,7 +1556,7 @@ test "a filled ad stays as it is through a crash, a repeat, edits and being clos
     expect correct_at(boss, id, none, `{"title":"Cook"}`).status() == 409
     expect correct(boss, id, `{"title":"Cook"}`).status() == 409
     expect review(boss, id).body == filled.body
-    expect phone.fetch(in_lagos) == "" and phone.marker == caught_up
+    expect phone.sync_members(in_lagos) == "" and phone.marker == caught_up
   })
 }
 
@@ -1566,16 +1566,16 @@ test "saying that a job is filled neither hides a scam nor costs a phone its war
     (ann, boss) = (sign_up("ann"), log_in("boss"))
     id = publish(boss, ann, night_job())
     var phone = Phone {}
-    _ = phone.visit(in_lagos)
+    _ = phone.sync(in_lagos)
     if each(false, true) { expect correct(boss, id, `{"place":"kano"}`).status() == 200 }
 
     if each(false, true) { expect fill(ann, id).status() == 200 }
-    if each(false, true) { _ = phone.visit(in_lagos) }
+    if each(false, true) { _ = phone.sync(in_lagos) }
 
     expect withdraw(boss, id, "scam").status() == 200
     expect fill(ann, id).status() == 409
     expect review(boss, id).text_at("status") == "scam"
-    expect phone.fetch(in_lagos) == `"scams":[1]`
+    expect phone.sync_members(in_lagos) == `"scams":[1]`
   })
 }
 
@@ -1585,14 +1585,14 @@ test "when filling races with a moderator, the ad ends up filled unless it's a s
     (ann, boss, step) = (sign_up("ann"), log_in("boss"), each(AdStep.all))
     id = publish(boss, ann)
     var phone = Phone {}
-    _ = phone.visit()
+    _ = phone.sync()
 
     (filled, moderated, update) = simulate(
       only: [],
       () => tasks.all(
         () => fill(ann, id),
         () => moderate(boss, id, step, 0),
-        () => phone.ask("bytes=2000"),
+        () => phone.peek("bytes=2000"),
       ),
     )
     ad = review(boss, id)
@@ -1604,7 +1604,7 @@ test "when filling races with a moderator, the ad ends up filled unless it's a s
     }
 
     _ = phone.apply(update.body)
-    expect not phone.visit().more and phone.ads.is_empty()
+    expect not phone.sync().more and phone.ads.is_empty()
   })
 }
 
@@ -1613,7 +1613,7 @@ test "an ad that's filled as its deadline passes stays filled, whatever fails" w
     (ann, boss) = (sign_up("ann"), log_in("boss"))
     id = publish(boss, ann, Job { ..sample_job(), deadline: march(1) })
     var phone = Phone {}
-    _ = phone.visit()
+    _ = phone.sync()
 
     filled = simulate(() => {
       move_clock(14h)
@@ -1623,8 +1623,8 @@ test "an ad that's filled as its deadline passes stays filled, whatever fails" w
     scenarios.wait(2m)
     status = ann.get("/ads/{id}").text_at("status")
     expect status == "filled" or (status == "expired" and filled.end is not :status(200))
-    expect phone.fetch("bytes=2000") == `"withdrawn":[1]`
-    expect fill(ann, id).text_at("status") == "filled" and phone.fetch("bytes=2000") == ""
+    expect phone.sync_members("bytes=2000") == `"withdrawn":[1]`
+    expect fill(ann, id).text_at("status") == "filled" and phone.sync_members("bytes=2000") == ""
   })
 }
 
@@ -1641,7 +1641,7 @@ test "a ban empties a scammer's queue and shuts them out, and leaves their publi
     expect withdraw(mo, scam, "scam").status() == 200
     (flood, honest) = (List.filled_by(200, _ => draft(eve)), draft(ann))
     var phone = Phone {}
-    _ = phone.visit(in_lagos)
+    _ = phone.sync(in_lagos)
 
     ban = ban_path(mo, scam)
     for _ in 0..2 { expect mo.put(ban, "").status() == 204 }
@@ -1654,9 +1654,9 @@ test "a ban empties a scammer's queue and shuts them out, and leaves their publi
       start([])
     }
 
-    expect phone.fetch(in_lagos) == ""
+    expect phone.sync_members(in_lagos) == ""
     expect withdraw(mo, live, "scam").status() == 200
-    expect phone.fetch(in_lagos) == `"scams":[1]`
+    expect phone.sync_members(in_lagos) == `"scams":[1]`
 
     for _ in 0..2 { expect mo.delete(ban).status() == 204 }
     expect eve.get("/ads").status() == 401
@@ -1741,7 +1741,7 @@ test "through any bans, the queue has just the drafts made since each employer's
       expect (try_login(names[who], "{names[who]} password").status() == 403) == is_banned[who]
       expect queued_ids(mo) == queue.map(entry => entry.1)
       var phone = Phone {}
-      expect phone.visit().new == published
+      expect phone.sync().new == published
     }
   })
 }
@@ -1817,19 +1817,19 @@ test "whatever fails while moderators work, a phone ends up with what they were 
       (publish(boss, ann, sample_job("Scam")), publish(boss, ann, sample_job("Moved")))
     added = draft(ann, sample_job("Added"))
     var phone = Phone {}
-    _ = phone.visit()
+    _ = phone.sync()
 
     (withdrawal, correction, publication, update) = simulate(
       () => tasks.all(
         () => withdraw(boss, scam, "scam"),
         () => correct_at(boss, moved, 2, `{"place":"kano"}`),
         () => publish_draft(boss, added),
-        () => phone.ask("bytes=300"),
+        () => phone.peek("bytes=300"),
       )
     )
 
     if update.end is :status(200) { _ = phone.apply(update.body) }
-    expect phone.visit() is Heard { more: false, reset: false, .. }
+    expect phone.sync() is Heard { more: false, reset: false, .. }
     if withdrawal.end is :status(200) { expect not phone.titles().has("Scam") }
     if correction.end is :status(200) { expect phone.ads.any((_, job) => job.place is :kano) }
     if publication.end is :status(200) { expect phone.titles().has("Added") }
