@@ -1,37 +1,24 @@
 // These tests run the real server on a simulated network, disk and clock.
 import json
 import tasks
-import time
 import server/access_test { Customer }
+import server/members
 import server/request_search
 import server/rules
+import server/saved_state
 import server/scenarios {
   Reply, TestClient, anonymous, as_user, becomes_true, kill, move_clock, power_loss, start,
 }
 import server/two_worlds
-import ./job { Field, Job, Place }
-import ./phone { Heard, Phone, headline_of }
+import ./job { Job, Place }
+import ./phone { Heard, Phone, headline_of, only_a_marker }
 import ./samples { march, sample_job }
-import ./state { admin_role }
+import ./state { admin_role, database }
 import ./views { AdPage, AdView }
-
-fn with_server(scenario: fn()) {
-  scenarios.run(main, settings: ["ADMIN_NAME=boss", "ADMIN_PASSWORD=boss password"], scenario)
-}
-
-fn sign_up(name: Str) -> TestClient {
-  as_user(name).with_login(anonymous().post("/join", "name={name}&password={name}+password", :form))
-}
-
-fn log_in(name: Str) -> TestClient {
-  as_user(name)
-    .with_login(anonymous().post("/login", "name={name}&password={name}+password", :form))
-}
-
-fn new_moderator(name: Str) -> TestClient {
-  moderator = sign_up(name)
-  expect log_in("boss").put("/moderators/{name}", "").status() == 204
-  moderator
+import ./scenes/helpers {
+  AdStep, briefly, correct, correct_at, draft, end_as, fill, in_lagos, listed_ids, log_in, moderate,
+  new_moderator, night_headline, night_job, night_opened, opening, publish, publish_draft,
+  queued_ids, restart_as, review, sign_up, try_login, with_server, withdraw,
 }
 
 test "only an admin appoints and dismisses moderators" with scenarios {
@@ -62,10 +49,6 @@ test "only the admin lists the other moderators, in order of name" with scenario
   })
 }
 
-fn try_login(name: Str, password: Str) -> Reply {
-  anonymous().post("/login", json.object().put("name", name).put("password", password).finish())
-}
-
 test "a new ADMIN_PASSWORD ends the old one and its sessions, and nobody else's" with scenarios {
   with_server(() => {
     (thief, mo, ann) = (log_in("boss"), new_moderator("mo"), sign_up("ann"))
@@ -94,15 +77,6 @@ test "a new ADMIN_NAME makes the old admin an employer" with scenarios {
     expect boss.get("/moderation/ads").status() == 403
     expect boss.put("/moderators/mo", "").status() == 403
   })
-}
-
-// Returns false if the server refuses these settings.
-fn restart_as(name: Str, password: Str) -> Bool {
-  power_loss()
-  since = scenarios.checkpoint()
-  start(["ADMIN_NAME={name}", "ADMIN_PASSWORD={password}"])
-  expect scenarios.program_is_running() or since.exit_codes() == [2]
-  scenarios.program_is_running()
 }
 
 table NameSetting | value: Str {
@@ -267,52 +241,6 @@ test "a draft needs an account, a known place and a real date" with scenarios {
   })
 }
 
-// Returns the ad's id, which is how the other helpers name an ad.
-fn draft(employer: TestClient, job: Job = sample_job()) -> Text {
-  employer.post("/ads", json.encode(job)).text_at("id")
-}
-
-fn publish_draft(moderator: TestClient, id: Str, revision: Int = 1) -> Reply {
-  moderator.post("/moderation/ads/{id}/publish", json.object().put("revision", revision).finish())
-}
-
-// Drafts an ad and publishes it, which leaves it live at revision 2. Returns its id.
-fn publish(moderator: TestClient, employer: TestClient, job: Job = sample_job()) -> Text {
-  id = draft(employer, job)
-  expect publish_draft(moderator, id).status() == 200
-  id
-}
-
-// The ad as a moderator is shown it.
-fn review(moderator: TestClient, id: Str) -> Reply { moderator.get("/moderation/ads/{id}") }
-
-// The first page of the drafts that are waiting for a moderator.
-fn queued_ids(moderator: TestClient) -> List<Text> {
-  json.decode<AdPage>(moderator.get("/moderation/ads").body).ads.map(ad => ad.id)
-}
-
-fn correct_at(moderator: TestClient, id: Str, revision: Int?, changes: Str) -> Reply {
-  query = if revision is some(named) { "?revision={named}" } else { "" }
-  moderator.patch("/moderation/ads/{id}{query}", changes)
-}
-
-// Reads the ad, and corrects that revision.
-fn correct(moderator: TestClient, id: Str, changes: Str) -> Reply {
-  correct_at(moderator, id, review(moderator, id).int_at("revision"), changes)
-}
-
-fn withdraw(moderator: TestClient, id: Str, reason: Str) -> Reply {
-  moderator.post("/moderation/ads/{id}/withdraw", json.object().put("reason", reason).finish())
-}
-
-// Leaves a live ad "closed" or "expired". Its deadline has to be 1 March, the day that tests begin.
-fn end_as(moderator: TestClient, id: Str, ending: Str) {
-  if ending == "closed" { _ = withdraw(moderator, id, "closed") } else { move_clock(14h) }
-  expect becomes_true(5s, () => review(moderator, id).text_at("status") == ending)
-}
-
-fn fill(employer: TestClient, id: Str) -> Reply { employer.post("/ads/{id}/filled", "") }
-
 test "an employer lists, edits and deletes their own drafts, and nobody else's" with scenarios {
   with_server(() => {
     (ann, bo) = (sign_up("ann"), sign_up("bo"))
@@ -441,15 +369,6 @@ test "a letter or a digit in any script will do" with scenarios {
       expect ann.post("/ads", json.encode(job)).status() == 201
     }
   })
-}
-
-// Follows the pages of an employer's list to its end.
-fn listed_ids(employer: TestClient, limit: Int, from: Str = "") -> List<Text> {
-  page = json.decode<AdPage>(employer.get("/ads?limit={limit}&from={from}").body)
-  ids = page.ads.map(ad => ad.id)
-  next = page.next else return ids
-  expect ids.size == limit
-  ids + listed_ids(employer, limit, next)
 }
 
 test "pages have each of an employer's ads once, and another's cursor reaches no others"
@@ -759,21 +678,6 @@ test "an ad that has moved is still found by the number that an offline phone ha
   })
 }
 
-type AdStep = reword | move | change_field | close | flag_as_scam
-
-// Each `turn` corrects the ad to something different.
-fn moderate(moderator: TestClient, id: Str, step: AdStep, turn: Size, revision: Int = 2) -> Reply {
-  changes = match step {
-    :reword => json.object().put("title", "Cook {turn}")
-    :move => json.object().put("place", Place.all[turn].name)
-    :change_field => json.object().put("field", Field.all[turn].name)
-    :close => return withdraw(moderator, id, "closed")
-    :flag_as_scam => return withdraw(moderator, id, "scam")
-  }
-
-  correct_at(moderator, id, revision, changes.finish())
-}
-
 test "each number that a phone was ever sent leads to its ad, and no other number leads anywhere" (
   steps: [(Bool, AdStep); 8],
 ) with scenarios {
@@ -827,27 +731,6 @@ test "a dismissed moderator can't moderate" with scenarios {
     expect publish_draft(mo, draft(mo)).status() == 403
   })
 }
-
-// A phone that peeks doesn't apply the reply, just as if it were lost.
-fn Phone.peek(self, query: Str) -> Reply {
-  anonymous().get("/updates?{query}&marker={@marker else ""}")
-}
-
-// A phone that syncs applies the reply.
-fn Phone.sync(edit self, query: Str = "bytes=2000") -> Heard { @apply(@peek(query).body) }
-
-// Returns the members that come before the marker, just as they're written.
-fn Phone.peek_members(self, query: Str) -> Text {
-  @peek(query).body.cut_text(`"marker":`).0.trim_prefix("\{").trim_suffix(",")
-}
-
-fn Phone.sync_members(edit self, query: Str) -> Text {
-  members = @peek_members(query)
-  _ = @sync(query)
-  members
-}
-
-fn Phone.titles(self) -> List<Text> { @ads.map((_, job) => job.title).sorted() }
 
 test "a phone is sent only published ads that match its interests" with scenarios {
   with_server(() => {
@@ -1000,9 +883,6 @@ test "a withdrawal whose reply was lost is sent again, even after a power failur
     expect not phone.sync().more and phone.titles() == ["Driver"]
   })
 }
-
-const in_lagos = "bytes=2000&place=lagos"
-const only_a_marker = Heard { reset: false, more: false, needs: none }
 
 test "a phone is warned of a scam that it had dropped as closed or expired" with scenarios {
   with_server(() => {
@@ -1203,17 +1083,6 @@ test "while a full disk holds up an expiry, new ads wait, and then they come" wi
   })
 }
 
-const briefly = "bytes=2000&place=lagos&brief=true"
-
-fn night_job() -> Job {
-  deadline = time.Date.of(2035, 6, 30) else panic("that's a date")
-  Job { ..sample_job(), deadline, apply: "0803 000 0000", details: "Night shifts" }
-}
-
-fn night_headline(number: Int, deadline: Str = "2035-06-30") -> Text {
-  "[{number}," + `"Driver","Eko Foods","lagos","transport",` + "\"{deadline}\"]"
-}
-
 test "a phone may turn headlines on and off, and is sent nothing again" with scenarios {
   with_server(() => {
     (ann, boss) = (sign_up("ann"), log_in("boss"))
@@ -1301,14 +1170,6 @@ test "a brief that isn't true or false is refused by name" with scenarios {
       expect reply.status() == 400 and reply.text_at("field") == "brief"
     }
   })
-}
-
-fn opening(numbers: [Int], query: Str = briefly) -> Text {
-  query + numbers.map(number => "&open={number}").join("")
-}
-
-fn night_opened(number: Int) -> Text {
-  `"opened":[[` + "{number}" + `,"0803 000 0000","Night shifts"]]`
 }
 
 test "an ad is opened once the phone holds it, and again if that reply is lost" with scenarios {

@@ -2,6 +2,7 @@
 // it's made to pay for a change that it has no use for. model.tests judges the warnings.
 import json
 import time
+import server/scenarios { Reply, anonymous }
 import ./job { Field, Job, Place }
 
 pub data Phone { marker: Text? = none, ads: Map<Int, Job> = Map() }
@@ -24,6 +25,8 @@ pub data Heard {
   more: Bool,
   needs: Int?,
 }
+
+pub const only_a_marker = Heard { reset: false, more: false, needs: none }
 
 // Whether it had anything but `scams`, `more` and a marker, or said that the phone is caught up.
 pub fn Heard.goes_past_scams(self) -> Bool {
@@ -105,3 +108,24 @@ pub fn Phone.apply(edit self, body: Str) -> Heard {
     needs: update.at("needs").opt_int(),
   }
 }
+
+// Asks a scene's server for an update, and doesn't apply the reply, just as if it were lost.
+pub fn Phone.peek(self, query: Str) -> Reply {
+  anonymous().get("/updates?{query}&marker={@marker else ""}")
+}
+
+// Asks for an update, and applies it.
+pub fn Phone.sync(edit self, query: Str = "bytes=2000") -> Heard { @apply(@peek(query).body) }
+
+// Returns the members that come before the marker, just as they're written.
+pub fn Phone.peek_members(self, query: Str) -> Text {
+  @peek(query).body.cut_text(`"marker":`).0.trim_prefix("\{").trim_suffix(",")
+}
+
+pub fn Phone.sync_members(edit self, query: Str) -> Text {
+  members = @peek_members(query)
+  _ = @sync(query)
+  members
+}
+
+pub fn Phone.titles(self) -> List<Text> { @ads.map((_, job) => job.title).sorted() }
