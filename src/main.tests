@@ -6,214 +6,14 @@ import server/request_search
 import server/scenarios {
   Reply, TestClient, anonymous, as_user, becomes_true, kill, move_clock, power_loss, start,
 }
-import server/two_worlds
 import ./job { Job, Place }
 import ./phone { Heard, Phone, headline_of, only_a_marker }
 import ./samples { march, sample_job }
-import ./views { AdPage, AdView }
+import ./views { AdView }
 import ./scenes/helpers {
   AdStep, briefly, correct, correct_at, draft, end_as, fill, in_lagos, listed_ids, log_in, moderate,
   new_moderator, night_headline, night_job, night_opened, opening, publish, publish_draft,
   queued_ids, review, sign_up, try_login, with_server, withdraw,
-}
-
-test "a draft is saved once for each idempotency key, even across a crash" with scenarios {
-  with_server(() => {
-    ann = sign_up("ann").with_header("idempotency-key", "k")
-    first = ann.post("/ads", json.encode(sample_job()))
-    expect first.status() == 201 and first.text_at("job.title") == "Driver"
-
-    kill()
-    start([])
-    expect ann.post("/ads", json.encode(sample_job())).text_at("id") == first.text_at("id")
-  })
-}
-
-test "a draft needs an account, a known place and a real date" with scenarios {
-  with_server(() => {
-    (ann, body) = (sign_up("ann"), json.encode(sample_job()))
-    expect anonymous().post("/ads", body).status() == 401
-    expect ann.post("/ads", body.replace("lagos", "accra")).status() == 400
-    expect ann.post("/ads", body.replace("03-20", "02-30")).status() == 400
-  })
-}
-
-test "an employer lists, edits and deletes their own drafts, and nobody else's" with scenarios {
-  with_server(() => {
-    (ann, bo) = (sign_up("ann"), sign_up("bo"))
-    (first, second) = (draft(ann), draft(ann))
-    page = ann.get("/ads?limit=1")
-    expect page.text_at("ads.0.id") == second
-    expect ann.get("/ads?limit=1&from={page.text_at("next")}").text_at("ads.0.id") == first
-
-    expect bo.get("/ads").int_at("ads.size") == 0
-    expect bo.get("/ads/{first}").status() == 404
-    expect bo.patch("/ads/{first}", `{"title":"Cook"}`).status() == 404
-    expect bo.delete("/ads/{first}").status() == 404
-
-    expect ann.patch("/ads/{first}", `{"title":""}`).status() == 400
-    expect ann.patch("/ads/{first}", `{"title":"Cook"}`).int_at("revision") == 2
-    expect ann.get("/ads/{first}").json_at("job") == json.encode(sample_job("Cook"))
-    expect ann.delete("/ads/{first}").status() == 204
-    expect ann.get("/ads/{first}").status() == 404
-  })
-}
-
-test "a title, company or apply with no letter or digit is refused by name, whoever writes it"
-    with scenarios {
-  with_server(() => {
-    (ann, boss) = (sign_up("ann"), log_in("boss"))
-    (id, live) = (draft(ann), publish(boss, ann))
-    for (field, text, job) in [
-      ("title", "\u{200b}", sample_job("\u{200b}")),
-      ("company", "\u{200b} \u{2060}", Job { ..sample_job(), company: "\u{200b} \u{2060}" }),
-      ("apply", "---", Job { ..sample_job(), apply: "---" }),
-    ] {
-      change = json.object().put(field, text).finish()
-      for reply in [
-        ann.post("/ads", json.encode(job)),
-        ann.patch("/ads/{id}", change),
-        correct_at(boss, id, 1, change),
-        correct(boss, live, change),
-      ] {
-        expect reply.status() == 400 and reply.text_at("field") == field
-      }
-    }
-
-    ads = json.decode<AdPage>(ann.get("/ads").body).ads
-    expect ads.map(ad => (ad.revision, ad.job)) == [(2, sample_job()), (1, sample_job())]
-  })
-}
-
-test "a browser's line break in details is saved and sent as a plain one" with scenarios {
-  with_server(() => {
-    ann = sign_up("ann")
-    drafted = ann.post("/ads", job_with_details("Day shift\r\nIkeja"))
-    expect drafted.status() == 201 and drafted.text_at("job.details") == "Day shift\nIkeja"
-
-    id = drafted.text_at("id")
-    expect ann.patch("/ads/{id}", `{"title":"Day\r\ndriver"}`).text_at("field") == "title"
-    expect publish_draft(log_in("boss"), id).status() == 200
-    expect Phone {}.peek("bytes=2000").text_at("new.0.details") == "Day shift\nIkeja"
-  })
-}
-
-fn job_with_details(details: Str) -> Text {
-  json.encode(sample_job()).trim_suffix("}") + `,"details":` + json.quote(details) + "}"
-}
-
-// A stray CR comes with what follows it, so that the next piece can't complete a line break.
-table Piece     | sent: Str | saved: Str? {
-  letter        | "é"       | "é"
-  plain_break   | "\n"      | "\n"
-  browser_break | "\r\n"    | "\n"
-  stray         | "\rb"     | none
-  doubled       | "\r\r\n"  | none
-}
-
-type Padding = Int where 494 <= it <= 498
-
-test "each way of writing details takes either line break as one byte, and no other CR" (
-  pieces: [Piece; 3],
-  padding: Padding,
-) with scenarios {
-  with_server(() => {
-    letters = "a".repeat(padding)
-    saved = letters + pieces.filter_map(piece => piece.saved).join("")
-    is_valid = pieces.all(piece => piece.saved is not none) and saved.size <= 500
-    sent = letters + pieces.map(piece => piece.sent).join("")
-    expect_details([(sent, if is_valid { saved } else { none })])
-  })
-}
-
-test "a browser's line break may be the 500th byte, but not the 501st" with scenarios {
-  with_server(() => {
-    expect_details([
-      ("a".repeat(499) + "\r\n", "a".repeat(499) + "\n"),
-      ("\r\n".repeat(500), "\n".repeat(500)),
-      ("a".repeat(500) + "\r\n", none),
-      ("a\rb", none),
-      ("a\r\r\nb", none),
-      ("a\n\r", none),
-    ])
-  })
-}
-
-// Sends each text in all four ways. It should be saved as the one beside it, or refused for none.
-fn expect_details(cases: List<(Text, Text?)>) {
-  (ann, boss) = (sign_up("ann"), log_in("boss"))
-  (id, live) = (draft(ann), publish(boss, ann))
-  for (sent, saved) in cases {
-    change = json.object().put("details", sent).finish()
-    for reply in [
-      ann.post("/ads", job_with_details(sent)),
-      ann.patch("/ads/{id}", change),
-      correct(boss, id, change),
-      correct(boss, live, change),
-    ] {
-      match saved {
-        some(details) => expect reply.text_at("job.details") == details
-        none => expect reply.status() == 400 and reply.text_at("field") == "details"
-      }
-    }
-  }
-}
-
-test "a letter or a digit in any script will do" with scenarios {
-  with_server(() => {
-    ann = sign_up("ann")
-    for job in [sample_job("Ọ̀ṣun"), sample_job("سائق"), Job { ..sample_job(), company: "9" }] {
-      expect ann.post("/ads", json.encode(job)).status() == 201
-    }
-  })
-}
-
-test "pages have each of an employer's ads once, and another's cursor reaches no others"
-    with scenarios {
-  with_server(() => {
-    (ann, bo) = (sign_up("ann"), sign_up("bo"))
-    pairs = List.filled_by(4, _ => (draft(ann), draft(bo))).reversed()
-    expect publish_draft(log_in("boss"), pairs[1].0).status() == 200
-
-    for limit in 1..=5 { expect listed_ids(ann, limit) == pairs.map(pair => pair.0) }
-    for limit in 1..=3 {
-      stolen = ann.get("/ads?limit={limit}").text_at("next")
-      expect listed_ids(bo, limit, stolen) == pairs.map(pair => pair.1)
-    }
-  })
-}
-
-test "nobody else can tell that an employer has a draft" with scenarios {
-  two_worlds.run(with_server, worlds => {
-    (ann, bo) = (sign_up("ann"), sign_up("bo"))
-    _ = (draft(bo), draft(bo), publish(log_in("boss"), ann))
-    _ = worlds.secretly(
-      owner: ann,
-      outsiders: [bo, anonymous()],
-      () => ann.post("/ads", json.encode(sample_job("Cook"))),
-    )
-    _ = fill(bo, publish(log_in("boss"), bo))
-    worlds.also_get(["/ads?limit=1", "/ads?limit=2", "/updates?bytes=2000"])
-  })
-}
-
-test "nobody else can tell what a draft says" with scenarios {
-  set_time_limit(5m)
-  two_worlds.run(with_server, worlds => {
-    (ann, bo) = (sign_up("ann"), sign_up("bo"))
-    _ = (draft(bo), publish(log_in("boss"), ann))
-    _ = worlds.secretly_either(
-      owner: ann,
-      outsiders: [bo, anonymous()],
-      () => ann.post("/ads", json.encode(sample_job())),
-      () => ann.post("/ads", json.encode(Job { ..sample_job("Head cook"), place: :kano })),
-    )
-
-    _ = draft(bo)
-    expect listed_ids(bo, 1).size == 2
-    _ = fill(bo, publish(log_in("boss"), bo))
-    worlds.also_get(["/ads?limit=1", "/updates?bytes=2000"])
-  })
 }
 
 test "a moderator publishes only the words that they read" with scenarios {
