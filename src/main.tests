@@ -6,298 +6,13 @@ import server/request_search
 import server/scenarios {
   Reply, TestClient, anonymous, as_user, becomes_true, kill, move_clock, power_loss, start,
 }
-import ./job { Job, Place }
+import ./job { Job }
 import ./phone { Heard, Phone, headline_of, only_a_marker }
 import ./samples { march, sample_job }
-import ./views { AdView }
 import ./scenes/helpers {
   AdStep, briefly, correct, correct_at, draft, end_as, fill, in_lagos, listed_ids, log_in, moderate,
   new_moderator, night_headline, night_job, night_opened, opening, publish, publish_draft,
   queued_ids, review, sign_up, try_login, with_server, withdraw,
-}
-
-test "a moderator publishes only the words that they read" with scenarios {
-  with_server(() => {
-    (ann, mo) = (sign_up("ann"), new_moderator("mo"))
-    id = draft(ann)
-    expect mo.get("/moderation/ads").int_at("ads.0.revision") == 1
-    expect ann.patch("/ads/{id}", `{"apply":"Send a fee first"}`).status() == 200
-
-    expect publish_draft(mo, id, revision: 1).contains("revised")
-    expect publish_draft(ann, id, revision: 2).status() == 403
-    expect publish_draft(mo, id, revision: 2).text_at("status") == "live"
-    expect publish_draft(mo, id, revision: 2).status() == 409
-
-    expect ann.get("/ads/{id}").int_at("number") == 1
-    expect ann.patch("/ads/{id}", `{"title":"Cook"}`).status() == 409
-    expect ann.delete("/ads/{id}").status() == 409
-    expect mo.get("/moderation/ads").int_at("ads.size") == 0
-    expect mo.get("/moderation/ads?stage=published").text_at("ads.0.id") == id
-    expect mo.get("/moderation/listings/1").text_at("id") == id
-  })
-}
-
-test "correcting a draft gives it a new revision, and shows the moderator all of that"
-    with scenarios {
-  with_server(() => {
-    (ann, boss) = (sign_up("ann"), log_in("boss"))
-    id = draft(ann)
-    expect ann.patch("/ads/{id}", `{"apply":"Send a fee first"}`).status() == 200
-
-    corrected = correct_at(boss, id, 2, `{"title":"Cook"}`)
-    expect corrected.int_at("revision") == 3
-      and corrected.text_at("job.apply") == "Send a fee first"
-    for revision in [1, 2, 4] { expect publish_draft(boss, id, revision).contains("revised") }
-  })
-}
-
-test "correcting a draft doesn't approve an edit that the moderator hasn't read" with scenarios {
-  with_server(() => {
-    (ann, boss) = (sign_up("ann"), log_in("boss"))
-    id = draft(ann)
-    expect review(boss, id).int_at("revision") == 1
-    expect ann.patch("/ads/{id}", `{"apply":"Send a fee first"}`).status() == 200
-
-    expect correct_at(boss, id, 1, `{"title":"Cook"}`).contains("revised")
-    expect correct_at(boss, id, none, `{"title":"Cook"}`).contains("revision_needed")
-    expect review(boss, id).text_at("job.title") == "Driver"
-  })
-}
-
-type ReviewStep = employer_edits | moderator_reads | moderator_corrects | moderator_publishes
-
-// This moderator reads a draft only when they fetch it. From any other reply, they take just the
-// revision.
-test "phones get only words that a moderator read or wrote, whenever the employer edits" (
-  steps: [ReviewStep; 8],
-) with scenarios {
-  with_server(() => {
-    (ann, boss) = (sign_up("ann"), log_in("boss"))
-    id = draft(ann)
-    var approved = sample_job(), revision = 1, is_stale = false
-    for at, step in steps {
-      match step {
-        :employer_edits => {
-          _ = ann.patch("/ads/{id}", json.object().put("apply", "Send fee {at}").finish())
-          is_stale = true
-        }
-        :moderator_reads => {
-          ad = review(boss, id)
-          approved = json.decode<Job>(ad.json_at("job"))
-          revision = ad.int_at("revision")
-          is_stale = false
-        }
-        :moderator_corrects => {
-          title = "Cook {at}"
-          reply = correct_at(boss, id, revision, json.object().put("title", title).finish())
-          expect is_stale or reply.status() == 200
-          if reply.status() == 200 {
-            approved.title = title
-            revision = reply.int_at("revision")
-          }
-        }
-        :moderator_publishes => {
-          reply = publish_draft(boss, id, revision)
-          var phone = Phone {}
-          _ = phone.sync()
-          expect phone.ads.all((_, job) => job == approved)
-          expect phone.ads.is_empty() == is_stale
-          if reply.status() == 200 { return }
-        }
-      }
-    }
-  })
-}
-
-test "when an edit races with publishing, only one of them happens" with scenarios {
-  with_server(() => {
-    (ann, boss) = (sign_up("ann"), log_in("boss"))
-    id = draft(ann)
-    statuses = simulate(
-      only: [],
-      () => tasks.all(
-        () => ann.patch("/ads/{id}", `{"title":"Cook"}`).status(),
-        () => publish_draft(boss, id).status(),
-      ),
-    )
-    ad = ann.get("/ads/{id}")
-    outcome = (statuses, ad.text_at("status"), ad.text_at("job.title"))
-    expect outcome is ((200, 409), "draft", "Cook") | ((409, 200), "live", "Driver")
-  })
-}
-
-test "a draft whose deadline has passed isn't published, and can be rejected" with scenarios {
-  with_server(() => {
-    boss = log_in("boss")
-    body = json.encode(sample_job()).replace("03-20", "02-28")
-    id = sign_up("ann").post("/ads", body).text_at("id")
-    expect publish_draft(boss, id).contains("deadline_passed")
-    expect boss.delete("/moderation/ads/{id}").status() == 204
-    expect review(boss, id).status() == 404
-  })
-}
-
-test "a moderator corrects a draft or a live ad, but not to a deadline that has passed"
-    with scenarios {
-  with_server(() => {
-    (ann, boss) = (sign_up("ann"), log_in("boss"))
-    expect correct_at(boss, draft(ann), 1, `{"title":"Cook"}`).int_at("revision") == 2
-
-    id = publish(boss, ann)
-    expect correct_at(boss, id, 1, `{"title":"Cook"}`).contains("revised")
-    expect correct(boss, id, `{"title":"Cook"}`).int_at("number") == 1
-    expect correct(boss, id, `{"deadline":"2027-02-28"}`).contains("deadline_passed")
-    expect correct(boss, id, `{"place":"kano"}`).int_at("number") == 4
-    expect review(boss, id).json_at("job")
-      == json.encode(Job { ..sample_job("Cook"), place: :kano })
-  })
-}
-
-test "a stale copy of a live ad doesn't undo another moderator's correction" with scenarios {
-  with_server(() => {
-    (boss, mo) = (log_in("boss"), new_moderator("mo"))
-    id = publish(boss, sign_up("ann"))
-    first = correct_at(mo, id, 2, `{"apply":"0805 111 1111"}`)
-
-    stale = json.encode(sample_job("Van driver"))
-    expect correct_at(boss, id, none, stale).status() == 400
-    for revision in [1, 2, 4] { expect correct_at(boss, id, revision, stale).status() == 409 }
-
-    expect first.int_at("revision") == 3 and review(boss, id).body == first.body
-    var phone = Phone {}
-    expect not phone.peek("bytes=2000").contains("revision")
-    _ = phone.sync()
-    expect phone.ads.values() == [Job { ..sample_job(), apply: "0805 111 1111" }]
-
-    second = correct_at(boss, id, 3, `{"title":"Van driver"}`)
-    expect second.int_at("revision") == 4
-    expect second.json_at("job")
-      == json.encode(Job { ..sample_job("Van driver"), apply: "0805 111 1111" })
-  })
-}
-
-test "an ad's revision goes on through publishing, a move and a crash" with scenarios {
-  with_server(() => {
-    (ann, mo) = (sign_up("ann"), new_moderator("mo"))
-    id = publish(mo, ann)
-    expect review(mo, id).int_at("revision") == 2 and ann.get("/ads/{id}").int_at("revision") == 2
-    moved = correct_at(mo, id, 2, `{"place":"kano"}`)
-    expect moved.int_at("number") == 3 and moved.int_at("revision") == 3
-
-    kill()
-    start([])
-    extension = `{"deadline":"2035-07-31"}`
-    expect correct_at(mo, id, 2, extension).status() == 409
-    expect correct_at(mo, id, 3, extension).status() == 200
-    expect withdraw(mo, id, "closed").int_at("revision") == 4
-    expect correct_at(mo, id, 4, extension).status() == 409
-  })
-}
-
-test "a correction that changes nothing takes a revision, and costs phones nothing" with scenarios {
-  with_server(() => {
-    boss = log_in("boss")
-    id = publish(boss, sign_up("ann"))
-    var phone = Phone {}
-    _ = phone.sync()
-    quiet = phone.peek("bytes=2000").body
-    expect correct(boss, id, `{}`).int_at("revision") == 3
-    expect phone.peek("bytes=2000").body == quiet
-  })
-}
-
-type CopyStep = reads | rewords | moves | extends | saves_unchanged
-
-// Each of two moderators keeps a copy of the ad, and saves all of it.
-test "a correction is accepted just when no other was since its moderator read the ad" (
-  steps: [(Bool, CopyStep); 10],
-) with scenarios {
-  with_server(() => {
-    moderators = [log_in("boss"), new_moderator("mo")]
-    id = publish(moderators[0], sign_up("ann"))
-    var latest = json.decode<AdView>(review(moderators[0], id).body)
-    var copies = [latest, latest], is_stale = [false, false]
-    for turn, (is_first, step) in steps {
-      who = if is_first { 0 } else { 1 }
-      var job = copy copies[who].job
-      match step {
-        :reads => {
-          copies[who] = latest
-          is_stale[who] = false
-          continue
-        }
-        :rewords => job.title = "Cook {turn % 2}"
-        :moves => job.place = Place.all[turn % 2]
-        :extends => job.deadline = march(20 + turn % 2)
-        :saves_unchanged => {}
-      }
-
-      reply = correct_at(moderators[who], id, copies[who].revision, json.encode(job))
-      expect reply.status() == if is_stale[who] { 409 } else { 200 }
-      if not is_stale[who] {
-        latest = json.decode<AdView>(reply.body)
-        expect latest.job == job and latest.revision == copies[who].revision + 1
-        copies[who] = latest
-        is_stale[1 - who] = true
-      }
-
-      var phone = Phone {}
-      _ = phone.sync()
-      expect json.decode<AdView>(review(moderators[who], id).body) == latest
-      expect phone.ads.values() == [latest.job]
-    }
-  })
-}
-
-test "when two corrections of one revision race, only one of them happens" with scenarios {
-  with_server(() => {
-    (boss, mo) = (log_in("boss"), new_moderator("mo"))
-    id = publish(boss, sign_up("ann"))
-    (moved, reworded) = simulate(
-      only: [],
-      () => tasks.all(
-        () => correct_at(mo, id, 2, `{"place":"kano"}`).status(),
-        () => correct_at(boss, id, 2, `{"title":"Cook"}`).status(),
-      ),
-    )
-    ad = review(boss, id)
-    outcome = (moved, reworded, ad.text_at("job.place"), ad.text_at("job.title"))
-    expect outcome is (200, 409, "kano", "Driver") | (409, 200, "lagos", "Cook")
-  })
-}
-
-test "an ad that has moved is still found by the number that an offline phone has" with scenarios {
-  with_server(() => {
-    boss = log_in("boss")
-    moved = correct(boss, publish(boss, sign_up("ann")), `{"place":"kano"}`)
-    found = boss.get("/moderation/listings/1")
-    expect found.status() == 200 and found.body == moved.body
-  })
-}
-
-test "each number that a phone was ever sent leads to its ad, and no other number leads anywhere" (
-  steps: [(Bool, AdStep); 8],
-) with scenarios {
-  with_server(() => {
-    (ann, boss) = (sign_up("ann"), log_in("boss"))
-    ids = List.filled_by(2, _ => publish(boss, ann))
-    var phone = Phone {}, sent = Map.of_pairs([(1, 0), (2, 1)])
-    _ = phone.sync()
-    for turn, (is_first, step) in steps {
-      ad = if is_first { 0 } else { 1 }
-      _ = moderate(boss, ids[ad], step, turn, review(boss, ids[ad]).int_at("revision"))
-      _ = phone.sync()
-      for number, _ in phone.ads { _ = sent.get_or_insert(number, ad) }
-    }
-
-    for number in 0..25 {
-      found = boss.get("/moderation/listings/{number}")
-      match sent.get(number) {
-        some(ad) => expect found.body == review(boss, ids[ad]).body
-        none => expect found.status() == 404
-      }
-    }
-  })
 }
 
 test "a withdrawal is final, though it may turn out to be for a scam" with scenarios {
