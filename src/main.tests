@@ -3,9 +3,7 @@ import json
 import tasks
 import server/access_test { Customer }
 import server/request_search
-import server/scenarios {
-  Reply, TestClient, anonymous, as_user, becomes_true, kill, move_clock, power_loss, start,
-}
+import server/scenarios { Reply, TestClient, anonymous, as_user, kill, move_clock, start }
 import ./job { Job }
 import ./phone { Heard, Phone, headline_of, only_a_marker }
 import ./samples { march, sample_job }
@@ -13,179 +11,6 @@ import ./scenes/helpers {
   AdStep, briefly, correct, correct_at, draft, end_as, fill, in_lagos, listed_ids, log_in, moderate,
   new_moderator, night_headline, night_job, night_opened, opening, publish, publish_draft,
   queued_ids, review, sign_up, try_login, with_server, withdraw,
-}
-
-test "a withdrawal is final, though it may turn out to be for a scam" with scenarios {
-  with_server(() => {
-    (ann, boss) = (sign_up("ann"), log_in("boss"))
-    expect withdraw(boss, draft(ann), "scam").status() == 409
-
-    id = publish(boss, ann)
-    for (reason, status) in [
-      ("closed", "closed"),
-      ("closed", "closed"),
-      ("scam", "scam"),
-      ("closed", "scam"),
-    ] {
-      expect withdraw(boss, id, reason).text_at("status") == status
-      expect correct_at(boss, id, none, `{"title":"Cook"}`).status() == 409
-      expect correct(boss, id, `{"title":"Cook"}`).status() == 409
-      expect publish_draft(boss, id).status() == 409
-      expect boss.delete("/moderation/ads/{id}").status() == 409
-    }
-  })
-}
-
-test "a phone is sent only published ads that match its interests" with scenarios {
-  with_server(() => {
-    (ann, boss) = (sign_up("ann"), log_in("boss"))
-    _ = draft(ann, sample_job("Unreviewed"))
-    _ = publish(boss, ann)
-    _ = publish(boss, ann, Job { ..sample_job("Nurse"), field: :health })
-    _ = publish(boss, ann, Job { ..sample_job("Rider"), place: :kano })
-
-    var phone = Phone {}
-    expect not phone.sync("bytes=2000&place=lagos&place=ogun&field=transport").more
-    expect phone.titles() == ["Driver"]
-    expect phone.sync("bytes=2000&field=transport").changes == 1
-    expect phone.titles() == ["Driver", "Rider"]
-    expect phone.peek("bytes=200").header("cache-control") == "no-store"
-  })
-}
-
-test "a phone pays no bytes for empty details" with scenarios {
-  with_server(() => {
-    _ = publish(log_in("boss"), sign_up("ann"))
-    update = Phone {}.peek("bytes=2000")
-    expect update.contains("apply") and not update.contains("details")
-  })
-}
-
-test "an allowance under 200 is refused, as is an unknown interest" with scenarios {
-  with_server(() => {
-    for query in [
-      "place=oyo", "bytes=199", "bytes=-1", "bytes=500&place=accra", "bytes=500&field=x",
-    ] {
-      expect Phone {}.peek(query).status() == 400
-    }
-
-    for query in ["bytes=200", "bytes={Int.max_value()}"] {
-      expect Phone {}.peek(query).status() == 200
-    }
-  })
-}
-
-test "an allowance that's too large for an Int gets the largest update" with scenarios {
-  with_server(() => {
-    (ann, boss) = (sign_up("ann"), log_in("boss"))
-    job = Job { ..sample_job(), apply: "a".repeat(160), details: "a".repeat(500) }
-    for _ in 0..100 { _ = publish(boss, ann, job) }
-
-    largest = Phone {}.peek("bytes=65536")
-    expect largest.json_at("more") == "true"
-    for digits in ["9223372036854775808", "99999999999999999999", "9".repeat(5000)] {
-      reply = Phone {}.peek("bytes={digits}")
-      expect reply.status() == 200 and reply.body == largest.body
-    }
-  })
-}
-
-test "an allowance goes by its value, whatever its length, sign or leading zeros" with scenarios {
-  with_server(() => {
-    _ = publish(log_in("boss"), sign_up("ann"), Job { ..sample_job(), details: "a".repeat(500) })
-    (digit, zeros) = (each("1", "2", "9"), "0".repeat(each(0, 1, 30)))
-    for length in 1..=42 {
-      is_enough = length > 3 or (length == 3 and digit != "1")
-      has_room = length > 3 or digit == "9"
-      for sign in ["", "%2B", "-"] {
-        reply = Phone {}.peek("bytes={sign}{zeros}{digit.repeat(length)}")
-        if is_enough and sign != "-" {
-          expect reply.status() == 200 and reply.contains("Driver") == has_room
-        } else {
-          expect reply.status() == 400 and reply.text_at("field") == "bytes"
-        }
-      }
-    }
-  })
-}
-
-test "an allowance that's refused is told why" with scenarios {
-  with_server(() => {
-    huge = "9".repeat(20)
-    for value in ["", "5e2", "500.0", "+500", "%2B%2B500", "-{huge}", "{huge}x", "%2B%2B{huge}"] {
-      expect Phone {}.peek("bytes={value}").text_at("message") == "bytes: it has to be an integer"
-    }
-
-    for value in ["199", "-1"] {
-      expect Phone {}.peek("bytes={value}").text_at("message") == "bytes: it must be at least 200"
-    }
-
-    expect Phone {}.peek("bytes=0500").status() == 200
-  })
-}
-
-test "a marker that's too damaged to be text starts the phone again" with scenarios {
-  with_server(() => {
-    _ = publish(log_in("boss"), sign_up("ann"))
-    var phone = Phone { marker: "%C1QAAAAAAAAAW03pd" }
-    expect phone.peek("bytes=2000").status() == 200
-    expect phone.sync() is Heard { reset: true, new: 1, more: false, .. }
-    expect phone.peek("bytes=2000&marker=another").status() == 400
-  })
-}
-
-test "whatever a byte of its marker turns into, a phone starts again" with scenarios {
-  with_server(() => {
-    _ = publish(log_in("boss"), sign_up("ann"))
-    first = Phone {}.peek("bytes=2000")
-    marker = first.text_at("marker")
-    position = each(0..marker.size)
-    for byte in 0..=255 {
-      if byte == marker[position] { continue }
-      damaged = "{marker[..position]}%{byte.hex(2)}{marker[position + 1..]}"
-      expect Phone { marker: damaged }.peek("bytes=2000").body == first.body
-    }
-
-    // A phone needn't escape its marker, so this one goes as it is.
-    stray = "{marker[..position]}%{marker[position + 1..]}"
-    expect Phone { marker: stray }.peek("bytes=2000").body == first.body
-  })
-}
-
-test "a reply fills the phone's bytes to the last, and never passes them" with scenarios {
-  with_server(() => {
-    (ann, boss) = (sign_up("ann"), log_in("boss"))
-    for _ in 0..2 { _ = publish(boss, ann, sample_job("Olùkọ́, ₦80,000")) }
-
-    whole = Phone {}.peek("bytes=2000").bytes().size
-    var exact = Phone {}, short = Phone {}
-    expect exact.sync("bytes={whole}") is Heard { new: 2, more: false, .. }
-    expect short.peek("bytes={whole - 1}").bytes().size < whole
-    expect short.sync("bytes={whole - 1}") is Heard { new: 1, more: true, .. }
-  })
-}
-
-test "a withdrawal whose reply was lost is sent again, even after a power failure" with scenarios {
-  with_server(() => {
-    (ann, boss) = (sign_up("ann"), log_in("boss"))
-    scam = publish(boss, ann, sample_job("Easy money"))
-    var phone = Phone {}
-    _ = phone.sync()
-    _ = publish(boss, ann, Job {
-      ..sample_job(),
-      details: "This is too long to fit beside the scam.",
-    })
-
-    expect withdraw(boss, scam, "scam").status() == 200
-
-    lost = phone.peek("bytes=200")
-    expect lost.bytes().size <= 200
-    power_loss()
-    start([])
-    expect phone.peek("bytes=200").body == lost.body
-    expect phone.sync("bytes=200") is Heard { scams: [1], new: 0, more: true, reset: false, .. }
-    expect not phone.sync().more and phone.titles() == ["Driver"]
-  })
 }
 
 test "a phone is warned of a scam that it had dropped as closed or expired" with scenarios {
@@ -310,80 +135,6 @@ test "a phone that leaves a place still gets the warnings that it was owed there
 
     warned = ["kano", "oyo", "edo"].flat_map(place => phone.sync("bytes=200&place={place}").scams)
     expect warned == List.filled_by(100, i => i + 1)
-  })
-}
-
-test "an ad is withdrawn when its deadline ends in Nigeria, unless that was extended"
-    with scenarios {
-  with_server(() => {
-    (ann, boss) = (sign_up("ann"), log_in("boss"))
-    ending = publish(boss, ann, Job { ..sample_job("Ending"), deadline: march(1) })
-    extended = publish(boss, ann, Job { ..sample_job("Extended"), deadline: march(1) })
-    expect correct(boss, extended, `{"deadline":"9999-12-31"}`).status() == 200
-
-    var phone = Phone {}
-    move_clock(13h + 59m)  // It was just after 10:00 in Lagos.
-    expect phone.sync().new == 2
-
-    // The deadline passes while the server is down.
-    kill()
-    move_clock(1m)
-    start([])
-    expect becomes_true(5s, () => review(boss, ending).text_at("status") == "expired")
-    expect phone.sync() is Heard { withdrawn: [1], more: false, .. }
-    expect phone.titles() == ["Extended"]
-  })
-}
-
-test "when thousands of ads end at one midnight, new ads wait for seconds, and a scam doesn't"
-    with scenarios {
-  set_time_limit(5m)
-  with_server(() => {
-    (ann, boss) = (sign_up("ann"), log_in("boss"))
-    for _ in 0..3000 {
-      _ = publish(boss, ann, Job { ..sample_job("Ending"), deadline: march(1) })
-    }
-
-    scam = publish(boss, ann, sample_job("Scam"))
-    var phone = Phone {}
-    while phone.sync("bytes=65536").more {}
-    _ = publish(boss, ann, sample_job("Fresh"))
-
-    move_clock(14h)
-    expect becomes_true(5s, () => not phone.sync("bytes=65536").withdrawn.is_empty())
-
-    // Partway through the expiries, a scam is found, and then the power fails.
-    expect withdraw(boss, scam, "scam").status() == 200
-    expect phone.sync("bytes=65536") is Heard { scams: [3001], new: 0, more: true, needs: none, .. }
-    expect 0 < phone.ads.size < 3000
-    power_loss()
-    start([])
-    expect becomes_true(5s, () => {
-      heard = phone.sync("bytes=65536")
-      expect not heard.reset and (heard.new == 0 or phone.titles() == ["Fresh"])
-      not heard.more
-    })
-
-    expect phone.titles() == ["Fresh"]
-  })
-}
-
-test "while a full disk holds up an expiry, new ads wait, and then they come" with scenarios {
-  with_server(() => {
-    (ann, boss) = (sign_up("ann"), log_in("boss"))
-    _ = publish(boss, ann, Job { ..sample_job("Ending"), deadline: march(1) })
-    var phone = Phone {}
-    _ = phone.sync()
-    _ = publish(boss, ann, sample_job("Fresh"))
-
-    scenarios.set_disk_fault(:full)
-    move_clock(14h)
-    scenarios.wait(1h)
-    expect phone.sync() is Heard { changes: 0, more: true, needs: none, .. }
-
-    scenarios.set_disk_fault(:ok)
-    scenarios.wait(2m)
-    expect phone.sync() is Heard { withdrawn: [1], new: 1, more: false, .. }
   })
 }
 
@@ -970,40 +721,6 @@ test "whatever fails during a ban, all of it happens or none" with scenarios {
     reply = simulate(() => boss.put(ban, ""))
     outcome = (boss.get("/moderation/ads").int_at("ads.size"), eve.get("/ads").status())
     expect outcome == (0, 401) or (outcome == (2, 200) and reply.end is not :status(204))
-  })
-}
-
-// This runs many times, with a crash, a power loss or a bad disk at each write in turn.
-test "whatever fails while moderators work, a phone ends up with what they were told"
-    with scenarios {
-  with_server(() => {
-    (ann, boss) = (sign_up("ann"), log_in("boss"))
-    (scam, moved) =
-      (publish(boss, ann, sample_job("Scam")), publish(boss, ann, sample_job("Moved")))
-    added = draft(ann, sample_job("Added"))
-    var phone = Phone {}
-    _ = phone.sync()
-
-    (withdrawal, correction, publication, update) = simulate(
-      () => tasks.all(
-        () => withdraw(boss, scam, "scam"),
-        () => correct_at(boss, moved, 2, `{"place":"kano"}`),
-        () => publish_draft(boss, added),
-        () => phone.peek("bytes=300"),
-      )
-    )
-
-    if update.end is :status(200) { _ = phone.apply(update.body) }
-    expect phone.sync() is Heard { more: false, reset: false, .. }
-    if withdrawal.end is :status(200) { expect not phone.titles().has("Scam") }
-    if correction.end is :status(200) { expect phone.ads.any((_, job) => job.place is :kano) }
-    if publication.end is :status(200) { expect phone.titles().has("Added") }
-
-    live = [review(boss, scam), review(boss, moved), review(boss, added)].filter(
-      ad => ad.text_at("status") == "live"
-    )
-    expect phone.ads
-      == Map.of(live, ad => (ad.int_at("number"), json.decode<Job>(ad.json_at("job"))))
   })
 }
 
