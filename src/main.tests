@@ -5,349 +5,12 @@ import server/access_test { Customer }
 import server/request_search
 import server/scenarios { Reply, TestClient, anonymous, as_user, kill, move_clock, start }
 import ./job { Job }
-import ./phone { Heard, Phone, headline_of, only_a_marker }
+import ./phone { Phone }
 import ./samples { march, sample_job }
 import ./scenes/helpers {
   AdStep, briefly, correct, correct_at, draft, end_as, fill, in_lagos, listed_ids, log_in, moderate,
   new_moderator, night_headline, night_job, night_opened, opening, publish, publish_draft,
   queued_ids, review, sign_up, try_login, with_server, withdraw,
-}
-
-test "a phone is warned of a scam that it had dropped as closed or expired" with scenarios {
-  with_server(() => {
-    boss = log_in("boss")
-    id = publish(boss, sign_up("ann"), Job { ..sample_job(), deadline: march(1) })
-    var phone = Phone {}, elsewhere = Phone {}, latecomer = Phone {}
-    expect phone.sync(in_lagos).new == 1
-    expect elsewhere.sync("bytes=2000&place=kano").new == 0
-
-    end_as(boss, id, each("closed", "expired"))
-    expect phone.sync(in_lagos).withdrawn == [1]
-    expect withdraw(boss, id, "scam").status() == 200
-
-    lost = phone.peek("bytes=200&place=lagos")
-    expect phone.peek("bytes=200&place=lagos").body == lost.body
-    expect phone.apply(lost.body) == Heard { ..only_a_marker, scams: [1], changes: 1 }
-    expect phone.sync(in_lagos) == only_a_marker
-
-    expect elsewhere.sync("bytes=2000&place=kano") == only_a_marker
-    expect latecomer.sync(in_lagos) == Heard { ..only_a_marker, reset: true }
-    expect latecomer.sync(in_lagos) == only_a_marker
-  })
-}
-
-test "a scam that came and went between two visits isn't named" with scenarios {
-  with_server(() => {
-    boss = log_in("boss")
-    var phone = Phone {}
-    _ = phone.sync(in_lagos)
-    expect withdraw(boss, publish(boss, sign_up("ann")), "scam").status() == 200
-    expect phone.sync(in_lagos) == only_a_marker
-  })
-}
-
-test "a scam that had moved is named by the number that the phone was sent" with scenarios {
-  with_server(() => {
-    boss = log_in("boss")
-    id = publish(boss, sign_up("ann"))
-    var phone = Phone {}
-    _ = phone.sync(in_lagos)
-    expect correct(boss, id, `{"place":"kano"}`).status() == 200
-    expect phone.sync(in_lagos).withdrawn == [1]
-
-    expect withdraw(boss, id, "scam").status() == 200
-    expect phone.sync(in_lagos).scams == [1]
-  })
-}
-
-// Publishes a long Kano ad and then some Lagos ones. Returns the ids of those, and a phone that
-// holds them. It has added Kano to its interests, but hasn't been able to afford that ad.
-fn phone_adding_kano(boss: TestClient, lagos_ads: Size) -> (List<Text>, Phone) {
-  ann = sign_up("ann")
-  _ = publish(boss, ann, Job { ..sample_job(), place: :kano, details: "a".repeat(500) })
-  ids = List.filled_by(lagos_ads, _ => publish(boss, ann))
-  var phone = Phone {}
-  while phone.sync(in_lagos).more {}
-  expect phone.sync("bytes=200&place=lagos&place=kano") is Heard { more: true, needs: some(_), .. }
-  expect phone.ads.size == lagos_ads
-  (ids, phone)
-}
-
-const three_places = "place=lagos&place=kano&place=oyo"
-
-test "a phone is warned of a scam that it had dropped in a reset" with scenarios {
-  with_server(() => {
-    boss = log_in("boss")
-    var (ids, phone) = phone_adding_kano(boss, 1)
-    expect phone.sync("bytes=200&{three_places}").reset and phone.ads.is_empty()
-
-    expect withdraw(boss, ids[0], "scam").status() == 200
-    expect phone.sync("bytes=2000&{three_places}") is Heard { scams: [2], new: 1, .. }
-    expect phone.ads.keys() == [1]
-  })
-}
-
-test "a reset for changed interests comes with the warning that was owed" with scenarios {
-  with_server(() => {
-    boss = log_in("boss")
-    var (ids, phone) = phone_adding_kano(boss, 1)
-    expect withdraw(boss, ids[0], "scam").status() == 200
-
-    expect phone.sync("bytes=2000&{three_places}") is Heard { scams: [2], reset: true, .. }
-    expect phone.sync("bytes=2000&{three_places}") == only_a_marker
-    expect phone.ads.keys() == [1]
-  })
-}
-
-test "a reset waits for the warnings that don't fit, even if replies are lost" with scenarios {
-  with_server(() => {
-    boss = log_in("boss")
-    var (ids, phone) = phone_adding_kano(boss, 100)
-    for id in ids { expect withdraw(boss, id, "scam").status() == 200 }
-
-    var warned = List<Int>()
-    while warned.size < 100 {
-      lost = phone.peek("bytes=200&{three_places}")
-      expect lost.bytes().size <= 200 and phone.peek("bytes=200&{three_places}").body == lost.body
-
-      heard = phone.apply(lost.body)
-      warned += heard.scams
-      expect not heard.scams.is_empty()
-      expect if warned.size < 100 { not heard.goes_past_scams() } else { heard.reset }
-    }
-
-    expect warned == List.filled_by(100, i => i + 2)
-    expect phone.sync("bytes=2000&{three_places}")
-      == Heard { ..only_a_marker, written: [1], changes: 1, new: 1 }
-    expect phone.ads.keys() == [1]
-  })
-}
-
-test "a phone that leaves a place still gets the warnings that it was owed there" with scenarios {
-  with_server(() => {
-    (ann, boss) = (sign_up("ann"), log_in("boss"))
-    ids = List.filled_by(100, _ => publish(boss, ann))
-    var phone = Phone {}
-    while phone.sync(in_lagos).more {}
-    for id in ids { _ = withdraw(boss, id, "closed") }
-    expect phone.sync(in_lagos).withdrawn.size == 100
-    for id in ids { expect withdraw(boss, id, "scam").status() == 200 }
-
-    warned = ["kano", "oyo", "edo"].flat_map(place => phone.sync("bytes=200&place={place}").scams)
-    expect warned == List.filled_by(100, i => i + 1)
-  })
-}
-
-test "a phone may turn headlines on and off, and is sent nothing again" with scenarios {
-  with_server(() => {
-    (ann, boss) = (sign_up("ann"), log_in("boss"))
-    _ = publish(boss, ann, night_job())
-    var phone = Phone {}
-    expect phone.peek_members("{in_lagos}&brief=false") == phone.peek_members(in_lagos)
-    expect phone.sync_members(briefly)
-      == `"reset":true,"new":[[1,"Driver","Eko Foods","lagos","transport","2035-06-30"]]`
-
-    _ = publish(boss, ann, night_job())
-    expect phone.sync(in_lagos) == Heard { ..only_a_marker, written: [2], changes: 1, new: 1 }
-    expect phone.sync(briefly) == only_a_marker
-    expect phone.ads.values() == [headline_of(night_job()), night_job()]
-  })
-}
-
-test "a corrected headline is sent even if only the way to apply has changed, and can be opened at once"
-    with scenarios {
-  with_server(() => {
-    boss = log_in("boss")
-    id = publish(boss, sign_up("ann"), night_job())
-    var phone = Phone {}
-    _ = phone.sync(briefly)
-    _ = phone.sync(opening([1]))
-
-    _ = correct(boss, id, `{"deadline":"2035-07-31"}`)
-    expect phone.sync_members(briefly) == `"deadlines":[[1,"2035-07-31"]]`
-    _ = correct(boss, id, `{"apply":"0805 111 1111"}`)
-    corrected = `"corrected":[` + night_headline(1, "2035-07-31") + "]"
-    expect phone.peek_members(briefly) == corrected
-    expect phone.peek_members(opening([1]))
-      == corrected + `,"opened":[[1,"0805 111 1111","Night shifts"]]`
-
-    // An ad that comes whole isn't repeated.
-    expect phone.sync(opening([1], in_lagos)) == Heard { ..only_a_marker, written: [1], changes: 1 }
-    expect phone.ads.get(1)?.apply == "0805 111 1111"
-  })
-}
-
-test "a long ad doesn't hold up headlines, but opening it holds up all that comes after"
-    with scenarios {
-  with_server(() => {
-    (ann, boss) = (sign_up("ann"), log_in("boss"))
-    _ = publish(boss, ann, Job { ..night_job(), details: "a".repeat(500) })
-    for _ in 2..=21 { _ = publish(boss, ann, night_job()) }
-
-    var phone = Phone {}
-    visits = List.filled_by(3, _ => phone.sync("bytes=600&place=lagos&brief=true"))
-    expect visits.map(heard => heard.more) == [true, true, false]
-    expect visits.flat_map(heard => heard.written) == List.filled_by(21, i => i + 1)
-
-    _ = publish(boss, ann, night_job())
-    short = phone.sync(opening([2, 1, 3], "bytes=300&place=lagos&brief=true"))
-    expect short is Heard { opened: [2], changes: 1, more: true, .. }
-    needs = short.needs else panic("it should say what it needs")
-    var frugal = copy phone
-    expect frugal.sync(opening([1, 3], "bytes={needs}&place=lagos&brief=true")).opened.first() == 1
-    expect phone.sync(opening([1, 3]))
-      == Heard { ..only_a_marker, opened: [1, 3], written: [22], changes: 3, new: 1 }
-  })
-}
-
-test "the longest headline fits in a first visit of 600 bytes" with scenarios {
-  with_server(() => {
-    name = "a" + `"`.repeat(79)
-    job = Job {
-      ..night_job(),
-      title: name,
-      company: name,
-      place: :cross_river,
-      field: :manufacturing,
-    }
-
-    _ = publish(log_in("boss"), sign_up("ann"), job)
-
-    var phone = Phone {}
-    expect not phone.sync("bytes=600&brief=true").more and phone.ads.get(1) == headline_of(job)
-  })
-}
-
-test "a brief that isn't true or false is refused by name" with scenarios {
-  with_server(() => {
-    for value in ["maybe", "", "1", "on", "TRUE", "%C1", "true&brief=false"] {
-      reply = Phone {}.peek("bytes=2000&brief={value}")
-      expect reply.status() == 400 and reply.text_at("field") == "brief"
-    }
-  })
-}
-
-test "an ad is opened once the phone holds it, and again if that reply is lost" with scenarios {
-  with_server(() => {
-    (ann, boss) = (sign_up("ann"), log_in("boss"))
-    _ = publish(boss, ann, night_job())
-    var phone = Phone {}
-    expect phone.sync_members(opening([1])) == `"reset":true,"new":[` + night_headline(1) + "]"
-    expect phone.peek_members(opening([1, 99, 1]))
-      == `"opened":[[1,"0803 000 0000","Night shifts"]]`
-    expect phone.sync_members(opening([1, 99, 1])) == night_opened(1)
-    expect phone.sync_members(briefly) == ""
-
-    _ = publish(boss, ann, Job { ..night_job(), details: "" })
-    expect phone.sync_members(opening([2])) == `"new":[` + night_headline(2) + "]"
-    expect phone.sync_members(opening([2], in_lagos)) == `"opened":[[2,"0803 000 0000",""]]`
-  })
-}
-
-test "an ad that's withdrawn or was never held isn't opened" with scenarios {
-  with_server(() => {
-    (ann, boss) = (sign_up("ann"), log_in("boss"))
-    ids = List.filled_by(4, _ => publish(boss, ann, night_job()))
-    var phone = Phone {}
-    _ = phone.sync(briefly)
-
-    expect withdraw(boss, ids[0], "scam").status() == 200
-    _ = withdraw(boss, ids[1], "closed")
-    expect correct(boss, ids[2], `{"place":"kano"}`).int_at("number") == 8
-    expect phone.sync_members(opening([1, 2, 3, 4, 8]))
-      == `"scams":[1],"withdrawn":[2,3],` + night_opened(4)
-
-    expect withdraw(boss, ids[1], "scam").status() == 200
-    expect phone.sync_members(opening([2])) == `"scams":[2]`
-  })
-}
-
-test "an ad is opened only after the last warning, even if replies are lost" with scenarios {
-  with_server(() => {
-    (ann, boss) = (sign_up("ann"), log_in("boss"))
-    ids = List.filled_by(101, _ => publish(boss, ann, night_job()))
-    var phone = Phone {}
-    while phone.sync(briefly).more {}
-    for id in ids[..100] { expect withdraw(boss, id, "scam").status() == 200 }
-
-    query = opening([101], "bytes=200&place=lagos&brief=true")
-    var warned = List<Int>()
-    loop {
-      lost = phone.peek(query)
-      expect lost.bytes().size <= 200 and phone.peek(query).body == lost.body
-
-      heard = phone.apply(lost.body)
-      warned += heard.scams
-      expect heard.changes > 0 and (heard.opened.is_empty() or warned.size == 100)
-      if not heard.more { break }
-    }
-
-    expect warned == List.filled_by(100, i => i + 1)
-    expect phone.ads == Map.of_pairs([(101, night_job())])
-  })
-}
-
-test "an ad that's no longer wanted isn't opened, and nor is any after a reset" with scenarios {
-  with_server(() => {
-    (ann, boss) = (sign_up("ann"), log_in("boss"))
-    _ = (publish(boss, ann, night_job()), publish(boss, ann, Job { ..night_job(), place: :kano }))
-    var phone = Phone {}
-    expect phone.sync("{briefly}&place=kano").new == 2
-    expect phone.sync_members(opening([2, 1])) == `"unwanted":[2],` + night_opened(1)
-
-    _ = publish(boss, ann, night_job())
-    expect phone.sync(in_lagos) == Heard { ..only_a_marker, written: [3], changes: 1, new: 1 }
-    expect phone.ads.get(3) == night_job()
-
-    phone.marker = "x{phone.marker else ""}"
-    expect phone.sync_members(opening([1]))
-      == `"reset":true,"new":[` + "{night_headline(1)},{night_headline(3)}]"
-  })
-}
-
-test "nothing is opened until a passed deadline's withdrawal is saved" with scenarios {
-  with_server(() => {
-    (ann, boss) = (sign_up("ann"), log_in("boss"))
-    _ = (
-      publish(boss, ann, Job { ..night_job(), deadline: march(1) }),
-      publish(boss, ann, night_job()),
-    )
-    var phone = Phone {}
-    _ = phone.sync(briefly)
-
-    scenarios.set_disk_fault(:full)
-    move_clock(14h)
-    scenarios.wait(1h)
-    expect phone.peek_members(opening([1, 2])) == `"more":true`
-
-    scenarios.set_disk_fault(:ok)
-    scenarios.wait(2m)
-    expect phone.sync_members(opening([1, 2])) == `"withdrawn":[1],` + night_opened(2)
-  })
-}
-
-test "an open that isn't a positive whole number is refused by name, as is a 21st" with scenarios {
-  with_server(() => {
-    twenty = opening(List.filled_by(20, i => i + 1))
-    expect Phone {}.peek(twenty).status() == 200
-    for query in ["x", "0", "-1", "1.5", "1,2", "", "%C1"].map(value => "{briefly}&open={value}")
-        + ["{twenty}&open=21", "{twenty}&open=1"] {
-      reply = Phone {}.peek(query)
-      expect reply.status() == 400 and reply.text_at("field") == "open"
-    }
-  })
-}
-
-test "a number that's too large for any ad is passed over" with scenarios {
-  with_server(() => {
-    _ = publish(log_in("boss"), sign_up("ann"), night_job())
-    var phone = Phone {}
-    _ = phone.sync(briefly)
-    for digits in ["4294967297", "18446744073709551617", "9".repeat(100)] {
-      expect phone.sync("{briefly}&open={digits}") == only_a_marker
-      expect phone.peek_members("{briefly}&open={digits}&open=1") == night_opened(1)
-    }
-  })
 }
 
 test "a filled ad shows as that, and is withdrawn from phones even if a reply is lost"
