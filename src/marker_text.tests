@@ -1,10 +1,4 @@
-import ./samples { sample_job }
-
-fn board_with(ads: Int) -> Board {
-  var board = Board()
-  for _ in 0..ads { _ = board.publish(sample_job()) }
-  board
-}
+import ./samples { board_with, sample_job }
 
 type Recent = Int where 0 <= it <= 200
 

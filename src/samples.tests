@@ -1,5 +1,6 @@
 // Sample values that several files' tests share.
 import time
+import ./board { Board }
 import ./job { Job }
 
 // Tests begin on 1 March 2027.
@@ -14,4 +15,10 @@ pub fn sample_job(title: Str = "Driver") -> Job {
     deadline: march(20),
     apply: "Call 0803 000 0000",
   }
+}
+
+pub fn board_with(ads: Int, job: Job = sample_job()) -> Board {
+  var board = Board()
+  for _ in 0..ads { _ = board.publish(job) }
+  board
 }

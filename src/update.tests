@@ -1,16 +1,10 @@
-import ./samples { march, sample_job }
+import ./samples { board_with, march, sample_job }
 
 fn ask(board: Board, last: Str?, allowance: Allowance = 65_536) -> Update {
   json.decode<Update>(body(board, last, Interests {}, Choices {}, allowance, Moment.epoch()))
 }
 
 fn ids(ads: [Entry]) -> List<Version> { ads.map(ad => ad.id()) }
-
-fn board_with(ads: Int, job: Job = sample_job()) -> Board {
-  var board = Board()
-  for _ in 0..ads { _ = board.publish(job) }
-  board
-}
 
 test "a phone that's caught up is sent only its marker" {
   board = board_with(2)
