@@ -1,6 +1,24 @@
 // Sessions, and appointing, listing and dismissing moderators.
-import server/scenarios { anonymous }
+import server/scenarios { anonymous, kill, start }
 import ./helpers { draft, log_in, new_moderator, publish_draft, restart_as, sign_up, with_server }
+
+test "logging out ends just that session, even across a crash" with scenarios {
+  with_server(() => {
+    (ended, kept) = (sign_up("ann"), log_in("ann"))
+    expect ended.post("/logout", "").status() == 204
+
+    kill()
+    start([])
+    expect ended.get("/ads").status() == 401 and kept.get("/ads").status() == 200
+  })
+}
+
+test "the health check needs no account" with scenarios {
+  with_server(() => {
+    health = anonymous().get("/healthz")
+    expect health.status() == 200 and health.body == "ok"
+  })
+}
 
 test "only an admin appoints and dismisses moderators" with scenarios {
   with_server(() => {
@@ -27,6 +45,13 @@ test "only the admin lists the other moderators, in order of name" with scenario
     expect boss.delete("/moderators/bo").status() == 204
     expect restart_as("chief", "chief password")
     expect log_in("chief").get("/moderators").body == `{"moderators":["mo","zed"]}`
+  })
+}
+
+test "moderators' names are sorted by their bytes" with scenarios {
+  with_server(() => {
+    _ = (new_moderator("amy"), new_moderator("Zed"))
+    expect log_in("boss").get("/moderators").body == `{"moderators":["Zed","amy"]}`
   })
 }
 

@@ -7,11 +7,11 @@ import ../phone { Phone }
 import ../samples { march, sample_job }
 import ../views { AdView }
 import ./helpers {
-  AdStep, correct, correct_at, draft, log_in, moderate, new_moderator, publish, review, sign_up,
-  with_server, withdraw,
+  AdStep, correct, correct_at, draft, log_in, moderate, new_moderator, night_job, publish, refusal,
+  review, sign_up, with_server, withdraw,
 }
 
-test "a moderator corrects a draft or a live ad, but not to a deadline that has passed"
+test "a moderator corrects a draft or a live ad, but not a live one to a deadline that has passed"
     with scenarios {
   with_server(() => {
     (ann, boss) = (sign_up("ann"), log_in("boss"))
@@ -24,6 +24,44 @@ test "a moderator corrects a draft or a live ad, but not to a deadline that has 
     expect correct(boss, id, `{"place":"kano"}`).int_at("number") == 4
     expect review(boss, id).json_at("job")
       == json.encode(Job { ..sample_job("Cook"), place: :kano })
+  })
+}
+
+test "a correction is refused for a withdrawal, then its revision, its words and its deadline"
+    with scenarios {
+  with_server(() => {
+    boss = log_in("boss")
+    id = publish(boss, sign_up("ann"), night_job())
+    changes = `{"title":"---","deadline":"2020-01-01"}`
+    expect refusal(correct_at(boss, id, none, changes)) == (400, "revision_needed")
+    expect refusal(correct_at(boss, id, 1, changes)) == (409, "revised")
+    unreadable = correct_at(boss, id, 2, changes)
+    expect unreadable.status() == 400 and unreadable.text_at("field") == "title"
+    expect refusal(correct_at(boss, id, 2, `{"deadline":"2020-01-01"}`)) == (409, "deadline_passed")
+    expect review(boss, id).int_at("revision") == 2
+
+    expect withdraw(boss, id, "closed").status() == 200
+    expect refusal(correct_at(boss, id, none, changes)) == (409, "withdrawn")
+  })
+}
+
+test "a correction clears details with an empty text, and refuses a null or an unknown field"
+    with scenarios {
+  with_server(() => {
+    boss = log_in("boss")
+    id = publish(boss, sign_up("ann"), night_job())
+    var phone = Phone {}
+    expect phone.sync().written == [1]
+
+    for (field, changes) in [("details", `{"details":null}`), ("pay", `{"pay":"80000"}`)] {
+      reply = correct_at(boss, id, 2, changes)
+      expect reply.status() == 400 and reply.text_at("field") == field
+    }
+
+    cleared = correct_at(boss, id, 2, `{"details":""}`)
+    expect cleared.status() == 200 and cleared.int_at("revision") == 3
+    update = phone.peek("bytes=2000")
+    expect update.int_at("corrected.0.id") == 1 and not update.contains("details")
   })
 }
 
@@ -65,6 +103,23 @@ test "an ad's revision goes on through publishing, a move and a crash" with scen
     expect correct_at(mo, id, 3, extension).status() == 200
     expect withdraw(mo, id, "closed").int_at("revision") == 4
     expect correct_at(mo, id, 4, extension).status() == 409
+  })
+}
+
+test "a move is made once for each idempotency key, even across a crash" with scenarios {
+  with_server(() => {
+    boss = log_in("boss")
+    id = publish(boss, sign_up("ann"), night_job())
+    (keyed, to_kano) = (boss.with_header("idempotency-key", "k"), `{"place":"kano"}`)
+    moved = correct_at(keyed, id, 2, to_kano)
+    expect moved.status() == 200 and moved.int_at("number") == 3 and moved.int_at("revision") == 3
+
+    kill()
+    start([])
+    repeated = correct_at(keyed, id, 2, to_kano)
+    expect repeated.status() == 200 and repeated.body == moved.body
+    expect refusal(correct_at(boss, id, 2, to_kano)) == (409, "revised")
+    expect review(boss, id).body == moved.body
   })
 }
 

@@ -4,7 +4,9 @@ import server/scenarios { anonymous, kill, start }
 import server/two_worlds
 import ../job { Job }
 import ../samples { sample_job }
-import ./helpers { draft, fill, listed_ids, log_in, publish, publish_draft, sign_up, with_server }
+import ./helpers {
+  draft, fill, listed_ids, log_in, night_job, publish, publish_draft, sign_up, with_server,
+}
 
 test "a draft is saved once for each idempotency key, even across a crash" with scenarios {
   with_server(() => {
@@ -45,6 +47,20 @@ test "an employer lists, edits and deletes their own drafts, and nobody else's" 
     expect ann.get("/ads/{first}").json_at("job") == json.encode(sample_job("Cook"))
     expect ann.delete("/ads/{first}").status() == 204
     expect ann.get("/ads/{first}").status() == 404
+  })
+}
+
+test "an employer may have 200 drafts waiting, and publishing one makes room" with scenarios {
+  with_server(() => {
+    (ann, bo, body) = (sign_up("ann"), sign_up("bo"), json.encode(night_job()))
+    ids = List.filled_by(200, _ => draft(ann, night_job()))
+    refused = ann.post("/ads", body)
+    expect refused.status() == 409
+    expect refused.text_at("message") == "You have 200 drafts waiting. Delete one first."
+    expect bo.post("/ads", body).status() == 201
+
+    expect publish_draft(log_in("boss"), ids[0]).status() == 200
+    for status in [201, 409] { expect ann.post("/ads", body).status() == status }
   })
 }
 

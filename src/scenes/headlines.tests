@@ -200,8 +200,9 @@ test "an open that isn't a positive whole number is refused by name, as is a 21s
   with_server(() => {
     twenty = opening(List.filled_by(20, i => i + 1))
     expect Phone {}.peek(twenty).status() == 200
-    for query in ["x", "0", "-1", "1.5", "1,2", "", "%C1"].map(value => "{briefly}&open={value}")
-        + ["{twenty}&open=21", "{twenty}&open=1"] {
+    for query in ["x", "0", "-1", "%2B1", "1.5", "1,2", "", "%C1"].map(
+      value => "{briefly}&open={value}"
+    ) + ["{twenty}&open=21", "{twenty}&open=1"] {
       reply = Phone {}.peek(query)
       expect reply.status() == 400 and reply.text_at("field") == "open"
     }

@@ -70,10 +70,13 @@ pub fn publish(moderator: TestClient, employer: TestClient, job: Job = sample_jo
 // The ad as a moderator is shown it.
 pub fn review(moderator: TestClient, id: Str) -> Reply { moderator.get("/moderation/ads/{id}") }
 
+pub fn ids_in(page: Reply) -> List<Text> { json.decode<AdPage>(page.body).ads.map(ad => ad.id) }
+
 // The first page of the drafts that are waiting for a moderator.
-pub fn queued_ids(moderator: TestClient) -> List<Text> {
-  json.decode<AdPage>(moderator.get("/moderation/ads").body).ads.map(ad => ad.id)
-}
+pub fn queued_ids(moderator: TestClient) -> List<Text> { ids_in(moderator.get("/moderation/ads")) }
+
+// A reply's status, and its `error`.
+pub fn refusal(reply: Reply) -> (Int, Text) { (reply.status(), reply.text_at("error")) }
 
 pub fn correct_at(moderator: TestClient, id: Str, revision: Int?, changes: Str) -> Reply {
   query = if revision is some(named) { "?revision={named}" } else { "" }

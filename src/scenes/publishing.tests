@@ -6,7 +6,27 @@ import ../job { Job }
 import ../phone { Phone }
 import ../samples { sample_job }
 import ./helpers {
-  correct_at, draft, log_in, new_moderator, publish_draft, review, sign_up, with_server,
+  correct_at, draft, ids_in, log_in, new_moderator, night_job, publish_draft, refusal, review,
+  sign_up, with_server,
+}
+
+test "the queue has the oldest drafts first, however they're edited, a page at a time"
+    with scenarios {
+  with_server(() => {
+    (ann, bo, boss) = (sign_up("ann"), sign_up("bo"), log_in("boss"))
+    ids = [ann, bo, ann].map(employer => draft(employer, night_job()))
+    expect ann.patch("/ads/{ids[0]}", `{"title":"Cook"}`).status() == 200
+
+    first = boss.get("/moderation/ads?limit=2")
+    expect ids_in(first) == ids[..2]
+    last = boss.get("/moderation/ads?limit=2&from={first.text_at("next")}")
+    expect ids_in(last) == ids[2..] and last.json_at("next") == "null"
+
+    for (field, value) in [("limit", "0"), ("limit", "201"), ("stage", "live")] {
+      reply = boss.get("/moderation/ads?{field}={value}")
+      expect reply.status() == 400 and reply.text_at("field") == field
+    }
+  })
 }
 
 test "a moderator publishes only the words that they read" with scenarios {
@@ -127,5 +147,22 @@ test "a draft whose deadline has passed isn't published, and can be rejected" wi
     expect publish_draft(boss, id).contains("deadline_passed")
     expect boss.delete("/moderation/ads/{id}").status() == 204
     expect review(boss, id).status() == 404
+  })
+}
+
+test "a draft can be corrected to a deadline that has passed, and published once that's mended"
+    with scenarios {
+  with_server(() => {
+    (ann, boss) = (sign_up("ann"), log_in("boss"))
+    id = draft(ann, night_job())
+    corrected = correct_at(boss, id, 1, `{"deadline":"2020-01-01"}`)
+    expect corrected.status() == 200 and corrected.int_at("revision") == 2
+    expect refusal(publish_draft(boss, id, revision: 1)) == (409, "revised")
+    expect refusal(publish_draft(boss, id, revision: 2)) == (409, "deadline_passed")
+
+    expect ann.patch("/ads/{id}", `{"deadline":"2035-06-30"}`).status() == 200
+    published = publish_draft(boss, id, revision: 3)
+    expect published.status() == 200 and published.text_at("status") == "live"
+    expect published.int_at("revision") == 4 and review(boss, id).body == published.body
   })
 }
