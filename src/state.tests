@@ -2,6 +2,18 @@
 // would notice if a rule were weakened or removed.
 import ./samples { march, sample_job }
 
+fn passes_rules(
+  before: State,
+  after: State,
+  user_id: Str,
+  role: Int,
+  now: Moment = Moment.epoch(),
+) -> Bool {
+  var tx = saved_state.fake_tx(user_id, now, role)
+  saved_state.run_rules(before, after, edit tx)
+  tx.broken_rule is none
+}
+
 // Returns whether the rules let `user_id` make this edit, when Ann has a draft, a live ad and a
 // closed one.
 fn is_allowed(
@@ -16,10 +28,9 @@ fn is_allowed(
   add_published(edit before, "closed")
   before.board.withdraw(2, :closed)
 
-  var after = copy before, tx = saved_state.fake_tx(user_id, now, role)
+  var after = copy before
   make_edit(edit after)
-  saved_state.run_rules(before, after, edit tx)
-  tx.broken_rule is none
+  passes_rules(before, after, user_id, role, now)
 }
 
 fn add_published(edit state: State, id: Str, revision: Int = 2) {
@@ -96,10 +107,7 @@ test "a live ad's new words take a later revision" {
   revision = each(1, 2, 3)
   _ = after.board.publish(sample_job(), revision)
   _ = after.board.correct(1, sample_job("Cook"))
-
-  var tx = saved_state.fake_tx("mo", Moment.epoch(), moderator_role)
-  saved_state.run_rules(before, after, edit tx)
-  expect (tx.broken_rule is none) == (revision + 1 > 3)
+  expect passes_rules(before, after, "mo", moderator_role) == (revision + 1 > 3)
 }
 
 test "only a moderator, a deadline or a filled job changes what phones are sent" {
@@ -157,12 +165,11 @@ test "an ad that was saved with an invisible title can still be extended and wit
   var before = State {}
   before.ads.put("old", Ad { employer: "ann", stage: :published(before.board.publish(saved)) })
 
-  var after = copy before, tx = saved_state.fake_tx("mo", Moment.epoch(), moderator_role)
+  var after = copy before
   _ = after.board.correct(1, Job { ..saved, deadline: march(25) })
   after.board.withdraw(1, :closed)
   after.board.flag_as_scam(1)
-  saved_state.run_rules(before, after, edit tx)
-  expect tx.broken_rule is none
+  expect passes_rules(before, after, "mo", moderator_role)
 }
 
 test "phones can be told of every change" {
