@@ -66,14 +66,14 @@ pub spec fn updated(
   is_brief: Bool,
   stop: Turn?,
 ) -> Holding? {
-  if marker.is_sent(:scam, number, listing, stop)
-      or marker.is_sent(:withdrawn, number, listing, stop)
-      or marker.is_sent(:unwanted, number, listing, stop) {
+  if marker.is_owed_before(:scam, number, listing, stop)
+      or marker.is_owed_before(:withdrawn, number, listing, stop)
+      or marker.is_owed_before(:unwanted, number, listing, stop) {
     none
-  } else if marker.is_sent(:wording, number, listing, stop)
-      or marker.is_sent(:new, number, listing, stop) {
+  } else if marker.is_owed_before(:wording, number, listing, stop)
+      or marker.is_owed_before(:new, number, listing, stop) {
     Holding.of(listing.job, is_brief)
-  } else if marker.is_sent(:deadline, number, listing, stop) and held is some(ad) {
+  } else if marker.is_owed_before(:deadline, number, listing, stop) and held is some(ad) {
     Holding { ..ad, deadline: listing.job.deadline }
   } else {
     held

@@ -5,24 +5,24 @@ import time
 import ./job { Contact, Details, Field, Job, Name, Place }
 import ./listing { Version }
 
-pub data Ad { id: Version, job: format.Flat<Job> }
+pub data WholeAd { id: Version, job: format.Flat<Job> }
 
 // The id, title, company, place, field and deadline, as a list so that no bytes go on their names.
 pub type Headline = (Version, Name, Name, Place, Field, time.Date)
 
-pub type Entry = whole(Ad) | headline(Headline)
+pub type Entry = whole(WholeAd) | headline(Headline)
 
 // The id, and what a headline leaves out.
 pub type Opened = (Version, Contact, Details)
 
-pub Ad is Json
+pub WholeAd is Json
 pub Entry is Json { tag = :untagged }
 
 pub fn Entry.of(number: Version, job: Job, is_brief: Bool) -> Entry {
   if is_brief {
     :headline((number, job.title, job.company, job.place, job.field, job.deadline))
   } else {
-    :whole(Ad { id: number, job: format.Flat(job) })
+    :whole(WholeAd { id: number, job: format.Flat(job) })
   }
 }
 

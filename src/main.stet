@@ -1,14 +1,24 @@
 // Publishes job listings to phones with little data. NOTES.md lists what must always hold.
 //
+// The ads:
 // - job.stet says what an ad may contain, and job_form.stet reads one from a request.
 // - listing.stet and board.stet keep the published ones.
-// - entry.stet has the forms in which a phone is sent an ad.
+// - state.stet has the stored data, and the rules that every change has to pass.
+//
+// The updates:
+// - interests.stet says which ads a phone wants, and entry.stet has the forms that it's sent.
 // - marker.stet and start.stet say what a phone is owed, and update.stet fits that into its bytes.
+// - marker_text.stet writes and reads a marker, whose numbers varints.stet packs into bytes.
+//
+// The server:
+// - accounts.stet, employers.stet, moderation.stet and phones.stet have the routes.
+// - views.stet has the form in which employers and moderators are shown an ad.
+// - expiry.stet withdraws ads at their deadlines, and admin.stet sets the admin at each start.
+//
+// The proofs:
+// - board_terms.stet and update_terms.stet define the terms in the board's and updates' claims.
 // - convergence.stet, visits.stet, warnings.stet and progress.stet prove what updates do to a
 //   phone, whose copy of an ad is in holding.stet.
-// - state.stet has the stored data, and the rules that every change has to pass.
-// - accounts.stet, employers.stet, moderation.stet and phones.stet have the routes.
-// - expiry.stet withdraws ads at their deadlines, and admin.stet sets the admin at each start.
 
 import cores
 import settings

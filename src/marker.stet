@@ -128,8 +128,8 @@ pub fn Marker.is_owed(self, lane: Lane, number: Version, listing: Listing) -> Bo
   }
 }
 
-// Whether an update that ends at `stop` should have this listing's change in this lane.
-pub spec fn Marker.is_sent(
+// Whether that change is owed, and its turn comes before `stop`.
+pub spec fn Marker.is_owed_before(
   self,
   lane: Lane,
   number: Version,

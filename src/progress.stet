@@ -35,7 +35,7 @@ pub proof fn offering_what_is_needed_gets_a_change(
   start = resume(board, last, interests, choices)
   prove start.changed.interests == interests
   prove every first: Update {
-    if first.answers(start, board, allowance, holds_ads: false)
+    if first.answers(start, board, allowance, defers_ads: false)
         and first.needs is some(needs)
         and offer >= needs
         and asks_again(again, choices, first) {
@@ -84,7 +84,7 @@ spec fn leads_to_a_change(
 
 spec fn cannot_stall(start: Start, board: Board, offer: Allowance) -> Bool {
   every sent: Update {
-    if sent.answers(start, board, offer, holds_ads: false) { sent.has_changes() }
+    if sent.answers(start, board, offer, defers_ads: false) { sent.has_changes() }
   }
 }
 
@@ -96,7 +96,7 @@ proof fn needs_is_enough(
   allowance: Allowance,
   offer: Allowance,
 ) {
-  require board.is_valid(), first.answers(start, board, allowance, holds_ads: false)
+  require board.is_valid(), first.answers(start, board, allowance, defers_ads: false)
   require first.needs is some(needs) and offer >= needs, asks_again(again, start.choices, first)
   claim leads_to_a_change(first.marker, board, start.changed.interests, again, offer)
 

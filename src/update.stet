@@ -39,7 +39,7 @@ pub Update is Json { omits_defaults = true }
 pub data Change { turn: Turn, number: Version, job: Job, is_brief: Bool }
 
 // Where an update stops, and the change that's waiting there. There's none if opened and new ads
-// are held back.
+// are deferred.
 data Stop { turn: Turn, waiting: Change? = none }
 
 // The first changes that a phone is owed. There's no stop if they're all of them.
@@ -114,7 +114,7 @@ pub fn for_phone(
   }
 
   start = resume(board, last, interests, choices)
-  var batch = gather(board, start, allowance, holds_ads: board.has_overdue(now))
+  var batch = gather(board, start, allowance, defers_ads: board.has_overdue(now))
 
   // The marker's own size depends on where the batch ends, so measure the finished text.
   loop {
@@ -143,10 +143,11 @@ pub fn resume(board: Board, last: Str?, interests: Interests, choices: Choices) 
 
 // Takes owed changes in turn, until they alone would overflow the allowance. A listing is in a
 // lane only once, as it now stands, which is what collapses all the changes that were missed.
-fn gather(board: Board, start: Start, allowance: Allowance, holds_ads: Bool) -> Batch {
+// With `defers_ads`, it stops before the opened and new ads.
+fn gather(board: Board, start: Start, allowance: Allowance, defers_ads: Bool) -> Batch {
   claim result.is_exact(board, start)
-  claim result.has_reason_to_stop(board, start, allowance, holds_ads)
-  claim if holds_ads { result.stops_before_ads() }
+  claim result.has_reason_to_stop(board, start, allowance, defers_ads)
+  claim if defers_ads { result.stops_before_ads() }
 
   var batch = Batch {}, room = Int(allowance)
   for at, lane in Lane.all {
@@ -154,7 +155,7 @@ fn gather(board: Board, start: Start, allowance: Allowance, holds_ads: Bool) -> 
     invariant if batch.changes.is_empty() { room == allowance }
 
     match lane {
-      :opened if holds_ads => batch.stop = Stop { turn: Turn { lane, version: 0 } }
+      :opened if defers_ads => batch.stop = Stop { turn: Turn { lane, version: 0 } }
       :opened => batch.add_opened(board, start, edit room)
       else => batch.add_lane(board, start, lane, edit room)
     }

@@ -35,6 +35,7 @@ spec fn lists_all_owed(numbers: [Version], board: Board, start: Start, lane: Lan
   }
 }
 
+// Whether an update that ends at `stop` should have this listing's change in this lane.
 pub spec fn is_sent(board: Board, start: Start, lane: Lane, number: Version, stop: Turn?) -> Bool {
   owed_at(board, start, lane, number) is some(version) and Turn { lane, version }.is_before(stop)
 }
@@ -78,10 +79,10 @@ pub spec fn Update.answers(
   start: Start,
   board: Board,
   allowance: Allowance,
-  holds_ads: Bool,
+  defers_ads: Bool,
 ) -> Bool {
   any stop: Turn? {
-    @ends_at(stop, board, start) and @explains(stop, board, start, allowance, holds_ads)
+    @ends_at(stop, board, start) and @explains(stop, board, start, allowance, defers_ads)
   }
 }
 
@@ -105,7 +106,7 @@ pub spec fn Update.has_just_changes_before(self, stop: Turn?, board: Board, star
   }
 }
 
-// It stops only where ads are held back, or at a change that's owed. Then it says what that
+// It stops only where ads are deferred, or at a change that's owed. Then it says what that
 // change needs, and is only empty if that's more than the allowance.
 pub spec fn Update.explains(
   self,
@@ -113,10 +114,10 @@ pub spec fn Update.explains(
   board: Board,
   start: Start,
   allowance: Allowance,
-  holds_ads: Bool,
+  defers_ads: Bool,
 ) -> Bool {
   turn = stop else return @needs is none
-  (holds_ads and turn == Turn { lane: :opened, version: 0 } and @needs is none)
+  (defers_ads and turn == Turn { lane: :opened, version: 0 } and @needs is none)
     or any waiting: Change {
       waiting.turn == turn
         and waiting.is_owed(board, start)
@@ -202,10 +203,10 @@ spec fn Batch.has_reason_to_stop(
   board: Board,
   start: Start,
   allowance: Allowance,
-  holds_ads: Bool,
+  defers_ads: Bool,
 ) -> Bool {
   stop = @stop else return true
-  waiting = stop.waiting else return holds_ads and stop.turn == Turn { lane: :opened, version: 0 }
+  waiting = stop.waiting else return defers_ads and stop.turn == Turn { lane: :opened, version: 0 }
   waiting.turn == stop.turn
     and waiting.is_owed(board, start)
     and (not @changes.is_empty() or waiting.needs(allowance) is not none)

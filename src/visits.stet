@@ -232,7 +232,7 @@ proof fn any_stop_will_do(
       marker, number, listing, kept, start.choices.is_brief, stop, board.version,
     )
     prove sent.has(:opened, number) == update.is_sent(board, start, :opened, number, stop)
-    prove sent.has(:wording, number) == marker.is_sent(:wording, number, listing, stop)
+    prove sent.has(:wording, number) == marker.is_owed_before(:wording, number, listing, stop)
     prove if sent.opened.first_where(each => each.0 == number) is some(entry) {
       entry.1 == listing.job.apply and entry.2 == listing.job.details
     }
@@ -266,5 +266,5 @@ proof fn applying_is_updating(
     stop,
   )
 
-  prove sent.has(:scam, number) == start.saved.is_sent(:scam, number, listing, stop)
+  prove sent.has(:scam, number) == start.saved.is_owed_before(:scam, number, listing, stop)
 }
