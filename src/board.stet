@@ -3,8 +3,8 @@ part board_terms
 
 import server/store
 import ./job { Job }
-import ./listing { Ending, Listing, Version, has_same_topic }
-import ./marker { Lane, version_in }
+import ./listing { Ending, Listing, ListingNumber, Version, has_same_topic }
+import ./marker { Lane, Position, version_in }
 
 // The listings in each lane by version, the live ones by when they close, and those of ads that
 // have moved by their previous number.
@@ -13,13 +13,13 @@ pub data ListingIndexes {
   withdrawn: store.Index<Version>,
   deadline: store.Index<Version>,
   wording: store.Index<Version>,
-  live: store.Index<Version>,
+  live: store.Index<ListingNumber>,
   closes: store.Due,
-  replaces: store.Index<Version>,
+  replaces: store.Index<ListingNumber>,
 }
 
-pub ListingIndexes is store.Indexes<Version, Listing> {
-  fn add_keys(edit self, number: Version, listing: Listing) {
+pub ListingIndexes is store.Indexes<ListingNumber, Listing> {
+  fn add_keys(edit self, number: ListingNumber, listing: Listing) {
     if version_in(:scam, number, listing) is some(version) { @scam.add(version) }
     if version_in(:withdrawn, number, listing) is some(version) { @withdrawn.add(version) }
     if version_in(:deadline, number, listing) is some(version) { @deadline.add(version) }
@@ -35,7 +35,7 @@ pub ListingIndexes is store.Indexes<Version, Listing> {
 
 pub type Board {
   pub readonly version: Version = 0,  // of the latest change
-  pub readonly listings: store.Table<Version, Listing, store.InMemory, ListingIndexes> =
+  pub readonly listings: store.Table<ListingNumber, Listing, store.InMemory, ListingIndexes> =
     store.Table(),
   stamps: store.Table<Version, u32> = store.Table(),
 }
@@ -56,12 +56,12 @@ pub fn Board.stamp(self, version: Version) -> u32? {
   if version == 0 { 0 } else { @stamps.get(version) }
 }
 
-pub fn Board.listing(self, number: Version) -> Listing {
+pub fn Board.listing(self, number: ListingNumber) -> Listing {
   @listings.get(number) else panic("a listing is never removed")
 }
 
 // The number that an ad has now, given any that it has had.
-pub fn Board.latest_number(self, number: Version) -> Version {
+pub fn Board.latest_number(self, number: ListingNumber) -> ListingNumber {
   var latest = number
   while @listings.find(it => it.replaces, latest) is some((next, _)) { latest = next }
   latest
@@ -71,7 +71,7 @@ const page_size = 128
 
 // The numbers of the first few listings whose version in this lane is later than `heard`, earliest
 // first. They come as a list because a proof doesn't know the order of a loop over an index.
-pub fn Board.after(self, lane: Lane, heard: Version) -> List<Version> {
+pub fn Board.after(self, lane: Lane, heard: Version) -> List<ListingNumber> {
   claim every number in result { @position(lane, number) > heard }
   claim every j in 0..result.size {
     every i in 0..j { @position(lane, result[i]) <= @position(lane, result[j]) }
@@ -89,14 +89,19 @@ pub fn Board.after(self, lane: Lane, heard: Version) -> List<Version> {
   }
 }
 
-fn Board.live_listing(self, number: Version) -> Listing {
+fn Board.live_listing(self, number: ListingNumber) -> Listing {
   listing = @listing(number)
   if listing.status is not :live { panic("only a live listing is corrected or withdrawn") }
   listing
 }
 
 // Returns the new listing's number.
-pub fn Board.publish(edit self, job: Job, revision: Int = 1, replaces: Version? = none) -> Version {
+pub fn Board.publish(
+  edit self,
+  job: Job,
+  revision: Int = 1,
+  replaces: ListingNumber? = none,
+) -> ListingNumber {
   claim @continues(old self)
   claim @keeps_words(old self, but: result) and @shows(result, job)
   claim (old @listings).row(result) is none and @listings.row(result)?.revision == revision
@@ -108,7 +113,7 @@ pub fn Board.publish(edit self, job: Job, revision: Int = 1, replaces: Version? 
 
 // Returns the listing's number, which is a new one if the job's place or field has changed. That
 // takes it from the phones that wanted the old ones, and brings it to those that want the new.
-pub fn Board.correct(edit self, number: Version, job: Job) -> Version {
+pub fn Board.correct(edit self, number: ListingNumber, job: Job) -> ListingNumber {
   claim @continues(old self)
   claim @keeps_words(old self, but: result) and @shows(result, job)
   claim (old @listings).row(number) is some(was)
@@ -127,7 +132,7 @@ pub fn Board.correct(edit self, number: Version, job: Job) -> Version {
   number
 }
 
-pub fn Board.withdraw(edit self, number: Version, ending: Ending) {
+pub fn Board.withdraw(edit self, number: ListingNumber, ending: Ending) {
   claim @continues(old self)
   claim @keeps_words(old self, but: none)
   claim @listings.row(number)?.status == :withdrawn(@version, ending)
@@ -138,7 +143,7 @@ pub fn Board.withdraw(edit self, number: Version, ending: Ending) {
 }
 
 // One that's already withdrawn keeps that version, so a phone that has dropped it isn't told again.
-pub fn Board.mark_filled(edit self, number: Version) {
+pub fn Board.mark_filled(edit self, number: ListingNumber) {
   claim @continues(old self)
   claim @keeps_words(old self, but: none) and @listings.differs_only_at(old @listings, number)
   claim @listings.row(number)?.status is some(:withdrawn(_, :filled))
@@ -155,12 +160,12 @@ pub fn Board.mark_filled(edit self, number: Version) {
 }
 
 // This covers the ad's earlier listings too, which a phone that has been away may still hold.
-pub fn Board.flag_as_scam(edit self, number: Version) {
+pub fn Board.flag_as_scam(edit self, number: ListingNumber) {
   claim @continues(old self)
   claim @keeps_words(old self, but: none)
   claim @listings.row(number)?.status is some(:scam(_, _))
 
-  var next: Version? = number
+  var next: ListingNumber? = number
   while next is some(current) {
     invariant @continues(old self) and @keeps_words(old self, but: none)
     invariant next == number or @listings.row(number)?.status is some(:scam(_, _))
@@ -174,12 +179,12 @@ pub fn Board.flag_as_scam(edit self, number: Version) {
 }
 
 pub fn Board.has_overdue(self, now: Moment) -> Bool {
-  claim result == any number: Version {
+  claim result == any number: ListingNumber {
     @listings.row(number) is some(listing) and listing.is_overdue(now)
   }
 
   for row in @listings.all_by(it => it.closes.index).through(now) {
-    invariant every number: Version {
+    invariant every number: ListingNumber {
       if @listings.row(number) is some(listing) and listing.is_overdue(now) {
         _rest.rows_left().has(number)
       }

@@ -54,7 +54,7 @@ fn can_follow(make_edit: fn(edit Board)) -> Bool {
   after.follows(before)
 }
 
-fn can_become(number: Version, make_edit: fn(edit Listing)) -> Bool {
+fn can_become(number: ListingNumber, make_edit: fn(edit Listing)) -> Bool {
   can_follow(board => {
     _ = board.next_version()
     _ = board.listings.update(number, make_edit)

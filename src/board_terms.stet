@@ -4,7 +4,7 @@ part of board
 pub spec fn Board.is_valid(self) -> Bool { @is_up_to_date() and @has_no_ties() }
 
 pub spec fn Board.is_up_to_date(self) -> Bool {
-  every number: Version {
+  every number: ListingNumber {
     if @listings.row(number) is some(listing) {
       0 < number <= @version and listing.is_as_of(@version)
     }
@@ -14,8 +14,8 @@ pub spec fn Board.is_up_to_date(self) -> Bool {
 // A marker couldn't say that a phone has heard just one of two changes with the same version.
 pub spec fn Board.has_no_ties(self) -> Bool {
   every lane: Lane {
-    every a: Version {
-      every b: Version {
+    every a: ListingNumber {
+      every b: ListingNumber {
         if a != b and @position(lane, a) > 0 { @position(lane, a) != @position(lane, b) }
       }
     }
@@ -23,14 +23,14 @@ pub spec fn Board.has_no_ties(self) -> Bool {
 }
 
 // A listing's version in a lane, or 0 if it isn't in that one.
-pub spec fn Board.position(self, lane: Lane, number: Version) -> Version {
+pub spec fn Board.position(self, lane: Lane, number: ListingNumber) -> Position {
   listing = @listings.row(number) else return 0
   version_in(lane, number, listing) else 0
 }
 
 // A listing after `heard` is left out only if the page is full of earlier ones.
-pub spec fn Board.skips_none(self, page: [Version], lane: Lane, heard: Version) -> Bool {
-  every number: Version {
+pub spec fn Board.skips_none(self, page: [ListingNumber], lane: Lane, heard: Version) -> Bool {
+  every number: ListingNumber {
     if @position(lane, number) > heard and not page.has(number) {
       page.size == page_size
         and every listed in page { @position(lane, listed) <= @position(lane, number) }
@@ -52,7 +52,7 @@ pub spec fn Board.keeps_stamps(self, before: Board) -> Bool {
 }
 
 pub spec fn Board.dates_changes(self, before: Board) -> Bool {
-  every number: Version {
+  every number: ListingNumber {
     if before.listings.row(number) is some(was) {
       @listings.row(number) is some(now) and now.follows(was, before.version)
     } else {
@@ -62,18 +62,18 @@ pub spec fn Board.dates_changes(self, before: Board) -> Bool {
 }
 
 // No listing is added or reworded, except the one numbered `but`.
-pub spec fn Board.keeps_words(self, before: Board, but: Version?) -> Bool {
-  every number: Version {
+pub spec fn Board.keeps_words(self, before: Board, but: ListingNumber?) -> Bool {
+  every number: ListingNumber {
     but == number or @listings.row(number)?.job == before.listings.row(number)?.job
   }
 }
 
-pub spec fn Board.shows(self, number: Version, job: Job) -> Bool {
+pub spec fn Board.shows(self, number: ListingNumber, job: Job) -> Bool {
   @listings.row(number) is some(listing) and listing.status is :live and listing.job == job
 }
 
 // An ad that was withdrawn never comes back, and a scam stays marked as one.
-pub proof fn nothing_is_revived(before: Board, after: Board, number: Version) {
+pub proof fn nothing_is_revived(before: Board, after: Board, number: ListingNumber) {
   require before.is_valid(), after.continues(before)
 
   spec was = before.listings.row(number)?.status

@@ -5,11 +5,16 @@
 // visits.stet applies it to the real board and the real updates.
 import ./holding { Holding }
 import ./interests { Interests }
-import ./listing { Listing, Version }
+import ./listing { Listing, ListingNumber, Version }
 import ./marker { Marker, Turn }
 
 // The marker is right about whether the phone has a copy, and about which parts are up to date.
-pub spec fn agrees(marker: Marker, number: Version, listing: Listing, held: Holding?) -> Bool {
+pub spec fn agrees(
+  marker: Marker,
+  number: ListingNumber,
+  listing: Listing,
+  held: Holding?,
+) -> Bool {
   ad = held else return not marker.holds(number, listing)
   marker.holds(number, listing)
     and (listing.deadline_corrected > marker.deadline or ad.deadline == listing.job.deadline)
@@ -19,14 +24,14 @@ pub spec fn agrees(marker: Marker, number: Version, listing: Listing, held: Hold
 pub proof fn an_empty_phone_agrees(
   interests: Interests,
   latest: Version,
-  number: Version,
+  number: ListingNumber,
   listing: Listing,
 ) {
   require number > 0
   claim agrees(Marker.empty(interests, latest), number, listing, none)
 }
 
-pub proof fn publishing_keeps_agreement(marker: Marker, number: Version, listing: Listing) {
+pub proof fn publishing_keeps_agreement(marker: Marker, number: ListingNumber, listing: Listing) {
   require number > marker.scam
   claim agrees(marker, number, listing, none)
 }
@@ -34,7 +39,7 @@ pub proof fn publishing_keeps_agreement(marker: Marker, number: Version, listing
 // `State.rules` refuses any change to a listing that doesn't follow.
 pub proof fn moderating_keeps_agreement(
   marker: Marker,
-  number: Version,
+  number: ListingNumber,
   before: Listing,
   after: Listing,
   held: Holding?,
@@ -46,7 +51,7 @@ pub proof fn moderating_keeps_agreement(
 
 pub proof fn new_interests_keep_agreement(
   marker: Marker,
-  number: Version,
+  number: ListingNumber,
   listing: Listing,
   held: Holding?,
   interests: Interests,
@@ -60,7 +65,7 @@ pub proof fn new_interests_keep_agreement(
 // The phone's copy once it has applied the changes that are owed before `stop`.
 pub spec fn updated(
   marker: Marker,
-  number: Version,
+  number: ListingNumber,
   listing: Listing,
   held: Holding?,
   is_brief: Bool,
@@ -83,7 +88,7 @@ pub spec fn updated(
 // This holds wherever the allowance makes the update stop.
 pub proof fn updating_keeps_agreement(
   marker: Marker,
-  number: Version,
+  number: ListingNumber,
   listing: Listing,
   held: Holding?,
   is_brief: Bool,

@@ -2,7 +2,7 @@
 import server/http
 import server/jobs
 import server/saved_state { Tx }
-import ./listing { Version }
+import ./listing { ListingNumber }
 import ./state { State, database }
 
 pub fn add_job(edit router: http.Router<Text>) {
@@ -11,7 +11,7 @@ pub fn add_job(edit router: http.Router<Text>) {
   })
 }
 
-fn expire(edit state: State, edit tx: Tx, number: Version) {
+fn expire(edit state: State, edit tx: Tx, number: ListingNumber) {
   require tx.now >= state.board.listing(number).job.closes_at()
 
   tx.allow_when_full()

@@ -16,8 +16,8 @@ pub fn Interests.of(places: [Place], fields: [Field]) -> Interests {
   claim every job: Job { result.covers(job) == is_wanted(job, places, fields) }
 
   Interests {
-    places: bits_at(places.map(place => Position(Int(place)))),
-    fields: bits_at(fields.map(field => Position(Int(field)))),
+    places: bits_at(places.map(place => BitIndex(Int(place)))),
+    fields: bits_at(fields.map(field => BitIndex(Int(field)))),
   }
 }
 
@@ -31,40 +31,40 @@ pub fn Interests.covers(self, job: Job) -> Bool {
   allows(@places, Int(job.place)) and allows(@fields, Int(job.field))
 }
 
-type Position = Int where 0 <= it < 64
+type BitIndex = Int where 0 <= it < 64
 
-fn bits_at(positions: [Position]) -> u64 {
-  claim every position: Position {
-    allows(result, position) == (positions.is_empty() or positions.has(position))
+fn bits_at(indexes: [BitIndex]) -> u64 {
+  claim every index: BitIndex {
+    allows(result, index) == (indexes.is_empty() or indexes.has(index))
   }
 
-  claim every limit: Position {
-    if every position in positions { position < limit } { result < 1 << limit }
+  claim every limit: BitIndex {
+    if every index in indexes { index < limit } { result < 1 << limit }
   }
 
   var bits: u64 = 0
-  for at, position in positions {
+  for at, index in indexes {
     invariant (bits == 0) == (at == 0)
 
-    bits = with_bit(bits, position)
+    bits = with_bit(bits, index)
   }
 
   bits
 }
 
-fn allows(wanted: u64, position: Position) -> Bool { wanted == 0 or has_bit(wanted, position) }
+fn allows(wanted: u64, index: BitIndex) -> Bool { wanted == 0 or has_bit(wanted, index) }
 
-fn has_bit(bits: u64, position: Position) -> Bool { (bits & (u64(1) << position)) != 0 }
+fn has_bit(bits: u64, index: BitIndex) -> Bool { (bits & (u64(1) << index)) != 0 }
 
-fn with_bit(bits: u64, position: Position) -> u64 {
+fn with_bit(bits: u64, index: BitIndex) -> u64 {
   claim result != 0
-  claim every other: Position {
-    has_bit(result, other) == (other == position or has_bit(bits, other))
+  claim every other: BitIndex {
+    has_bit(result, other) == (other == index or has_bit(bits, other))
   }
 
-  claim every limit: Position {
-    if position < limit and bits < 1 << limit { result < 1 << limit }
+  claim every limit: BitIndex {
+    if index < limit and bits < 1 << limit { result < 1 << limit }
   }
 
-  bits | (u64(1) << position)
+  bits | (u64(1) << index)
 }

@@ -1,9 +1,11 @@
 // A published ad, with a record of when each part of it last changed.
 import ./job { Job }
 
-// Each change to a listing takes the next version, starting from 1. A listing's number, which is
-// the id that phones know it by, is the version that published it.
+// Each change to a listing takes the board's next version, starting from 1.
 pub type Version = Int where 0 <= it <= 1 << 32
+
+// The id that phones know a listing by. It equals the version that published the listing.
+pub type ListingNumber = Version
 
 // `relisted` means that its place or field was corrected, and it has gone on under a new number.
 pub type Ending = closed | expired | relisted | filled
@@ -19,8 +21,8 @@ pub data Listing {
   status: Status = :live,
   deadline_corrected: Version = 0,
   wording_corrected: Version = 0,
-  replaces: Version? = none,  // the same ad's previous listing
-  revision: Int = 1,          // It goes on from the draft's, and is only for moderators to name.
+  replaces: ListingNumber? = none,  // the same ad's previous listing
+  revision: Int = 1,  // It goes on from the draft's, and is only for moderators to name.
 }
 
 pub fn has_same_topic(a: Job, b: Job) -> Bool { a.place == b.place and a.field == b.field }

@@ -4,7 +4,7 @@
 // Changes wait in lanes. A lane is sent in order of version, and only once those before it are
 // empty, so the marker needs just one version for each: how far the phone has heard.
 import ./interests { Interests }
-import ./listing { Listing, Version }
+import ./listing { Listing, ListingNumber, Version }
 
 // These are in the order that they're sent.
 pub type Lane =
@@ -16,20 +16,24 @@ pub type Lane =
   | opened  // The phone asks for these at each visit, so a marker has no version for them.
   | new
 
-// A change's place in the queue. An opened ad's `version` is its position among those asked for.
-pub data Turn { lane: Lane, version: Version }
+// Where a change stands in its lane. That's its version, or an opened ad's index among those that
+// were asked for.
+pub type Position = Int where 0 <= it <= 1 << 32
+
+// A change's place in the queue.
+pub data Turn { lane: Lane, position: Position }
 
 // Whether a board at version `latest` can have this turn.
-pub fn Turn.is_as_of(self, latest: Version) -> Bool { @lane is :opened or @version <= latest }
+pub fn Turn.is_as_of(self, latest: Version) -> Bool { @lane is :opened or @position <= latest }
 
 // None is the end of the queue.
 pub spec fn Turn.is_before(self, stop: Turn?) -> Bool {
   turn = stop else return true
-  Int(@lane) < Int(turn.lane) or (@lane == turn.lane and @version < turn.version)
+  Int(@lane) < Int(turn.lane) or (@lane == turn.lane and @position < turn.position)
 }
 
 // What a phone was sent before its interests changed: the listings up to number `through`.
-pub data Former { interests: Interests, through: Version }
+pub data Former { interests: Interests, through: ListingNumber }
 
 pub data Marker {
   interests: Interests,
@@ -81,7 +85,7 @@ pub fn Marker.heard(self, lane: Lane) -> Version {
 }
 
 // Where a listing stands in a lane, if it's in that one.
-pub fn version_in(lane: Lane, number: Version, listing: Listing) -> Version? {
+pub fn version_in(lane: Lane, number: ListingNumber, listing: Listing) -> Version? {
   match (lane, listing.status) {
     (:scam, :scam(_, flagged_at)) => flagged_at
     (:withdrawn, :withdrawn(at, _)) => at
@@ -92,7 +96,7 @@ pub fn version_in(lane: Lane, number: Version, listing: Listing) -> Version? {
   }
 }
 
-pub fn Marker.holds(self, number: Version, listing: Listing) -> Bool {
+pub fn Marker.holds(self, number: ListingNumber, listing: Listing) -> Bool {
   is_wanted = @interests.covers(listing.job)
   is_kept = @former is some(former)
     and former.interests.covers(listing.job)
@@ -112,10 +116,10 @@ pub fn Marker.holds(self, number: Version, listing: Listing) -> Bool {
 
 // A marker doesn't say which ads the phone has dropped, and `new` starts again with its interests.
 // But an ad is only sent once the wording lane is up to date, and that never goes back.
-pub fn Marker.may_have_had(self, number: Version) -> Bool { number <= @wording }
+pub fn Marker.may_have_had(self, number: ListingNumber) -> Bool { number <= @wording }
 
 // Whether the phone has yet to be sent this listing's change in this lane.
-pub fn Marker.is_owed(self, lane: Lane, number: Version, listing: Listing) -> Bool {
+pub fn Marker.is_owed(self, lane: Lane, number: ListingNumber, listing: Listing) -> Bool {
   version = version_in(lane, number, listing) else return false
   (is_held, is_wanted) = (@holds(number, listing), @interests.covers(listing.job))
   version > @heard(lane) and match lane {
@@ -132,12 +136,12 @@ pub fn Marker.is_owed(self, lane: Lane, number: Version, listing: Listing) -> Bo
 pub spec fn Marker.is_owed_before(
   self,
   lane: Lane,
-  number: Version,
+  number: ListingNumber,
   listing: Listing,
   stop: Turn?,
 ) -> Bool {
   version = version_in(lane, number, listing) else return false
-  @is_owed(lane, number, listing) and Turn { lane, version }.is_before(stop)
+  @is_owed(lane, number, listing) and Turn { lane, position: version }.is_before(stop)
 }
 
 // The marker once the phone has every change that it's owed before `next`, or all of them if that's
@@ -162,8 +166,8 @@ pub fn Marker.advanced(self, next: Turn?, latest: Version) -> Marker {
 fn Marker.heard_before(self, turn: Turn, lane: Lane, latest: Version) -> Version {
   if Int(lane) < Int(turn.lane) {
     latest
-  } else if lane == turn.lane and turn.version > @heard(lane) {
-    turn.version - 1
+  } else if lane == turn.lane and turn.position > @heard(lane) {
+    turn.position - 1
   } else {
     @heard(lane)
   }

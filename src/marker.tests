@@ -5,7 +5,7 @@ fn wanting(places: [Place]) -> Interests { Interests.of(places, []) }
 
 fn listing_in(place: Place) -> Listing { Listing { job: Job { ..sample_job(), place } } }
 
-fn owed(marker: Marker, number: Version, listing: Listing) -> List<Lane> {
+fn owed(marker: Marker, number: ListingNumber, listing: Listing) -> List<Lane> {
   Lane.all.filter(lane => marker.is_owed(lane, number, listing))
 }
 
@@ -31,7 +31,7 @@ test "a late scam flag reaches a phone that may have had the ad, and still wants
 }
 
 test "advancing finishes the earlier lanes, and leaves the later ones" {
-  marker = Marker.caught_up(Interests {}, 5).advanced(Turn { lane: :deadline, version: 8 }, 9)
+  marker = Marker.caught_up(Interests {}, 5).advanced(Turn { lane: :deadline, position: 8 }, 9)
   expect Lane.all.map(lane => marker.heard(lane)) == [9, 9, 9, 7, 5, 0, 5]
 }
 
@@ -43,7 +43,7 @@ test "with new interests, a phone keeps what still matches" {
   expect owed(marker, 3, listing_in(:kano)) == [:new]
 
   // They can change again once the new ones have been sent as far as the old.
-  expect marker.advanced(Turn { lane: :new, version: 5 }, 9).with_interests(Interests {}) is none
-  expect marker.advanced(Turn { lane: :new, version: 6 }, 9).with_interests(Interests {})
+  expect marker.advanced(Turn { lane: :new, position: 5 }, 9).with_interests(Interests {}) is none
+  expect marker.advanced(Turn { lane: :new, position: 6 }, 9).with_interests(Interests {})
     is not none
 }

@@ -6,7 +6,7 @@ import time
 import ./board { Board }
 import ./interests { Interests }
 import ./job { Field, Job, Place }
-import ./listing { Version, has_same_wording }
+import ./listing { ListingNumber, Version, has_same_wording }
 import ./marker_text
 import ./phone { Heard, Phone, headline_of }
 import ./samples { march, sample_job }
@@ -19,7 +19,7 @@ with Random = FakeRandom.new()
 
 data World {
   board: Board = Board(),
-  ads: List<List<Version>> = [],  // the numbers that each ad has had
+  ads: List<List<ListingNumber>> = [],  // the numbers that each ad has had
   live: Map<Int, Job> = Map(),
   scams: Set<Int> = Set(),
   today: time.Date = march(1),  // in Nigeria
@@ -89,7 +89,9 @@ fn World.publish(edit self, job: Job) {
   @live[number] = job
 }
 
-fn World.number_of(self, ad: Size) -> Version { @ads[ad].last() else panic("an ad has a number") }
+fn World.number_of(self, ad: Size) -> ListingNumber {
+  @ads[ad].last() else panic("an ad has a number")
+}
 
 fn World.flag_as_scam(edit self, ad: Size) {
   @board.flag_as_scam(@number_of(ad))
@@ -98,7 +100,7 @@ fn World.flag_as_scam(edit self, ad: Size) {
 }
 
 // An employer may say this of any ad but a scam, even one that has already come down.
-fn World.mark_filled(edit self, number: Version) {
+fn World.mark_filled(edit self, number: ListingNumber) {
   if @scams.has(number) { return }
   @board.mark_filled(number)
   _ = @live.swap_remove(number)
@@ -176,7 +178,7 @@ fn Seeker.choose_ads(edit self, world: World, edit rng: random.Rng) {
   held = @phone.ads.keys()
   @choices.to_open = List.filled_by(rng.below(3) * rng.below(11), _ => {
     is_held = not held.is_empty() and rng.below(3) > 0
-    Version(
+    ListingNumber(
       if is_held { held[rng.below(held.size)] } else { 1 + rng.below(world.board.version + 3) }
     )
   })

@@ -8,7 +8,7 @@ import server/verbs { Verbs }
 import ./board { Board }
 import ./job { Job }
 import ./job_form { JobForm }
-import ./listing { Version }
+import ./listing { ListingNumber }
 import ./state { Ad, Draft, State, database, moderator_role }
 import ./views { AdPage, AdView, Paging, view }
 
@@ -44,7 +44,7 @@ fn show(_: Staff<Text>, request: Request, id: Str) -> AdView {
 }
 
 // A job seeker who reports a scam knows it only by its number, which may be from before it moved.
-fn show_listing(_: Staff<Text>, request: Request, number: Version) -> AdView {
+fn show_listing(_: Staff<Text>, request: Request, number: ListingNumber) -> AdView {
   database.read(request, state => {
     (id, ad) = error.found(state.ads.find(it => it.number, state.board.latest_number(number)))
     view(state, id, ad)

@@ -4,7 +4,7 @@ import server/http { Anyone, Later, Request, Response }
 import server/verbs { Verbs }
 import ./interests { Interests, is_wanted }
 import ./job { Field, Job, Place }
-import ./listing { Version }
+import ./listing { ListingNumber }
 import ./start { Choices, most_to_open }
 import ./state { database }
 import ./update { least_allowance, most_allowance }
@@ -49,7 +49,7 @@ data Visit is http.Query {
 fn Visit.choices(self) -> Choices {
   Choices {
     is_brief: @brief == "true",
-    to_open: @open.filter_map(digits => Version.of(try digits.bytes.parse_size_clamped())),
+    to_open: @open.filter_map(digits => ListingNumber.of(try digits.bytes.parse_size_clamped())),
   }
 }
 

@@ -3,7 +3,7 @@
 // writes.
 import ./board { Board }
 import ./interests { Interests }
-import ./listing { Version }
+import ./listing { ListingNumber }
 import ./marker { Lane, Marker, Turn }
 import ./marker_text { spells }
 import ./start { Choices, Start }
@@ -49,14 +49,14 @@ pub proof fn offering_what_is_needed_gets_a_change(
 // The phone asks for the same form, and to open the ads that haven't come, in the same order.
 spec fn asks_again(again: Choices, choices: Choices, first: Update) -> Bool {
   again.is_brief == choices.is_brief
-    and (every number: Version {
+    and (every number: ListingNumber {
       has_come = first.has(:opened, number)
         or first.has(:new, number)
         or (first.has(:wording, number) and not choices.is_brief)
       again.to_open.has(number) == (choices.to_open.has(number) and not has_come)
     })
-    and every a: Version {
-      every b: Version {
+    and every a: ListingNumber {
+      every b: ListingNumber {
         if again.to_open.has(a) and again.to_open.has(b) {
           goes_first(a, b, again) == goes_first(a, b, choices)
         }
@@ -64,7 +64,7 @@ spec fn asks_again(again: Choices, choices: Choices, first: Update) -> Bool {
     }
 }
 
-spec fn goes_first(a: Version, b: Version, choices: Choices) -> Bool {
+spec fn goes_first(a: ListingNumber, b: ListingNumber, choices: Choices) -> Bool {
   choices.to_open.find(a) is some(i) and choices.to_open.find(b) is some(j) and i < j
 }
 
@@ -139,10 +139,10 @@ proof fn the_waiting_change_goes_next(
     }
   }
 
-  version = owed_at(board, next, lane, waiting.number) else return
-  moved = Change { ..waiting, turn: Turn { lane, version } }
+  position = owed_at(board, next, lane, waiting.number) else return
+  moved = Change { ..waiting, turn: Turn { lane, position } }
   prove moved.is_owed(board, next) and moved.needs(offer) is none
-  prove every number: Version {
+  prove every number: ListingNumber {
     if owed_at(board, next, :opened, number) is not none and Int(lane) >= Int(Lane.opened) {
       lane is :opened and not goes_first(number, waiting.number, again)
     }

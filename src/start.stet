@@ -1,11 +1,11 @@
 // Where an update starts from. Changing a marker's interests forgets which warnings the old ones
 // were owed, so the change, and any reset that it takes, waits until those have all been sent.
 import ./interests { Interests }
-import ./listing { Listing, Version }
-import ./marker { Lane, Marker, Turn }
+import ./listing { Listing, ListingNumber, Version }
+import ./marker { Lane, Marker, Position, Turn }
 
 pub const most_to_open = 20
-pub type ToOpen = List<Version> where it.size <= most_to_open
+pub type ToOpen = List<ListingNumber> where it.size <= most_to_open
 
 // What a phone asks of this one visit. Its marker keeps none of it.
 pub data Choices { is_brief: Bool = false, to_open: ToOpen = [] }
@@ -44,10 +44,10 @@ pub fn Start.resets(self, stop: Turn?) -> Bool { @needs_reset and stop?.lane is 
 
 // Where a listing stands among the ads to open, unless it wasn't asked for or is passed over. Its
 // turn comes after every removal and correction. A phone that needs a reset holds nothing.
-pub fn Start.position_to_open(self, number: Version, listing: Listing) -> Version? {
+pub fn Start.position_to_open(self, number: ListingNumber, listing: Listing) -> Position? {
   stays_held = @changed.holds(number, listing)
     and listing.status is :live
     and @changed.interests.covers(listing.job)
   comes_whole = not @choices.is_brief and @changed.is_owed(:wording, number, listing)
-  if stays_held and not comes_whole { Version(try @choices.to_open.find(number)) } else { none }
+  if stays_held and not comes_whole { Position(try @choices.to_open.find(number)) } else { none }
 }

@@ -4,7 +4,7 @@ import server/saved_state { Tx }
 import server/store
 import ./board { Board }
 import ./job { Job }
-import ./listing { Listing, Version }
+import ./listing { Listing, ListingNumber }
 
 // An employer's role is 0. An admin is a moderator who can also appoint others.
 pub const moderator_role = 1
@@ -16,7 +16,7 @@ pub data Draft { job: Job, revision: Int = 1 }
 pub fn Draft.revised(self, job: Job) -> Draft { Draft { job, revision: @revision + 1 } }
 
 // Once an ad is published, its words are kept only on the board, under its listing's number.
-pub type Stage = draft(Draft) | published(Version)
+pub type Stage = draft(Draft) | published(ListingNumber)
 
 pub data Ad { employer: Text, stage: Stage }
 
@@ -24,7 +24,7 @@ pub data AdIndexes {
   employer: store.Index<Text>,
   drafts_by_employer: store.Index<Text>,
   stage: store.Index<Text>,
-  number: store.Index<Version>,
+  number: store.Index<ListingNumber>,
 }
 
 pub AdIndexes is store.Indexes<Text, Ad> {
@@ -50,7 +50,7 @@ pub fn Ad.draft(self) -> Draft {
 }
 
 // Fails with 409 if it's still a draft.
-pub fn Ad.number(self) -> Version {
+pub fn Ad.number(self) -> ListingNumber {
   :published(number) = @stage else fail error.conflict("It's still a draft.", code: "not_published")
   number
 }
@@ -166,7 +166,7 @@ fn only_live_ads_move(before: State, after: State, edit tx: Tx) {
   proved require kept
 }
 
-fn is_live(board: Board, number: Version) -> Bool {
+fn is_live(board: Board, number: ListingNumber) -> Bool {
   board.listings.get(number)?.status is some(:live)
 }
 

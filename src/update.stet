@@ -7,8 +7,8 @@ import ./board { Board }
 import ./entry { Entry, Opened }
 import ./interests { Interests }
 import ./job { Job }
-import ./listing { Version }
-import ./marker { Lane, Marker, Turn, version_in }
+import ./listing { ListingNumber }
+import ./marker { Lane, Marker, Position, Turn, version_in }
 import ./marker_text
 import ./start { Choices, Start }
 
@@ -22,10 +22,10 @@ pub type Allowance = Int where least_allowance <= it <= most_allowance
 
 pub data Update {
   reset: Bool = false,  // The phone has to drop all that it holds before it applies the rest.
-  scams: List<Version> = [],
-  withdrawn: List<Version> = [],
-  unwanted: List<Version> = [],
-  deadlines: List<(Version, time.Date)> = [],
+  scams: List<ListingNumber> = [],
+  withdrawn: List<ListingNumber> = [],
+  unwanted: List<ListingNumber> = [],
+  deadlines: List<(ListingNumber, time.Date)> = [],
   corrected: List<Entry> = [],
   opened: List<Opened> = [],
   new: List<Entry> = [],
@@ -36,7 +36,7 @@ pub data Update {
 
 pub Update is Json { omits_defaults = true }
 
-pub data Change { turn: Turn, number: Version, job: Job, is_brief: Bool }
+pub data Change { turn: Turn, number: ListingNumber, job: Job, is_brief: Bool }
 
 // Where an update stops, and the change that's waiting there. There's none if opened and new ads
 // are deferred.
@@ -155,7 +155,7 @@ fn gather(board: Board, start: Start, allowance: Allowance, defers_ads: Bool) ->
     invariant if batch.changes.is_empty() { room == allowance }
 
     match lane {
-      :opened if defers_ads => batch.stop = Stop { turn: Turn { lane, version: 0 } }
+      :opened if defers_ads => batch.stop = Stop { turn: Turn { lane, position: 0 } }
       :opened => batch.add_opened(board, start, edit room)
       else => batch.add_lane(board, start, lane, edit room)
     }
@@ -188,7 +188,7 @@ fn Batch.add_lane(edit self, board: Board, start: Start, lane: Lane, edit room: 
   loop {
     invariant @stop is none
       and @is_sound(board, start)
-      and @runs_through(Turn { lane, version: heard }, board, start)
+      and @runs_through(Turn { lane, position: heard }, board, start)
 
     numbers = board.after(lane, heard)
     if numbers.is_empty() { return }
@@ -198,13 +198,13 @@ fn Batch.add_lane(edit self, board: Board, start: Start, lane: Lane, edit room: 
       invariant heard == if at == 0 { from } else { board.position(lane, numbers[at - 1]) }
       invariant @stop is none
         and @is_sound(board, start)
-        and @runs_through(Turn { lane, version: heard }, board, start)
+        and @runs_through(Turn { lane, position: heard }, board, start)
 
       listing = board.listing(number)
       version = version_in(lane, number, listing) else panic("an index has only its own lane")
       if version <= heard { panic("no two changes in a lane share a version") }
       prove if board.is_valid() {
-        every other: Version {
+        every other: ListingNumber {
           other == number or not heard < board.position(lane, other) <= version
         }
       }
@@ -213,7 +213,7 @@ fn Batch.add_lane(edit self, board: Board, start: Start, lane: Lane, edit room: 
       if not marker.is_owed(lane, number, listing) { continue }
 
       change = Change {
-        turn: Turn { lane, version },
+        turn: Turn { lane, position: version },
         number,
         job: listing.job,
         is_brief: start.choices.is_brief,
@@ -250,13 +250,13 @@ fn Batch.add_opened(edit self, board: Board, start: Start, edit room: Int) {
 
   for at, number in start.choices.to_open {
     // The batch has every ad that's to be opened before this one.
-    invariant @stop is none and @ends_at(Turn { lane: :opened, version: at }, board, start)
+    invariant @stop is none and @ends_at(Turn { lane: :opened, position: at }, board, start)
     invariant if @changes.is_empty() { (old @changes).is_empty() and room == old room }
 
     listing = board.listings.get(number) else continue
     if start.position_to_open(number, listing) != at { continue }  // It's passed over, or a repeat.
 
-    turn = Turn { lane: :opened, version: at }
+    turn = Turn { lane: :opened, position: at }
     change = Change { turn, number, job: listing.job, is_brief: start.choices.is_brief }
     room -= change.size()
     if room < 0 {
@@ -284,7 +284,7 @@ fn Batch.update(self, board: Board, start: Start, allowance: Allowance) -> Updat
 
   for at, change in @changes {
     invariant every lane: Lane {
-      every number: Version {
+      every number: ListingNumber {
         update.has(lane, number) == includes(@changes[..at], lane, number)
       }
     }
@@ -302,7 +302,7 @@ fn Batch.update(self, board: Board, start: Start, allowance: Allowance) -> Updat
 
 fn Update.add(edit self, change: Change) {
   claim every lane: Lane {
-    every number: Version {
+    every number: ListingNumber {
       @has(lane, number)
         == ((old self).has(lane, number) or (lane == change.turn.lane and number == change.number))
     }
@@ -329,7 +329,7 @@ fn Update.add(edit self, change: Change) {
 // A corrected ad already has its deadline.
 fn Update.drop_repeated_deadlines(edit self) {
   claim every entry in @deadlines { (old @deadlines).has(entry) }
-  claim every number: Version {
+  claim every number: ListingNumber {
     @has(:deadline, number) == ((old self).has(:deadline, number) and not @has(:wording, number))
   }
 

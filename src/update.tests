@@ -4,7 +4,7 @@ fn ask(board: Board, last: Str?, allowance: Allowance = 65_536) -> Update {
   json.decode<Update>(body(board, last, Interests {}, Choices {}, allowance, Moment.epoch()))
 }
 
-fn ids(ads: [Entry]) -> List<Version> { ads.map(ad => ad.id()) }
+fn ids(ads: [Entry]) -> List<ListingNumber> { ads.map(ad => ad.id()) }
 
 test "a phone that's caught up is sent only its marker" {
   board = board_with(2)
@@ -53,7 +53,7 @@ test "scams lead, then withdrawals, deadlines and new jobs, whatever order they 
   for number in 11..=60 { board.withdraw(number, :closed) }
   for number in 61..=120 { board.flag_as_scam(number) }
 
-  var heard = List<Version>()
+  var heard = List<ListingNumber>()
   for _ in 0..10 {
     update = ask(board, marker, 200)
     heard += update.scams
@@ -76,7 +76,7 @@ test "warnings of dropped ads lead too, and wait their turn without drawing in l
   unseen = board.publish(sample_job())
   for number in numbers(1, 110) + [unseen] { board.flag_as_scam(number) }
 
-  var heard = List<Version>()
+  var heard = List<ListingNumber>()
   for _ in 0..5 {
     update = ask(board, marker, 200)
     heard += update.scams + update.withdrawn
@@ -87,8 +87,8 @@ test "warnings of dropped ads lead too, and wait their turn without drawing in l
   expect heard == numbers(1, 110) + [120]
 }
 
-fn numbers(first: Version, last: Version) -> List<Version> {
-  List.filled_by(last - first + 1, i => Version(first + i))
+fn numbers(first: ListingNumber, last: ListingNumber) -> List<ListingNumber> {
+  List.filled_by(last - first + 1, i => ListingNumber(first + i))
 }
 
 test "an allowance is used to its last byte" {
@@ -148,7 +148,7 @@ test "2,000 bytes is enough in any place and field, and 600 for a headline" {
 
 // No number is longer than this one's.
 fn last_change(lane: Lane, job: Job = largest_job(), is_brief: Bool = false) -> Change {
-  Change { turn: Turn { lane, version: 1 << 32 }, number: 1 << 32, job, is_brief }
+  Change { turn: Turn { lane, position: 1 << 32 }, number: 1 << 32, job, is_brief }
 }
 
 test "no job has more text than the largest" {

@@ -29,26 +29,32 @@ pub spec fn Update.goes_past(self, lane: Lane) -> Bool {
   not @more or any later: Lane { Int(later) > Int(lane) and @count(later) > 0 }
 }
 
-spec fn lists_all_owed(numbers: [Version], board: Board, start: Start, lane: Lane) -> Bool {
-  every number: Version {
+spec fn lists_all_owed(numbers: [ListingNumber], board: Board, start: Start, lane: Lane) -> Bool {
+  every number: ListingNumber {
     if board.is_valid() and is_sent(board, start, lane, number, none) { numbers.has(number) }
   }
 }
 
 // Whether an update that ends at `stop` should have this listing's change in this lane.
-pub spec fn is_sent(board: Board, start: Start, lane: Lane, number: Version, stop: Turn?) -> Bool {
-  owed_at(board, start, lane, number) is some(version) and Turn { lane, version }.is_before(stop)
+pub spec fn is_sent(
+  board: Board,
+  start: Start,
+  lane: Lane,
+  number: ListingNumber,
+  stop: Turn?,
+) -> Bool {
+  owed_at(board, start, lane, number) is some(position) and Turn { lane, position }.is_before(stop)
 }
 
 // Where a listing stands in a lane, if the phone is owed that change.
-pub spec fn owed_at(board: Board, start: Start, lane: Lane, number: Version) -> Version? {
+pub spec fn owed_at(board: Board, start: Start, lane: Lane, number: ListingNumber) -> Position? {
   listing = try board.listings.row(number)
   if lane is :opened { return start.position_to_open(number, listing) }
   if not start.marker_in(lane).is_owed(lane, number, listing) { return none }
   version_in(lane, number, listing)
 }
 
-pub spec fn Update.has(self, lane: Lane, number: Version) -> Bool {
+pub spec fn Update.has(self, lane: Lane, number: ListingNumber) -> Bool {
   match lane {
     :scam => @scams.has(number)
     :withdrawn => @withdrawn.has(number)
@@ -99,7 +105,7 @@ pub spec fn Update.ends_at(self, stop: Turn?, board: Board, start: Start) -> Boo
 
 pub spec fn Update.has_just_changes_before(self, stop: Turn?, board: Board, start: Start) -> Bool {
   every lane: Lane {
-    every number: Version {
+    every number: ListingNumber {
       is_in_corrected_ad = lane is :deadline and is_sent(board, start, :wording, number, stop)
       @has(lane, number) == (is_sent(board, start, lane, number, stop) and not is_in_corrected_ad)
     }
@@ -117,7 +123,7 @@ pub spec fn Update.explains(
   defers_ads: Bool,
 ) -> Bool {
   turn = stop else return @needs is none
-  (defers_ads and turn == Turn { lane: :opened, version: 0 } and @needs is none)
+  (defers_ads and turn == Turn { lane: :opened, position: 0 } and @needs is none)
     or any waiting: Change {
       waiting.turn == turn
         and waiting.is_owed(board, start)
@@ -130,7 +136,7 @@ pub spec fn Update.explains(
 pub proof fn Update.keeps_order(self, stop: Turn?, board: Board, start: Start) {
   claim if @ends_at(stop, board, start) and stop is some(turn) {
     every lane: Lane {
-      @count(lane) == 0 or Turn { lane, version: 0 }.is_before(turn)
+      @count(lane) == 0 or Turn { lane, position: 0 }.is_before(turn)
     }
   }
 
@@ -143,16 +149,14 @@ pub proof fn Update.keeps_order(self, stop: Turn?, board: Board, start: Start) {
   prove if @new.first() is some(ad) { @has(:new, ad.id()) }
 }
 
-spec fn includes(changes: [Change], lane: Lane, number: Version) -> Bool {
+spec fn includes(changes: [Change], lane: Lane, number: ListingNumber) -> Bool {
   any change in changes { change.turn.lane == lane and change.number == number }
 }
 
-spec fn start_of_lane(position: Int) -> Turn? {
-  Turn { lane: try Lane.all.get(position), version: 0 }
-}
+spec fn start_of_lane(index: Int) -> Turn? { Turn { lane: try Lane.all.get(index), position: 0 } }
 
 pub spec fn Change.is_owed(self, board: Board, start: Start) -> Bool {
-  owed_at(board, start, @turn.lane, @number) == @turn.version
+  owed_at(board, start, @turn.lane, @number) == @turn.position
     and board.listings.row(@number)?.job == @job
     and @is_brief == start.choices.is_brief
 }
@@ -168,7 +172,7 @@ spec fn Batch.ends_at(self, stop: Turn?, board: Board, start: Start) -> Bool {
   @is_sound(board, start)
     and (every change in @changes { change.turn.is_before(stop) })
     and every lane: Lane {
-      every number: Version {
+      every number: ListingNumber {
         if board.is_valid() and is_sent(board, start, lane, number, stop) {
           includes(@changes, lane, number)
         }
@@ -179,10 +183,10 @@ spec fn Batch.ends_at(self, stop: Turn?, board: Board, start: Start) -> Bool {
 // Like `ends_at`, but `last` is included.
 spec fn Batch.runs_through(self, last: Turn, board: Board, start: Start) -> Bool {
   (every change in @changes { not last.is_before(change.turn) }) and every lane: Lane {
-    every number: Version {
+    every number: ListingNumber {
       if board.is_valid()
           and is_sent(board, start, lane, number, none)
-          and not last.is_before(Turn { lane, version: board.position(lane, number) }) {
+          and not last.is_before(Turn { lane, position: board.position(lane, number) }) {
         includes(@changes, lane, number)
       }
     }
@@ -194,7 +198,7 @@ spec fn Batch.is_exact(self, board: Board, start: Start) -> Bool {
 }
 
 spec fn Batch.stops_before_ads(self) -> Bool {
-  not Turn { lane: :opened, version: 0 }.is_before(@stop?.turn)
+  not Turn { lane: :opened, position: 0 }.is_before(@stop?.turn)
 }
 
 // What `Update.explains` will need.
@@ -206,7 +210,7 @@ spec fn Batch.has_reason_to_stop(
   defers_ads: Bool,
 ) -> Bool {
   stop = @stop else return true
-  waiting = stop.waiting else return defers_ads and stop.turn == Turn { lane: :opened, version: 0 }
+  waiting = stop.waiting else return defers_ads and stop.turn == Turn { lane: :opened, position: 0 }
   waiting.turn == stop.turn
     and waiting.is_owed(board, start)
     and (not @changes.is_empty() or waiting.needs(allowance) is not none)

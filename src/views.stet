@@ -2,7 +2,7 @@
 import json { Json }
 import server/http
 import ./job { Job }
-import ./listing { Status, Version }
+import ./listing { ListingNumber, Status }
 import ./state { Ad, State }
 
 // Any ad but a draft has the `number` that phones know it by.
@@ -11,7 +11,7 @@ pub data AdView is Json {
   employer: Text,
   status: Text,
   revision: Int,
-  number: Version? = none,
+  number: ListingNumber? = none,
   job: Job,
 }
 

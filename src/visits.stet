@@ -7,21 +7,21 @@ import ./board { Board }
 import ./convergence { agrees, updated }
 import ./holding { Holding, Inside }
 import ./interests { Interests }
-import ./listing { Listing, Version }
+import ./listing { Listing, ListingNumber }
 import ./marker { Marker, Turn }
 import ./marker_text { spells }
 import ./start { Choices, Start }
 import ./update { Allowance, Update, for_phone, resume }
 
 // What README.md tells a phone to do with an update.
-spec fn applied(sent: Update, number: Version, held: Holding?) -> Holding? {
+spec fn applied(sent: Update, number: ListingNumber, held: Holding?) -> Holding? {
   ad = try with_changes(sent, number, held)
   entry = sent.opened.first_where(each => each.0 == number) else return ad
   Holding { ..ad, inside: Inside { apply: entry.1, details: entry.2 } }
 }
 
 // All of that but `opened`.
-spec fn with_changes(sent: Update, number: Version, held: Holding?) -> Holding? {
+spec fn with_changes(sent: Update, number: ListingNumber, held: Holding?) -> Holding? {
   if sent.new.first_where(ad => ad.id() == number) is some(ad) { return Holding.from_entry(ad) }
   if sent.reset
       or sent.scams.has(number)
@@ -40,20 +40,20 @@ spec fn with_changes(sent: Update, number: Version, held: Holding?) -> Holding? 
 }
 
 // The marker that the phone has saved is true of its copy.
-pub spec fn is_in_step(text: Str, board: Board, number: Version, held: Holding?) -> Bool {
+pub spec fn is_in_step(text: Str, board: Board, number: ListingNumber, held: Holding?) -> Bool {
   any marker: Marker {
     spells(text, marker, board) and describes(marker, board, number, held)
   }
 }
 
 // A phone whose marker is missing or can't be read may hold anything at all.
-spec fn is_new_or_in_step(last: Str?, board: Board, number: Version, held: Holding?) -> Bool {
+spec fn is_new_or_in_step(last: Str?, board: Board, number: ListingNumber, held: Holding?) -> Bool {
   if last is some(text) and marker_text.read(text, board) is not none {
     is_in_step(text, board, number, held)
   }
 }
 
-pub spec fn describes(marker: Marker, board: Board, number: Version, held: Holding?) -> Bool {
+pub spec fn describes(marker: Marker, board: Board, number: ListingNumber, held: Holding?) -> Bool {
   listing = board.listings.row(number) else return held is none
   agrees(marker, number, listing, held)
 }
@@ -63,7 +63,7 @@ spec fn keeps_promises(
   sent: Update,
   board: Board,
   interests: Interests,
-  number: Version,
+  number: ListingNumber,
   held: Holding?,
 ) -> Bool {
   listing = board.listings.row(number) else return held is none
@@ -93,7 +93,7 @@ spec fn keeps_words_together(
   sent: Update,
   board: Board,
   choices: Choices,
-  number: Version,
+  number: ListingNumber,
   before: Holding?,
   after: Holding?,
 ) -> Bool {
@@ -119,7 +119,7 @@ pub proof fn a_change_keeps_a_phone_in_step(
   text: Str,
   before: Board,
   after: Board,
-  number: Version,
+  number: ListingNumber,
   held: Holding?,
 ) {
   require before.is_valid(), after.continues(before), is_in_step(text, before, number, held)
@@ -133,7 +133,7 @@ pub proof fn a_visit_keeps_its_promises(
   choices: Choices,
   allowance: Allowance,
   now: Moment,
-  number: Version,
+  number: ListingNumber,
   held: Holding?,
 ) {
   require board.is_valid(), is_new_or_in_step(last, board, number, held)
@@ -171,7 +171,7 @@ pub proof fn no_ad_is_opened_past_its_deadline(
   choices: Choices,
   allowance: Allowance,
   now: Moment,
-  number: Version,
+  number: ListingNumber,
 ) {
   require board.is_valid(), board.listings.row(number) is some(listing) and listing.is_overdue(now)
   claim if for_phone(board, last, interests, choices, allowance, now) returns sent {
@@ -188,7 +188,7 @@ pub proof fn a_withdrawn_ad_stays_off_phones(
   choices: Choices,
   allowance: Allowance,
   now: Moment,
-  number: Version,
+  number: ListingNumber,
   held: Holding?,
 ) {
   require earlier.is_valid(), board.continues(earlier)
@@ -211,7 +211,7 @@ proof fn any_stop_will_do(
   stop: Turn?,
   board: Board,
   start: Start,
-  number: Version,
+  number: ListingNumber,
   held: Holding?,
 ) {
   spec marker = start.marker_in(stop?.lane)
@@ -244,7 +244,7 @@ proof fn applying_is_updating(
   stop: Turn?,
   board: Board,
   start: Start,
-  number: Version,
+  number: ListingNumber,
   listing: Listing,
   held: Holding?,
 ) {

@@ -3,7 +3,7 @@
 import ./board { Board }
 import ./holding { Holding }
 import ./interests { Interests }
-import ./listing { Version }
+import ./listing { ListingNumber }
 import ./marker { Marker }
 import ./marker_text { spells }
 import ./start { Choices }
@@ -22,7 +22,7 @@ spec fn Past.after(
   sent: Update,
   board: Board,
   interests: Interests,
-  number: Version,
+  number: ListingNumber,
 ) -> Past {
   listing = board.listings.row(number) else return self
   if self is :warned or sent.scams.has(number) { return :warned }
@@ -34,7 +34,7 @@ spec fn Past.after(
 spec fn warns_in_time(
   sent: Update,
   board: Board,
-  number: Version,
+  number: ListingNumber,
   past: Past,
   held: Holding?,
 ) -> Bool {
@@ -47,7 +47,7 @@ spec fn warns_in_time(
 }
 
 // The marker has what it takes to keep that promise.
-spec fn remembers(marker: Marker, board: Board, number: Version, past: Past) -> Bool {
+spec fn remembers(marker: Marker, board: Board, number: ListingNumber, past: Past) -> Bool {
   listing = board.listings.row(number) else return past is :nothing
   has_passed_flag = listing.status is :scam(_, flagged_at) and flagged_at <= marker.scam
   match past {
@@ -58,7 +58,7 @@ spec fn remembers(marker: Marker, board: Board, number: Version, past: Past) -> 
   }
 }
 
-spec fn is_remembered(text: Str, board: Board, number: Version, past: Past) -> Bool {
+spec fn is_remembered(text: Str, board: Board, number: ListingNumber, past: Past) -> Bool {
   any marker: Marker {
     spells(text, marker, board) and remembers(marker, board, number, past)
   }
@@ -72,7 +72,7 @@ pub proof fn a_first_visit_has_no_warnings(
   choices: Choices,
   allowance: Allowance,
   now: Moment,
-  number: Version,
+  number: ListingNumber,
 ) {
   require board.is_valid(), if last is some(text) { marker_text.read(text, board) is none }
   claim if for_phone(board, last, interests, choices, allowance, now) returns sent {
@@ -91,7 +91,7 @@ pub proof fn a_change_forgets_nothing(
   text: Str,
   before: Board,
   after: Board,
-  number: Version,
+  number: ListingNumber,
   past: Past,
 ) {
   require before.is_valid(), after.continues(before), is_remembered(text, before, number, past)
@@ -106,7 +106,7 @@ pub proof fn a_later_visit_warns_in_time(
   choices: Choices,
   allowance: Allowance,
   now: Moment,
-  number: Version,
+  number: ListingNumber,
   past: Past,
   held: Holding?,
 ) {
@@ -128,7 +128,7 @@ pub proof fn other_warnings_are_relevant(
   choices: Choices,
   allowance: Allowance,
   now: Moment,
-  number: Version,
+  number: ListingNumber,
 ) {
   require then.is_valid(), board.continues(then), spells(last, saved, then)
   require describes(saved, board, number, held: none)
