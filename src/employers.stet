@@ -3,7 +3,7 @@ import error
 import server/http { Created, Patch, Reply, Request, Response, SignedIn }
 import server/verbs { Verbs }
 import ./board { Board }
-import ./job_form { JobForm }
+import ./job_form { JobForm, apply_patch }
 import ./state { Ad, Draft, State, database }
 import ./views { AdPage, AdView, Paging, view }
 
@@ -66,9 +66,7 @@ fn revise(caller: SignedIn<Text>, request: Request, id: Str, patch: Patch<JobFor
   database.write(request, caller, (state, tx) => {
     var ad = own_ad(state, tx.user_id, id)
     current = ad.draft()
-    job = patch.applied_to(JobForm.of(current.job)).job()
-    job.check_readable(current.job)
-    ad.stage = :draft(current.revised(job))
+    ad.stage = :draft(current.revised(apply_patch(patch, current.job)))
     state.ads.put(id, ad)
     http.json_of(200, view(state, id, ad))
   })

@@ -7,7 +7,7 @@ import server/saved_state { Tx }
 import server/verbs { Verbs }
 import ./board { Board }
 import ./job { Job }
-import ./job_form { JobForm }
+import ./job_form { JobForm, apply_patch }
 import ./listing { ListingNumber }
 import ./state { Ad, Draft, State, database, moderator_role }
 import ./views { AdPage, AdView, Paging, view }
@@ -118,55 +118,71 @@ fn correct(
   basis: Basis,
   patch: Patch<JobForm>,
 ) -> Response {
-  // A draft's new words are the ones that the moderator read, with their own changes.
-  claim before Draft.revised(earlier, job) {
-    basis.revision == earlier.revision
-      and (any ad_to_moderate(state, _, _) returned _ {
-        state.ads.row(id)?.stage == :draft(earlier)
-      })
-      and any Patch<JobForm>.applied_to(changes, seen) returned made {
-        identical(changes, patch) and seen == JobForm.of(earlier.job) and made.job() == job
-      }
+  // Words change only in these two helpers, which get this request's ad, revision and patch.
+  claim never uses Draft.revised except [correct_draft]
+  claim never uses Board.correct except [correct_listing]
+  claim before correct_draft(draft, named, changes) {
+    identical((named, changes), (basis, patch))
+      and any ad_to_moderate(state, _, _) returned _ { state.ads.row(id)?.stage == :draft(draft) }
   }
 
-  // So are a live ad's.
-  claim before Board.correct(board, number, job) {
-    board.listings.row(number) is some(earlier)
-      and basis.revision == earlier.revision
-      and (any ad_to_moderate(state, _, _) returned _ {
-        state.ads.row(id)?.stage == :published(number)
-      })
-      and any Patch<JobForm>.applied_to(changes, seen) returned made {
-        identical(changes, patch) and seen == JobForm.of(earlier.job) and made.job() == job
-      }
+  claim before correct_listing(_, number, named, changes, _) {
+    identical((named, changes), (basis, patch)) and any ad_to_moderate(state, _, _) returned _ {
+      state.ads.row(id)?.stage == :published(number)
+    }
   }
 
   database.write(request, caller, (state, tx) => {
     var ad = ad_to_moderate(state, tx, id)
     ad.stage = match ad.stage {
-      :draft(draft) => {
-        check_revision(draft.revision, basis.revision)
-        job = patch.applied_to(JobForm.of(draft.job)).job()
-        job.check_readable(draft.job)
-        :draft(draft.revised(job))
-      }
-      :published(number) => {
-        listing = state.board.listing(number)
-        if listing.status is not :live {
-          fail error.conflict("It's been withdrawn.", code: "withdrawn")
-        }
-
-        check_revision(listing.revision, basis.revision)
-        job = patch.applied_to(JobForm.of(listing.job)).job()
-        job.check_readable(listing.job)
-        check_open(job, tx.now)
-        :published(state.board.correct(number, job))
-      }
+      :draft(draft) => :draft(correct_draft(draft, basis, patch))
+      :published(number) =>
+        :published(correct_listing(edit state.board, number, basis, patch, tx.now))
     }
 
     state.ads.put(id, ad)
     http.json_of(200, view(state, id, ad))
   })
+}
+
+// A draft may be given a deadline that has passed, since publishing refuses that.
+fn correct_draft(draft: Draft, basis: Basis, patch: Patch<JobForm>) -> Draft {
+  // Its new words are the ones that the moderator read, with their own changes.
+  claim before Draft.revised(earlier, job) {
+    earlier == draft
+      and basis.revision == earlier.revision
+      and apply_patch(patch, earlier.job) returned job
+  }
+
+  check_revision(draft.revision, basis.revision)
+  draft.revised(apply_patch(patch, draft.job))
+}
+
+// Returns the ad's number, which is a new one if it has moved.
+fn correct_listing(
+  edit board: Board,
+  number: ListingNumber,
+  basis: Basis,
+  patch: Patch<JobForm>,
+  now: Moment,
+) -> ListingNumber {
+  // Its new words are the ones that the moderator read, with their own changes.
+  claim before Board.correct(current, corrected, job) {
+    corrected == number
+      and current.listings.row(number) is some(earlier)
+      and basis.revision == earlier.revision
+      and apply_patch(patch, earlier.job) returned job
+  }
+
+  listing = board.listing(number)
+  if listing.status is not :live {
+    fail error.conflict("It's been withdrawn.", code: "withdrawn")
+  }
+
+  check_revision(listing.revision, basis.revision)
+  job = apply_patch(patch, listing.job)
+  check_open(job, now)
+  board.correct(number, job)
 }
 
 type Reason = scam | closed
