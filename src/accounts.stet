@@ -5,7 +5,7 @@ import server/http { Anyone, NoLimit, Request, Response, SignedIn, Staff }
 import server/members { Member, Members }
 import server/saved_state
 import server/verbs { Verbs }
-import ./state { admin_role, database, moderator_role }
+import ./state { admin_role, database, employer_role, moderator_role }
 
 pub fn add_routes(edit router: http.Router<Text>) {
   router.write("POST /logout", log_out)
@@ -51,7 +51,7 @@ fn appoint(caller: Staff<Text>, request: Request, name: Str) -> Response {
 }
 
 fn dismiss(caller: Staff<Text>, request: Request, name: Str) -> Response {
-  set_role(caller, request, name, 0)
+  set_role(caller, request, name, employer_role)
 }
 
 fn set_role(caller: Staff<Text>, request: Request, name: Str, role: Int) -> Response {

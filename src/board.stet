@@ -99,7 +99,7 @@ fn Board.live_listing(self, number: ListingNumber) -> Listing {
 pub fn Board.publish(
   edit self,
   job: Job,
-  revision: Int = 1,
+  revision: Int,
   replaces: ListingNumber? = none,
 ) -> ListingNumber {
   claim @continues(old self)

@@ -1,8 +1,8 @@
-import ./samples { march, sample_job }
+import ./samples { add_listing, march, sample_job }
 
 test "a correction records which parts changed" {
   var board = Board()
-  number = board.publish(sample_job())
+  number = add_listing(edit board)
   expect board.correct(number, sample_job()) == number and board.version == 1
 
   _ = board.correct(number, Job { ..sample_job(), deadline: march(25) })
@@ -11,12 +11,12 @@ test "a correction records which parts changed" {
   job = Job { ..sample_job("Rider"), deadline: march(25) }
   _ = board.correct(number, job)
   expect board.listing(number)
-    == Listing { job, deadline_corrected: 2, wording_corrected: 3, revision: 4 }
+    == Listing { job, deadline_corrected: 2, wording_corrected: 3, revision: 5 }
 }
 
 test "an ad that moves is listed again, and a scam flag reaches both listings" {
   var board = Board()
-  first = board.publish(sample_job())
+  first = add_listing(edit board)
   second = board.correct(first, Job { ..sample_job(), place: :kano })
   expect board.listing(first).status == :withdrawn(2, :relisted)
   expect second == 3 and board.listing(second).status is :live
@@ -30,12 +30,13 @@ test "an ad that moves is listed again, and a scam flag reaches both listings" {
 
 test "a filled listing is withdrawn just once, and can still be flagged" {
   var board = Board()
-  number = board.publish(sample_job())
+  number = add_listing(edit board)
   if each(false, true) { board.withdraw(number, each(:closed, :expired)) }
 
   for _ in 0..2 {
     board.mark_filled(number)
-    expect board.listing(number) == Listing { job: sample_job(), status: :withdrawn(2, :filled) }
+    expect board.listing(number)
+      == Listing { job: sample_job(), status: :withdrawn(2, :filled), revision: 2 }
     expect board.version == 2
   }
 
@@ -46,7 +47,7 @@ test "a filled listing is withdrawn just once, and can still be flagged" {
 // Returns whether this edit is allowed, when listing 1 is live, 2 is withdrawn and 3 is a scam.
 fn can_follow(make_edit: fn(edit Board)) -> Bool {
   var before = Board()
-  for _ in 0..3 { _ = before.publish(sample_job()) }
+  for _ in 0..3 { _ = add_listing(edit before) }
   before.withdraw(2, :closed)
   before.flag_as_scam(3)
   var after = copy before

@@ -22,7 +22,9 @@ pub data Listing {
   deadline_corrected: Version = 0,
   wording_corrected: Version = 0,
   replaces: ListingNumber? = none,  // the same ad's previous listing
-  revision: Int = 1,  // It goes on from the draft's, and is only for moderators to name.
+  // It goes on from the draft's, and is only for moderators to name. The default is for listings
+  // that were saved without one.
+  revision: Int = 1,
 }
 
 pub fn has_same_topic(a: Job, b: Job) -> Bool { a.place == b.place and a.field == b.field }

@@ -68,9 +68,9 @@ fn main() {
 
   // Check the settings first, since opening the data may upgrade it, and that can't be undone.
   http_config.validate(host)
-  named_admin = admin.from_settings()
+  admin_name = admin.name_from_settings()
   with saved_state.Store = database.open() {
-    if named_admin is some(named) { admin.install(named) }
+    if admin_name is some(name) { admin.install(name) }
     cores.each(config.core_count(port), _ => {
       http.serve(
         host,

@@ -1,4 +1,4 @@
-import ./samples { board_with, sample_job }
+import ./samples { add_listing, board_with, sample_job }
 
 type Recent = Int where 0 <= it <= 200
 
@@ -40,12 +40,12 @@ test "a marker with any one character changed, or cut short, isn't read" {
 test "after a restore, only markers from before the backup are read" {
   backup = board_with(2)
   var lost = copy backup, restored = copy backup
-  _ = lost.publish(sample_job("Lost"))
+  _ = add_listing(edit lost, sample_job("Lost"))
   earlier = write(Marker.caught_up(Interests {}, 2), lost)
   later = write(Marker.caught_up(Interests {}, 3), lost)
   expect read(later, restored) is none
 
-  _ = restored.publish(sample_job("Another"))
+  _ = add_listing(edit restored, sample_job("Another"))
   expect read(later, restored) is none and read(earlier, restored) is not none
 }
 

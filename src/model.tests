@@ -9,7 +9,7 @@ import ./job { Field, Job, Place }
 import ./listing { ListingNumber, Version, has_same_wording }
 import ./marker_text
 import ./phone { Heard, Phone, headline_of }
-import ./samples { march, sample_job }
+import ./samples { add_listing, march, sample_job }
 import ./start { Choices }
 import ./update
 
@@ -84,7 +84,7 @@ fn World.any_job(self, edit rng: random.Rng) -> Job {
 }
 
 fn World.publish(edit self, job: Job) {
-  number = @board.publish(job)
+  number = add_listing(edit @board, job)
   @ads.push([number])
   @live[number] = job
 }

@@ -6,7 +6,8 @@ import ./board { Board }
 import ./job { Job }
 import ./listing { Listing, ListingNumber }
 
-// An employer's role is 0. An admin is a moderator who can also appoint others.
+// A new account is an employer's. An admin is a moderator who can also appoint others.
+pub const employer_role = 0
 pub const moderator_role = 1
 pub const admin_role = 2
 

@@ -18,7 +18,7 @@ fn passes_rules(
 // closed one.
 fn is_allowed(
   user_id: Str,
-  role: Int = 0,
+  role: Int = employer_role,
   now: Moment = Moment.epoch(),
   make_edit: fn(edit State),
 ) -> Bool {
@@ -111,9 +111,11 @@ test "a live ad's new words take a later revision" {
 }
 
 test "only a moderator, a deadline or a filled job changes what phones are sent" {
-  role = each(0, moderator_role)
-  expect is_allowed("ann", role, state => { _ = state.board.publish(sample_job()) }) == (role > 0)
-  expect is_allowed("ann", role, state => state.board.withdraw(1, :closed)) == (role > 0)
+  role = each(employer_role, moderator_role)
+  is_moderator = role == moderator_role
+  expect is_allowed("ann", role, state => { _ = state.board.publish(sample_job(), revision: 2) })
+    == is_moderator
+  expect is_allowed("ann", role, state => state.board.withdraw(1, :closed)) == is_moderator
 
   closes_at = sample_job().closes_at()
   expect is_allowed("", now: closes_at, state => state.board.withdraw(1, :expired))
@@ -124,7 +126,7 @@ test "only a moderator, a deadline or a filled job changes what phones are sent"
 }
 
 test "only its employer marks an ad as filled, whatever their role" {
-  (user_id, role, number) = (each("ann", "bo", ""), each(0, admin_role), each(1, 2))
+  (user_id, role, number) = (each("ann", "bo", ""), each(employer_role, admin_role), each(1, 2))
   expect is_allowed(user_id, role, state => state.board.mark_filled(number)) == (user_id == "ann")
 }
 
@@ -163,7 +165,10 @@ test "a new title has a letter or a digit, in a draft, a live ad or one that mov
 test "an ad that was saved with an invisible title can still be extended and withdrawn" {
   saved = sample_job("\u{200b}")
   var before = State {}
-  before.ads.put("old", Ad { employer: "ann", stage: :published(before.board.publish(saved)) })
+  before.ads.put("old", Ad {
+    employer: "ann",
+    stage: :published(before.board.publish(saved, revision: 1)),
+  })
 
   var after = copy before
   _ = after.board.correct(1, Job { ..saved, deadline: march(25) })

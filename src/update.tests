@@ -1,4 +1,4 @@
-import ./samples { board_with, march, sample_job }
+import ./samples { add_listing, board_with, march, sample_job }
 
 fn ask(board: Board, last: Str?, allowance: Allowance = 65_536) -> Update {
   json.decode<Update>(body(board, last, Interests {}, Choices {}, allowance, Moment.epoch()))
@@ -29,7 +29,7 @@ test "all that was missed collapses to one change for each ad" {
   }
 
   board.withdraw(3, :closed)
-  board.flag_as_scam(board.publish(sample_job("Never seen")))
+  board.flag_as_scam(add_listing(edit board, sample_job("Never seen")))
 
   update = ask(board, marker)
   expect update == Update {
@@ -45,7 +45,7 @@ test "all that was missed collapses to one change for each ad" {
 test "scams lead, then withdrawals, deadlines and new jobs, whatever order they happened in" {
   var board = board_with(120)
   var marker = ask(board, none).marker
-  _ = board.publish(sample_job())
+  _ = add_listing(edit board)
   for number in 1..=10 {
     _ = board.correct(number, Job { ..sample_job(), deadline: march(9) })
   }
@@ -73,7 +73,7 @@ test "warnings of dropped ads lead too, and wait their turn without drawing in l
   var marker = ask(board, held).marker
 
   board.withdraw(120, :closed)
-  unseen = board.publish(sample_job())
+  unseen = add_listing(edit board)
   for number in numbers(1, 110) + [unseen] { board.flag_as_scam(number) }
 
   var heard = List<ListingNumber>()
@@ -104,7 +104,7 @@ test "an allowance is used to its last byte" {
 test "new ads wait while an ad that's past its deadline has yet to be withdrawn" {
   var board = board_with(1)
   marker = ask(board, none).marker
-  _ = board.publish(Job { ..sample_job(), deadline: march(21) })
+  _ = add_listing(edit board, Job { ..sample_job(), deadline: march(21) })
   midnight = time.parse("2027-03-21T00:00:00+01:00") else panic("that's a time")
   expect ids(
     json.decode<Update>(body(board, marker, Interests {}, Choices {}, 999, midnight - 1ms)).new

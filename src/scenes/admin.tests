@@ -4,7 +4,7 @@ import server/rules
 import server/saved_state
 import server/scenarios { TestClient, as_user, kill, start }
 import ../main
-import ../state { admin_role, database }
+import ../state { admin_role, database, employer_role }
 import ./helpers { log_in, new_moderator, restart_as, sign_up, try_login, with_server }
 
 test "a new ADMIN_PASSWORD ends the old one and its sessions, and nobody else's" with scenarios {
@@ -82,7 +82,7 @@ test "after any starts, only the last name and password that were accepted are t
           if current == (user, guess) {
             expect login.int_at("role") == admin_role
           } else if employers.has((user, guess)) {
-            expect login.int_at("role") == 0
+            expect login.int_at("role") == employer_role
           } else {
             expect login.status() == 401
           }
@@ -103,6 +103,9 @@ test "a start that's refused says why, and changes no account" with scenarios {
       ("a/b", "chief password", "ADMIN_NAME"),
       ("chief", "short", "ADMIN_PASSWORD: it has to be 8 to"),
       ("fresh", "password", "ADMIN_PASSWORD: it's one of the most common"),
+      ("chief", "          ", "ADMIN_PASSWORD"),
+      ("fresh", "a long\npassword", "ADMIN_PASSWORD"),
+      ("fresh", "$argon2id$v=19$m=19456,t=2,p=1$c29tZXNhbHQ$c29tZWhhc2g", "ADMIN_PASSWORD"),
       ("chief", "", "ADMIN_PASSWORD: set it too"),
       ("", "another password", "ADMIN_NAME: set it too"),
     ] {
@@ -113,7 +116,7 @@ test "a start that's refused says why, and changes no account" with scenarios {
     expect restart_as("", "")
     expect chief.get("/moderation/ads").status() == 200 and ann.get("/ads").status() == 200
     expect try_login("chief", "chief password").int_at("role") == admin_role
-    expect try_login("ann", "ann password").int_at("role") == 0
+    expect try_login("ann", "ann password").int_at("role") == employer_role
     expect sign_up("fresh").get("/moderation/ads").status() == 403
   })
 }
@@ -162,7 +165,7 @@ test "on older data with two admins, a start leaves only the one that it names" 
     password = each("chief password", "another password")
     start(["ADMIN_NAME=chief", "ADMIN_PASSWORD={password}"])
     expect boss.get("/ads").status() == 401
-    expect try_login("boss", "boss password").int_at("role") == 0
+    expect try_login("boss", "boss password").int_at("role") == employer_role
     expect try_login("chief", password).int_at("role") == admin_role
   })
 }
