@@ -12,6 +12,7 @@
 //
 // The server:
 // - accounts.stet, employers.stet, moderation.stet and phones.stet have the routes.
+// - query_numbers.stet reads the `bytes` and `open` that a phone sends.
 // - views.stet has the form in which employers and moderators are shown an ad.
 // - expiry.stet withdraws ads at their deadlines, and admin.stet sets the admin at each start.
 //

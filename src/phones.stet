@@ -4,37 +4,15 @@ import server/http { Anyone, Later, Request, Response }
 import server/verbs { Verbs }
 import ./interests { Interests, is_wanted }
 import ./job { Field, Job, Place }
-import ./listing { ListingNumber }
+import ./query_numbers { Affordable, Positive, to_listing_number }
 import ./start { Choices, most_to_open }
 import ./state { database }
-import ./update { least_allowance, most_allowance }
+import ./update
 
 pub fn add_routes(edit router: http.Router<Text>) { router.read("GET /updates", send_update) }
 
-// A phone that can afford more than one update holds gets the rest by asking again.
-fn allowance_in(text: Str) -> Int? {
-  claim if result is some(allowance) {
-    parsed_int(text) is some(offer) and allowance == min(offer, 65_536)
-  }
-
-  claim if parsed_int(text) is some(offer) and offer > 0 { result is not none }
-
-  number = text.to_int() else try text.trim_prefix("+").bytes.parse_size_clamped()
-  min(number, most_allowance)
-}
-
-// An Int would refuse a number that has too many digits.
-type Integer = Text where allowance_in(it) is not none, "has to be an integer"
-
-type Affordable = Integer
-  where allowance_in(it) is some(n) and n >= least_allowance, "must be at least 200"
-
 // A Bool would also take other spellings, such as `1` and `on`.
 type TrueOrFalse = Text where it is "true" | "false", "must be true or false"
-
-// An Int would refuse a number that's merely too large to be an ad's.
-type Positive = Text
-  where it.bytes.parse_size_clamped() is some(n) and n > 0, "must be a positive whole number"
 
 type Numbers = List<Positive> where it.size <= most_to_open, "may be sent at most 20 times"
 
@@ -47,10 +25,7 @@ data Visit is http.Query {
 }
 
 fn Visit.choices(self) -> Choices {
-  Choices {
-    is_brief: @brief == "true",
-    to_open: @open.filter_map(digits => ListingNumber.of(try digits.bytes.parse_size_clamped())),
-  }
+  Choices { is_brief: @brief == "true", to_open: @open.filter_map(to_listing_number) }
 }
 
 // This is read apart from the rest, since a damaged marker may not even be text. Refusing it would
@@ -70,14 +45,16 @@ fn last_marker(saved: Later<Saved>) -> Text? {
 
 fn send_update(_: Anyone, request: Request, visit: Visit, saved: Later<Saved>) -> Response {
   claim if succeeds {
-    result.bytes() is some(sent) and parsed_int(visit.bytes) is some(most) and sent.size <= most
+    result.bytes() is some(sent)
+      and parsed_int(visit.bytes.sent) is some(most)
+      and sent.size <= most
   }
 
   // The update is for the marker, interests and choices that the phone sent, at the present time.
   claim before update.body(_, last, wanted, chosen, offer, time) {
     (any last_marker(_) returned sent { last == sent })
       and chosen == visit.choices()
-      and parsed_int(visit.bytes) is some(most)
+      and parsed_int(visit.bytes.sent) is some(most)
       and offer == min(most, 65_536)
       and Clock.now returned time
       and every job: Job {
@@ -89,14 +66,13 @@ fn send_update(_: Anyone, request: Request, visit: Visit, saved: Later<Saved>) -
     any update.body(_, _, _, _, _, _) returned made { result.bytes() == made.bytes }
   }
 
-  allowance = allowance_in(visit.bytes) else panic("an Affordable is an integer")
   interests = Interests.of(visit.place, visit.field)
   choices = visit.choices()
   marker = last_marker(saved)
   now = Clock.now()
   body = database.read(
     request,
-    state => update.body(state.board, marker, interests, choices, allowance, now),
+    state => update.body(state.board, marker, interests, choices, visit.bytes.allowance, now),
   )
 
   // A carrier's cache would answer the same marker with an old update, and hide a withdrawal.
