@@ -35,33 +35,26 @@ For the operator:
 
 ## Other rules
 Ads:
-- A deadline lasts to the end of that day in Nigeria. Once it has passed, a draft can't be published
-  with it, and a live ad can't be corrected to it. A draft can be.
+- A deadline lasts to the end of that day in Nigeria. A live ad can't be corrected to one that has
+  passed. A draft can, but can't be published with it.
 - Correcting an ad's place or field withdraws it, and sends it as new under another number.
 - An ad that's no longer live shows its last `revision`. Correcting it gets 409, with or without one.
-- A withdrawn ad can still be marked as a scam. So can a filled one, which then no longer shows that
-  it was filled.
-- An ad's text has no control characters or direction marks, apart from line breaks in its details.
+  It can still be flagged as a scam, even if it expired.
 - An invisible letter, such as the Hangul filler U+3164, doesn't count as the letter or digit that a
   title, company or `apply` needs. One that was saved without any needs none until it's changed, so
   its ad can be edited, published or withdrawn.
-- Published ads are kept for good, so a marker never gets too old.
 
 Updates:
-- New ads go earliest first, and a short one doesn't pass a long one.
-- Between a deadline and the saving of that withdrawal, no phone gets new or opened ads, and every
-  update says `more`. That's usually a moment, but lasts as long as the disk can't be written.
+- New ads go earliest first.
 - A warning goes by the place and field that the ad had under that number. A phone that wanted both
   the old ones and the new may be told both numbers.
 - A phone that changes its interests keeps the ads that still match. If it changes them again before
   it has caught up on older ads, it gets `reset`.
-- A marker that's damaged, or is from after the backup that the server was restored from, gets `reset`.
 - `brief` is sent at most once, and in lower case.
 - `bytes` may have a leading `+`, sent as `%2B`, but an `open` is written in digits alone.
 - A repeated `open` counts toward the 20, and is answered where it was first asked.
 
 Accounts:
-- Anyone may sign up as an employer, and may have 200 drafts waiting. Accounts can't be deleted.
 - Appointing someone who's banned doesn't lift the ban. Lifting one brings no token back, and gets 204
   for any account, even a moderator's.
 - Moderators' names are sorted by their bytes, so `Zed` comes before `amy`.
