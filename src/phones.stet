@@ -46,7 +46,7 @@ fn last_marker(saved: Later<Saved>) -> Text? {
 fn send_update(_: Anyone, request: Request, visit: Visit, saved: Later<Saved>) -> Response {
   claim if succeeds {
     result.bytes() is some(sent)
-      and parsed_int(visit.bytes.sent) is some(most)
+      and parsed_int(visit.bytes.spelling) is some(most)
       and sent.size <= most
   }
 
@@ -54,7 +54,7 @@ fn send_update(_: Anyone, request: Request, visit: Visit, saved: Later<Saved>) -
   claim before update.body(_, last, wanted, chosen, offer, time) {
     (any last_marker(_) returned sent { last == sent })
       and chosen == visit.choices()
-      and parsed_int(visit.bytes.sent) is some(most)
+      and parsed_int(visit.bytes.spelling) is some(most)
       and offer == min(most, 65_536)
       and Clock.now returned time
       and every job: Job {

@@ -7,13 +7,13 @@ fn read_digits(digits: Str) -> Size? { digits.bytes.parse_size_clamped() }
 
 // What a phone sends as `bytes`. If it can afford more than one update holds, it gets the rest by
 // asking again.
-pub type Offer { pub readonly sent: Text, pub readonly allowance: Int }
-  claim parsed_int(@sent) is some(offered) and @allowance == min(offered, 65_536)
+pub type Offer { pub readonly spelling: Text, pub readonly allowance: Int }
+  claim parsed_int(@spelling) is some(offered) and @allowance == min(offered, 65_536)
 
 pub type Affordable = Offer where it.allowance >= least_allowance, "must be at least 200"
 
 pub Offer is Shown {
-  fn text(self) -> Text { @sent }
+  fn text(self) -> Text { @spelling }
 }
 
 pub Offer is FromText {
@@ -21,7 +21,7 @@ pub Offer is FromText {
 
   // It may have a sign. A negative one is read so that it can be refused as too small.
   fn read(text: Str) -> Offer? {
-    claim if result is some(offer) { offer.sent == text }
+    claim if result is some(offer) { offer.spelling == text }
     claim if parsed_int(text) is some(offered) and offered > 0 { result is not none }
 
     offered: Int = if text.starts_with("-") {
@@ -30,7 +30,7 @@ pub Offer is FromText {
       try read_digits(text.trim_prefix("+"))
     }
 
-    Offer { sent: text, allowance: min(offered, most_allowance) }
+    Offer { spelling: text, allowance: min(offered, most_allowance) }
   }
 }
 
